@@ -1,0 +1,121 @@
+// A surface that carries ink: the skin of a roller, the plate, or a sheet of paper. It's a grid of
+// cells. A row runs along a roller from end to end, and a lane runs around it.
+import ./ink { Ink, Pigment, Tally }
+
+pub const lanes = 144
+pub type Lane = Int where 0 <= it < lanes
+
+// Only a plate has cells that aren't raised. They touch nothing, so they never hold any ink.
+pub data Cell { ink: Ink = Ink {}, is_raised: Bool = true } where is_raised or ink == Ink {}
+
+pub type Row = [Cell; lanes]
+
+pub spec fn in_row(row: Row, pigment: Pigment) -> Int { row.sum(cell => cell.ink.units(pigment)) }
+
+fn clean_row() -> Row {
+  claim every pigment: Pigment { in_row(result, pigment) == 0 }
+
+  [Cell {}; lanes]
+}
+
+// Whether a lane of one row meets a cell of another, with both of them raised.
+pub spec fn meets(a: Row, lane: Int, b: Row, other_lane: Int) -> Bool {
+  0 <= other_lane < lanes and a[lane].is_raised and b[other_lane].is_raised
+}
+
+// Presses two rows together, with each lane of `a` against the lane of `b` that's `shift` further
+// along. The cells that meet share their ink, and no others change.
+pub fn press_together(edit a: Row, edit b: Row, shift: i8) {
+  claim every pigment: Pigment {
+    in_row(a, pigment) + in_row(b, pigment) == in_row(old a, pigment) + in_row(old b, pigment)
+  }
+
+  claim every lane in 0..lanes {
+    if meets(old a, lane, old b, lane + shift) {
+      are_shared((old a)[lane], (old b)[lane + shift], a[lane], b[lane + shift])
+    } else {
+      a[lane] == (old a)[lane]
+    }
+  }
+
+  claim every lane in 0..lanes {
+    meets(old b, lane, old a, lane - shift) or b[lane] == (old b)[lane]
+  }
+
+  for lane in 0..lanes {
+    other = lane + shift
+    if 0 <= other < lanes and a[lane].is_raised and b[other].is_raised {
+      a[lane].ink.share_with(edit b[other].ink)
+    }
+  }
+}
+
+// Whether two cells have ended up with even shares of what they had, to the last unit.
+spec fn are_shared(a: Cell, b: Cell, new_a: Cell, new_b: Cell) -> Bool {
+  new_a.is_raised and new_b.is_raised and every pigment: Pigment {
+    new_a.ink.units(pigment) + new_b.ink.units(pigment)
+        == a.ink.units(pigment) + b.ink.units(pigment)
+      and (new_a.ink.units(pigment) - new_b.ink.units(pigment)).abs() <= 1
+  }
+}
+
+pub data Surface { rows: List<Row> }
+
+pub spec fn Surface.holds(self, pigment: Pigment) -> Int { @rows.sum(row => in_row(row, pigment)) }
+
+pub fn Surface.clean(row_count: Size) -> Surface {
+  claim result.rows.size == row_count
+  claim every row in result.rows {
+    every cell in row { cell == Cell {} }
+  }
+
+  claim every pigment: Pigment { result.holds(pigment) == 0 }
+
+  Surface { rows: List.filled_by(row_count, _ => clean_row()) }
+}
+
+pub fn Surface.count_into(self, edit tally: Tally) {
+  claim every pigment: Pigment {
+    tally.units(pigment) == (old tally).units(pigment) + @holds(pigment)
+  }
+
+  for row in @rows { count_row(row, edit tally) }
+}
+
+fn count_row(row: Row, edit tally: Tally) {
+  claim every pigment: Pigment {
+    tally.units(pigment) == (old tally).units(pigment) + in_row(row, pigment)
+  }
+
+  // A page adds small numbers far faster than large ones, so the tally is only touched once a row.
+  tally.cyan += row.sum(cell => cell.ink.cyan)
+  tally.magenta += row.sum(cell => cell.ink.magenta)
+  tally.yellow += row.sum(cell => cell.ink.yellow)
+}
+
+// Adds clean rows, or takes rows away and leaves their ink on the rag.
+pub fn Surface.resize(edit self, row_count: Size, edit rag: Tally) {
+  claim @rows.size == row_count
+  claim every pigment: Pigment {
+    @holds(pigment) + rag.units(pigment) == old @holds(pigment) + (old rag).units(pigment)
+  }
+
+  while @rows.size > row_count { count_row(@rows.remove(@rows.size - 1), edit rag) }
+  while @rows.size < row_count { @rows.push(clean_row()) }
+}
+
+// A dab can't reach a recessed cell. What it leaves on a raised one is counted in `dabbed`.
+pub fn Cell.dab(edit self, dab: Ink, edit dabbed: Tally) {
+  if @is_raised { dabbed.count(@ink.add(dab)) }
+}
+
+pub fn Cell.wipe(edit self, edit rag: Tally) {
+  rag.count(@ink)
+  @ink = Ink {}
+}
+
+// Cutting a cell away wipes it first.
+pub fn Cell.set_raised(edit self, is_raised: Bool, edit rag: Tally) {
+  if not is_raised { @wipe(edit rag) }
+  @is_raised = is_raised
+}
