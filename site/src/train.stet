@@ -1,0 +1,175 @@
+// Where the rollers stand, which of them touch, and which way each one turns.
+//
+// Places are whole numbers, measured from the plate cylinder's axle with y running down. A roller's
+// size is the number of rows around it, so that all surfaces move at the same speed.
+import math { tau }
+
+pub const most_rollers = 14
+pub const plate_rows = 192
+pub const fewest_rows = 32
+pub const radius_per_row = 10
+
+// Rubber gives a little, so two rims touch if they're within this distance of meeting exactly.
+pub const give = 4
+
+// The frame that holds the rollers. Its floor keeps them clear of the paper.
+pub const frame_left = -4600
+pub const frame_right = 3400
+pub const frame_top = -8700
+pub const frame_floor = 1500
+
+// The first two rollers are bolted in place. The duct roller is the one that the dabbers ink.
+pub const plate = 0
+pub const duct = 1
+pub const plate_mount = Mount { x: 0, y: 0, rows: plate_rows }
+pub const duct_mount = Mount { x: -1500, y: -7900, rows: 72 }
+
+pub type Coordinate = i32 where -20_000 <= it <= 20_000
+pub type Rows = Int where fewest_rows <= it <= plate_rows
+
+// A roller that `slides` moves from side to side as it turns.
+pub data Mount { x: Coordinate, y: Coordinate, rows: Rows, slides: Bool = false }
+
+pub fn Mount.radius(self) -> Int { @rows * radius_per_row }
+
+fn squared(length: Int) -> Int { length * length }
+
+fn distance_squared(a: Mount, b: Mount) -> Int { squared(a.x - b.x) + squared(a.y - b.y) }
+
+pub fn overlaps(a: Mount, b: Mount) -> Bool {
+  distance_squared(a, b) < squared(a.radius() + b.radius() - give)
+}
+
+pub fn touches(a: Mount, b: Mount) -> Bool {
+  distance_squared(a, b) <= squared(a.radius() + b.radius() + give)
+}
+
+fn Mount.is_in_frame(self) -> Bool {
+  frame_left + @radius() <= @x <= frame_right - @radius()
+    and frame_top + @radius() <= @y <= frame_floor - @radius()
+}
+
+// How far around the rim the other roller is, in rows, clockwise from three o'clock.
+fn Mount.seat_of(self, other: Mount) -> Int {
+  angle = F64(other.y - @y).atan2(F64(other.x - @x))
+  (angle / tau * F64(@rows)).round().to_int_clamped(-plate_rows, plate_rows).floor_mod(@rows)
+}
+
+// A nip is the line along which two rollers touch. Each seat says where that is on one's rim.
+pub data Nip { first: Size, second: Size, first_seat: Int, second_seat: Int }
+
+pub table Spin     | step: Int {
+  still            | 0
+  clockwise        | 1
+  counterclockwise | -1
+}
+
+fn Spin.reversed(self) -> Spin {
+  match self {
+    :still => :still
+    :clockwise => :counterclockwise
+    :counterclockwise => :clockwise
+  }
+}
+
+// A ring with an odd number of rollers is `locked`, since one of them would have to turn both ways.
+pub type Refusal = too_many | bolted | outside | overlapping | locked
+
+pub type Train {
+  pub readonly mounts: List<Mount>,
+  pub readonly nips: List<Nip>,
+  pub readonly spins: List<Spin>,
+}
+  claim 2 <= @mounts.size <= most_rollers and @spins.size == @mounts.size
+  claim @mounts[plate] == plate_mount and @mounts[duct] == duct_mount
+  claim are_apart(@mounts)
+  // There's a nip wherever two rollers touch, and nowhere else.
+  claim every nip in @nips { nip.is_between_touching(@mounts) }
+  claim has_every_nip(@mounts, @nips)
+  // The plate always turns, and no roller skids on another.
+  claim @spins[plate] == :counterclockwise
+  claim every nip in @nips { @spins[nip.first].step == -@spins[nip.second].step }
+
+pub fn Train.of(mounts: [Mount]) -> Train {
+  claim if succeeds { result.mounts == mounts }
+
+  if mounts.size > most_rollers { fail Refusal.too_many }
+  if mounts.size < 2 or mounts[plate] != plate_mount or mounts[duct] != duct_mount {
+    fail Refusal.bolted
+  }
+
+  if not mounts[duct..].all(mount => mount.is_in_frame()) { fail Refusal.outside }
+  if not are_apart(mounts) { fail Refusal.overlapping }
+  nips = find_nips(mounts)
+  spins = drive(mounts.size, nips)
+  if nips.any(nip => spins[nip.first] != spins[nip.second].reversed()) { fail Refusal.locked }
+  Train { mounts, nips, spins }
+}
+
+pub fn Train.is_turning(self, roller: Size) -> Bool { @spins[roller] != :still }
+
+fn are_apart(mounts: [Mount]) -> Bool {
+  every second in 0..mounts.size {
+    every first in 0..second { not overlaps(mounts[first], mounts[second]) }
+  }
+}
+
+pub spec fn Nip.is_between_touching(self, mounts: [Mount]) -> Bool {
+  @first < @second < mounts.size and touches(mounts[@first], mounts[@second])
+}
+
+spec fn has_every_nip(mounts: [Mount], nips: [Nip]) -> Bool {
+  every second in 0..mounts.size {
+    every first in 0..second { has_nip_if_touching(mounts, nips, first, second) }
+  }
+}
+
+spec fn has_nip_if_touching(mounts: [Mount], nips: [Nip], first: Int, second: Int) -> Bool {
+  if touches(mounts[first], mounts[second]) {
+    any nip in nips { nip.first == first and nip.second == second }
+  }
+}
+
+fn find_nips(mounts: [Mount]) -> List<Nip> {
+  claim every nip in result { nip.is_between_touching(mounts) }
+  claim has_every_nip(mounts, result)
+
+  var nips = List<Nip>()
+  for second, b in mounts {
+    invariant every j in 0..second {
+      every i in 0..j { has_nip_if_touching(mounts, nips, i, j) }
+    }
+
+    for first, a in mounts[..second] {
+      invariant every j in 0..second {
+        every i in 0..j { has_nip_if_touching(mounts, nips, i, j) }
+      }
+
+      invariant every i in 0..first { has_nip_if_touching(mounts, nips, i, second) }
+
+      if touches(a, b) {
+        nips.push(Nip { first, second, first_seat: a.seat_of(b), second_seat: b.seat_of(a) })
+      }
+    }
+  }
+
+  nips
+}
+
+// The motor turns the plate, and the plate turns whatever is linked to it. Each pass reaches at
+// least one roller further along the train.
+fn drive(roller_count: Size, nips: [Nip]) -> List<Spin> {
+  require roller_count > plate
+  claim result.size == roller_count and result[plate] == :counterclockwise
+
+  var spins = List.filled(roller_count, Spin.still)
+  spins[plate] = :counterclockwise
+  for _ in 0..roller_count {
+    for nip in nips {
+      if spins[nip.first] == :still { spins[nip.first] = spins[nip.second].reversed() }
+      if spins[nip.second] == :still { spins[nip.second] = spins[nip.first].reversed() }
+    }
+  }
+
+  spins
+}
