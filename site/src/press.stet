@@ -1,0 +1,231 @@
+// The press and all the ink in it. Other modules can only change a Press through these methods, so
+// its rules hold whatever they do.
+import ./ink { Ink, Pigment, Tally }
+import ./pose { Pose }
+import ./surface { Cell, Lane, Surface, lanes }
+import ./train { Mount, Nip, Train, plate, plate_rows }
+
+// The paper passes under the plate cylinder, at six o'clock.
+pub const paper_seat = plate_rows / 4
+
+// `surfaces` and `poses` have an item for each of the train's rollers, and the first is the plate.
+// `sheet` is the one being printed, and `delivered` is the ink on all those that have left.
+pub type Press {
+  pub readonly train: Train,
+  pub readonly surfaces: List<Surface>,
+  pub readonly poses: List<Pose>,
+  pub readonly sheet: Surface,
+  pub readonly dabbed: Tally = Tally {},
+  pub readonly delivered: Tally = Tally {},
+  pub readonly rag: Tally = Tally {},
+}
+  // Every unit that was ever dabbed on is on a roller, the plate, a sheet or the rag.
+  claim every pigment: Pigment {
+    @dabbed.units(pigment)
+      == @surfaces.sum(surface => surface.holds(pigment))
+        + @sheet.holds(pigment)
+        + @delivered.units(pigment)
+        + @rag.units(pigment)
+  }
+  claim @surfaces.size == @poses.size == @train.mounts.size and @sheet.rows.size == plate_rows
+  claim every roller, mount in @train.mounts { @surfaces[roller].rows.size == mount.rows }
+
+// A clean press, with only its two bolted rollers.
+pub fn Press.new() -> Press {
+  bare = Train.of([train.plate_mount, train.duct_mount]) catch _ { panic("the bolted rollers fit") }
+  Press {
+    train: bare,
+    surfaces: [Surface.clean(plate_rows), Surface.clean(train.duct_mount.rows)],
+    poses: [Pose { turned: paper_seat }, Pose {}],
+    sheet: Surface.clean(plate_rows),
+  }
+}
+
+// ## Running
+
+// The row of a roller that's now at this seat on its rim.
+pub fn Press.row_at(self, roller: Size, seat: Int) -> Size {
+  @poses[roller].row_at(seat, @train.mounts[roller])
+}
+
+// The row of the plate that's against the paper, where it meets the same row of the sheet.
+pub fn Press.printing_row(self) -> Size { @row_at(plate, paper_seat) }
+
+spec fn Press.is_in(self, nip: Nip, roller: Int, row: Int) -> Bool {
+  (roller == nip.first and row == @row_at(nip.first, nip.first_seat))
+    or (roller == nip.second and row == @row_at(nip.second, nip.second_seat))
+}
+
+// Whether a row is pressed against another roller or the paper.
+spec fn Press.is_touched(self, roller: Int, row: Int) -> Bool {
+  (roller == plate and row == @printing_row())
+    or any nip in @train.nips { @is_in(nip, roller, row) }
+}
+
+// Shares ink wherever two surfaces touch, and then turns everything on by one row.
+pub fn Press.step(edit self) {
+  // Ink moves only on the rows that are touched.
+  claim every roller, before in old @surfaces {
+    every row, cells in before.rows {
+      (old self).is_touched(roller, row) or @surfaces[roller].rows[row] == cells
+    }
+  }
+
+  // The paper changes only under the plate, and never under a recessed cell.
+  claim every row, cells in old @sheet.rows {
+    every lane in 0..lanes {
+      (row == old @printing_row() and (old @surfaces)[plate].rows[row][lane].is_raised)
+        or @sheet.rows[row][lane] == cells[lane]
+    }
+  }
+
+  // Running never raises a recessed cell, or wears one down.
+  claim every row, cells in (old @surfaces)[plate].rows {
+    every lane in 0..lanes {
+      @surfaces[plate].rows[row][lane].is_raised == cells[lane].is_raised
+    }
+  }
+
+  // Running can't balance the books by losing ink to the rag, or by dabbing on more.
+  claim @dabbed == old @dabbed and @rag == old @rag and @delivered == old @delivered
+
+  @print()
+  for k in 0..@train.nips.size { @cross(copy @train.nips[k]) }
+  for roller, edit pose in @poses {
+    pose = pose.next(@train.mounts[roller], @train.spins[roller])
+  }
+}
+
+fn Press.print(edit self) {
+  row = @printing_row()
+  surface.press_together(edit @surfaces[plate].rows[row], edit @sheet.rows[row], 0)
+}
+
+// This is the only way for ink to get from one roller to another.
+fn Press.cross(edit self, nip: Nip) {
+  proved require nip.is_between_touching(@train.mounts)
+
+  (first, second) = (nip.first, nip.second)
+  (first_row, second_row) = (@row_at(first, nip.first_seat), @row_at(second, nip.second_seat))
+  shift = i8(@poses[first].slide() - @poses[second].slide())
+  surface.press_together(
+    edit @surfaces[..second][first].rows[first_row],
+    edit @surfaces[second].rows[second_row],
+    shift,
+  )
+}
+
+// Takes the sheet out, and feeds in a clean one.
+pub fn Press.deliver(edit self) -> Surface {
+  claim result == old @sheet
+  claim every pigment: Pigment {
+    @delivered.units(pigment) == old @delivered.units(pigment) + result.holds(pigment)
+  }
+
+  claim every row in @sheet.rows {
+    every cell in row { cell == Cell {} }
+  }
+
+  @sheet.count_into(edit @delivered)
+  replace(edit @sheet, Surface.clean(plate_rows))
+}
+
+// Counts the ink in each place afresh, cell by cell.
+pub data Stock { dabbed: Tally, rollers: Tally, plate: Tally, sheets: Tally, rag: Tally }
+
+pub fn Press.take_stock(self) -> Stock {
+  claim every pigment: Pigment {
+    result.dabbed.units(pigment)
+      == result.rollers.units(pigment)
+        + result.plate.units(pigment)
+        + result.sheets.units(pigment)
+        + result.rag.units(pigment)
+  }
+
+  var on_rollers = Tally {}, on_plate = Tally {}, on_sheets = @delivered
+  for roller, surface in @surfaces {
+    invariant every pigment: Pigment {
+      on_plate.units(pigment) + on_rollers.units(pigment)
+        == @surfaces[..roller].sum(done => done.holds(pigment))
+    }
+
+    if roller == plate {
+      surface.count_into(edit on_plate)
+    } else {
+      surface.count_into(edit on_rollers)
+    }
+  }
+
+  @sheet.count_into(edit on_sheets)
+  Stock { dabbed: @dabbed, rollers: on_rollers, plate: on_plate, sheets: on_sheets, rag: @rag }
+}
+
+// ## Working by hand
+
+pub data Spot { roller: Size, row: Size, lane: Lane }
+
+pub fn Press.cell(self, spot: Spot) -> read Cell {
+  @surfaces[spot.roller].rows[spot.row][spot.lane]
+}
+
+spec fn Press.differs_only_at(self, before: Press, spot: Spot) -> Bool {
+  @sheet == before.sheet and every roller, surface in before.surfaces {
+    every row, cells in surface.rows {
+      every lane in 0..lanes {
+        (roller == spot.roller and row == spot.row and lane == spot.lane)
+          or @surfaces[roller].rows[row][lane] == cells[lane]
+      }
+    }
+  }
+}
+
+pub fn Press.dab(edit self, spot: Spot, ink: Ink) {
+  claim @differs_only_at(old self, spot)
+
+  @surfaces[spot.roller].rows[spot.row][spot.lane].dab(ink, edit @dabbed)
+}
+
+pub fn Press.wipe(edit self, spot: Spot) {
+  claim @differs_only_at(old self, spot) and @cell(spot).ink == Ink {}
+
+  @surfaces[spot.roller].rows[spot.row][spot.lane].wipe(edit @rag)
+}
+
+pub fn Press.set_relief(edit self, row: Size, lane: Lane, is_raised: Bool) {
+  spec spot = Spot { roller: plate, row, lane }
+  claim @differs_only_at(old self, spot) and @cell(spot).is_raised == is_raised
+
+  @surfaces[plate].rows[row][lane].set_raised(is_raised, edit @rag)
+}
+
+// ## Arranging rollers
+// Each of these fails with a train.Refusal if the result couldn't run, and then changes nothing.
+
+pub fn Press.add_roller(edit self, mount: Mount) {
+  claim if fails { identical(self, old self) }
+
+  @train = Train.of(copy @train.mounts + [mount])
+  @surfaces.push(Surface.clean(mount.rows))
+  @poses.push(Pose {})
+}
+
+// Moves a roller or changes its size. It keeps its ink, apart from that of any rows that it loses.
+pub fn Press.refit_roller(edit self, roller: Size, mount: Mount) {
+  claim if fails { identical(self, old self) }
+
+  var mounts = copy @train.mounts
+  mounts[roller] = mount
+  @train = Train.of(mounts)
+  @surfaces[roller].resize(mount.rows, edit @rag)
+}
+
+// A roller is wiped clean as it's taken out.
+pub fn Press.remove_roller(edit self, roller: Size) {
+  claim if fails { identical(self, old self) }
+
+  var mounts = copy @train.mounts
+  _ = mounts.remove(roller)
+  @train = Train.of(mounts)
+  @surfaces.remove(roller).count_into(edit @rag)
+  _ = @poses.remove(roller)
+}
