@@ -1,0 +1,61 @@
+// A row of inked pads that bob down onto the duct roller, each on its own stripe.
+import ./ink { Units }
+import ./pots { Pot }
+import ./press { Press, Spot }
+import ./surface { lanes }
+import ./train { duct, duct_mount }
+
+pub const count = 6
+pub const stripe_lanes = lanes / count
+
+// They come down at twelve o'clock.
+const seat = duct_mount.rows * 3 / 4
+
+// The cycle shares no factor with the duct roller's size, so the dabs land all around it.
+const cycle_steps = 53
+const touching_steps = 12
+const lag_steps = 5
+
+// How thick a film the dabbers keep up, in full colors. Zero shuts them off.
+pub type Flow = i32 where 0 <= it <= 16
+
+// A dabber with no pot is parked.
+pub data Dabbers {
+  pots: [Pot?; count] = [:sky, :blue, :violet, :rose, :orange, :gold],
+  flow: Flow = 8,
+  steps: Int = 0,
+}
+
+// The pot that a dabber is working from, if it's working.
+pub fn Dabbers.working_pot(self, dabber: Size) -> Pot? {
+  if @flow > 0 { @pots[dabber] } else { none }
+}
+
+fn Dabbers.phase(self, dabber: Size) -> Int { (@steps - dabber * lag_steps).floor_mod(cycle_steps) }
+
+// How high a dabber is, from 0.0 while it touches the roller to 1.0 at the top of its stroke.
+pub fn Dabbers.lift(self, dabber: Size) -> F32 {
+  if @working_pot(dabber) is none { return 1 }
+  progress = F32(max(@phase(dabber) - touching_steps + 1, 0)) / (cycle_steps - touching_steps + 1)
+  4 * progress * (1 - progress)
+}
+
+// The duct roller drives the dabbers, so they stop when it does.
+pub fn Dabbers.step(edit self, edit press: Press) {
+  if not press.train.is_turning(duct) { return }
+  @steps += 1
+  row = press.row_at(duct, seat)
+  for dabber in 0..count {
+    if @working_pot(dabber) is some(pot) and @phase(dabber) < touching_steps {
+      for lane in dabber * stripe_lanes..(dabber + 1) * stripe_lanes {
+        top_up(edit press, Spot { roller: duct, row, lane }, pot, @flow * pots.full_color)
+      }
+    }
+  }
+}
+
+// Brings a cell up to this thickness and no further, so that the press can never flood.
+pub fn top_up(edit press: Press, spot: Spot, pot: Pot, thickness: Units) {
+  lacking = thickness - press.cell(spot).ink.thickness()
+  if lacking > 0 { press.dab(spot, pot.measure(lacking)) }
+}

@@ -1,0 +1,33 @@
+// A printed sheet, and how well it came out.
+import ./surface { Surface }
+
+// `evenness` is a percentage, and is none if the sheet came out blank.
+pub data Sheet { number: Int, paper: Frozen<Surface>, evenness: Int? }
+
+pub fn Sheet.judged(number: Int, take paper: Surface, plate: Surface) -> Sheet {
+  var films = List<i32>()
+  for row, cells in plate.rows {
+    for lane, cell in cells {
+      if cell.is_raised { films.push(paper.rows[row][lane].ink.thickness()) }
+    }
+  }
+
+  Sheet { number, evenness: evenness(films), paper: Frozen.of(paper) }
+}
+
+// This is 100 if every film is equally thick. It loses two points for each percent by which a film
+// is typically off the average.
+fn evenness(films: [i32]) -> Int? {
+  total = films.sum(film => film)
+  if total == 0 { return none }
+  average = F64(total) / F64(films.size)
+  var deviation = 0.0
+  for film in films { deviation += (F64(film) - average).abs() }
+  (100.0 - 200.0 * deviation / F64(total)).round().to_int_clamped(0, 100)
+}
+
+expect evenness([500, 500, 500]) == 100
+expect evenness([90, 110]) == 80
+expect evenness([0, 0, 0, 800]) == 0
+expect evenness([0, 0]) is none
+expect evenness([]) is none

@@ -1,0 +1,72 @@
+// The print shop: a press, the dabbers that feed it, and the jobs that take more than one cell.
+import ./dabbers { Dabbers }
+import ./designs { Design }
+import ./pots
+import ./press { Press, Spot }
+import ./rigs { Rig }
+import ./sheet { Sheet }
+import ./stamp
+import ./surface { lanes }
+import ./train { duct, plate, plate_rows }
+
+pub data Shop { press: Press, dabbers: Dabbers = Dabbers {}, printed: Int = 0 }
+
+pub fn Shop.new(rig: Rig, design: Design) -> Shop {
+  var shop = Shop { press: Press() }
+  stamp.cut_away_all(edit shop.press)
+  shop.load_design(design)
+  shop.load_rig(rig)
+  shop
+}
+
+// Turns the press by one row, and returns the sheet if that finished one.
+pub fn Shop.step(edit self) -> Sheet? {
+  is_last_row = @press.printing_row() == plate_rows - 1
+  @dabbers.step(edit @press)
+  @press.step()
+  if not is_last_row { return none }
+  @printed += 1
+  Sheet.judged(@printed, @press.deliver(), @press.surfaces[plate])
+}
+
+pub fn Shop.print_sheet(edit self) -> Sheet {
+  loop {
+    if @step() is some(sheet) { return sheet }
+  }
+}
+
+pub fn Shop.load_design(edit self, design: Design) {
+  stamp.carve(edit @press, at => design.is_raised(at))
+}
+
+// The old rollers come out last first, since the others are numbered by their places in the train.
+pub fn Shop.load_rig(edit self, rig: Rig) {
+  {
+    for roller in reverse duct + 1..@press.surfaces.size { @press.remove_roller(roller) }
+    for mount in rig.mounts() { @press.add_roller(mount) }
+  } catch refusal {
+    panic("any part of a train that runs will run too, but this was {refusal.name}")
+  }
+
+  for roller in duct..@press.surfaces.size { @ink_up(roller) }
+}
+
+// Ink would take many sheets to come down a clean train, so new rollers get the dabbers' stripes.
+fn Shop.ink_up(edit self, roller: Size) {
+  thickness = @dabbers.flow * pots.full_color / 2
+  for lane in 0..lanes {
+    pot = @dabbers.working_pot(lane / dabbers.stripe_lanes) else continue
+    for row in 0..@press.surfaces[roller].rows.size {
+      dabbers.top_up(edit @press, Spot { roller, row, lane }, pot, thickness)
+    }
+  }
+}
+
+// Wipes every roller and the plate.
+pub fn Shop.wash_up(edit self) {
+  for roller in 0..@press.surfaces.size {
+    for row in 0..@press.surfaces[roller].rows.size {
+      for lane in 0..lanes { @press.wipe(Spot { roller, row, lane }) }
+    }
+  }
+}

@@ -1,0 +1,68 @@
+import ./ink { Ink, Tally }
+
+fn Shop.sheet_number(edit self, number: Int) -> Sheet {
+  while @printed < number - 1 { _ = @print_sheet() }
+  @print_sheet()
+}
+
+// The ink that a sheet got in one lane, on a row that runs through two stamps.
+fn printed_in(sheet: Sheet, lane: Int) -> Ink { sheet.paper.rows[100][lane].ink }
+
+test "a sheet takes one turn of the plate" {
+  var shop = Shop(:haunted, :solid)
+  for _ in 0..plate_rows - 1 { expect shop.step() is none }
+  expect shop.step()?.number == 1
+}
+
+test "stripes stay pure until a roller slides" {
+  // Lane 119 is the last of the orange stripe, and lane 120 is the first of the gold one.
+  var still = Shop(:stripes, :solid), sliding = Shop(:haunted, :solid)
+  (pure, blended) = (still.sheet_number(4), sliding.sheet_number(4))
+  expect printed_in(pure, 119).magenta > 0 and printed_in(pure, 120).magenta == 0
+  expect printed_in(blended, 120).magenta > printed_in(blended, 126).magenta > 0
+}
+
+test "three rollers on the plate print a more even sheet than one" {
+  var one = Shop(:haunted, :boat), three = Shop(:grand, :boat)
+  expect (three.sheet_number(8).evenness else 0) >= (one.sheet_number(8).evenness else 100) + 4
+}
+
+test "with the dabbers shut off, no ink is added and the sheets fade" {
+  var shop = Shop(:haunted, :solid)
+  shop.dabbers.flow = 0
+  dabbed = shop.press.dabbed
+  (early, late) = (shop.sheet_number(2), shop.sheet_number(12))
+  expect shop.press.dabbed == dabbed
+  expect printed_in(late, 40).thickness() * 2 < printed_in(early, 40).thickness()
+}
+
+test "the dabbers stop with the duct roller, so a bare press prints blank sheets" {
+  var shop = Shop(:bare, :boat)
+  dabbed = shop.press.dabbed
+  expect shop.sheet_number(2).evenness is none
+  expect shop.press.dabbed == dabbed
+}
+
+test "the dabbers never flood a press whose plate takes no ink" {
+  var shop = Shop(:haunted, :blank)
+  _ = shop.sheet_number(10)
+
+  // The dabbers stop at 8,000, and odd units can take a cell a little past that.
+  expect shop.press.surfaces[duct].rows.all(row => row.all(cell => cell.ink.thickness() <= 8100))
+}
+
+test "washing up puts all the ink that wasn't printed on the rag" {
+  var shop = Shop(:classic, :fish)
+  _ = shop.sheet_number(2)
+  shop.wash_up()
+  stock = shop.press.take_stock()
+  expect (stock.rollers, stock.plate) == (Tally {}, Tally {})
+  expect stock.rag.total() == stock.dabbed.total() - stock.sheets.total()
+}
+
+test "any rig can take the place of any other" {
+  var shop = Shop(each(Rig.all), :blank)
+  rig = each(Rig.all)
+  shop.load_rig(rig)
+  expect shop.press.train.mounts[duct + 1..] == rig.mounts()
+}
