@@ -1,0 +1,57 @@
+// What all the shaders share: how ink looks, how it gets to the GPU, and how a shape is filled.
+import gpu
+import graphics { Frame, RenderPass, Sampler, Texture }
+import shading { Rgb, Rgba, Vec3, exp, rgb, rgba, saturate, transparent, vec3 }
+import ../ink { Ink }
+import ../pots { full_color }
+import ../surface { Surface, lanes }
+
+pub const brass = rgb(0.62, 0.38, 0.11)
+pub const steel = rgb(0.42, 0.47, 0.5)
+pub const iron = rgb(0.016, 0.02, 0.024)
+pub const highlight = rgb(1, 0.86, 0.5)
+
+// How much of a pixel a shape covers, given how far the pixel is outside it and how large it is.
+pub fn cover(outside: F32, pixel_size: F32) -> F32 { saturate(0.5 - outside / pixel_size) }
+
+// An amount of each pigment, in full colors.
+pub fn amounts(ink: Ink) -> Vec3 {
+  vec3(F32(ink.cyan), F32(ink.magenta), F32(ink.yellow)) / full_color
+}
+
+pub fn thickness(film: Vec3) -> F32 { film.x + film.y + film.z }
+
+// The light that gets through a film. Each pigment soaks up its own part of the spectrum, which is
+// why cyan and yellow make green.
+pub fn tint(film: Vec3) -> Rgb {
+  absorbed =
+    rgb(4.6, 1.15, 0.4) * film.x + rgb(0.2, 3.4, 1.45) * film.y + rgb(0.02, 0.42, 4.6) * film.z
+  absorbed.map(amount => exp(-amount))
+}
+
+// A roller carries several times as much as a sheet, and would look nearly black by `tint`. This
+// keeps a thick film's color, and still shows where a thin one has been robbed.
+pub fn wet_tint(film: Vec3) -> Rgb {
+  depth = max(thickness(film), 0.0)
+  tint(film * (1.35 * depth.pow(1.6) / (depth.pow(2.6) + 11)))
+}
+
+// A texture of a roller's skin, with a column for each lane. Its colors are the amounts of the
+// pigments, and its alpha says which cells are raised.
+pub fn skin_texture(edit frame: Frame, surface: Surface) -> Texture {
+  frame.render_to_texture(
+    lanes,
+    surface.rows.size,
+    transparent,
+    (edit pass) => draw_cells(edit pass, surface),
+    sampler: Sampler { mipmaps: false },
+  )
+}
+
+fn draw_cells(edit pass: RenderPass, surface: Surface) {
+  rows = gpu.Buffer.of(surface.rows)
+  pass.fill_with_alpha(:replace, pixel => {
+    cell = rows.items()[pixel.row()][pixel.column()]
+    Rgb.of(amounts(cell.ink)).with_alpha(if cell.is_raised { 1 } else { 0 })
+  })
+}

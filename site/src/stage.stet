@@ -1,0 +1,31 @@
+// Where things are in the picture, which is measured in cells of a roller's skin.
+//
+// The press is a flat drawing, as in an old patent. Each roller is a true circle seen end on, with
+// its length swept up and to the right so that its lanes show.
+import math { tau }
+import shading { Camera2d, Vec2, vec2 }
+import ./surface { lanes }
+import ./train
+
+// One lane further back is this far across the picture.
+pub const lane_step = vec2(0.6, -0.36)
+pub const depth = lane_step * F32(lanes)
+
+pub const full_turn = F32(tau)
+pub const units_per_cell = full_turn * train.radius_per_row
+pub const plate_axle = vec2(150, 218)
+pub const paper_y = plate_axle.y + train.plate_rows / full_turn
+
+// These convert between the picture and the train's own units.
+pub fn from_train(place: Vec2) -> Vec2 { plate_axle + place / units_per_cell }
+pub fn to_train(at: Vec2) -> Vec2 { (at - plate_axle) * units_per_cell }
+
+// The part of the picture that has to be in view.
+const bounds = Camera2d { top_left: vec2(0, 0), size: vec2(480, 268) }
+
+// The smallest view of this shape that holds the whole stage. It's the wall that grows to fill a
+// tall window, so the bench stays near the bottom.
+pub fn camera(aspect: F32) -> Camera2d {
+  size = bounds.size.max(vec2(bounds.size.y * aspect, bounds.size.x / aspect))
+  Camera2d { top_left: bounds.top_left - (size - bounds.size) * vec2(0.5, 0.6), size }
+}
