@@ -2,7 +2,7 @@
 import browser
 import gpu
 import graphics
-import ./draw/picture
+import ./draw/picture { Painter }
 import ./world { World }
 
 var screen: HTMLCanvasElement? = none
@@ -24,7 +24,7 @@ task find_gpu {
 task play {
   run while @screen is some(canvas)
 
-  var world = World()
+  var world = World(), painter: Painter? = none
   var last_frame = await Window.next_frame()
   loop {
     now = await Window.next_frame()
@@ -32,11 +32,18 @@ task play {
     // A hidden tab gets no frames, so the gap is limited.
     seconds = F32(min(now - last_frame, 250.0) / 1000.0)
     last_frame = now
-    if @has_gpu != true { continue }
+
+    // The painter's textures go with the GPU, but the ink is safe in the world.
+    if @has_gpu != true {
+      painter = none
+      continue
+    }
+
+    if painter is none { painter = Painter() }
     graphics.resize_to_display(canvas)
     world.resize(F32(max(canvas.width, 1)) / F32(max(canvas.height, 1)))
     world.advance(seconds)
-    picture.draw(world, canvas)
+    if edit painter is some(working) { working.draw(world, canvas) }
   }
 }
 

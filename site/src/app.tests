@@ -1,4 +1,4 @@
-import shading { Vec2, vec2 }
+import shading { Quad, Vec2, vec2 }
 import test_tabs { BrowserTab, TestColor, css, open_blank_tab, open_tab, wait }
 import ./stage
 
@@ -35,6 +35,7 @@ fn is_pink(color: TestColor) -> Bool {
 }
 
 fn is_gold(color: TestColor) -> Bool { color.r > 170 and color.g > 120 and color.r > color.b + 90 }
+fn is_paper(color: TestColor) -> Bool { min(color.r, min(color.g, color.b)) > 195 }
 fn is_dark(color: TestColor) -> Bool { max(color.r, max(color.g, color.b)) < 90 }
 
 // A lane of the duct roller, on the side that faces the viewer.
@@ -46,6 +47,29 @@ test "the rollers carry a rainbow, from blue at the front to gold at the back" {
   expect is_pink(color_at(tab, on_duct(84)))
   expect is_gold(color_at(tab, on_duct(134)))
   expect is_dark(color_at(tab, on_duct(170)))
+}
+
+// A place on the sheet that fills this quad, given in cells from the middle of one of its stamps.
+fn on_stamp(sheet: Quad, column: F32, row: F32, at: Vec2) -> Vec2 {
+  cell = vec2((column - 1) * 56, (row - 0.5) * 66) + at
+  sheet.center + sheet.across * (cell.x / 96) + sheet.down * (cell.y / 72)
+}
+
+// Two places on the sailboat stamp.
+const sail = vec2(-1, 0)
+const sky = vec2(18, -2)
+
+test "a printed sheet rides out on the belt, with its sails left white" {
+  tab = open_press()
+  leaving = stage.on_belt(194)
+  expect is_blue(color_at(tab, on_stamp(leaving, 1, 1, sky)))
+  expect is_paper(color_at(tab, on_stamp(leaving, 1, 1, sail)))
+}
+
+test "each dabber shows its ink" {
+  tab = open_press()
+  expect is_gold(color_at(tab, stage.dabber_foot(5) - vec2(0, 19.5)))
+  expect is_blue(color_at(tab, stage.dabber_foot(0) - vec2(0, 16.2)))
 }
 
 test "a browser with no GPU is told so" {

@@ -36,22 +36,39 @@ pub fn wet_tint(film: Vec3) -> Rgb {
   tint(film * (1.35 * depth.pow(1.6) / (depth.pow(2.6) + 11)))
 }
 
-// A texture of a roller's skin, with a column for each lane. Its colors are the amounts of the
-// pigments, and its alpha says which cells are raised.
-pub fn skin_texture(edit frame: Frame, surface: Surface) -> Texture {
+// ## Surfaces as textures
+// Each has a column for each lane. Its colors are the amounts of the pigments, and its alpha marks
+// the cells that make up the image. Those are the raised ones of a roller, and a sheet's inked
+// ones.
+
+const sampler = Sampler { mipmaps: false }
+
+// This one lasts only for the frame, which suits a surface that's still changing.
+pub fn passing_texture(edit frame: Frame, surface: Surface, is_paper: Bool = false) -> Texture {
   frame.render_to_texture(
     lanes,
     surface.rows.size,
     transparent,
-    (edit pass) => draw_cells(edit pass, surface),
-    sampler: Sampler { mipmaps: false },
+    (edit pass) => draw_cells(edit pass, surface, is_paper),
+    sampler: sampler,
   )
 }
 
-fn draw_cells(edit pass: RenderPass, surface: Surface) {
+pub fn finished_texture(paper: Surface) -> Texture {
+  graphics.create_texture_by_drawing(
+    lanes,
+    paper.rows.size,
+    transparent,
+    (edit pass) => draw_cells(edit pass, paper, true),
+    sampler: sampler,
+  )
+}
+
+fn draw_cells(edit pass: RenderPass, surface: Surface, is_paper: Bool) {
   rows = gpu.Buffer.of(surface.rows)
   pass.fill_with_alpha(:replace, pixel => {
     cell = rows.items()[pixel.row()][pixel.column()]
-    Rgb.of(amounts(cell.ink)).with_alpha(if cell.is_raised { 1 } else { 0 })
+    is_marked = if is_paper { cell.ink.thickness() > 0 } else { cell.is_raised }
+    Rgb.of(amounts(cell.ink)).with_alpha(if is_marked { 1 } else { 0 })
   })
 }

@@ -1,21 +1,67 @@
 // Draws the whole world, from back to front.
 import browser
-import graphics { Frame }
+import graphics { Frame, RenderPass, Texture }
 import shading { black }
+import ../stage
+import ../surface { Surface }
+import ../train { plate_rows }
 import ../world { World }
+import ./fittings
 import ./paint
+import ./paper
+import ./rods
 import ./rollers
 import ./room
 
-pub fn draw(world: World, canvas: HTMLCanvasElement) {
+// A finished sheet never changes, so its texture is kept, by its number, while it's in sight.
+pub type Painter { blank: Texture, finished: Map<Int, Texture> = Map() }
+
+pub fn Painter.new() -> Painter { Painter { blank: paint.finished_texture(Surface.clean(1)) } }
+
+pub fn Painter.draw(edit self, world: World, canvas: HTMLCanvasElement) {
+  @keep_textures_of(world)
   var frame = Frame.new(canvas)
   pixel_size = world.camera.size.y / F32(frame.height)
-  skins = world.shop.press.surfaces.map(surface => paint.skin_texture(edit frame, surface))
+  skins = world.shop.press.surfaces.map(surface => paint.passing_texture(edit frame, surface))
+  printing = paint.passing_texture(edit frame, world.shop.press.sheet, is_paper: true)
   frame.render_to_screen(black, (edit pass) => {
     pass.camera = world.camera
     room.draw(edit pass, world.travel(), pixel_size)
-    for barrel in world.barrels() {
-      rollers.draw(edit pass, barrel, skins[barrel.roller], pixel_size)
-    }
+    @draw_belt(edit pass, world, printing)
+    draw_press(edit pass, world, skins, pixel_size)
   })
+}
+
+fn Painter.keep_textures_of(edit self, world: World) {
+  sheets = world.sheets_in_sight()
+  @finished.retain((number, _) => sheets.any(sheet => sheet.number == number))
+  for sheet in sheets {
+    if not @finished.has(sheet.number) {
+      @finished[sheet.number] = paint.finished_texture(sheet.paper)
+    }
+  }
+}
+
+fn Painter.texture_of(self, number: Int) -> Texture {
+  @finished.get(number) else panic("every sheet in sight has a texture")
+}
+
+fn Painter.draw_belt(self, edit pass: RenderPass, world: World, printing: Texture) {
+  travel = world.travel()
+  for waiting in 1..=2 {
+    paper.draw(edit pass, stage.on_belt(travel - F32(waiting * plate_rows)), @blank)
+  }
+
+  paper.draw(edit pass, stage.on_belt(travel), printing)
+  if world.leaving is some(sheet) {
+    paper.draw(edit pass, stage.on_belt(travel + plate_rows), @texture_of(sheet.number))
+  }
+}
+
+fn draw_press(edit pass: RenderPass, world: World, skins: [Texture], pixel_size: F32) {
+  for barrel in world.barrels() {
+    rollers.draw(edit pass, barrel, skins[barrel.roller], pixel_size)
+  }
+
+  rods.draw(edit pass, fittings.dabber_rods(world.shop.dabbers), pixel_size)
 }
