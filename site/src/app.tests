@@ -1,5 +1,6 @@
 import shading { Quad, Vec2, vec2 }
 import test_tabs { BrowserTab, TestColor, css, open_blank_tab, open_tab, wait }
+import ./layout { Layout }
 import ./stage
 
 with test_tabs
@@ -18,8 +19,7 @@ fn open_press() -> BrowserTab {
 // Where a place on the stage is on the canvas.
 fn on_canvas(tab: BrowserTab, at: Vec2) -> (F64, F64) {
   box = tab.bounding_box(canvas)
-  camera = stage.camera(F32(box.width / box.height))
-  fraction = (at - camera.top_left) / camera.size
+  fraction = Layout(F32(box.width / box.height)).to_picture(at)
   (F64(fraction.x) * box.width, F64(fraction.y) * box.height)
 }
 
@@ -46,7 +46,7 @@ test "the rollers carry a rainbow, from blue at the front to gold at the back" {
   expect is_blue(color_at(tab, on_duct(12)))
   expect is_pink(color_at(tab, on_duct(84)))
   expect is_gold(color_at(tab, on_duct(134)))
-  expect is_dark(color_at(tab, on_duct(170)))
+  expect is_dark(color_at(tab, on_duct(158)))
 }
 
 // A place on the sheet that fills this quad, given in cells from the middle of one of its stamps.
@@ -61,15 +61,52 @@ const sky = vec2(18, -2)
 
 test "a printed sheet rides out on the belt, with its sails left white" {
   tab = open_press()
-  leaving = stage.on_belt(194)
-  expect is_blue(color_at(tab, on_stamp(leaving, 1, 1, sky)))
-  expect is_paper(color_at(tab, on_stamp(leaving, 1, 1, sail)))
+  expect shows_boats(tab, stage.on_belt(194))
+}
+
+// Lets the press run for a while. Drawing in software is slow, so only the last frames are drawn.
+fn run_for(tab: BrowserTab, time: Duration) {
+  tab.set_gpu_drawing(false)
+  tab.set_frame_rate(5)
+  wait(time)
+  tab.set_frame_rate(60)
+  tab.set_gpu_drawing(true)
+  wait(50ms)
+}
+
+const room = Layout(1.6)
+
+fn shows_boats(tab: BrowserTab, sheet: Quad) -> Bool {
+  is_blue(color_at(tab, on_stamp(sheet, 1, 1, sky)))
+    and is_paper(color_at(tab, on_stamp(sheet, 1, 1, sail)))
+}
+
+test "sheets gather on the drying lines" {
+  tab = open_press()
+  expect shows_boats(tab, room.place(0)) and shows_boats(tab, room.kept_place())
+  expect shows_boats(tab, room.place(4))
+  expect is_dark(color_at(tab, room.place(6).center))
+  run_for(tab, 6s)
+  expect shows_boats(tab, room.place(6))
+}
+
+test "the sheets are still there after the GPU has been lost" {
+  set_time_limit(120s)
+  tab = open_press()
+  tab.lose_gpu(missing_for: 1s)
+  run_for(tab, 2.6s)
+  expect shows_boats(tab, room.place(4))
+}
+
+// The colors up the line along which a dabber's knob bobs.
+fn around_knob(tab: BrowserTab, dabber: Int) -> List<TestColor> {
+  List.filled_by(3, k => color_at(tab, stage.dabber_foot(dabber) - vec2(0, F32(16 + k * 3))))
 }
 
 test "each dabber shows its ink" {
   tab = open_press()
-  expect is_gold(color_at(tab, stage.dabber_foot(5) - vec2(0, 19.5)))
-  expect is_blue(color_at(tab, stage.dabber_foot(0) - vec2(0, 16.2)))
+  expect around_knob(tab, 0).any(is_blue) and not around_knob(tab, 0).any(is_gold)
+  expect around_knob(tab, 3).any(is_pink)
 }
 
 test "a browser with no GPU is told so" {

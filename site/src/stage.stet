@@ -3,7 +3,7 @@
 // The press is a flat drawing, as in an old patent. Each roller is a true circle seen end on, with
 // its length swept up and to the right so that its lanes show.
 import math { tau }
-import shading { Camera2d, Quad, Vec2, vec2 }
+import shading { Quad, Vec2, vec2 }
 import ./dabbers
 import ./fitting
 import ./surface { lanes }
@@ -36,14 +36,4 @@ pub fn on_belt(travel: F32) -> Quad {
     across: vec2(half_length, 0),
     down: depth / -2,
   }
-}
-
-// The part of the picture that has to be in view.
-const bounds = Camera2d { top_left: vec2(0, 0), size: vec2(480, 268) }
-
-// The smallest view of this shape that holds the whole stage. It's the wall that grows to fill a
-// tall window, so the bench stays near the bottom.
-pub fn camera(aspect: F32) -> Camera2d {
-  size = bounds.size.max(vec2(bounds.size.y * aspect, bounds.size.x / aspect))
-  Camera2d { top_left: bounds.top_left - (size - bounds.size) * vec2(0.5, 0.6), size }
 }

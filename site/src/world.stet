@@ -1,37 +1,52 @@
 // The shop as it runs in real time. Nothing here needs a GPU, so it outlasts the loss of one.
-import shading { Camera2d }
 import ./barrel { Barrel }
+import ./gallery { Gallery }
+import ./layout { Layout }
 import ./sheet { Sheet }
 import ./shop { Shop }
 import ./stage
+import ./train { plate_rows }
 
 // At this pace a sheet takes four seconds.
 const rows_per_second = 48
 
-// `fraction` is how far the press is on its way to its next step. `leaving` is a finished sheet
-// that's still on the belt.
+// A finished sheet rides this far on the belt before it's lifted off.
+const lift_off_row = 44
+
+// `leaving` is a finished sheet that's still on the belt. `fraction` is how far the press is on its
+// way to its next step.
 pub data World {
   shop: Shop,
+  gallery: Gallery = Gallery(),
+  layout: Layout = Layout(2),
   leaving: Sheet? = none,
-  camera: Camera2d = stage.camera(2),
   fraction: F32 = 0,
 }
 
 // The press has already been running for a while, so there's something to see at once.
 pub fn World.new() -> World {
   var world = World { shop: Shop(:classic, :boat) }
-  for _ in 0..5 { world.leaving = world.shop.print_sheet() }
+  for _ in 0..7 * plate_rows { world.step() }
+  world.gallery.advance(1)
   world
 }
 
 // `aspect` is the picture's width over its height.
-pub fn World.resize(edit self, aspect: F32) { @camera = stage.camera(aspect) }
+pub fn World.resize(edit self, aspect: F32) { @layout = Layout(aspect) }
 
 pub fn World.advance(edit self, seconds: F32) {
+  @gallery.advance(seconds)
   @fraction += seconds * rows_per_second
   while @fraction >= 1 {
     @fraction -= 1
-    if @shop.step() is some(sheet) { @leaving = sheet }
+    @step()
+  }
+}
+
+fn World.step(edit self) {
+  if @shop.step() is some(sheet) { @leaving = sheet }
+  if @shop.press.printing_row() == lift_off_row and @leaving.take() is some(sheet) {
+    @gallery.hang(sheet, stage.on_belt(plate_rows + lift_off_row), @layout)
   }
 }
 
@@ -41,5 +56,7 @@ pub fn World.travel(self) -> F32 { F32(@shop.press.printing_row()) + @fraction }
 pub fn World.barrels(self) -> List<Barrel> { barrel.barrels(@shop.press, @fraction) }
 
 pub fn World.sheets_in_sight(self) -> List<Sheet> {
-  if @leaving is some(sheet) { [sheet] } else { [] }
+  var sheets = @gallery.on_show(@layout).map(((sheet, _)) => sheet)
+  if @leaving is some(sheet) { sheets.push(sheet) }
+  sheets
 }

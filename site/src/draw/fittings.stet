@@ -1,7 +1,8 @@
 // The small parts of the press and of the drying lines, as lists of rods.
-import shading { Rgb, Vec2, rgb, vec2 }
+import shading { Quad, Rgb, rgb, vec2 }
 import ../dabbers { Dabbers }
 import ../fitting
+import ../layout { Layout }
 import ../pots { Pot, full_color }
 import ../stage
 import ../train { duct_mount }
@@ -9,6 +10,8 @@ import ./paint { brass, steel }
 import ./rods { Rod, ball }
 
 const bare_felt = rgb(0.3, 0.28, 0.25)
+const twine = rgb(0.4, 0.3, 0.17)
+const pine = rgb(0.6, 0.38, 0.16)
 
 pub fn wet_color(pot: Pot?) -> Rgb {
   ink = (pot else return bare_felt).measure(5 * full_color)
@@ -42,4 +45,26 @@ fn rail() -> List<Rod> {
     Rod { from: near, to: axle, radius: 0.9, color: brass },
     ball(axle, 1.8, brass),
   ]
+}
+
+// The drying lines, each of which is strung between two nails.
+pub fn lines(room: Layout) -> List<Rod> {
+  per_line = layout.sheets_per_line
+  line_over(room.kept_place(), room.place(0))
+    + line_over(room.place(per_line), room.place(1))
+    + line_over(room.place(per_line + 1), room.place(layout.last_peg))
+}
+
+fn line_over(left: Quad, right: Quad) -> List<Rod> {
+  from = left.center - left.across - left.down - vec2(2, 1.6)
+  to = right.center + right.across - right.down + vec2(2, -1.6)
+  [Rod { from, to, radius: 0.3, color: twine }, ball(from, 1.1, brass), ball(to, 1.1, brass)]
+}
+
+pub fn pegs(room: Layout) -> List<Rod> {
+  places = List.filled_by(layout.last_peg + 1, age => room.place(age)) + [room.kept_place()]
+  places.map(place => {
+    top = place.center - place.down
+    Rod { from: top - vec2(0, 3.6), to: top + vec2(0, 0.4), radius: 0.95, color: pine }
+  })
 }

@@ -1,10 +1,10 @@
 // What all the shaders share: how ink looks, how it gets to the GPU, and how a shape is filled.
 import gpu
-import graphics { Frame, RenderPass, Sampler, Texture }
+import graphics { Frame, Sampler, Texture }
 import shading { Rgb, Rgba, Vec3, exp, rgb, rgba, saturate, transparent, vec3 }
 import ../ink { Ink }
 import ../pots { full_color }
-import ../surface { Surface, lanes }
+import ../surface { Cell, Surface, lanes }
 
 pub const brass = rgb(0.62, 0.38, 0.11)
 pub const steel = rgb(0.42, 0.47, 0.5)
@@ -45,30 +45,23 @@ const sampler = Sampler { mipmaps: false }
 
 // This one lasts only for the frame, which suits a surface that's still changing.
 pub fn passing_texture(edit frame: Frame, surface: Surface, is_paper: Bool = false) -> Texture {
-  frame.render_to_texture(
-    lanes,
-    surface.rows.size,
-    transparent,
-    (edit pass) => draw_cells(edit pass, surface, is_paper),
-    sampler: sampler,
-  )
+  rows = gpu.Buffer.of(surface.rows)
+  frame.render_to_texture(lanes, surface.rows.size, transparent, (edit pass) => {
+    pass.fill_with_alpha(
+      :replace,
+      pixel => texel(rows.items()[pixel.row()][pixel.column()], is_paper),
+    )
+  }, sampler: sampler)
 }
 
 pub fn finished_texture(paper: Surface) -> Texture {
-  graphics.create_texture_by_drawing(
-    lanes,
-    paper.rows.size,
-    transparent,
-    (edit pass) => draw_cells(edit pass, paper, true),
-    sampler: sampler,
-  )
+  rows = gpu.Buffer.of(paper.rows)
+  texture = graphics.create_writable_texture(lanes, paper.rows.size, sampler: sampler)
+  texture.fill((lane, row) => texel(rows.items()[row][lane], true))
+  texture
 }
 
-fn draw_cells(edit pass: RenderPass, surface: Surface, is_paper: Bool) {
-  rows = gpu.Buffer.of(surface.rows)
-  pass.fill_with_alpha(:replace, pixel => {
-    cell = rows.items()[pixel.row()][pixel.column()]
-    is_marked = if is_paper { cell.ink.thickness() > 0 } else { cell.is_raised }
-    Rgb.of(amounts(cell.ink)).with_alpha(if is_marked { 1 } else { 0 })
-  })
+fn texel(cell: Cell, is_paper: Bool) -> Rgba {
+  is_marked = if is_paper { cell.ink.thickness() > 0 } else { cell.is_raised }
+  Rgb.of(amounts(cell.ink)).with_alpha(if is_marked { 1 } else { 0 })
 }

@@ -1,7 +1,8 @@
 // Draws the whole world, from back to front.
 import browser
 import graphics { Frame, RenderPass, Texture }
-import shading { black }
+import shading { Quad, black, vec2 }
+import ../layout
 import ../stage
 import ../surface { Surface }
 import ../train { plate_rows }
@@ -21,14 +22,15 @@ pub fn Painter.new() -> Painter { Painter { blank: paint.finished_texture(Surfac
 pub fn Painter.draw(edit self, world: World, canvas: HTMLCanvasElement) {
   @keep_textures_of(world)
   var frame = Frame.new(canvas)
-  pixel_size = world.camera.size.y / F32(frame.height)
+  pixel_size = world.layout.camera.size.y / F32(frame.height)
   skins = world.shop.press.surfaces.map(surface => paint.passing_texture(edit frame, surface))
   printing = paint.passing_texture(edit frame, world.shop.press.sheet, is_paper: true)
   frame.render_to_screen(black, (edit pass) => {
-    pass.camera = world.camera
+    pass.camera = world.layout.camera
     room.draw(edit pass, world.travel(), pixel_size)
     @draw_belt(edit pass, world, printing)
     draw_press(edit pass, world, skins, pixel_size)
+    @draw_gallery(edit pass, world, pixel_size)
   })
 }
 
@@ -64,4 +66,26 @@ fn draw_press(edit pass: RenderPass, world: World, skins: [Texture], pixel_size:
   }
 
   rods.draw(edit pass, fittings.dabber_rods(world.shop.dabbers), pixel_size)
+}
+
+fn Painter.draw_gallery(self, edit pass: RenderPass, world: World, pixel_size: F32) {
+  rods.draw(edit pass, fittings.lines(world.layout), pixel_size)
+
+  // The wad thickens as it grows, though only the edges of its sheets show.
+  wad = world.layout.place(layout.last_peg)
+  for layer in reverse 1..min((world.gallery.wad_size() + 2) / 3, 9) {
+    askew = shading.direction((shading.random(layer) - 0.5) * 0.16)
+    center = wad.center + vec2(0.25, 0.3) * F32(layer)
+    paper.draw(
+      edit pass,
+      Quad { center, across: wad.across.rotate(askew), down: wad.down.rotate(askew) },
+      @blank,
+    )
+  }
+
+  for (sheet, place) in world.gallery.on_show(world.layout) {
+    paper.draw(edit pass, place, @texture_of(sheet.number))
+  }
+
+  rods.draw(edit pass, fittings.pegs(world.layout), pixel_size)
 }
