@@ -2,9 +2,40 @@
 
 @palette { color: #e0a63c; gray: warm; }
 
-html, body { height: 100%; margin: 0; overflow: hidden; }
-main { display: grid; grid-template: minmax(0, 1fr) / minmax(0, 1fr); height: 100dvh; }
+:root { --font-size: 14px; --lettering: "Iowan Old Style", Palatino, Georgia, serif; --chalk: #eadfc6; }
 
-.stage { position: relative; overflow: hidden; }
+html, body { height: 100%; margin: 0; overflow: hidden; }
+main { display: grid; grid-template: minmax(0, 1fr) auto / minmax(0, 1fr); height: 100dvh; }
+
+.stage { position: relative; overflow: hidden; container-type: size; user-select: none; }
 .stage canvas { position: absolute; inset: 0; width: 100%; height: 100%; touch-action: none; }
 .stage .alert { position: absolute; inset: 1rem 1rem auto; }
+
+/* Labels over the picture. --cell is one of the stage's units. */
+.pinned { position: absolute; pointer-events: none; color: var(--chalk); font-family: var(--lettering); }
+.pinned :is(button, input, label) { pointer-events: auto; }
+.sheet { position: absolute; inset: 0; width: 100%; height: 100%; border-radius: 2px; background: none; }
+.sheet:hover { outline: 2px solid var(--primary); outline-offset: 1px; }
+.caption {
+  position: absolute;
+  inset: calc(100% + 1.6 * var(--cell)) -20% auto;
+  margin: 0;
+  font-size: calc(4.9 * var(--cell));
+  line-height: 1.2;
+  text-align: center;
+  white-space: nowrap;
+}
+.caption.large { font-size: calc(5.6 * var(--cell)); }
+
+/* The footer has its height from the start, so that the picture doesn't jump as it's filled. */
+main > footer { display: grid; gap: 6px; min-height: 76px; padding: 8px 16px; background: #17110c; }
+.toolbar { display: flex; flex-wrap: wrap; justify-content: center; gap: 6px 20px; }
+.group { display: flex; align-items: center; gap: 6px; }
+.group input[type="range"] { width: 84px; }
+
+.ledger { display: flex; flex-wrap: wrap; justify-content: center; gap: 0 10px; margin: 0; font-size: 12px; }
+.ledger div { display: flex; gap: 6px; }
+.ledger div + div::before { content: "+"; margin-right: 4px; color: var(--muted-foreground); }
+.ledger div:nth-child(2)::before { content: "="; }
+.ledger dt { color: var(--muted-foreground); font-size: inherit; }
+.ledger dd { margin: 0; font-variant-numeric: tabular-nums; }

@@ -7,8 +7,9 @@ import ./shop { Shop }
 import ./stage
 import ./train { plate_rows }
 
-// At this pace a sheet takes four seconds.
-const rows_per_second = 48
+// At a speed of 4, a sheet takes four seconds.
+pub type Speed = Int where 1 <= it <= 16
+const rows_per_second_at_slowest = 12
 
 // A finished sheet rides this far on the belt before it's lifted off.
 const lift_off_row = 44
@@ -21,6 +22,8 @@ pub data World {
   layout: Layout = Layout(2),
   leaving: Sheet? = none,
   fraction: F32 = 0,
+  is_running: Bool = true,
+  speed: Speed = 4,
 }
 
 // The press has already been running for a while, so there's something to see at once.
@@ -36,7 +39,10 @@ pub fn World.resize(edit self, aspect: F32) { @layout = Layout(aspect) }
 
 pub fn World.advance(edit self, seconds: F32) {
   @gallery.advance(seconds)
-  @fraction += seconds * rows_per_second
+  if @is_running {
+    @fraction += seconds * F32(@speed * rows_per_second_at_slowest)
+  }
+
   while @fraction >= 1 {
     @fraction -= 1
     @step()

@@ -1,0 +1,64 @@
+// Runs the world and draws it on each frame. The world is too large to keep in a var, so the views
+// send it orders and read its status.
+import browser
+import gpu
+import graphics
+import ./draw/picture { Painter }
+import ./orders { Order }
+import ./press { Stock }
+import ./status { Status }
+import ./world { World }
+
+// A hidden tab gets no frames, so no frame is taken to be longer than this.
+const longest_frame_ms = 250.0
+const ms_between_counts = 250.0
+
+pub var has_gpu: Bool? = none
+pub var status: Status? = none
+pub var stock: Stock? = none
+var waiting: List<Order> = []
+
+pub fn send(order: Order) {
+  if @has_gpu == true { @waiting.push(order) }
+}
+
+// A browser may take its GPU away, as after a long sleep, and then have none for a while.
+task find_gpu {
+  loop {
+    @has_gpu = await gpu.start()
+    if @has_gpu == true {
+      await gpu.lost()
+      @has_gpu = none
+    }
+
+    await sleep(2s)
+  }
+}
+
+pub fn play(canvas: HTMLCanvasElement) {
+  var world = World(), painter: Painter? = none
+  var last_frame = await Window.next_frame(), next_count = 0.0
+  loop {
+    now = await Window.next_frame()
+    seconds = F32(min(now - last_frame, longest_frame_ms) / 1000.0)
+    last_frame = now
+
+    // The painter's textures go with the GPU, but the ink is safe in the world.
+    if @has_gpu != true {
+      painter = none
+      continue
+    }
+
+    graphics.resize_to_display(canvas)
+    world.resize(F32(max(canvas.width, 1)) / F32(max(canvas.height, 1)))
+    for order in replace(edit @waiting, []) { order.apply(edit world) }
+    world.advance(seconds)
+    if painter is none { painter = Painter() }
+    if edit painter is some(working) { working.draw(world, canvas) }
+
+    @status = Status.of(world)
+    if now >= next_count {
+      (@stock, next_count) = (world.shop.press.take_stock(), now + ms_between_counts)
+    }
+  }
+}

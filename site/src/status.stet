@@ -1,0 +1,46 @@
+// The little that the page's controls and labels need to know of the world.
+import shading { Quad }
+import ./layout { Layout, last_peg }
+import ./sheet { Sheet }
+import ./world { Speed, World }
+
+// Why a sheet is hanging where it is.
+pub type Reason = latest | drying | wad(size: Int) | most_even | chosen
+
+pub data Caption { number: Int, evenness: Int?, reason: Reason, place: Quad }
+
+pub data Status { layout: Layout, is_running: Bool, speed: Speed, captions: List<Caption> }
+
+pub fn Status.of(world: World) -> Status {
+  Status {
+    layout: world.layout,
+    is_running: world.is_running,
+    speed: world.speed,
+    captions: captions(world),
+  }
+}
+
+fn caption(sheet: Sheet, reason: Reason, place: Quad) -> Caption {
+  Caption { number: sheet.number, evenness: sheet.evenness, reason, place }
+}
+
+fn captions(world: World) -> List<Caption> {
+  gallery = world.gallery
+  var all = List<Caption>()
+  for age in 0..min(gallery.prints.size, last_peg + 1) {
+    reason: Reason = match age {
+      0 => :latest
+      layout.last_peg if gallery.wad_size() > 1 => :wad(gallery.wad_size())
+      else => :drying
+    }
+
+    all.push(caption(gallery.prints[age].sheet, reason, world.layout.place(age)))
+  }
+
+  if gallery.kept is some(kept) {
+    reason: Reason = if gallery.has_chosen { :chosen } else { :most_even }
+    all.push(caption(kept.sheet, reason, world.layout.kept_place()))
+  }
+
+  all
+}

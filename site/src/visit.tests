@@ -1,0 +1,91 @@
+// Helpers for the tests that open the page.
+import shading { Quad, Vec2, vec2 }
+import test_tabs { BrowserTab, TestColor, css, open_blank_tab, wait }
+import ./layout { Layout }
+import ./stage
+
+const canvas = css("canvas")
+
+// Where things are in any wide window.
+pub const room = Layout(2)
+
+// Drawing in software is slow, so nothing is drawn until a test calls `look`.
+pub fn open_press(width: Int = 960, height: Int = 560) -> BrowserTab {
+  tab = open_blank_tab()
+  tab.add_gpu()
+  tab.set_gpu_drawing(false)
+  tab.resize(width, height)
+  tab.visit("/")
+  wait(50ms)
+  tab
+}
+
+// Draws the picture, for `color_at` to read.
+pub fn look(tab: BrowserTab) {
+  tab.set_gpu_drawing(true)
+  wait(34ms)
+  tab.set_gpu_drawing(false)
+}
+
+pub fn run_for(tab: BrowserTab, time: Duration) {
+  tab.set_frame_rate(5)
+  wait(time)
+  tab.set_frame_rate(60)
+  wait(250ms)
+}
+
+// Where a place on the stage is on the canvas.
+fn on_canvas(tab: BrowserTab, at: Vec2) -> (F64, F64) {
+  box = tab.bounding_box(canvas)
+  fraction = Layout(F32(box.width / box.height)).to_picture(at)
+  (F64(fraction.x) * box.width, F64(fraction.y) * box.height)
+}
+
+pub fn color_at(tab: BrowserTab, at: Vec2) -> TestColor {
+  (x, y) = on_canvas(tab, at)
+  tab.color_at(canvas, x, y)
+}
+
+pub fn is_blue(color: TestColor) -> Bool { color.b > 110 and color.b > color.r + 60 }
+
+pub fn is_pink(color: TestColor) -> Bool {
+  color.r > 140 and color.r > color.g + 80 and color.b > color.g
+}
+
+pub fn is_gold(color: TestColor) -> Bool {
+  color.r > 170 and color.g > 120 and color.r > color.b + 90
+}
+
+pub fn is_paper(color: TestColor) -> Bool { min(color.r, min(color.g, color.b)) > 195 }
+pub fn is_dark(color: TestColor) -> Bool { max(color.r, max(color.g, color.b)) < 90 }
+
+// A lane of the duct roller, on the side that faces the viewer.
+pub fn on_duct(lane: F32) -> Vec2 { vec2(136, 86.5) + stage.lane_step * lane }
+
+// A place on the sheet that fills this quad, given in cells from the middle of one of its stamps.
+pub fn on_stamp(sheet: Quad, column: F32, row: F32, at: Vec2) -> Vec2 {
+  cell = vec2((column - 1) * 56, (row - 0.5) * 66) + at
+  sheet.center + sheet.across * (cell.x / 96) + sheet.down * (cell.y / 72)
+}
+
+// Two places on the sailboat stamp.
+pub const sail = vec2(-1, 0)
+pub const sky = vec2(18, -2)
+
+pub fn shows_boats(tab: BrowserTab, sheet: Quad) -> Bool {
+  is_blue(color_at(tab, on_stamp(sheet, 1, 1, sky)))
+    and is_paper(color_at(tab, on_stamp(sheet, 1, 1, sail)))
+}
+
+pub fn large_captions(tab: BrowserTab) -> List<Text> { tab.texts(css(".caption.large")) }
+
+pub data Figures { dabbed: Int, rollers: Int, plate: Int, sheets: Int, rag: Int }
+
+// Reads the ledger, and checks that it adds up.
+pub fn ledger(tab: BrowserTab) -> Figures {
+  expect tab.texts(css(".ledger dt")) == ["Dabbed on", "Rollers", "Plate", "Sheets", "Rag"]
+  numbers = tab.texts(css(".ledger dd")).filter_map(text => text.replace(",", "").to_int())
+  [dabbed, rollers, plate, sheets, rag] = numbers[..] else panic("the ledger has five numbers")
+  expect dabbed == rollers + plate + sheets + rag
+  Figures { dabbed, rollers, plate, sheets, rag }
+}
