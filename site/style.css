@@ -26,12 +26,24 @@ main { display: grid; grid-template: minmax(0, 1fr) auto / minmax(0, 1fr); heigh
   white-space: nowrap;
 }
 .caption.large { font-size: calc(5.6 * var(--cell)); }
+.hint {
+  position: absolute;
+  inset: auto 8px 3px;
+  margin: 0;
+  color: var(--chalk);
+  font: italic 15px/1.3 var(--lettering);
+  text-align: center;
+  text-shadow: 0 1px 3px black;
+  pointer-events: none;
+}
 
 /* The footer has its height from the start, so that the picture doesn't jump as it's filled. */
 main > footer { display: grid; gap: 6px; min-height: 76px; padding: 8px 16px; background: #17110c; }
 .toolbar { display: flex; flex-wrap: wrap; justify-content: center; gap: 6px 20px; }
 .group { display: flex; align-items: center; gap: 6px; }
 .group input[type="range"] { width: 84px; }
+.pot { display: grid; place-items: center; width: 24px; height: 24px; border-radius: 50%; background-color: #57504a; }
+.pot[aria-pressed="true"] { box-shadow: 0 0 0 2px #17110c, 0 0 0 4px var(--chalk); }
 
 .ledger { display: flex; flex-wrap: wrap; justify-content: center; gap: 0 10px; margin: 0; font-size: 12px; }
 .ledger div { display: flex; gap: 6px; }

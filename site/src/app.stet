@@ -1,20 +1,19 @@
 // The page: a picture of the shop, with labels over it and controls below it.
-import browser
 import widgets/tooltips
 import ./engine
 import ./views/captions { Captions }
 import ./views/ledger { Ledger }
+import ./views/picture { Picture }
 import ./views/toolbar { Toolbar }
 
 view Page() {
   <main class="dark">
     <div class="stage">
-      <canvas
-        role="img"
-        aria-label="A train of inked rollers prints sheets of stamps."
-        on.mount={await engine.play(element)}
-      ></canvas>
-      if engine.status is some(status) { <Captions status={status}/> }
+      <Picture/>
+      if engine.status is some(status) {
+        <Captions status={status}/>
+        <p class="hint">{status.hint}</p>
+      }
       if engine.has_gpu == false { <p class="alert">"This page needs WebGPU."</p> }
     </div>
     <footer>

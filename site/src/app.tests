@@ -2,8 +2,8 @@ import shading { vec2 }
 import test_tabs { BrowserTab, TestColor, css, open_tab, wait }
 import ./stage
 import ./visit {
-  color_at, is_blue, is_dark, is_gold, is_paper, is_pink, large_captions, ledger, look, on_duct,
-  on_stamp, open_press, room, run_for, shows_boats, sky,
+  color_at, drag, is_blue, is_dark, is_gold, is_paper, is_pink, large_captions, ledger, look,
+  on_duct, on_stamp, open_press, room, run_for, shows_boats, sky,
 }
 
 with test_tabs
@@ -107,4 +107,53 @@ test "the press can be stopped, and hurried" {
   tab.click("Run the press")
   run_for(tab, 2.6s)
   expect large_captions(tab)[0].starts_with("Latest: no. 9,")
+}
+
+test "a dab lands under the pointer, and nowhere else" {
+  set_time_limit(120s)
+  tab = open_press()
+  tab.click("Stop the press")
+  tab.click("Rose")
+  drag(tab, [on_duct(132)])
+  expect tab.texts(css(".hint")) == ["Press to dab on rose ink, or hold still to lay a stripe."]
+  look(tab)
+  expect color_at(tab, on_duct(132)).g < 130
+  expect is_gold(color_at(tab, on_duct(142)))
+}
+
+test "the rag wipes a roller bare, and is stained by it" {
+  set_time_limit(120s)
+  tab = open_press()
+  tab.click("Stop the press")
+  run_for(tab, 200ms)
+  look(tab)
+  (before, clean_rag) = (ledger(tab), color_at(tab, room.rag))
+  expect not is_dark(clean_rag)
+  tab.click("Rag")
+  drag(tab, [on_duct(60), on_duct(110)])
+  run_for(tab, 200ms)
+  look(tab)
+  after = ledger(tab)
+  expect after.rag > 0 and after.dabbed == before.dabbed and after.sheets == before.sheets
+  expect color_at(tab, on_duct(84)).g > 150
+
+  drag(tab, [room.rag])
+  run_for(tab, 200ms)
+  look(tab)
+  expect (ledger(tab).rollers, ledger(tab).plate) == (0, 0)
+  expect color_at(tab, room.rag) != clean_rag
+}
+
+test "a dabber takes the chosen ink, and the flow can be shut off" {
+  set_time_limit(120s)
+  tab = open_press()
+  tab.click("Gold")
+  drag(tab, [stage.dabber_foot(0) - vec2(0, 12)])
+  tab.type("Ink flow", "0")
+  run_for(tab, 200ms)
+  before = ledger(tab)
+  run_for(tab, 1s)
+  look(tab)
+  expect around_knob(tab, 0).any(is_gold)
+  expect ledger(tab).dabbed == before.dabbed
 }

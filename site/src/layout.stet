@@ -9,13 +9,14 @@ const small_pitch = vec2(45.5, 48)
 
 // `lines` is the center of the top left sheet on the drying lines. `latest` and `kept` are those of
 // the two large sheets.
-pub data Layout { camera: Camera2d, lines: Vec2, latest: Vec2, kept: Vec2 }
+pub data Layout { camera: Camera2d, lines: Vec2, latest: Vec2, kept: Vec2, rag: Vec2 }
 
 const wide = Layout {
   camera: Camera2d { top_left: vec2(0, 0), size: vec2(484, 268) },
   lines: vec2(319, 27),
   latest: vec2(433, 143),
   kept: vec2(341.5, 143),
+  rag: vec2(40, 162),
 }
 
 // `aspect` is the picture's width over its height. The view grows to that shape.
@@ -31,6 +32,8 @@ pub fn Layout.new(aspect: F32) -> Layout {
 // These convert between the stage and the picture, which runs from (0, 0) to (1, 1).
 pub fn Layout.to_picture(self, at: Vec2) -> Vec2 { (at - @camera.top_left) / @camera.size }
 pub fn Layout.from_picture(self, at: Vec2) -> Vec2 { @camera.top_left + at * @camera.size }
+
+pub fn Layout.rag_half_size(self) -> Vec2 { vec2(17, 20) }
 
 fn sheet_at(center: Vec2, width: F32) -> Quad {
   Quad.rectangle(center, vec2(width, width * 0.75), 0)

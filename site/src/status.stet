@@ -1,5 +1,8 @@
 // The little that the page's controls and labels need to know of the world.
 import shading { Quad }
+import ./brush { Brush }
+import ./dabbers { Flow }
+import ./hints
 import ./layout { Layout, last_peg }
 import ./sheet { Sheet }
 import ./world { Speed, World }
@@ -9,13 +12,24 @@ pub type Reason = latest | drying | wad(size: Int) | most_even | chosen
 
 pub data Caption { number: Int, evenness: Int?, reason: Reason, place: Quad }
 
-pub data Status { layout: Layout, is_running: Bool, speed: Speed, captions: List<Caption> }
+pub data Status {
+  layout: Layout,
+  is_running: Bool,
+  speed: Speed,
+  brush: Brush,
+  flow: Flow,
+  hint: Text,
+  captions: List<Caption>,
+}
 
 pub fn Status.of(world: World) -> Status {
   Status {
     layout: world.layout,
     is_running: world.is_running,
     speed: world.speed,
+    brush: world.hand.brush,
+    flow: world.shop.dabbers.flow,
+    hint: hints.hint(world),
     captions: captions(world),
   }
 }

@@ -41,6 +41,21 @@ fn on_canvas(tab: BrowserTab, at: Vec2) -> (F64, F64) {
   (F64(fraction.x) * box.width, F64(fraction.y) * box.height)
 }
 
+pub fn point_at(tab: BrowserTab, at: Vec2) {
+  (x, y) = on_canvas(tab, at)
+  tab.point_at(canvas, x, y)
+  wait(17ms)
+}
+
+// Presses at the first place, and lets go at the last.
+pub fn drag(tab: BrowserTab, path: [Vec2]) {
+  point_at(tab, path[0])
+  tab.pointer_down()
+  for at in path { point_at(tab, at) }
+  tab.pointer_up()
+  wait(17ms)
+}
+
 pub fn color_at(tab: BrowserTab, at: Vec2) -> TestColor {
   (x, y) = on_canvas(tab, at)
   tab.color_at(canvas, x, y)

@@ -1,6 +1,7 @@
 // The shop as it runs in real time. Nothing here needs a GPU, so it outlasts the loss of one.
-import ./barrel { Barrel }
+import ./barrel
 import ./gallery { Gallery }
+import ./hand { Hand, Sight }
 import ./layout { Layout }
 import ./sheet { Sheet }
 import ./shop { Shop }
@@ -20,6 +21,7 @@ pub data World {
   shop: Shop,
   gallery: Gallery = Gallery(),
   layout: Layout = Layout(2),
+  hand: Hand = Hand {},
   leaving: Sheet? = none,
   fraction: F32 = 0,
   is_running: Bool = true,
@@ -46,6 +48,7 @@ pub fn World.advance(edit self, seconds: F32) {
   while @fraction >= 1 {
     @fraction -= 1
     @step()
+    if @hand.grip == :brushing { @hand.hold(edit @shop, @sight()) }
   }
 }
 
@@ -59,7 +62,9 @@ fn World.step(edit self) {
 // How many rows of the sheet in the press have passed under the plate.
 pub fn World.travel(self) -> F32 { F32(@shop.press.printing_row()) + @fraction }
 
-pub fn World.barrels(self) -> List<Barrel> { barrel.barrels(@shop.press, @fraction) }
+pub fn World.sight(self) -> Sight {
+  Sight { barrels: barrel.barrels(@shop.press, min(@fraction, 1.0)), layout: @layout }
+}
 
 pub fn World.sheets_in_sight(self) -> List<Sheet> {
   var sheets = @gallery.on_show(@layout).map(((sheet, _)) => sheet)

@@ -15,7 +15,7 @@ const pine = rgb(0.6, 0.38, 0.16)
 
 pub fn wet_color(pot: Pot?) -> Rgb {
   ink = (pot else return bare_felt).measure(5 * full_color)
-  paint.wet_tint(paint.amounts(ink)) * 0.85
+  paint.glaze(paint.amounts(ink), paint.on_roller) * 0.85
 }
 
 // Each dabber is a pad on a stem, which slides through a rail and ends in a knob of its color.
@@ -47,12 +47,13 @@ fn rail() -> List<Rod> {
   ]
 }
 
-// The drying lines, each of which is strung between two nails.
+// The drying lines, each of which is strung between two nails, and the nail for the rag.
 pub fn lines(room: Layout) -> List<Rod> {
   per_line = layout.sheets_per_line
   line_over(room.kept_place(), room.place(0))
     + line_over(room.place(per_line), room.place(1))
     + line_over(room.place(per_line + 1), room.place(layout.last_peg))
+    + [ball(room.rag - vec2(0, room.rag_half_size().y - 1), 1.5, brass)]
 }
 
 fn line_over(left: Quad, right: Quad) -> List<Rod> {

@@ -19,7 +19,7 @@ pub fn amounts(ink: Ink) -> Vec3 {
   vec3(F32(ink.cyan), F32(ink.magenta), F32(ink.yellow)) / full_color
 }
 
-pub fn thickness(film: Vec3) -> F32 { film.x + film.y + film.z }
+fn thickness(film: Vec3) -> F32 { film.x + film.y + film.z }
 
 // The light that gets through a film. Each pigment soaks up its own part of the spectrum, which is
 // why cyan and yellow make green.
@@ -29,12 +29,17 @@ pub fn tint(film: Vec3) -> Rgb {
   absorbed.map(amount => exp(-amount))
 }
 
-// A roller carries several times as much as a sheet, and would look nearly black by `tint`. This
-// keeps a thick film's color, and still shows where a thin one has been robbed.
-pub fn wet_tint(film: Vec3) -> Rgb {
-  depth = max(thickness(film), 0.0)
-  tint(film * (1.35 * depth.pow(1.6) / (depth.pow(2.6) + 11)))
+// The same for a film that may be any thickness. It keeps its color however thick it is, where
+// `tint` would go black, and changes fastest near the `typical` thickness, so that a ghost shows.
+pub fn glaze(film: Vec3, typical: F32) -> Rgb {
+  depth = max(thickness(film), 0.0) / typical
+  tint(film / typical * (1.35 * depth.pow(1.6) / (depth.pow(2.6) + 1)))
 }
+
+// Typical thicknesses, in full colors. The film is split at each touch on its way to the paper.
+pub const on_roller: F32 = 2.8
+pub const on_plate: F32 = 1.3
+pub const on_paper: F32 = 0.98
 
 // ## Surfaces as textures
 // Each has a column for each lane. Its colors are the amounts of the pigments, and its alpha marks

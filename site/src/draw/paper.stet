@@ -9,7 +9,7 @@ import ../stage
 import ../stamp
 import ../surface { lanes }
 import ../train { plate_rows }
-import ./paint { cover, thickness, tint }
+import ./paint { cover, glaze }
 
 const cream = rgb(0.9, 0.85, 0.73)
 const size = vec2(plate_rows, lanes)
@@ -58,11 +58,13 @@ fn printed(inks: Texture, at: Vec2, blur: F32) -> Rgb {
   ) / 4
   film = cell.xyz() / max(cell.a, 0.01)
 
-  // The paper's tooth only takes a thin film here and there, which makes a ghost stand out.
+  // The paper's tooth gives the ink a grain, which fades out where it's too fine to draw.
   tooth = 1 + (noise(at * 1.3) - 0.5) * 0.3 / (1 + blur * blur * 2)
-  strength = max(thickness(film), 0.0).pow(0.9) * tooth * 0.72
   softness = clamp(blur * 0.4, 0.15, 0.5)
-  shading.white.mix(tint(film * strength), smoothstep(0.5 - softness, 0.5 + softness, cell.a))
+  shading.white.mix(
+    glaze(film * tooth, paint.on_paper),
+    smoothstep(0.5 - softness, 0.5 + softness, cell.a),
+  )
 }
 
 // A line of holes runs along each side of each stamp.

@@ -10,6 +10,8 @@ import ../world { World }
 import ./fittings
 import ./paint
 import ./paper
+import ./rag
+import ./rings { Ring }
 import ./rods
 import ./rollers
 import ./room
@@ -28,9 +30,11 @@ pub fn Painter.draw(edit self, world: World, canvas: HTMLCanvasElement) {
   frame.render_to_screen(black, (edit pass) => {
     pass.camera = world.layout.camera
     room.draw(edit pass, world.travel(), pixel_size)
+    rag.draw(edit pass, world.layout, world.shop.press.rag, pixel_size)
     @draw_belt(edit pass, world, printing)
     draw_press(edit pass, world, skins, pixel_size)
     @draw_gallery(edit pass, world, pixel_size)
+    rings.draw(edit pass, marks(world), pixel_size)
   })
 }
 
@@ -61,7 +65,7 @@ fn Painter.draw_belt(self, edit pass: RenderPass, world: World, printing: Textur
 }
 
 fn draw_press(edit pass: RenderPass, world: World, skins: [Texture], pixel_size: F32) {
-  for barrel in world.barrels() {
+  for barrel in world.sight().barrels {
     rollers.draw(edit pass, barrel, skins[barrel.roller], pixel_size)
   }
 
@@ -88,4 +92,15 @@ fn Painter.draw_gallery(self, edit pass: RenderPass, world: World, pixel_size: F
   }
 
   rods.draw(edit pass, fittings.pegs(world.layout), pixel_size)
+}
+
+// The rings that show what the hand would do.
+fn marks(world: World) -> List<Ring> {
+  hand = world.hand
+  at = hand.at else return []
+  color = if hand.brush is :ink(pot) { fittings.wet_color(pot) * 1.6 } else { shading.white }
+  match hand.target(world.sight()) {
+    :skin(..) => [Ring { center: at, radius: hand.brush.radius() * 0.85, color }]
+    else => []
+  }
 }

@@ -8,7 +8,7 @@ import ../barrel { Barrel }
 import ../stage { full_turn, lane_step }
 import ../surface { lanes }
 import ../train { duct, plate }
-import ./paint { brass, cover, iron, steel, tint, wet_tint }
+import ./paint { brass, cover, glaze, iron, steel }
 
 const rubber = rgb(0.8, 0.76, 0.68)
 const bright_copper = rgb(0.95, 0.8, 0.64)
@@ -43,9 +43,9 @@ fn skin_color(barrel: Barrel, skin: Texture, row: F32, lane: F32) -> Rgb {
   cell = skin.sample(vec2(clamp(lane, 0.5, lanes - 0.5) / lanes, row / barrel.rows))
   film = cell.xyz() / max(cell.a, 0.01)
   face = if barrel.roller == plate {
-    bright_copper * tint(film * 0.7)
+    bright_copper * glaze(film, paint.on_plate)
   } else {
-    rubber * wet_tint(film)
+    rubber * glaze(film, paint.on_roller)
   }
 
   etched_copper.mix(face, smoothstep(0.3, 0.7, cell.a))

@@ -1,11 +1,13 @@
 // The controls along the bottom of the page.
 import icons { Icon }
 import ../engine { send }
+import ../pots { Pot }
 import ../status { Status }
 
 pub view Toolbar(status: Status) {
   <div class="toolbar">
     <Motor status={status}/>
+    <Inks status={status}/>
   </div>
 }
 
@@ -30,5 +32,49 @@ view Motor(status: Status) {
       value={status.speed}
       on.input={send(:set_speed(value))}
     />
+  </div>
+}
+
+view Inks(status: Status) {
+  <div class="group" role="group" aria-label="Inks">
+    for pot in Pot.all {
+      <button
+        class="plain pot"
+        style.background-color={pot.swatch}
+        aria-label={pot.label}
+        aria-pressed={status.brush == :ink(pot)}
+        data-tip={pot.label}
+        on.click={send(:pick_up(:ink(pot)))}
+      ></button>
+    }
+    <button
+      class="plain pot"
+      aria-label="Rag"
+      aria-pressed={status.brush == :rag}
+      data-tip="Wipe with the rag"
+      on.click={send(:pick_up(:rag))}
+    >
+      <Icon name={icons.eraser}/>
+    </button>
+  </div>
+  <div class="group">
+    <Icon name={icons.droplet}/>
+    <input
+      type="range"
+      aria-label="Ink flow"
+      data-tip="How much ink the dabbers put on"
+      min="0"
+      max="16"
+      value={status.flow}
+      on.input={send(:set_flow(value))}
+    />
+    <button
+      class="icon ghost"
+      aria-label="Wash the press"
+      data-tip="Wash the press"
+      on.click={send(:wash_up)}
+    >
+      <Icon name={icons.spray_can}/>
+    </button>
   </div>
 }

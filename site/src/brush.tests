@@ -1,0 +1,25 @@
+fn inked_spots(press: Press, roller: Size) -> List<(Int, Int)> {
+  var found = List<(Int, Int)>()
+  for row, cells in press.surfaces[roller].rows {
+    for lane, cell in cells {
+      if cell.ink.thickness() > 0 { found.push((row, lane)) }
+    }
+  }
+
+  found
+}
+
+test "a dab wraps around a roller, but not past its end" {
+  var press = Press()
+  Brush.ink(:sky).touch(edit press, train.duct, 0.5, 0.5)
+  spots = inked_spots(press, train.duct)
+  expect spots.has((71, 0)) and spots.has((6, 0)) and spots.has((0, 6))
+  expect spots.all(((row, lane)) => lane <= 6 and (row <= 6 or row >= 66))
+}
+
+test "the rag takes back all of a dab" {
+  var press = Press()
+  Brush.ink(:orange).touch(edit press, plate, 50, 50)
+  Brush.rag.touch(edit press, plate, 50, 50)
+  expect press.rag == press.dabbed and press.rag.yellow == 2 * press.rag.magenta > 0
+}

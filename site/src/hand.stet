@@ -1,0 +1,55 @@
+// What a press of the pointer does, which depends on what it lands on.
+import shading { Vec2 }
+import ./barrel { Barrel }
+import ./brush { Brush }
+import ./layout { Layout }
+import ./shop { Shop }
+import ./target { Target }
+
+// A quick stroke is filled in with touches this far apart.
+const touch_spacing: F32 = 1.5
+
+// What the pointer has been doing since it was pressed.
+pub type Grip = open | brushing
+
+// `at` is none while the pointer is off the picture.
+pub data Hand { at: Vec2? = none, grip: Grip = :open, brush: Brush = :ink(:teal) }
+
+// What can be seen of the shop, for the hand to aim at.
+pub data Sight { barrels: List<Barrel>, layout: Layout }
+
+pub fn Hand.target(self, sight: Sight) -> Target {
+  Target.at(@at else return :nothing, sight.barrels, sight.layout)
+}
+
+pub fn Hand.press(edit self, at: Vec2, edit shop: Shop, sight: Sight) {
+  @at = at
+  match @target(sight) {
+    :dabber(dabber) => shop.dabbers.pots[dabber] = if @brush is :ink(pot) { pot } else { none }
+    :rag => shop.wash_up()
+    :skin(..) | :wheel(_) | :nothing => @grip = :brushing
+  }
+
+  @hold(edit shop, sight)
+}
+
+pub fn Hand.move_to(edit self, to: Vec2, edit shop: Shop, sight: Sight) {
+  from = @at else to
+  touches = if @grip == :open {
+    1
+  } else {
+    ((to - from).length() / touch_spacing).to_int_clamped(1, 400)
+  }
+
+  for touch in 1..=touches {
+    @at = from.mix(to, F32(touch) / F32(touches))
+    @hold(edit shop, sight)
+  }
+}
+
+// A brush that's held still goes on working, and leaves a stripe as the roller turns under it.
+pub fn Hand.hold(self, edit shop: Shop, sight: Sight) {
+  if @grip == :brushing and @target(sight) is :skin(roller, row, lane) {
+    @brush.touch(edit shop.press, roller, row, lane)
+  }
+}
