@@ -36,6 +36,20 @@ main { display: grid; grid-template: minmax(0, 1fr) auto / minmax(0, 1fr); heigh
   text-shadow: 0 1px 3px black;
   pointer-events: none;
 }
+.grabs { cursor: grab; }
+.roller-card {
+  position: absolute;
+  inset: auto auto 30px 12px;
+  display: grid;
+  gap: 6px;
+  width: 210px;
+  padding: 10px 12px 8px;
+  border: 1px solid var(--primary);
+  border-radius: var(--radius);
+  background: #17110c;
+}
+.roller-card small { color: var(--muted-foreground); }
+.roller-card .group { justify-content: space-between; }
 
 /* The footer has its height from the start, so that the picture doesn't jump as it's filled. */
 main > footer { display: grid; gap: 6px; min-height: 76px; padding: 8px 16px; background: #17110c; }

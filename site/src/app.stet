@@ -4,6 +4,7 @@ import ./engine
 import ./views/captions { Captions }
 import ./views/ledger { Ledger }
 import ./views/picture { Picture }
+import ./views/roller_card { RollerCard }
 import ./views/toolbar { Toolbar }
 
 view Page() {
@@ -13,6 +14,7 @@ view Page() {
       if engine.status is some(status) {
         <Captions status={status}/>
         <p class="hint">{status.hint}</p>
+        if status.picked is some(mount) { <RollerCard mount={mount}/> }
       }
       if engine.has_gpu == false { <p class="alert">"This page needs WebGPU."</p> }
     </div>

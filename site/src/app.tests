@@ -3,7 +3,7 @@ import test_tabs { BrowserTab, TestColor, css, open_tab, wait }
 import ./stage
 import ./visit {
   color_at, drag, is_blue, is_dark, is_gold, is_paper, is_pink, large_captions, ledger, look,
-  on_duct, on_stamp, open_press, room, run_for, shows_boats, sky,
+  on_duct, on_stamp, open_press, point_at, room, run_for, shows_boats, sky,
 }
 
 with test_tabs
@@ -156,4 +156,50 @@ test "a dabber takes the chosen ink, and the flow can be shut off" {
   look(tab)
   expect around_knob(tab, 0).any(is_gold)
   expect ledger(tab).dabbed == before.dabbed
+}
+
+// The classic train's second roller, and a place well clear of the others.
+const rider = vec2(133.4, 156)
+const clear_place = vec2(90, 120)
+
+test "a roller that's dragged out of the train stops those above it, until it's put back" {
+  set_time_limit(120s)
+  tab = open_press()
+  drag(tab, [rider, clear_place])
+  point_at(tab, vec2(5, 5))
+  look(tab)
+  expect tab.texts(css(".hint"))
+    == ["The top roller is idle. Link it to the plate with rollers that touch."]
+  expect is_blue(color_at(tab, clear_place + vec2(16, -8)))
+  expect is_dark(color_at(tab, rider - vec2(5, 0)))
+  drag(tab, [clear_place, rider + vec2(-3, 2)])
+  point_at(tab, vec2(5, 5))
+  expect tab.texts(css(".hint"))[0].starts_with("Dab ink")
+}
+
+test "a roller can be added, resized, set sliding and taken out" {
+  set_time_limit(120s)
+  tab = open_press()
+  tab.click("Add a roller")
+  wait(50ms)
+  expect tab.is_visible("1.36 stamps around")
+  tab.type("Size", "112")
+  tab.click("Slides")
+  run_for(tab, 1s)
+  expect tab.is_visible("2.00 stamps around") and tab.is_checked("Slides")
+  expect ledger(tab).rag == 0
+  tab.click("Take out")
+  run_for(tab, 200ms)
+  expect ledger(tab).rag > 0 and not tab.is_visible("Take out")
+}
+
+test "a ready-made train takes the place of the old one" {
+  set_time_limit(120s)
+  tab = open_press()
+  tab.click("Trains")
+  tab.click("Bare: build your own")
+  wait(50ms)
+  look(tab)
+  expect is_dark(color_at(tab, rider + vec2(40, -20)))
+  expect is_blue(color_at(tab, on_duct(12)))
 }

@@ -1,4 +1,5 @@
 // Finds where a roller should come to rest. This only proposes places, and Train.of decides.
+import math { tau }
 import shading { Vec2, direction, vec2 }
 import ./train { Coordinate, Mount, Refusal, Train }
 
@@ -50,6 +51,12 @@ fn candidates(wanted: Mount, others: [Mount]) -> List<Mount> {
   for i, a in others {
     toward = center(wanted) - center(a)
     places.push((resting_on(wanted, a, toward.y.atan2(toward.x)), pull_of_one))
+
+    // In a crowded frame, the only free place may be around the other side.
+    for hour in 0..12 {
+      places.push((resting_on(wanted, a, F32(hour) * F32(tau) / 12), 0.0))
+    }
+
     for j, b in others {
       if i != j and bridging(wanted, a, b) is some(place) { places.push((place, pull_of_two)) }
     }

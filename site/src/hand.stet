@@ -1,19 +1,27 @@
 // What a press of the pointer does, which depends on what it lands on.
 import shading { Vec2 }
+import ./arranging
 import ./barrel { Barrel }
 import ./brush { Brush }
+import ./fitting
 import ./layout { Layout }
 import ./shop { Shop }
+import ./stage
 import ./target { Target }
 
 // A quick stroke is filled in with touches this far apart.
 const touch_spacing: F32 = 1.5
 
 // What the pointer has been doing since it was pressed.
-pub type Grip = open | brushing
+pub type Grip = open | brushing | moving(offset: Vec2, avoided_lock: Bool)
 
-// `at` is none while the pointer is off the picture.
-pub data Hand { at: Vec2? = none, grip: Grip = :open, brush: Brush = :ink(:teal) }
+// `at` is none while the pointer is off the picture. `picked` is the roller that's being worked on.
+pub data Hand {
+  at: Vec2? = none,
+  grip: Grip = :open,
+  brush: Brush = :ink(:teal),
+  picked: Size? = none,
+}
 
 // What can be seen of the shop, for the hand to aim at.
 pub data Sight { barrels: List<Barrel>, layout: Layout }
@@ -23,8 +31,12 @@ pub fn Hand.target(self, sight: Sight) -> Target {
 }
 
 pub fn Hand.press(edit self, at: Vec2, edit shop: Shop, sight: Sight) {
-  @at = at
+  (@at, @picked) = (at, none)
   match @target(sight) {
+    :wheel(roller) if not arranging.is_bolted(roller) => {
+      axle = fitting.center(shop.press.train.mounts[roller])
+      (@picked, @grip) = (roller, :moving(axle - stage.to_train(at), false))
+    }
     :dabber(dabber) => shop.dabbers.pots[dabber] = if @brush is :ink(pot) { pot } else { none }
     :rag => shop.wash_up()
     :skin(..) | :wheel(_) | :nothing => @grip = :brushing
@@ -34,18 +46,29 @@ pub fn Hand.press(edit self, at: Vec2, edit shop: Shop, sight: Sight) {
 }
 
 pub fn Hand.move_to(edit self, to: Vec2, edit shop: Shop, sight: Sight) {
-  from = @at else to
-  touches = if @grip == :open {
-    1
-  } else {
-    ((to - from).length() / touch_spacing).to_int_clamped(1, 400)
+  match @grip {
+    :open => {}
+    :brushing => @sweep_to(to, edit shop, sight)
+    :moving(offset, _) => if @picked is some(roller) {
+      wanted = fitting.moved(shop.press.train.mounts[roller], stage.to_train(to) + offset)
+      @grip = :moving(offset, arranging.refit(edit shop.press, roller, wanted))
+    }
   }
 
+  @at = to
+}
+
+fn Hand.sweep_to(edit self, to: Vec2, edit shop: Shop, sight: Sight) {
+  from = @at else to
+  touches = ((to - from).length() / touch_spacing).to_int_clamped(1, 400)
   for touch in 1..=touches {
     @at = from.mix(to, F32(touch) / F32(touches))
     @hold(edit shop, sight)
   }
 }
+
+// Picks another roller, or none, and lets go of any that was being moved.
+pub fn Hand.pick(edit self, roller: Size?) { (@picked, @grip) = (roller, :open) }
 
 // A brush that's held still goes on working, and leaves a stripe as the roller turns under it.
 pub fn Hand.hold(self, edit shop: Shop, sight: Sight) {

@@ -3,6 +3,14 @@ import ./train { duct }
 import ./world { World }
 
 pub fn hint(world: World) -> Text {
+  if world.hand.grip is :moving(_, avoided_lock) {
+    return if avoided_lock {
+      "Not there: a ring with an odd number of rollers would lock."
+    } else {
+      state_of_press(world)
+    }
+  }
+
   brush = world.hand.brush
   match world.hand.target(world.sight()) {
     :dabber(_) => match brush {
@@ -14,7 +22,10 @@ pub fn hint(world: World) -> Text {
       :rag => "Press to wipe ink onto the rag."
     }
     :rag => "Click the rag to wash the whole press."
-    :wheel(_) | :nothing => state_of_press(world)
+    :wheel(train.plate) => "The plate's cylinder is bolted in, and drives all that touches it."
+    :wheel(train.duct) => "The top roller is bolted in, under the dabbers."
+    :wheel(_) => "Drag to move this roller, or click to change it."
+    :nothing => state_of_press(world)
   }
 }
 
@@ -23,5 +34,5 @@ fn state_of_press(world: World) -> Text {
     return "The top roller is idle. Link it to the plate with rollers that touch."
   }
 
-  "Dab ink on a roller."
+  "Dab ink on a roller, or drag one by its wheel."
 }

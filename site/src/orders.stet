@@ -1,7 +1,10 @@
 // What the page's controls can ask of the world.
 import shading { Vec2 }
+import ./arranging
 import ./brush { Brush }
 import ./dabbers { Flow }
+import ./rigs { Rig }
+import ./train { Mount, Rows }
 import ./world { Speed, World }
 
 // The pointer's places run from (0, 0) to (1, 1) across the picture.
@@ -17,6 +20,11 @@ pub type Order =
   | pick_up(Brush)
   | set_flow(Flow)
   | wash_up
+  | load_rig(Rig)
+  | add_roller
+  | resize_roller(Rows)
+  | set_sliding(Bool)
+  | remove_roller
 
 pub fn Order.apply(self, edit world: World) {
   match self {
@@ -31,5 +39,21 @@ pub fn Order.apply(self, edit world: World) {
     :pick_up(brush) => world.hand.brush = brush
     :set_flow(flow) => world.shop.dabbers.flow = flow
     :wash_up => world.shop.wash_up()
+    :load_rig(rig) => {
+      world.shop.load_rig(rig)
+      world.hand.pick(none)
+    }
+    :add_roller => world.hand.pick(arranging.add(edit world.shop.press))
+    :resize_roller(rows) => change_picked(edit world, mount => Mount { ..mount, rows })
+    :set_sliding(slides) => change_picked(edit world, mount => Mount { ..mount, slides })
+    :remove_roller => if world.hand.picked is some(roller) {
+      arranging.remove(edit world.shop.press, roller)
+      world.hand.pick(none)
+    }
   }
+}
+
+fn change_picked(edit world: World, change: fn(Mount) -> Mount) {
+  roller = world.hand.picked else return
+  _ = arranging.refit(edit world.shop.press, roller, change(world.shop.press.train.mounts[roller]))
 }

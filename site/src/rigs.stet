@@ -4,11 +4,11 @@ import ./fitting
 import ./train { Mount, Rows, duct_mount, plate_mount }
 
 pub table Rig | label: Str {
-  classic     | "Classic"
-  haunted     | "Haunted"
-  stripes     | "Stripes"
-  grand       | "Grand"
-  bare        | "Bare"
+  classic     | "Classic: four rollers in a chain"
+  haunted     | "Haunted: few rollers, strong ghosts"
+  stripes     | "Stripes: nothing slides"
+  grand       | "Grand: three rollers on the plate"
+  bare        | "Bare: build your own"
 }
 
 // The rollers to add to the two that are bolted in.

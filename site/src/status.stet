@@ -1,10 +1,12 @@
 // The little that the page's controls and labels need to know of the world.
 import shading { Quad }
+import ./arranging
 import ./brush { Brush }
 import ./dabbers { Flow }
 import ./hints
 import ./layout { Layout, last_peg }
 import ./sheet { Sheet }
+import ./train { Mount }
 import ./world { Speed, World }
 
 // Why a sheet is hanging where it is.
@@ -18,6 +20,9 @@ pub data Status {
   speed: Speed,
   brush: Brush,
   flow: Flow,
+  picked: Mount?,
+  has_room: Bool,
+  is_over_wheel: Bool,
   hint: Text,
   captions: List<Caption>,
 }
@@ -29,6 +34,10 @@ pub fn Status.of(world: World) -> Status {
     speed: world.speed,
     brush: world.hand.brush,
     flow: world.shop.dabbers.flow,
+    picked: world.hand.picked.map(roller => world.shop.press.train.mounts[roller]),
+    has_room: arranging.has_room(world.shop.press),
+    is_over_wheel: world.hand.target(world.sight()) is :wheel(roller)
+      and not arranging.is_bolted(roller),
     hint: hints.hint(world),
     captions: captions(world),
   }

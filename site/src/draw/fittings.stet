@@ -4,6 +4,7 @@ import ../dabbers { Dabbers }
 import ../fitting
 import ../layout { Layout }
 import ../pots { Pot, full_color }
+import ../press { Press }
 import ../stage
 import ../train { duct_mount }
 import ./paint { brass, steel }
@@ -45,6 +46,17 @@ fn rail() -> List<Rod> {
     Rod { from: near, to: axle, radius: 0.9, color: brass },
     ball(axle, 1.8, brass),
   ]
+}
+
+// A bead marks each place where two rollers touch, since a gap can be too small to see.
+pub fn nip_beads(press: Press) -> List<Rod> {
+  press.train.nips.map(nip => {
+    (first, second) = (press.train.mounts[nip.first], press.train.mounts[nip.second])
+    share = F32(first.rows) / F32(first.rows + second.rows)
+    slide = (press.poses[nip.first].exact_slide() + press.poses[nip.second].exact_slide()) / 2
+    at = stage.from_train(fitting.center(first).mix(fitting.center(second), share))
+    ball(at + stage.lane_step * slide, 1.3, paint.highlight)
+  })
 }
 
 // The drying lines, each of which is strung between two nails, and the nail for the rag.

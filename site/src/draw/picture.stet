@@ -69,7 +69,11 @@ fn draw_press(edit pass: RenderPass, world: World, skins: [Texture], pixel_size:
     rollers.draw(edit pass, barrel, skins[barrel.roller], pixel_size)
   }
 
-  rods.draw(edit pass, fittings.dabber_rods(world.shop.dabbers), pixel_size)
+  rods.draw(
+    edit pass,
+    fittings.dabber_rods(world.shop.dabbers) + fittings.nip_beads(world.shop.press),
+    pixel_size,
+  )
 }
 
 fn Painter.draw_gallery(self, edit pass: RenderPass, world: World, pixel_size: F32) {
@@ -94,13 +98,24 @@ fn Painter.draw_gallery(self, edit pass: RenderPass, world: World, pixel_size: F
   rods.draw(edit pass, fittings.pegs(world.layout), pixel_size)
 }
 
-// The rings that show what the hand would do.
+// The rings that show what the hand is on, and what it has picked.
 fn marks(world: World) -> List<Ring> {
-  hand = world.hand
-  at = hand.at else return []
-  color = if hand.brush is :ink(pot) { fittings.wet_color(pot) * 1.6 } else { shading.white }
-  match hand.target(world.sight()) {
-    :skin(..) => [Ring { center: at, radius: hand.brush.radius() * 0.85, color }]
-    else => []
+  (hand, sight) = (world.hand, world.sight())
+  var all = List<Ring>()
+  for barrel in sight.barrels {
+    if hand.picked == Int(barrel.roller) {
+      all.push(Ring {
+        center: barrel.center,
+        radius: barrel.radius() + 1.2,
+        color: paint.highlight,
+      })
+    }
   }
+
+  if hand.at is some(at) and hand.target(sight) is :skin(..) and hand.grip is not :moving(..) {
+    color = if hand.brush is :ink(pot) { fittings.wet_color(pot) * 1.6 } else { shading.white }
+    all.push(Ring { center: at, radius: hand.brush.radius() * 0.85, color })
+  }
+
+  all
 }

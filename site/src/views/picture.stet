@@ -5,6 +5,7 @@ import ../engine { send }
 
 pub view Picture() {
   <canvas
+    class.grabs={engine.status?.is_over_wheel == true}
     role="img"
     aria-label="A train of inked rollers prints sheets of stamps."
     on.mount={await engine.play(element)}

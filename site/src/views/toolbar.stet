@@ -1,13 +1,16 @@
 // The controls along the bottom of the page.
 import icons { Icon }
+import widgets/menus
 import ../engine { send }
 import ../pots { Pot }
+import ../rigs { Rig }
 import ../status { Status }
 
 pub view Toolbar(status: Status) {
   <div class="toolbar">
     <Motor status={status}/>
     <Inks status={status}/>
+    <div class="group"><Rollers status={status}/></div>
   </div>
 }
 
@@ -77,4 +80,16 @@ view Inks(status: Status) {
       <Icon name={icons.spray_can}/>
     </button>
   </div>
+}
+
+view Rollers(status: Status) {
+  <button disabled={not status.has_room} aria-label="Add a roller" on.click={send(:add_roller)}>
+    <Icon name={icons.plus}/>"Roller"
+  </button>
+  <menus.Menu>
+    view label() { "Trains" }
+    for rig in Rig.all {
+      <menus.MenuItem on.click={send(:load_rig(rig))}>{rig.label}</menus.MenuItem>
+    }
+  </menus.Menu>
 }

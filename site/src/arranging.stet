@@ -1,0 +1,43 @@
+// Adding, moving and changing rollers by hand. A roller always settles where the train can run.
+import ./fitting
+import ./press { Press }
+import ./train { Coordinate, Mount, Rows, duct }
+
+pub const most_rows = 160
+
+// New rollers come in these sizes, in turn.
+const stock_sizes: [Rows; _] = [48, 76, 36, 100, 60]
+
+pub fn is_bolted(roller: Size) -> Bool { roller <= duct }
+
+pub fn has_room(press: Press) -> Bool { press.train.mounts.size < train.most_rollers }
+
+// Returns the new roller, which goes at the front of the train, where all of it can be seen.
+pub fn add(edit press: Press) -> Size? {
+  count = press.train.mounts.size
+  wanted = Mount {
+    x: 900,
+    y: Coordinate(-2000 - count % 3 * 1500),
+    rows: stock_sizes[count % stock_sizes.size],
+  }
+
+  fit = try fitting.settle(wanted, press.train.mounts)
+  press.add_roller(fit.mount) catch _ { return none }
+  count
+}
+
+// Puts a roller as near as it can go to where it's wanted, or leaves it alone if there's no room.
+// Returns whether it had to keep out of a place where it would have locked the train.
+pub fn refit(edit press: Press, roller: Size, wanted: Mount) -> Bool {
+  var others = copy press.train.mounts
+  _ = others.remove(roller)
+  fit = fitting.settle(wanted, others) else return false
+  press.refit_roller(roller, fit.mount) catch _ { return false }
+  fit.avoided_lock
+}
+
+pub fn remove(edit press: Press, roller: Size) {
+  require not is_bolted(roller)
+
+  press.remove_roller(roller) catch _ { panic("a train with one roller fewer still runs") }
+}

@@ -1,0 +1,22 @@
+import ./shop { Shop }
+
+test "rollers can be added until the frame is full" {
+  var shop = Shop(:classic, :blank)
+  for expected in 6..train.most_rollers { expect add(edit shop.press) == expected }
+  expect not has_room(shop.press)
+  expect add(edit shop.press) is none
+}
+
+test "a roller that grows stays between its neighbors, and keeps its ink" {
+  var shop = Shop(:classic, :blank)
+  _ = refit(edit shop.press, 3, Mount { ..shop.press.train.mounts[3], rows: 70 })
+  expect shop.press.train.mounts[3].rows == 70
+  expect shop.press.train.is_turning(duct)
+  expect shop.press.rag.total() == 0
+}
+
+test "taking a roller out of the chain stops all those above it" {
+  var shop = Shop(:classic, :blank)
+  remove(edit shop.press, 3)
+  expect shop.press.train.spins == [:counterclockwise, :still, :clockwise, :still, :still]
+}

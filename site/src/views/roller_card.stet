@@ -1,0 +1,41 @@
+// The controls for the roller that's been picked.
+import icons { Icon }
+import ../arranging
+import ../engine { send }
+import ../stamp
+import ../train { Mount }
+
+pub view RollerCard(mount: Mount) {
+  <section class="roller-card" aria-label="The picked roller">
+    <label>
+      <span>"Size " <small>{size_in_stamps(mount)}</small></span>
+      <input
+        type="range"
+        aria-label="Size"
+        min={train.fewest_rows}
+        max={arranging.most_rows}
+        value={mount.rows}
+        on.input={send(:resize_roller(value))}
+      />
+    </label>
+    <div class="group">
+      <label>
+        <input
+          type="checkbox"
+          role="switch"
+          checked={mount.slides}
+          on.change={send(:set_sliding(checked))}
+        />
+        "Slides"
+      </label>
+      <button class="small ghost end" on.click={send(:remove_roller)}>
+        <Icon name={icons.trash_2}/>"Take out"
+      </button>
+    </div>
+  </section>
+}
+
+// A ghost falls one roller's length after its stamp, so this is the measure that matters.
+fn size_in_stamps(mount: Mount) -> Text {
+  "{(F64(mount.rows) / stamp.width).to_fixed(2)} stamps around"
+}
