@@ -26,6 +26,9 @@ main { display: grid; grid-template: minmax(0, 1fr) auto / minmax(0, 1fr); heigh
   white-space: nowrap;
 }
 .caption.large { font-size: calc(5.6 * var(--cell)); }
+.chisels { display: flex; gap: 3%; height: 100%; }
+.chisels button { flex: 1; min-width: 0; min-height: 0; height: 100%; padding: 0; font-size: calc(5.6 * var(--cell)); }
+.chisels [aria-pressed="true"] { color: var(--primary-foreground); background: var(--primary); }
 .hint {
   position: absolute;
   inset: auto 8px 3px;

@@ -2,6 +2,7 @@
 import widgets/tooltips
 import ./engine
 import ./views/captions { Captions }
+import ./views/chisels { Chisels }
 import ./views/ledger { Ledger }
 import ./views/picture { Picture }
 import ./views/roller_card { RollerCard }
@@ -13,6 +14,7 @@ view Page() {
       <Picture/>
       if engine.status is some(status) {
         <Captions status={status}/>
+        <Chisels status={status}/>
         <p class="hint">{status.hint}</p>
         if status.picked is some(mount) { <RollerCard mount={mount}/> }
       }

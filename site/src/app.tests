@@ -3,7 +3,7 @@ import test_tabs { BrowserTab, TestColor, css, open_tab, wait }
 import ./stage
 import ./visit {
   color_at, drag, is_blue, is_dark, is_gold, is_paper, is_pink, large_captions, ledger, look,
-  on_duct, on_stamp, open_press, point_at, room, run_for, shows_boats, sky,
+  on_block, on_duct, on_stamp, open_press, point_at, room, run_for, sail, shows_boats, sky,
 }
 
 with test_tabs
@@ -202,4 +202,35 @@ test "a ready-made train takes the place of the old one" {
   look(tab)
   expect is_dark(color_at(tab, rider + vec2(40, -20)))
   expect is_blue(color_at(tab, on_duct(12)))
+}
+
+test "what's cut from the plate stops printing, and what's raised starts" {
+  set_time_limit(120s)
+  tab = open_press()
+  look(tab)
+  expect is_dark(color_at(tab, on_block(sail))) and not is_dark(color_at(tab, on_block(sky)))
+  for y in -1..=1 {
+    drag(tab, [on_block(sky + vec2(-4, F32(y * 3))), on_block(sky + vec2(4, F32(y * 3)))])
+  }
+
+  tab.click("Raise")
+  for y in -1..=1 {
+    drag(tab, [on_block(sail + vec2(-4, F32(y * 3))), on_block(sail + vec2(4, F32(y * 3)))])
+  }
+
+  run_for(tab, 10s)
+  look(tab)
+  expect is_dark(color_at(tab, on_block(sky))) and not is_dark(color_at(tab, on_block(sail)))
+  expect is_paper(color_at(tab, on_stamp(room.place(0), 1, 1, sky)))
+  expect is_blue(color_at(tab, on_stamp(room.place(0), 1, 1, sail)))
+}
+
+test "a blank plate prints blank sheets" {
+  set_time_limit(120s)
+  tab = open_press()
+  tab.click("Plates")
+  tab.click("Blank")
+  run_for(tab, 9s)
+  expect large_captions(tab)[0] == "Latest: no. 9, blank"
+  expect tab.attribute("Raise", "aria-pressed") == "true"
 }

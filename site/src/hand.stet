@@ -5,21 +5,32 @@ import ./barrel { Barrel }
 import ./brush { Brush }
 import ./fitting
 import ./layout { Layout }
+import ./shapes
 import ./shop { Shop }
 import ./stage
+import ./stamp
 import ./target { Target }
 
 // A quick stroke is filled in with touches this far apart.
 const touch_spacing: F32 = 1.5
 
+pub table Chisel | label: Str {
+  cut            | "Cut"
+  raise          | "Raise"
+}
+
+// This is in cells of the stamp.
+pub const chisel_radius: F32 = 1.9
+
 // What the pointer has been doing since it was pressed.
-pub type Grip = open | brushing | moving(offset: Vec2, avoided_lock: Bool)
+pub type Grip = open | brushing | carving | moving(offset: Vec2, avoided_lock: Bool)
 
 // `at` is none while the pointer is off the picture. `picked` is the roller that's being worked on.
 pub data Hand {
   at: Vec2? = none,
   grip: Grip = :open,
   brush: Brush = :ink(:teal),
+  chisel: Chisel = :cut,
   picked: Size? = none,
 }
 
@@ -38,17 +49,19 @@ pub fn Hand.press(edit self, at: Vec2, edit shop: Shop, sight: Sight) {
       (@picked, @grip) = (roller, :moving(axle - stage.to_train(at), false))
     }
     :dabber(dabber) => shop.dabbers.pots[dabber] = if @brush is :ink(pot) { pot } else { none }
+    :block => @grip = :carving
     :rag => shop.wash_up()
     :skin(..) | :wheel(_) | :nothing => @grip = :brushing
   }
 
-  @hold(edit shop, sight)
+  if @grip is :brushing | :carving { @move_to(at, edit shop, sight) }
 }
 
 pub fn Hand.move_to(edit self, to: Vec2, edit shop: Shop, sight: Sight) {
   match @grip {
     :open => {}
     :brushing => @sweep_to(to, edit shop, sight)
+    :carving => @carve_to(to, edit shop, sight.layout)
     :moving(offset, _) => if @picked is some(roller) {
       wanted = fitting.moved(shop.press.train.mounts[roller], stage.to_train(to) + offset)
       @grip = :moving(offset, arranging.refit(edit shop.press, roller, wanted))
@@ -65,6 +78,15 @@ fn Hand.sweep_to(edit self, to: Vec2, edit shop: Shop, sight: Sight) {
     @at = from.mix(to, F32(touch) / F32(touches))
     @hold(edit shop, sight)
   }
+}
+
+fn Hand.carve_to(self, to: Vec2, edit shop: Shop, layout: Layout) {
+  (start, end) = (layout.to_stamp(@at else to), layout.to_stamp(to))
+  stamp.carve(edit shop.press, cell => if shapes.stroke(cell, start, end, chisel_radius) < 0 {
+    @chisel == :raise
+  } else {
+    none
+  })
 }
 
 // Picks another roller, or none, and lets go of any that was being moved.

@@ -21,6 +21,10 @@ pub fn hint(world: World) -> Text {
       :ink(pot) => "Press to dab on {pot.name} ink, or hold still to lay a stripe."
       :rag => "Press to wipe ink onto the rag."
     }
+    :block => match world.hand.chisel {
+      :cut => "Draw to cut the plate away. What's cut away never prints."
+      :raise => "Draw to raise the plate. What's raised takes ink, and prints."
+    }
     :rag => "Click the rag to wash the whole press."
     :wheel(train.plate) => "The plate's cylinder is bolted in, and drives all that touches it."
     :wheel(train.duct) => "The top roller is bolted in, under the dabbers."
@@ -34,5 +38,5 @@ fn state_of_press(world: World) -> Text {
     return "The top roller is idle. Link it to the plate with rollers that touch."
   }
 
-  "Dab ink on a roller, or drag one by its wheel."
+  "Dab ink on a roller, drag one by its wheel, or draw on the plate."
 }

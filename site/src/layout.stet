@@ -1,5 +1,6 @@
 // Where the things around the press go, and how much of the stage is in view.
 import shading { Camera2d, Quad, Vec2, vec2 }
+import ./stamp
 
 pub const sheets_per_line = 4
 pub const line_count = 2
@@ -9,14 +10,15 @@ const small_pitch = vec2(45.5, 48)
 
 // `lines` is the center of the top left sheet on the drying lines. `latest` and `kept` are those of
 // the two large sheets.
-pub data Layout { camera: Camera2d, lines: Vec2, latest: Vec2, kept: Vec2, rag: Vec2 }
+pub data Layout { camera: Camera2d, lines: Vec2, latest: Vec2, kept: Vec2, block: Vec2, rag: Vec2 }
 
 const wide = Layout {
   camera: Camera2d { top_left: vec2(0, 0), size: vec2(484, 268) },
   lines: vec2(319, 27),
   latest: vec2(433, 143),
   kept: vec2(341.5, 143),
-  rag: vec2(40, 162),
+  block: vec2(40, 84),
+  rag: vec2(40, 166),
 }
 
 // `aspect` is the picture's width over its height. The view grows to that shape.
@@ -32,6 +34,14 @@ pub fn Layout.new(aspect: F32) -> Layout {
 // These convert between the stage and the picture, which runs from (0, 0) to (1, 1).
 pub fn Layout.to_picture(self, at: Vec2) -> Vec2 { (at - @camera.top_left) / @camera.size }
 pub fn Layout.from_picture(self, at: Vec2) -> Vec2 { @camera.top_left + at * @camera.size }
+
+// The drawing block is a stamp, enlarged this much.
+pub const block_scale: F32 = 1.15
+
+pub fn Layout.block_half_size(self) -> Vec2 { stamp.half_size * block_scale }
+
+// A place on the stage, in cells from the middle of the stamp.
+pub fn Layout.to_stamp(self, at: Vec2) -> Vec2 { (at - @block) / block_scale }
 
 pub fn Layout.rag_half_size(self) -> Vec2 { vec2(17, 20) }
 

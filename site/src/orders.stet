@@ -3,6 +3,8 @@ import shading { Vec2 }
 import ./arranging
 import ./brush { Brush }
 import ./dabbers { Flow }
+import ./designs { Design }
+import ./hand { Chisel }
 import ./rigs { Rig }
 import ./train { Mount, Rows }
 import ./world { Speed, World }
@@ -20,6 +22,8 @@ pub type Order =
   | pick_up(Brush)
   | set_flow(Flow)
   | wash_up
+  | pick_chisel(Chisel)
+  | load_design(Design)
   | load_rig(Rig)
   | add_roller
   | resize_roller(Rows)
@@ -39,6 +43,11 @@ pub fn Order.apply(self, edit world: World) {
     :pick_up(brush) => world.hand.brush = brush
     :set_flow(flow) => world.shop.dabbers.flow = flow
     :wash_up => world.shop.wash_up()
+    :pick_chisel(chisel) => world.hand.chisel = chisel
+    :load_design(design) => {
+      world.shop.load_design(design)
+      world.hand.chisel = if design == :blank { :raise } else { :cut }
+    }
     :load_rig(rig) => {
       world.shop.load_rig(rig)
       world.hand.pick(none)

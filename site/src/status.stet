@@ -3,6 +3,7 @@ import shading { Quad }
 import ./arranging
 import ./brush { Brush }
 import ./dabbers { Flow }
+import ./hand { Chisel }
 import ./hints
 import ./layout { Layout, last_peg }
 import ./sheet { Sheet }
@@ -19,6 +20,7 @@ pub data Status {
   is_running: Bool,
   speed: Speed,
   brush: Brush,
+  chisel: Chisel,
   flow: Flow,
   picked: Mount?,
   has_room: Bool,
@@ -33,6 +35,7 @@ pub fn Status.of(world: World) -> Status {
     is_running: world.is_running,
     speed: world.speed,
     brush: world.hand.brush,
+    chisel: world.hand.chisel,
     flow: world.shop.dabbers.flow,
     picked: world.hand.picked.map(roller => world.shop.press.train.mounts[roller]),
     has_room: arranging.has_room(world.shop.press),

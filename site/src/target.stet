@@ -12,6 +12,7 @@ pub type Target =
   | dabber(Size)
   | wheel(roller: Size)
   | skin(roller: Size, row: F32, lane: F32)
+  | block
   | rag
 
 // The barrels are in the order that they're drawn, so the last one that's hit is the one in sight.
@@ -27,6 +28,7 @@ pub fn Target.at(at: Vec2, barrels: [Barrel], layout: Layout) -> Target {
     return :skin(barrel.roller, skin.row, skin.lane)
   }
 
+  if shapes.rounded_box(at, layout.block, layout.block_half_size(), 0) < 0 { return :block }
   if shapes.rounded_box(at, layout.rag, layout.rag_half_size(), 4) < 0 { return :rag }
   :nothing
 }

@@ -87,6 +87,8 @@ pub fn on_stamp(sheet: Quad, column: F32, row: F32, at: Vec2) -> Vec2 {
 pub const sail = vec2(-1, 0)
 pub const sky = vec2(18, -2)
 
+pub fn on_block(at: Vec2) -> Vec2 { room.block + at * layout.block_scale }
+
 pub fn shows_boats(tab: BrowserTab, sheet: Quad) -> Bool {
   is_blue(color_at(tab, on_stamp(sheet, 1, 1, sky)))
     and is_paper(color_at(tab, on_stamp(sheet, 1, 1, sail)))

@@ -9,6 +9,8 @@ import ../surface { Cell, Surface, lanes }
 pub const brass = rgb(0.62, 0.38, 0.11)
 pub const steel = rgb(0.42, 0.47, 0.5)
 pub const iron = rgb(0.016, 0.02, 0.024)
+pub const bright_copper = rgb(0.95, 0.8, 0.64)
+pub const etched_copper = rgb(0.05, 0.024, 0.016)
 pub const highlight = rgb(1, 0.86, 0.5)
 
 // How much of a pixel a shape covers, given how far the pixel is outside it and how large it is.

@@ -5,13 +5,14 @@ import shading { Quad, black, vec2 }
 import ../layout
 import ../stage
 import ../surface { Surface }
-import ../train { plate_rows }
+import ../train { plate, plate_rows }
 import ../world { World }
+import ./block
 import ./fittings
 import ./paint
 import ./paper
 import ./rag
-import ./rings { Ring }
+import ./rings
 import ./rods
 import ./rollers
 import ./room
@@ -30,11 +31,12 @@ pub fn Painter.draw(edit self, world: World, canvas: HTMLCanvasElement) {
   frame.render_to_screen(black, (edit pass) => {
     pass.camera = world.layout.camera
     room.draw(edit pass, world.travel(), pixel_size)
+    block.draw(edit pass, world.layout, skins[plate], pixel_size)
     rag.draw(edit pass, world.layout, world.shop.press.rag, pixel_size)
     @draw_belt(edit pass, world, printing)
     draw_press(edit pass, world, skins, pixel_size)
     @draw_gallery(edit pass, world, pixel_size)
-    rings.draw(edit pass, marks(world), pixel_size)
+    rings.draw(edit pass, rings.marks(world), pixel_size)
   })
 }
 
@@ -96,26 +98,4 @@ fn Painter.draw_gallery(self, edit pass: RenderPass, world: World, pixel_size: F
   }
 
   rods.draw(edit pass, fittings.pegs(world.layout), pixel_size)
-}
-
-// The rings that show what the hand is on, and what it has picked.
-fn marks(world: World) -> List<Ring> {
-  (hand, sight) = (world.hand, world.sight())
-  var all = List<Ring>()
-  for barrel in sight.barrels {
-    if hand.picked == Int(barrel.roller) {
-      all.push(Ring {
-        center: barrel.center,
-        radius: barrel.radius() + 1.2,
-        color: paint.highlight,
-      })
-    }
-  }
-
-  if hand.at is some(at) and hand.target(sight) is :skin(..) and hand.grip is not :moving(..) {
-    color = if hand.brush is :ink(pot) { fittings.wet_color(pot) * 1.6 } else { shading.white }
-    all.push(Ring { center: at, radius: hand.brush.radius() * 0.85, color })
-  }
-
-  all
 }

@@ -1,11 +1,36 @@
 // Thin rings, which mark the brush and the chosen roller.
 import gpu
 import graphics { RenderPass }
-import shading { Quad, Rgb, Vec2, abs, black }
+import shading { Quad, Rgb, Vec2, abs, black, white }
+import ../hand { chisel_radius }
+import ../layout { block_scale }
 import ../shapes
-import ./paint { cover }
+import ../world { World }
+import ./fittings
+import ./paint { cover, highlight }
 
 pub data Ring { center: Vec2, radius: F32, color: Rgb }
+
+pub fn marks(world: World) -> List<Ring> {
+  [around_picked(world), around_pointer(world)].filter_map(ring => ring)
+}
+
+fn around_picked(world: World) -> Ring? {
+  picked = try world.hand.picked
+  barrel = try world.sight().barrels.first_where(barrel => Int(barrel.roller) == picked)
+  Ring { center: barrel.center, radius: barrel.radius() + 1.2, color: highlight }
+}
+
+fn around_pointer(world: World) -> Ring? {
+  (center, brush) = (try world.hand.at, world.hand.brush)
+  if world.hand.grip is :moving(..) { return none }
+  color = if brush is :ink(pot) { fittings.wet_color(pot) * 1.6 } else { white }
+  match world.hand.target(world.sight()) {
+    :skin(..) => Ring { center, radius: brush.radius() * 0.85, color }
+    :block => Ring { center, radius: chisel_radius * block_scale, color: white }
+    else => none
+  }
+}
 
 // A dark edge makes a ring show up on any color.
 pub fn draw(edit pass: RenderPass, rings: List<Ring>, pixel_size: F32) {

@@ -8,11 +8,9 @@ import ../barrel { Barrel }
 import ../stage { full_turn, lane_step }
 import ../surface { lanes }
 import ../train { duct, plate }
-import ./paint { brass, cover, glaze, iron, steel }
+import ./paint { brass, bright_copper, cover, etched_copper, glaze, iron, steel }
 
 const rubber = rgb(0.8, 0.76, 0.68)
-const bright_copper = rgb(0.95, 0.8, 0.64)
-const etched_copper = rgb(0.05, 0.024, 0.016)
 const toward_lamp = vec2(0.42, -0.91)
 const toward_gleam = vec2(0.6, -0.8)
 

@@ -1,6 +1,7 @@
 // The controls along the bottom of the page.
 import icons { Icon }
 import widgets/menus
+import ../designs { Design }
 import ../engine { send }
 import ../pots { Pot }
 import ../rigs { Rig }
@@ -10,7 +11,7 @@ pub view Toolbar(status: Status) {
   <div class="toolbar">
     <Motor status={status}/>
     <Inks status={status}/>
-    <div class="group"><Rollers status={status}/></div>
+    <div class="group"><Rollers status={status}/><Plates/></div>
   </div>
 }
 
@@ -90,6 +91,15 @@ view Rollers(status: Status) {
     view label() { "Trains" }
     for rig in Rig.all {
       <menus.MenuItem on.click={send(:load_rig(rig))}>{rig.label}</menus.MenuItem>
+    }
+  </menus.Menu>
+}
+
+view Plates() {
+  <menus.Menu>
+    view label() { "Plates" }
+    for design in Design.all {
+      <menus.MenuItem on.click={send(:load_design(design))}>{design.label}</menus.MenuItem>
     }
   </menus.Menu>
 }
