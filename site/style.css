@@ -56,7 +56,7 @@ main { display: grid; grid-template: minmax(0, 1fr) auto / minmax(0, 1fr); heigh
 
 /* The footer has its height from the start, so that the picture doesn't jump as it's filled. */
 main > footer { display: grid; gap: 6px; min-height: 76px; padding: 8px 16px; background: #17110c; }
-.toolbar { display: flex; flex-wrap: wrap; justify-content: center; gap: 6px 20px; }
+.toolbar { display: flex; flex-wrap: wrap; align-items: center; justify-content: center; gap: 6px 16px; }
 .group { display: flex; align-items: center; gap: 6px; }
 .group input[type="range"] { width: 84px; }
 .pot { display: grid; place-items: center; width: 24px; height: 24px; border-radius: 50%; background-color: #57504a; }

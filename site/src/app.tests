@@ -3,7 +3,8 @@ import test_tabs { BrowserTab, TestColor, css, open_tab, wait }
 import ./stage
 import ./visit {
   color_at, drag, is_blue, is_dark, is_gold, is_paper, is_pink, large_captions, ledger, look,
-  on_block, on_duct, on_stamp, open_press, point_at, room, run_for, sail, shows_boats, sky,
+  on_block, on_duct, on_stamp, open_press, point_at, room, run_for, sail, shows_boats, shows_fish,
+  sky,
 }
 
 with test_tabs
@@ -38,12 +39,12 @@ test "sheets ride out on the belt with their sails left white, and gather on the
   tab = open_press()
   look(tab)
   expect shows_boats(tab, stage.on_belt(195))
-  expect shows_boats(tab, room.place(0)) and shows_boats(tab, room.kept_place())
-  expect shows_boats(tab, room.place(4))
+  expect shows_boats(tab, room.place(0)) and shows_fish(tab, room.kept_place())
+  expect shows_fish(tab, room.place(4))
   expect is_dark(color_at(tab, room.place(6).center))
   run_for(tab, 6s)
   look(tab)
-  expect shows_boats(tab, room.place(6))
+  expect shows_fish(tab, room.place(6))
 }
 
 test "the sheets are still there after the GPU has been lost" {
@@ -52,7 +53,7 @@ test "the sheets are still there after the GPU has been lost" {
   tab.lose_gpu(missing_for: 1s)
   run_for(tab, 2.4s)
   look(tab)
-  expect shows_boats(tab, room.place(4))
+  expect shows_fish(tab, room.place(4))
 }
 
 test "a browser with no GPU is told so" {
@@ -68,7 +69,7 @@ test "the ledger adds up as ink flows onto the sheets" {
   run_for(tab, 1s)
   after = ledger(tab)
   expect after.dabbed > before.dabbed and after.sheets > before.sheets
-  expect after.rollers > after.plate > 0 and after.rag == 0
+  expect after.rollers > after.plate > 0 and after.rag == before.rag
 }
 
 // ## Playing
@@ -77,13 +78,13 @@ test "each sheet is labeled, and one can be kept beside the latest" {
   set_time_limit(120s)
   tab = open_press()
   expect tab.texts(css(".caption")) == [
-    "Latest: no. 6, 79% even",
-    "No. 5, 79%",
-    "No. 4, 79%",
+    "Latest: no. 6, 78% even",
+    "No. 5, 78%",
+    "No. 4, 78%",
     "No. 3, 78%",
-    "No. 2, 73%",
+    "No. 2, 75%",
     "No. 1, 0%",
-    "Best: no. 4, 79% even",
+    "Best: no. 3, 78% even",
   ]
   tab.click("Compare sheet 1")
   run_for(tab, 1s)
@@ -134,7 +135,7 @@ test "the rag wipes a roller bare, and is stained by it" {
   run_for(tab, 200ms)
   look(tab)
   after = ledger(tab)
-  expect after.rag > 0 and after.dabbed == before.dabbed and after.sheets == before.sheets
+  expect after.rag > before.rag and after.dabbed == before.dabbed and after.sheets == before.sheets
   expect color_at(tab, on_duct(84)).g > 150
 
   drag(tab, [room.rag])
@@ -180,17 +181,19 @@ test "a roller that's dragged out of the train stops those above it, until it's 
 test "a roller can be added, resized, set sliding and taken out" {
   set_time_limit(120s)
   tab = open_press()
+  rag_before = ledger(tab).rag
+  expect tab.is_checked("Apprentice")
   tab.click("Add a roller")
   wait(50ms)
-  expect tab.is_visible("1.36 stamps around")
+  expect tab.is_visible("1.36 stamps around") and not tab.is_checked("Apprentice")
   tab.type("Size", "112")
   tab.click("Slides")
   run_for(tab, 1s)
   expect tab.is_visible("2.00 stamps around") and tab.is_checked("Slides")
-  expect ledger(tab).rag == 0
+  expect ledger(tab).rag == rag_before
   tab.click("Take out")
   run_for(tab, 200ms)
-  expect ledger(tab).rag > 0 and not tab.is_visible("Take out")
+  expect ledger(tab).rag > rag_before and not tab.is_visible("Take out")
 }
 
 test "a ready-made train takes the place of the old one" {

@@ -6,6 +6,7 @@ import ./dabbers { Flow }
 import ./designs { Design }
 import ./hand { Chisel }
 import ./rigs { Rig }
+import ./target { Target }
 import ./train { Mount, Rows }
 import ./world { Speed, World }
 
@@ -17,6 +18,7 @@ pub type Order =
   | leave
   | set_running(Bool)
   | set_speed(Speed)
+  | set_apprentice(is_working: Bool)
   | keep_sheet(number: Int)
   | let_go_of_sheet
   | pick_up(Brush)
@@ -31,6 +33,7 @@ pub type Order =
   | remove_roller
 
 pub fn Order.apply(self, edit world: World) {
+  if @changes_the_job(world) { world.apprentice.dismiss(edit world.shop) }
   match self {
     :point(at) => world.hand.move_to(world.layout.from_picture(at), edit world.shop, world.sight())
     :press(at) => world.hand.press(world.layout.from_picture(at), edit world.shop, world.sight())
@@ -38,6 +41,16 @@ pub fn Order.apply(self, edit world: World) {
     :leave => (world.hand.at, world.hand.grip) = (none, :open)
     :set_running(is_running) => world.is_running = is_running
     :set_speed(speed) => world.speed = speed
+    :set_apprentice(is_working) => {
+      if is_working {
+        world.apprentice.is_working = true
+      } else {
+        world.apprentice.dismiss(edit world.shop)
+      }
+
+      // The apprentice may change the train, and then the picked roller would be another one.
+      world.hand.pick(none)
+    }
     :keep_sheet(number) => world.gallery.keep(number, world.layout)
     :let_go_of_sheet => world.gallery.let_go()
     :pick_up(brush) => world.hand.brush = brush
@@ -59,6 +72,23 @@ pub fn Order.apply(self, edit world: World) {
       arranging.remove(edit world.shop.press, roller)
       world.hand.pick(none)
     }
+  }
+}
+
+// Whether someone is taking over from the apprentice, who would otherwise undo their work.
+fn Order.changes_the_job(self, world: World) -> Bool {
+  match self {
+    :press(at) => match Target.at(
+      world.layout.from_picture(at),
+      world.sight().barrels,
+      world.layout,
+    ) {
+      :wheel(roller) => not arranging.is_bolted(roller)
+      :block | :dabber(_) => true
+      :skin(..) | :rag | :nothing => false
+    }
+    :load_design(_) | :load_rig(_) | :add_roller => true
+    else => false
   }
 }
 

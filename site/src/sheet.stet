@@ -4,14 +4,8 @@ import ./surface { Surface }
 // `evenness` is a percentage, and is none if the sheet came out blank.
 pub data Sheet { number: Int, paper: Frozen<Surface>, evenness: Int? }
 
-pub fn Sheet.judged(number: Int, take paper: Surface, plate: Surface) -> Sheet {
-  var films = List<i32>()
-  for row, cells in plate.rows {
-    for lane, cell in cells {
-      if cell.is_raised { films.push(paper.rows[row][lane].ink.thickness()) }
-    }
-  }
-
+// `films` has the thickness that each raised cell of the plate left on the paper.
+pub fn Sheet.judged(number: Int, take paper: Surface, films: [i32]) -> Sheet {
   Sheet { number, evenness: evenness(films), paper: Frozen.of(paper) }
 }
 

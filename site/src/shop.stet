@@ -9,7 +9,14 @@ import ./stamp
 import ./surface { lanes }
 import ./train { duct, plate, plate_rows }
 
-pub data Shop { press: Press, dabbers: Dabbers = Dabbers {}, printed: Int = 0 }
+// `films` has what each raised cell has left on the sheet in the press. It's noted row by row, as
+// the plate may be recut before the sheet is finished.
+pub data Shop {
+  press: Press,
+  dabbers: Dabbers = Dabbers {},
+  printed: Int = 0,
+  films: List<i32> = [],
+}
 
 pub fn Shop.new(rig: Rig, design: Design) -> Shop {
   var shop = Shop { press: Press() }
@@ -21,18 +28,16 @@ pub fn Shop.new(rig: Rig, design: Design) -> Shop {
 
 // Turns the press by one row, and returns the sheet if that finished one.
 pub fn Shop.step(edit self) -> Sheet? {
-  is_last_row = @press.printing_row() == plate_rows - 1
+  row = @press.printing_row()
   @dabbers.step(edit @press)
   @press.step()
-  if not is_last_row { return none }
-  @printed += 1
-  Sheet.judged(@printed, @press.deliver(), @press.surfaces[plate])
-}
-
-pub fn Shop.print_sheet(edit self) -> Sheet {
-  loop {
-    if @step() is some(sheet) { return sheet }
+  for lane, cell in @press.surfaces[plate].rows[row] {
+    if cell.is_raised { @films.push(@press.sheet.rows[row][lane].ink.thickness()) }
   }
+
+  if row < plate_rows - 1 { return none }
+  @printed += 1
+  Sheet.judged(@printed, @press.deliver(), replace(edit @films, []))
 }
 
 pub fn Shop.load_design(edit self, design: Design) {

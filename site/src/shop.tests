@@ -1,8 +1,9 @@
 import ./ink { Ink, Tally }
 
 fn Shop.sheet_number(edit self, number: Int) -> Sheet {
-  while @printed < number - 1 { _ = @print_sheet() }
-  @print_sheet()
+  loop {
+    if @step() is some(sheet) and sheet.number == number { return sheet }
+  }
 }
 
 // The ink that a sheet got in one lane, on a row that runs through two stamps.

@@ -20,16 +20,20 @@ pub const gutter = 3
 // A stamp is drawn in cells from its center, with y running down.
 pub const half_size = vec2(width / 2, height / 2)
 
-// Calls `choose` for each cell inside the gutter, and raises it, cuts it away or leaves it alone.
+// Calls `choose` for each cell inside the gutters, with its place on the stamp. That raises it,
+// cuts it away or leaves it alone.
 pub fn carve(edit press: Press, choose: fn(Vec2) -> Bool?) {
+  for row in 0..plate_rows { carve_row(edit press, row, choose) }
+}
+
+pub fn carve_row(edit press: Press, row: Size, choose: fn(Vec2) -> Bool?) {
+  from_left = plate_rows - 1 - row - margin_x
+  x = from_left.floor_mod(width)
+  if not (0 <= from_left < across * width and gutter <= x < width - gutter) { return }
   for y in gutter..height - gutter {
-    for x in gutter..width - gutter {
-      is_raised = choose(vec2(F32(x), F32(y)) + 0.5 - half_size) else continue
-      for copy_number in 0..across * down {
-        sheet_x = margin_x + copy_number % across * width + x
-        sheet_y = margin_y + copy_number / across * height + y
-        press.set_relief(plate_rows - 1 - sheet_x, lanes - 1 - sheet_y, is_raised)
-      }
+    is_raised = choose(vec2(F32(x), F32(y)) + 0.5 - half_size) else continue
+    for tier in 0..down {
+      press.set_relief(row, lanes - 1 - (margin_y + tier * height + y), is_raised)
     }
   }
 }

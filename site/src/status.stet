@@ -19,6 +19,7 @@ pub data Status {
   layout: Layout,
   is_running: Bool,
   speed: Speed,
+  has_apprentice: Bool,
   brush: Brush,
   chisel: Chisel,
   flow: Flow,
@@ -34,6 +35,7 @@ pub fn Status.of(world: World) -> Status {
     layout: world.layout,
     is_running: world.is_running,
     speed: world.speed,
+    has_apprentice: world.apprentice.is_working,
     brush: world.hand.brush,
     chisel: world.hand.chisel,
     flow: world.shop.dabbers.flow,

@@ -94,6 +94,12 @@ pub fn shows_boats(tab: BrowserTab, sheet: Quad) -> Bool {
     and is_paper(color_at(tab, on_stamp(sheet, 1, 1, sail)))
 }
 
+// The fish's tail is where the boat has sky, and it has open water below it.
+pub fn shows_fish(tab: BrowserTab, sheet: Quad) -> Bool {
+  is_paper(color_at(tab, on_stamp(sheet, 1, 1, vec2(17, 3))))
+    and is_blue(color_at(tab, on_stamp(sheet, 1, 1, vec2(3, 18))))
+}
+
 pub fn large_captions(tab: BrowserTab) -> List<Text> { tab.texts(css(".caption.large")) }
 
 pub data Figures { dabbed: Int, rollers: Int, plate: Int, sheets: Int, rag: Int }

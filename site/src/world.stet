@@ -1,4 +1,5 @@
 // The shop as it runs in real time. Nothing here needs a GPU, so it outlasts the loss of one.
+import ./apprentice { Apprentice }
 import ./barrel
 import ./gallery { Gallery }
 import ./hand { Hand, Sight }
@@ -21,6 +22,7 @@ pub data World {
   shop: Shop,
   gallery: Gallery = Gallery(),
   layout: Layout = Layout(2),
+  apprentice: Apprentice = Apprentice {},
   hand: Hand = Hand {},
   leaving: Sheet? = none,
   fraction: F32 = 0,
@@ -30,7 +32,7 @@ pub data World {
 
 // The press has already been running for a while, so there's something to see at once.
 pub fn World.new() -> World {
-  var world = World { shop: Shop(:classic, :boat) }
+  var world = World { shop: Shop(apprentice.rig_round[0], apprentice.design_round[0]) }
   for _ in 0..7 * plate_rows { world.step() }
   world.gallery.advance(1)
   world
@@ -53,7 +55,9 @@ pub fn World.advance(edit self, seconds: F32) {
 }
 
 fn World.step(edit self) {
+  row = @shop.press.printing_row()
   if @shop.step() is some(sheet) { @leaving = sheet }
+  @apprentice.step(edit @shop, row)
   if @shop.press.printing_row() == lift_off_row and @leaving.take() is some(sheet) {
     @gallery.hang(sheet, stage.on_belt(plate_rows + lift_off_row), @layout)
   }

@@ -12,6 +12,15 @@ pub view Toolbar(status: Status) {
     <Motor status={status}/>
     <Inks status={status}/>
     <div class="group"><Rollers status={status}/><Plates/></div>
+    <label data-tip="Changes the plate, the inks and the train now and then">
+      <input
+        type="checkbox"
+        role="switch"
+        checked={status.has_apprentice}
+        on.change={send(:set_apprentice(checked))}
+      />
+      "Apprentice"
+    </label>
   </div>
 }
 
