@@ -23,6 +23,7 @@ main { display: grid; grid-template: minmax(0, 1fr) auto / minmax(0, 1fr); heigh
   font-size: calc(4.9 * var(--cell));
   line-height: 1.2;
   text-align: center;
+  text-shadow: 0 0 2px black, 0 0 4px black;
   white-space: nowrap;
 }
 .caption.large { font-size: calc(5.6 * var(--cell)); }

@@ -221,7 +221,8 @@ test "what's cut from the plate stops printing, and what's raised starts" {
     drag(tab, [on_block(sail + vec2(-4, F32(y * 3))), on_block(sail + vec2(4, F32(y * 3)))])
   }
 
-  run_for(tab, 10s)
+  // A cell that has just been raised is dry, and takes a sheet or two to print at full strength.
+  run_for(tab, 14s)
   look(tab)
   expect is_dark(color_at(tab, on_block(sky))) and not is_dark(color_at(tab, on_block(sail)))
   expect is_paper(color_at(tab, on_stamp(room.place(0), 1, 1, sky)))

@@ -70,8 +70,9 @@ pub fn Gallery.on_show(self, layout: Layout) -> List<(Sheet, Quad)> {
     shown.push((print.sheet, print.on_way_to(layout.place(age))))
   }
 
+  // The newest sheet flies up in front of the kept one.
   if @kept is some(kept) {
-    shown.push((kept.sheet, kept.on_way_to(layout.kept_place())))
+    shown.insert(max(shown.size - 1, 0), (kept.sheet, kept.on_way_to(layout.kept_place())))
   }
 
   shown

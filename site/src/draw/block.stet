@@ -33,19 +33,16 @@ pub fn draw(edit pass: RenderPass, layout: Layout, plate: Texture, pixel_size: F
 
 // `at` is in cells from the middle of the plate's top middle stamp.
 fn sample(plate: Texture, at: Vec2) -> shading.Rgba {
-  plate.sample(vec2(0.5 - (at.y - stamp.half_size.y) / lanes, 0.5 - at.x / plate_rows))
-}
-
-fn height(plate: Texture, at: Vec2) -> F32 {
-  (
-    sample(plate, at + vec2(0.3, 0.3)).a + sample(plate, at - vec2(0.3, 0.3)).a
-      + sample(plate, at + vec2(0.3, -0.3)).a + sample(plate, at - vec2(0.3, -0.3)).a
-  ) / 4
+  paint.softened(
+    plate,
+    vec2(0.5 - (at.y - stamp.half_size.y) / lanes, 0.5 - at.x / plate_rows),
+    0.42,
+  )
 }
 
 fn metal(plate: Texture, at: Vec2) -> Rgb {
   cell = sample(plate, at)
-  (here, toward_lamp) = (height(plate, at), height(plate, at + vec2(0.5, -0.9)))
+  (here, toward_lamp) = (cell.a, sample(plate, at + vec2(0.5, -0.9)).a)
   face = bright_copper * glaze(cell.xyz() / max(cell.a, 0.01), paint.on_plate)
     + shading.gray(0.3 * max(here - toward_lamp, 0.0))
   gouges = 1.3 + 0.3 * sin((at.x + at.y) * 2.2 + noise(at * 0.2) * 7)

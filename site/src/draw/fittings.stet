@@ -15,7 +15,7 @@ const twine = rgb(0.4, 0.3, 0.17)
 const pine = rgb(0.6, 0.38, 0.16)
 
 pub fn wet_color(pot: Pot?) -> Rgb {
-  ink = (pot else return bare_felt).measure(5 * full_color)
+  ink = (pot else return bare_felt).measure(6 * full_color)
   paint.glaze(paint.amounts(ink), paint.on_roller) * 0.85
 }
 

@@ -1,10 +1,11 @@
 // What all the shaders share: how ink looks, how it gets to the GPU, and how a shape is filled.
 import gpu
 import graphics { Frame, Sampler, Texture }
-import shading { Rgb, Rgba, Vec3, exp, rgb, rgba, saturate, transparent, vec3 }
+import shading { Rgb, Rgba, Vec2, Vec3, exp, rgb, saturate, transparent, vec2, vec3 }
 import ../ink { Ink }
 import ../pots { full_color }
 import ../surface { Cell, Surface, lanes }
+import ../train { plate_rows }
 
 pub const brass = rgb(0.62, 0.38, 0.11)
 pub const steel = rgb(0.42, 0.47, 0.5)
@@ -31,17 +32,20 @@ pub fn tint(film: Vec3) -> Rgb {
   absorbed.map(amount => exp(-amount))
 }
 
-// The same for a film that may be any thickness. It keeps its color however thick it is, where
-// `tint` would go black, and changes fastest near the `typical` thickness, so that a ghost shows.
-pub fn glaze(film: Vec3, typical: F32) -> Rgb {
-  depth = max(thickness(film), 0.0) / typical
-  tint(film / typical * (1.35 * depth.pow(1.6) / (depth.pow(2.6) + 1)))
-}
+// How a surface shows its ink. A film that's `halfway` thick looks half as deep as the `deepest`.
+pub data Finish { halfway: F32, deepest: F32 }
 
-// Typical thicknesses, in full colors. The film is split at each touch on its way to the paper.
-pub const on_roller: F32 = 2.8
-pub const on_plate: F32 = 1.3
-pub const on_paper: F32 = 0.98
+// The film is split at each touch, so it gets thinner on its way to the paper.
+pub const on_roller = Finish { halfway: 3.6, deepest: 1.5 }
+pub const on_plate = Finish { halfway: 1.25, deepest: 1.35 }
+pub const on_paper = Finish { halfway: 1.28, deepest: 2 }
+
+// The tint of a film that may be any thickness. It keeps its color where `tint` would go black, and
+// changes fastest around the usual thickness, so that a ghost shows.
+pub fn glaze(film: Vec3, finish: Finish) -> Rgb {
+  depth = max(thickness(film), 0.0) / finish.halfway
+  tint(film / finish.halfway * (finish.deepest * depth.pow(2.4) / (depth.pow(3.4) + 1)))
+}
 
 // ## Surfaces as textures
 // Each has a column for each lane. Its colors are the amounts of the pigments, and its alpha marks
@@ -71,4 +75,15 @@ pub fn finished_texture(paper: Surface) -> Texture {
 fn texel(cell: Cell, is_paper: Bool) -> Rgba {
   is_marked = if is_paper { cell.ink.thickness() > 0 } else { cell.is_raised }
   Rgb.of(amounts(cell.ink)).with_alpha(if is_marked { 1 } else { 0 })
+}
+
+// The average of four samples that are this many cells from a place on the plate or a sheet. It
+// rounds off the corners of the cells.
+pub fn softened(texture: Texture, uv: Vec2, cells: F32) -> Rgba {
+  rising = vec2(cells / lanes, cells / plate_rows)
+  falling = rising * vec2(1, -1)
+  (
+    texture.sample(uv + rising) + texture.sample(uv - rising) + texture.sample(uv + falling)
+      + texture.sample(uv - falling)
+  ) / 4
 }

@@ -51,11 +51,7 @@ fn light_at(at: Vec2) -> F32 {
 // `blur` is the size of a pixel in cells.
 fn printed(inks: Texture, at: Vec2, blur: F32) -> Rgb {
   uv = vec2(0.5 - at.y / size.y, 0.5 - at.x / size.x)
-  spread = vec2(0.3, 0.3) / vec2(size.y, size.x) * max(blur, 1.0)
-  cell = (
-    inks.sample(uv + spread) + inks.sample(uv - spread) + inks.sample(uv + spread * vec2(1, -1))
-      + inks.sample(uv - spread * vec2(1, -1))
-  ) / 4
+  cell = paint.softened(inks, uv, 0.38 * max(blur, 1.0))
   film = cell.xyz() / max(cell.a, 0.01)
 
   // The paper's tooth gives the ink a grain, which fades out where it's too fine to draw.

@@ -84,8 +84,8 @@ fn Painter.draw_gallery(self, edit pass: RenderPass, world: World, pixel_size: F
   // The wad thickens as it grows, though only the edges of its sheets show.
   wad = world.layout.place(layout.last_peg)
   for layer in reverse 1..min((world.gallery.wad_size() + 2) / 3, 9) {
-    askew = shading.direction((shading.random(layer) - 0.5) * 0.16)
-    center = wad.center + vec2(0.25, 0.3) * F32(layer)
+    askew = shading.direction((shading.random(layer) - 0.5) * 0.12)
+    center = wad.center + vec2(0.22, 0.04) * F32(layer)
     paper.draw(
       edit pass,
       Quad { center, across: wad.across.rotate(askew), down: wad.down.rotate(askew) },
