@@ -14,6 +14,8 @@ main { display: grid; grid-template: minmax(0, 1fr) auto / minmax(0, 1fr); heigh
 /* Labels over the picture. --cell is one of the stage's units. */
 .pinned { position: absolute; pointer-events: none; color: var(--chalk); font-family: var(--lettering); }
 .pinned :is(button, input, label) { pointer-events: auto; }
+.pinned h1 { margin: 0; font: 700 calc(12.5 * var(--cell)) / 0.95 var(--lettering); text-align: center; color: var(--primary-text); }
+.pinned h1 small { display: block; color: var(--chalk); font: italic 400 0.5em / 1.15 var(--lettering); }
 .sheet { position: absolute; inset: 0; width: 100%; height: 100%; border-radius: 2px; background: none; }
 .sheet:hover { outline: 2px solid var(--primary); outline-offset: 1px; }
 .caption {
@@ -56,11 +58,11 @@ main { display: grid; grid-template: minmax(0, 1fr) auto / minmax(0, 1fr); heigh
 .roller-card .group { justify-content: space-between; }
 
 /* The footer has its height from the start, so that the picture doesn't jump as it's filled. */
-main > footer { display: grid; gap: 6px; min-height: 76px; padding: 8px 16px; background: #17110c; }
-.toolbar { display: flex; flex-wrap: wrap; align-items: center; justify-content: center; gap: 6px 16px; }
+main > footer { display: grid; gap: 6px; min-height: 76px; padding: 8px 6px; background: #17110c; }
+.toolbar { display: flex; flex-wrap: wrap; align-items: center; justify-content: center; gap: 6px 12px; }
 .group { display: flex; align-items: center; gap: 6px; }
-.group input[type="range"] { width: 84px; }
-.pot { display: grid; place-items: center; width: 24px; height: 24px; border-radius: 50%; background-color: #57504a; }
+.group input[type="range"] { width: 68px; }
+.pot { display: grid; place-items: center; width: 22px; height: 22px; border-radius: 50%; background-color: #57504a; }
 .pot[aria-pressed="true"] { box-shadow: 0 0 0 2px #17110c, 0 0 0 4px var(--chalk); }
 
 .ledger { display: flex; flex-wrap: wrap; justify-content: center; gap: 0 10px; margin: 0; font-size: 12px; }
@@ -69,3 +71,9 @@ main > footer { display: grid; gap: 6px; min-height: 76px; padding: 8px 16px; ba
 .ledger div:nth-child(2)::before { content: "="; }
 .ledger dt { color: var(--muted-foreground); font-size: inherit; }
 .ledger dd { margin: 0; font-variant-numeric: tabular-nums; }
+
+.help { width: min(38rem, 92vw); }
+.help header { display: flex; align-items: center; justify-content: space-between; }
+.help .shortcuts { display: block; columns: 10rem; }
+.help .shortcuts > * { break-inside: avoid; }
+.help ul { margin: 0; padding-left: 1.2em; list-style: disc; }

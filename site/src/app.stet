@@ -1,29 +1,47 @@
 // The page: a picture of the shop, with labels over it and controls below it.
+import widgets/shortcuts
 import widgets/tooltips
 import ./engine
+import ./status { Status }
 import ./views/captions { Captions }
 import ./views/chisels { Chisels }
+import ./views/keys { Help }
 import ./views/ledger { Ledger }
 import ./views/picture { Picture }
 import ./views/roller_card { RollerCard }
+import ./views/title { Title }
 import ./views/toolbar { Toolbar }
 
 view Page() {
-  <main class="dark">
+  var listener = shortcuts.Listener()
+  var shows_help = false
+
+  fn hear(key: KeyEvent) {
+    seen = engine.status else return
+    if @listener.press(key, keys.commands(seen)) is some(order) { engine.send(order) }
+  }
+
+  <main class="dark" on.keydown={hear(event)}>
     <div class="stage">
       <Picture/>
-      if engine.status is some(status) {
-        <Captions status={status}/>
-        <Chisels status={status}/>
-        <p class="hint">{status.hint}</p>
-        if status.picked is some(mount) { <RollerCard mount={mount}/> }
-      }
+      if engine.status is some(seen) { <Labels status={seen}/> }
       if engine.has_gpu == false { <p class="alert">"This page needs WebGPU."</p> }
     </div>
     <footer>
-      if engine.status is some(status) { <Toolbar status={status}/> }
+      if engine.status is some(seen) {
+        <Toolbar status={seen} on.help={@shows_help = true}/>
+        if @shows_help { <Help status={seen} on.close={@shows_help = false}/> }
+      }
       if engine.stock is some(stock) { <Ledger stock={stock}/> }
     </footer>
     <tooltips.Tooltips/>
   </main>
+}
+
+view Labels(status: Status) {
+  <Title layout={status.layout}/>
+  <Chisels status={status}/>
+  <Captions status={status}/>
+  <p class="hint">{status.hint}</p>
+  if status.picked is some(mount) { <RollerCard mount={mount}/> }
 }

@@ -238,3 +238,19 @@ test "a blank plate prints blank sheets" {
   expect large_captions(tab)[0] == "Latest: no. 9, blank"
   expect tab.attribute("Raise", "aria-pressed") == "true"
 }
+
+test "the keys pick an ink and work on a roller, and the help lists them" {
+  set_time_limit(120s)
+  tab = open_press()
+  for key in ["4", "a", "]", "]", "s", "p"] {
+    tab.press(key)
+    wait(34ms)
+  }
+
+  expect tab.attribute("Gold", "aria-pressed") == "true" and tab.is_visible("Run the press")
+  expect tab.value("Size") == "78" and tab.is_checked("Slides")
+  tab.click("Help")
+  expect tab.is_visible("Take the roller out")
+  tab.click("Back to the press")
+  expect not tab.is_visible("Take the roller out")
+}

@@ -7,7 +7,7 @@ import ../pots { Pot }
 import ../rigs { Rig }
 import ../status { Status }
 
-pub view Toolbar(status: Status) {
+pub view Toolbar(status: Status, on.help) {
   <div class="toolbar">
     <Motor status={status}/>
     <Inks status={status}/>
@@ -21,6 +21,14 @@ pub view Toolbar(status: Status) {
       />
       "Apprentice"
     </label>
+    <button
+      class="icon ghost"
+      aria-label="Help"
+      data-tip="How the press works"
+      on.click={on.help()}
+    >
+      <Icon name={icons.circle_question_mark}/>
+    </button>
   </div>
 }
 

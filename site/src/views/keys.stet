@@ -1,0 +1,68 @@
+// The keyboard's shortcuts, and the page of help that lists them.
+import widgets/dialog
+import widgets/shortcuts { Command }
+import ../arranging
+import ../orders { Order }
+import ../pots { Pot }
+import ../status { Status }
+import ../train { Rows }
+
+// The shortcuts that apply now.
+pub fn commands(status: Status) -> List<Command<Order>> {
+  var all: List<Command<Order>> = [
+    Command { id: :set_running(not status.is_running), label: "Stop or run the press", keys: "p" },
+    Command { id: :add_roller, label: "Add a roller", keys: "a" },
+    Command { id: :wash_up, label: "Wash the press", keys: "w" },
+    Command { id: :pick_up(:rag), label: "Rag", keys: "r" },
+  ]
+
+  for index, pot in Pot.all {
+    all.push(Command {
+      id: :pick_up(:ink(pot)),
+      label: "{pot.label} ink",
+      keys: shortcuts.Keys("{index + 1}"),
+    })
+  }
+
+  if status.picked is some(mount) {
+    all.extend([
+      Command { id: resizing(mount.rows - 1), label: "Make the roller smaller", keys: "[" },
+      Command { id: resizing(mount.rows + 1), label: "Make the roller larger", keys: "]" },
+      Command { id: :set_sliding(not mount.slides), label: "Start or stop its sliding", keys: "s" },
+      Command { id: :remove_roller, label: "Take the roller out", keys: "x" },
+    ])
+  }
+
+  all
+}
+
+fn resizing(rows: Int) -> Order {
+  :resize_roller(Rows(rows.clamp(train.fewest_rows, arranging.most_rows)))
+}
+
+pub view Help(status: Status, on.close) {
+  <dialog.Dialog class="help" aria-label="How the press works" on.close={on.close()}>
+    <header>
+      <h2>"How the press works"</h2>
+      <button class="primary" on.click={on.close()}>"Back to the press"</button>
+    </header>
+    <p>
+      "You want a sheet of stamps that's evenly inked. Wherever two surfaces touch, their cells split the ink between them, from the dabbers at the top down to the paper."
+    </p>
+    <p>
+      "The plate takes ink from a roller only where it's raised. That leaves its picture on the roller, which comes around again and prints a ghost."
+    </p>
+    <h3>"Things to try"</h3>
+    <ul>
+      <li>"Put more rollers on the plate, of different sizes, and feed each from the train."</li>
+      <li>
+        "Make the roller on the plate exactly 1.00 stamps around, so that a ghost lands squarely on the next stamp and hides."
+      </li>
+      <li>"Load the Stripes train, and set one roller sliding to blend it into a rainbow."</li>
+      <li>"Shut off the ink flow, wash the press, and follow one dab all the way to the paper."</li>
+      <li>"Click a sheet to keep it beside the latest, and then change something."</li>
+    </ul>
+    <h3>"Keys"</h3>
+    <shortcuts.Sheet commands={commands(status)}/>
+  </dialog.Dialog>
+}
