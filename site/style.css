@@ -29,6 +29,14 @@ main { display: grid; grid-template: minmax(0, 1fr) auto / minmax(0, 1fr); heigh
   white-space: nowrap;
 }
 .caption.large { font-size: calc(5.6 * var(--cell)); }
+
+/* On a phone, there's only room for the large sheets' labels. */
+@container (max-width: 520px) {
+  .caption:not(.large) { display: none; }
+  .caption.large { font-size: calc(6.6 * var(--cell)); }
+  .stage .hint { font-size: 12px; }
+}
+
 .chisels { display: flex; gap: 3%; height: 100%; }
 .chisels button { flex: 1; min-width: 0; min-height: 0; height: 100%; padding: 0; font-size: calc(5.6 * var(--cell)); }
 .chisels [aria-pressed="true"] { color: var(--primary-foreground); background: var(--primary); }

@@ -1,10 +1,11 @@
 import shading { vec2 }
 import test_tabs { BrowserTab, TestColor, css, open_tab, wait }
+import ./layout { Layout }
 import ./stage
 import ./visit {
   color_at, drag, is_blue, is_dark, is_gold, is_paper, is_pink, large_captions, ledger, look,
   on_block, on_duct, on_stamp, open_press, point_at, room, run_for, sail, shows_boats, shows_fish,
-  sky,
+  tap, sky,
 }
 
 with test_tabs
@@ -253,4 +254,18 @@ test "the keys pick an ink and work on a roller, and the help lists them" {
   expect tab.is_visible("Take the roller out")
   tab.click("Back to the press")
   expect not tab.is_visible("Take the roller out")
+}
+
+test "on a phone the sheets hang above the press, and a finger can dab" {
+  set_time_limit(120s)
+  tab = open_press(width: 390, height: 800)
+  look(tab)
+  expect not tab.overflows_horizontally(css("html"))
+  expect shows_boats(tab, Layout(0.6).place(0)) and is_gold(color_at(tab, on_duct(134)))
+  tab.click("Stop the press")
+  run_for(tab, 200ms)
+  before = ledger(tab)
+  tap(tab, on_duct(134))
+  run_for(tab, 200ms)
+  expect ledger(tab).dabbed > before.dabbed
 }

@@ -21,14 +21,23 @@ const wide = Layout {
   rag: vec2(40, 166),
 }
 
+// In a tall window, everything hangs on the wall above the press.
+const tall = Layout {
+  camera: Camera2d { top_left: vec2(42, -192), size: vec2(264, 460) },
+  lines: vec2(141, -163),
+  latest: vec2(255, -47),
+  kept: vec2(163.5, -47),
+  block: vec2(80, -108),
+  rag: vec2(80, -24),
+}
+
 // `aspect` is the picture's width over its height. The view grows to that shape.
 pub fn Layout.new(aspect: F32) -> Layout {
-  needed = wide.camera
+  chosen = if aspect < wide.camera.size.x / tall.camera.size.y { tall } else { wide }
+  needed = chosen.camera
   size = needed.size.max(vec2(needed.size.y * aspect, needed.size.x / aspect))
-  Layout {
-    ..wide,
-    camera: Camera2d { top_left: needed.top_left - (size - needed.size) * vec2(0.5, 0.6), size },
-  }
+  top_left = needed.top_left - (size - needed.size) * vec2(0.5, 0.6)
+  Layout { ..chosen, camera: Camera2d { top_left, size } }
 }
 
 // These convert between the stage and the picture, which runs from (0, 0) to (1, 1).

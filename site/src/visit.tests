@@ -47,6 +47,13 @@ pub fn point_at(tab: BrowserTab, at: Vec2) {
   wait(17ms)
 }
 
+// The finger is gone again before the next frame.
+pub fn tap(tab: BrowserTab, at: Vec2) {
+  (x, y) = on_canvas(tab, at)
+  tab.finger_down(canvas, x, y)
+  tab.finger_up()
+}
+
 // Presses at the first place, and lets go at the last.
 pub fn drag(tab: BrowserTab, path: [Vec2]) {
   point_at(tab, path[0])
