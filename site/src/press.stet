@@ -62,14 +62,25 @@ spec fn Press.is_touched(self, roller: Int, row: Int) -> Bool {
     or any nip in @train.nips { @is_in(nip, roller, row) }
 }
 
-// Shares ink wherever two surfaces touch, and then turns everything on by one row.
-pub fn Press.step(edit self) {
-  // Ink moves only on the rows that are touched.
-  claim every roller, before in old @surfaces {
-    every row, cells in before.rows {
-      (old self).is_touched(roller, row) or @surfaces[roller].rows[row] == cells
+spec fn Press.differs_only_where_touched(self, before: Press) -> Bool {
+  every roller, surface in before.surfaces {
+    every row, cells in surface.rows {
+      before.is_touched(roller, row) or @surfaces[roller].rows[row] == cells
     }
   }
+}
+
+spec fn Press.has_relief_of(self, before: Press) -> Bool {
+  every row, cells in before.surfaces[plate].rows {
+    every lane in 0..lanes {
+      @surfaces[plate].rows[row][lane].is_raised == cells[lane].is_raised
+    }
+  }
+}
+
+// Shares ink wherever two surfaces touch, and then turns everything on by one row.
+pub fn Press.step(edit self) {
+  claim @differs_only_where_touched(old self)
 
   // The paper changes only under the plate, and never under a recessed cell.
   claim every row, cells in old @sheet.rows {
@@ -80,23 +91,35 @@ pub fn Press.step(edit self) {
   }
 
   // Running never raises a recessed cell, or wears one down.
-  claim every row, cells in (old @surfaces)[plate].rows {
-    every lane in 0..lanes {
-      @surfaces[plate].rows[row][lane].is_raised == cells[lane].is_raised
-    }
-  }
+  claim @has_relief_of(old self)
 
   // Running can't balance the books by losing ink to the rag, or by dabbing on more.
   claim @dabbed == old @dabbed and @rag == old @rag and @delivered == old @delivered
 
   @print()
-  for k in 0..@train.nips.size { @cross(copy @train.nips[k]) }
+  spec printed = self
+  for k in 0..@train.nips.size {
+    invariant identical(self, Press { ..printed, surfaces: @surfaces })
+    invariant @differs_only_where_touched(old self) and @has_relief_of(old self)
+
+    @cross(copy @train.nips[k])
+  }
+
   for roller, edit pose in @poses {
     pose = pose.next(@train.mounts[roller], @train.spins[roller])
   }
 }
 
 fn Press.print(edit self) {
+  spec at = old @printing_row()
+  claim surface.are_pressed(
+    (old @surfaces)[plate].rows[at],
+    (old @sheet).rows[at],
+    @surfaces[plate].rows[at],
+    @sheet.rows[at],
+    0,
+  )
+
   row = @printing_row()
   surface.press_together(edit @surfaces[plate].rows[row], edit @sheet.rows[row], 0)
 }
@@ -104,6 +127,22 @@ fn Press.print(edit self) {
 // This is the only way for ink to get from one roller to another.
 fn Press.cross(edit self, nip: Nip) {
   proved require nip.is_between_touching(@train.mounts)
+  spec a = old @row_at(nip.first, nip.first_seat)
+  spec b = old @row_at(nip.second, nip.second_seat)
+  claim surface.are_pressed(
+    (old @surfaces)[nip.first].rows[a],
+    (old @surfaces)[nip.second].rows[b],
+    @surfaces[nip.first].rows[a],
+    @surfaces[nip.second].rows[b],
+    (old @poses)[nip.first].slide() - (old @poses)[nip.second].slide(),
+  )
+  claim every roller, before in old @surfaces {
+    every row, cells in before.rows {
+      (old self).is_in(nip, roller, row) or @surfaces[roller].rows[row] == cells
+    }
+  }
+
+  claim identical(self, Press { ..old self, surfaces: @surfaces }) and @has_relief_of(old self)
 
   (first, second) = (nip.first, nip.second)
   (first_row, second_row) = (@row_at(first, nip.first_seat), @row_at(second, nip.second_seat))
@@ -123,7 +162,7 @@ pub fn Press.deliver(edit self) -> Surface {
   }
 
   claim every row in @sheet.rows {
-    every cell in row { cell == Cell {} }
+    every cell in row { cell.ink == Ink {} }
   }
 
   @sheet.count_into(edit @delivered)
@@ -203,6 +242,7 @@ pub fn Press.set_relief(edit self, row: Size, lane: Lane, is_raised: Bool) {
 
 pub fn Press.add_roller(edit self, mount: Mount) {
   claim if fails { identical(self, old self) }
+  claim @surfaces[..(old @surfaces).size] == old @surfaces and @sheet == old @sheet
 
   @train = Train.of(copy @train.mounts + [mount])
   @surfaces.push(Surface.clean(mount.rows))
@@ -212,6 +252,8 @@ pub fn Press.add_roller(edit self, mount: Mount) {
 // Moves a roller or changes its size. It keeps its ink, apart from that of any rows that it loses.
 pub fn Press.refit_roller(edit self, roller: Size, mount: Mount) {
   claim if fails { identical(self, old self) }
+  claim every other, before in old @surfaces { other == roller or @surfaces[other] == before }
+  claim @sheet == old @sheet
 
   var mounts = copy @train.mounts
   mounts[roller] = mount
@@ -222,6 +264,9 @@ pub fn Press.refit_roller(edit self, roller: Size, mount: Mount) {
 // A roller is wiped clean as it's taken out.
 pub fn Press.remove_roller(edit self, roller: Size) {
   claim if fails { identical(self, old self) }
+  claim if succeeds {
+    @surfaces == (old @surfaces).without(roller) and @sheet == old @sheet
+  }
 
   var mounts = copy @train.mounts
   _ = mounts.remove(roller)

@@ -1,3 +1,4 @@
+import ./rigs { Rig }
 import ./train { Refusal, duct }
 
 // This one rests on top of the plate, half a turn from the paper, and is third in the train.
@@ -74,4 +75,16 @@ test "a roller that's taken out leaves its ink on the rag, and a bolted one can'
   expect press.remove_roller(duct) fails Refusal.bolted
   press.remove_roller(form)
   expect press.rag == Tally { yellow: 300 }
+}
+
+test "every nip of a branching train passes ink" {
+  mounts = Rig.grand.mounts()
+  var press = press_with(mounts)
+  expect press.train.nips.size == 10
+  nip = press.train.nips[each(0..10)]
+  from = Spot { roller: nip.first, row: press.row_at(nip.first, nip.first_seat), lane: 9 }
+  to = Spot { roller: nip.second, row: press.row_at(nip.second, nip.second_seat), lane: 9 }
+  press.dab(from, Ink { cyan: 7 })
+  press.step()
+  expect (press.cell(from).ink.cyan, press.cell(to).ink.cyan) == (4, 3)
 }

@@ -6,7 +6,8 @@ pub const lanes = 144
 pub type Lane = Int where 0 <= it < lanes
 
 // Only a plate has cells that aren't raised. They touch nothing, so they never hold any ink.
-pub data Cell { ink: Ink = Ink {}, is_raised: Bool = true } where is_raised or ink == Ink {}
+pub type Cell { pub readonly ink: Ink = Ink {}, pub readonly is_raised: Bool = true }
+  claim @is_raised or @ink == Ink {}
 
 pub type Row = [Cell; lanes]
 
@@ -19,7 +20,7 @@ fn clean_row() -> Row {
 }
 
 // Whether a lane of one row meets a cell of another, with both of them raised.
-pub spec fn meets(a: Row, lane: Int, b: Row, other_lane: Int) -> Bool {
+spec fn meets(a: Row, lane: Int, b: Row, other_lane: Int) -> Bool {
   0 <= other_lane < lanes and a[lane].is_raised and b[other_lane].is_raised
 }
 
@@ -30,17 +31,7 @@ pub fn press_together(edit a: Row, edit b: Row, shift: i8) {
     in_row(a, pigment) + in_row(b, pigment) == in_row(old a, pigment) + in_row(old b, pigment)
   }
 
-  claim every lane in 0..lanes {
-    if meets(old a, lane, old b, lane + shift) {
-      are_shared((old a)[lane], (old b)[lane + shift], a[lane], b[lane + shift])
-    } else {
-      a[lane] == (old a)[lane]
-    }
-  }
-
-  claim every lane in 0..lanes {
-    meets(old b, lane, old a, lane - shift) or b[lane] == (old b)[lane]
-  }
+  claim are_pressed(old a, old b, a, b, shift)
 
   for lane in 0..lanes {
     other = lane + shift
@@ -48,6 +39,17 @@ pub fn press_together(edit a: Row, edit b: Row, shift: i8) {
       a[lane].ink.share_with(edit b[other].ink)
     }
   }
+}
+
+// Whether the new rows are what pressing the old ones together should leave.
+pub spec fn are_pressed(a: Row, b: Row, new_a: Row, new_b: Row, shift: Int) -> Bool {
+  every lane in 0..lanes {
+    if meets(a, lane, b, lane + shift) {
+      are_shared(a[lane], b[lane + shift], new_a[lane], new_b[lane + shift])
+    } else {
+      new_a[lane] == a[lane]
+    }
+  } and every lane in 0..lanes { meets(b, lane, a, lane - shift) or new_b[lane] == b[lane] }
 }
 
 // Whether two cells have ended up with even shares of what they had, to the last unit.
