@@ -4,8 +4,8 @@ import ./layout { Layout }
 import ./stage
 import ./visit {
   color_at, drag, is_blue, is_dark, is_gold, is_paper, is_pink, large_captions, ledger, look,
-  on_block, on_duct, on_stamp, open_press, point_at, room, run_for, sail, shows_boats, shows_fish,
-  tap, sky,
+  on_block, on_canvas, on_duct, on_stamp, open_press, point_at, room, run_for, sail, shows_boats,
+  shows_fish, tap, sky,
 }
 
 with test_tabs
@@ -268,4 +268,17 @@ test "on a phone the sheets hang above the press, and a finger can dab" {
   tap(tab, on_duct(134))
   run_for(tab, 200ms)
   expect ledger(tab).dabbed > before.dabbed
+}
+
+test "a second finger doesn't draw a line to the first" {
+  set_time_limit(120s)
+  tab = open_press()
+  tab.click("Stop the press")
+  tab.click("Rag")
+  ((x, y), (other_x, other_y)) = (on_canvas(tab, on_duct(10)), on_canvas(tab, on_duct(134)))
+  tab.finger_down(css("canvas"), x, y)
+  tab.finger_down(css("canvas"), other_x, other_y, finger: 2)
+  tab.finger_move(css("canvas"), x + 1.0, y)
+  look(tab)
+  expect is_pink(color_at(tab, on_duct(84))) and not is_gold(color_at(tab, on_duct(134)))
 }

@@ -36,6 +36,15 @@ pub fn refit(edit press: Press, roller: Size, wanted: Mount) -> Bool {
   fit.avoided_lock
 }
 
+pub fn set_sliding(edit press: Press, roller: Size, slides: Bool) {
+  require not is_bolted(roller)
+
+  changed = Mount { ..press.train.mounts[roller], slides }
+  press.refit_roller(roller, changed) catch _ {
+    panic("sliding doesn't change what a roller touches")
+  }
+}
+
 pub fn remove(edit press: Press, roller: Size) {
   require not is_bolted(roller)
 

@@ -20,3 +20,10 @@ test "taking a roller out of the chain stops all those above it" {
   remove(edit shop.press, 3)
   expect shop.press.train.spins == [:counterclockwise, :still, :clockwise, :still, :still]
 }
+
+test "setting a roller sliding doesn't snap it to a neighbor" {
+  var press = Press()
+  press.add_roller(Mount { x: 0, y: -2600, rows: 60 })
+  set_sliding(edit press, 2, true)
+  expect press.train.mounts[2] == Mount { x: 0, y: -2600, rows: 60, slides: true }
+}

@@ -42,7 +42,7 @@ pub fn Hand.target(self, sight: Sight) -> Target {
 }
 
 pub fn Hand.press(edit self, at: Vec2, edit shop: Shop, sight: Sight) {
-  (@at, @picked) = (at, none)
+  (@at, @picked, @grip) = (at, none, :open)
   match @target(sight) {
     :wheel(roller) if not arranging.is_bolted(roller) => {
       axle = fitting.center(shop.press.train.mounts[roller])

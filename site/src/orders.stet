@@ -66,8 +66,13 @@ pub fn Order.apply(self, edit world: World) {
       world.hand.pick(none)
     }
     :add_roller => world.hand.pick(arranging.add(edit world.shop.press))
-    :resize_roller(rows) => change_picked(edit world, mount => Mount { ..mount, rows })
-    :set_sliding(slides) => change_picked(edit world, mount => Mount { ..mount, slides })
+    :resize_roller(rows) => if world.hand.picked is some(roller) {
+      wanted = Mount { ..world.shop.press.train.mounts[roller], rows }
+      _ = arranging.refit(edit world.shop.press, roller, wanted)
+    }
+    :set_sliding(slides) => if world.hand.picked is some(roller) {
+      arranging.set_sliding(edit world.shop.press, roller, slides)
+    }
     :remove_roller => if world.hand.picked is some(roller) {
       arranging.remove(edit world.shop.press, roller)
       world.hand.pick(none)
@@ -90,9 +95,4 @@ fn Order.changes_the_job(self, world: World) -> Bool {
     :load_design(_) | :load_rig(_) | :add_roller => true
     else => false
   }
-}
-
-fn change_picked(edit world: World, change: fn(Mount) -> Mount) {
-  roller = world.hand.picked else return
-  _ = arranging.refit(edit world.shop.press, roller, change(world.shop.press.train.mounts[roller]))
 }

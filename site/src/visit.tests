@@ -35,7 +35,7 @@ pub fn run_for(tab: BrowserTab, time: Duration) {
 }
 
 // Where a place on the stage is on the canvas.
-fn on_canvas(tab: BrowserTab, at: Vec2) -> (F64, F64) {
+pub fn on_canvas(tab: BrowserTab, at: Vec2) -> (F64, F64) {
   box = tab.bounding_box(canvas)
   fraction = Layout(F32(box.width / box.height)).to_picture(at)
   (F64(fraction.x) * box.width, F64(fraction.y) * box.height)

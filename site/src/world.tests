@@ -1,5 +1,7 @@
+import shading { vec2 }
 import ./orders { Order }
 import ./rigs { Rig }
+import ./status { Status }
 import ./train { plate }
 
 fn World.run_to_sheet(edit self, number: Int) {
@@ -37,4 +39,35 @@ test "a plate that someone loads isn't cut over by the apprentice's unfinished o
   Order.load_design(:ring).apply(edit world)
   world.run_to_sheet(11)
   expect relief(world.shop) == relief(Shop(:bare, :ring))
+}
+
+// A place is a byte each way. That reaches a little past the picture's edges, as a drag can.
+type Gesture = order(Order) | press(u8, u8) | drag(u8, u8) | grab_wheel(u8) | wait(u8)
+
+fn Gesture.make(self, edit world: World) {
+  match self {
+    // No pointer gives a place that's a NaN or is huge, so its orders are made from bytes instead.
+    :order(:point(_) | :press(_)) => {}
+    :order(order) => order.apply(edit world)
+    :press(x, y) => Order.press((vec2(F32(x), F32(y)) - 20) / 215).apply(edit world)
+    :drag(x, y) => Order.point((vec2(F32(x), F32(y)) - 20) / 215).apply(edit world)
+    :grab_wheel(number) => {
+      barrels = world.sight().barrels
+      Order.press(world.layout.to_picture(barrels[number % barrels.size].center)).apply(edit world)
+    }
+    :wait(frames) => world.advance(F32(frames) / 240)
+  }
+}
+
+test "whatever anyone does, the world goes on and the ink adds up" (gestures: List<Gesture>) {
+  set_time_limit(120s)
+  var world = World { shop: Shop(:classic, :ring) }
+  for gesture in gestures {
+    gesture.make(edit world)
+    _ = Status.of(world)
+  }
+
+  stock = world.shop.press.take_stock()
+  expect stock.dabbed.total()
+    == stock.rollers.total() + stock.plate.total() + stock.sheets.total() + stock.rag.total()
 }

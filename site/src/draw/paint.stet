@@ -44,7 +44,11 @@ pub const on_paper = Finish { halfway: 1.28, deepest: 2 }
 // changes fastest around the usual thickness, so that a ghost shows.
 pub fn glaze(film: Vec3, finish: Finish) -> Rgb {
   depth = max(thickness(film), 0.0) / finish.halfway
-  tint(film / finish.halfway * (finish.deepest * depth.pow(2.4) / (depth.pow(3.4) + 1)))
+  rise = depth.pow(2.4) / (depth.pow(3.4) + 1)
+
+  // Even a trace leaves a stain, so that one dab can be followed down a clean train.
+  stain = 0.12 / (depth + 0.05)
+  tint(film / finish.halfway * (finish.deepest * vec2(rise, stain).length()))
 }
 
 // ## Surfaces as textures
