@@ -22,6 +22,36 @@ test "the rollers carry a rainbow, from blue at the front to gold at the back" {
   expect is_dark(color_at(tab, on_duct(158)))
 }
 
+fn brightness(color: TestColor) -> Int { color.r + color.g + color.b }
+
+test "the plate shows ink only where it's raised, and the wheels show what slides and touches" {
+  set_time_limit(120s)
+  tab = open_press()
+  look(tab)
+
+  // This row of the plate runs through the sky of two stamps, with a gutter between them.
+  facing_us = stage.plate_axle + vec2(26.5, -15.3)
+  expect is_blue(color_at(tab, facing_us + stage.lane_step * 33))
+  expect is_dark(color_at(tab, facing_us + stage.lane_step * 72))
+
+  // The slider's hub is brass and the form roller's is steel. There's a bead under the form roller.
+  slider_hub = color_at(tab, vec2(139.6, 132.6) + stage.lane_step * 4.6 + vec2(0, -1.9))
+  form_hub = color_at(tab, vec2(146.2, 174.2) + vec2(0, -1.7))
+  expect slider_hub.r > slider_hub.b + 60 and 120 < form_hub.r < form_hub.b
+  expect brightness(color_at(tab, vec2(147.3, 187.6))) > 600
+  expect tab.browser_messages().is_empty()
+}
+
+test "the sun comes around again as a ghost, half a stamp to its left" {
+  set_time_limit(120s)
+  tab = open_press()
+  run_for(tab, 2s)
+  look(tab)
+  ghost = color_at(tab, on_stamp(room.place(0), 1, 1, vec2(-17, -19)))
+  beside = color_at(tab, on_stamp(room.place(0), 1, 1, vec2(-22.5, -19)))
+  expect brightness(ghost) + 40 < brightness(beside)
+}
+
 // The colors up the line along which a dabber's knob bobs.
 fn around_knob(tab: BrowserTab, dabber: Int) -> List<TestColor> {
   List.filled_by(3, k => color_at(tab, stage.dabber_foot(dabber) - vec2(0, F32(16 + k * 3))))
@@ -115,9 +145,9 @@ test "a dab lands under the pointer, and nowhere else" {
   set_time_limit(120s)
   tab = open_press()
   tab.click("Stop the press")
-  tab.click("Rose")
+  tab.click("Red")
   drag(tab, [on_duct(132)])
-  expect tab.texts(css(".hint")) == ["Press to dab on rose ink, or hold still to lay a stripe."]
+  expect tab.texts(css(".hint")) == ["Press to dab on red ink, or hold still to lay a stripe."]
   look(tab)
   expect color_at(tab, on_duct(132)).g < 130
   expect is_gold(color_at(tab, on_duct(142)))

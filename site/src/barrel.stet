@@ -1,6 +1,6 @@
 // A roller as it's seen. The shaders and the pointer both use this, so what's drawn under the
 // pointer is what it touches.
-import shading { Quad, Vec2, direction, modulo }
+import shading { Quad, Vec2, modulo }
 import ./fitting
 import ./press { Press }
 import ./shapes
@@ -57,9 +57,4 @@ pub fn Barrel.skin_at(self, at: Vec2) -> Skin {
 // The row that faces this way. Row 3 runs from 3.0 to 4.0.
 pub fn Barrel.row_facing(self, facing: Vec2) -> F32 {
   modulo(facing.y.atan2(facing.x) / full_turn * @rows - @turned + 0.5, @rows)
-}
-
-// Where in the picture a lane is as it passes this angle, clockwise from three o'clock.
-pub fn Barrel.place_of(self, angle: F32, lane: F32) -> Vec2 {
-  @center + direction(angle) * @radius() + lane_step * lane
 }

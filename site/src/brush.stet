@@ -36,6 +36,6 @@ pub fn Brush.touch(self, edit press: Press, roller: Size, row: F32, lane: F32) {
 
 // A dab is thickest in the middle. One on the plate is thinner, since it's only split once.
 fn dab_thickness(roller: Size, from_center: F32) -> Units {
-  thickest: F32 = if roller == plate { 4 } else { 14 }
+  thickest: F32 = if roller == plate { 4 } else { 18 }
   Units((thickest * full_color * smoothstep(1.4, 0.5, from_center)).to_int_clamped(0, most_units))
 }

@@ -29,7 +29,7 @@ pub type Grip = open | brushing | carving | moving(offset: Vec2, avoided_lock: B
 pub data Hand {
   at: Vec2? = none,
   grip: Grip = :open,
-  brush: Brush = :ink(:teal),
+  brush: Brush = :ink(:rose),
   chisel: Chisel = :cut,
   picked: Size? = none,
 }
