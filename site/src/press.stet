@@ -100,6 +100,8 @@ pub fn Press.step(edit self) {
   spec printed = self
   for k in 0..@train.nips.size {
     invariant identical(self, Press { ..printed, surfaces: @surfaces })
+
+    // Each nip changes only its own two rows, and both of those are touched.
     invariant @differs_only_where_touched(old self) and @has_relief_of(old self)
 
     @cross(copy @train.nips[k])

@@ -136,6 +136,7 @@ fn find_nips(mounts: [Mount]) -> List<Nip> {
 
   var nips = List<Nip>()
   for second, b in mounts {
+    // Every pair among the rollers before this one has been looked at.
     invariant every j in 0..second {
       every i in 0..j { has_nip_if_touching(mounts, nips, i, j) }
     }
