@@ -78,6 +78,20 @@ test "sheets ride out on the belt with their sails left white, and gather on the
   expect shows_fish(tab, room.place(6))
 }
 
+test "the sheet in the press is printed as far as the plate, and each hanging one has a peg" {
+  set_time_limit(120s)
+  tab = open_press()
+  run_for(tab, 2.8s)
+  tab.click("Stop the press")
+  look(tab)
+
+  // By now 149 rows have gone through, so the sheet's head is at 299 and its tail is still to come.
+  expect shows_boats(tab, stage.on_belt(149))
+  expect is_dark(color_at(tab, vec2(315, stage.paper_y - 2)))
+  peg = color_at(tab, room.place(0).center - room.place(0).down - vec2(0, 3))
+  expect peg.r > 150 and peg.r > peg.b + 40
+}
+
 test "the sheets are still there after the GPU has been lost" {
   set_time_limit(120s)
   tab = open_press()
@@ -202,6 +216,9 @@ test "a roller that's dragged out of the train stops those above it, until it's 
   look(tab)
   expect tab.texts(css(".hint"))
     == ["The top roller is idle. Link it to the plate with rollers that touch."]
+
+  // It has a ring around it, since it's the picked one.
+  expect brightness(color_at(tab, clear_place - vec2(10.1, 0))) > 500
   expect is_blue(color_at(tab, clear_place + vec2(16, -8)))
   expect is_dark(color_at(tab, rider - vec2(5, 0)))
   drag(tab, [clear_place, rider + vec2(-3, 2)])
