@@ -158,7 +158,7 @@ fn Press.cross(edit self, nip: Nip) {
 
 // Takes the sheet out, and feeds in a clean one.
 pub fn Press.deliver(edit self) -> Surface {
-  claim result == old @sheet
+  claim result == old @sheet and @surfaces == old @surfaces and @dabbed == old @dabbed
   claim every pigment: Pigment {
     @delivered.units(pigment) == old @delivered.units(pigment) + result.holds(pigment)
   }
@@ -220,14 +220,20 @@ spec fn Press.differs_only_at(self, before: Press, spot: Spot) -> Bool {
   }
 }
 
+// Only a dab brings ink into the press, and only a delivery takes it out on a sheet.
+spec fn Press.keeps_books_of(self, before: Press) -> Bool {
+  @dabbed == before.dabbed and @delivered == before.delivered
+}
+
 pub fn Press.dab(edit self, spot: Spot, ink: Ink) {
-  claim @differs_only_at(old self, spot)
+  claim @differs_only_at(old self, spot) and @rag == old @rag and @delivered == old @delivered
 
   @surfaces[spot.roller].rows[spot.row][spot.lane].dab(ink, edit @dabbed)
 }
 
 pub fn Press.wipe(edit self, spot: Spot) {
   claim @differs_only_at(old self, spot) and @cell(spot).ink == Ink {}
+  claim @keeps_books_of(old self)
 
   @surfaces[spot.roller].rows[spot.row][spot.lane].wipe(edit @rag)
 }
@@ -235,6 +241,7 @@ pub fn Press.wipe(edit self, spot: Spot) {
 pub fn Press.set_relief(edit self, row: Size, lane: Lane, is_raised: Bool) {
   spec spot = Spot { roller: plate, row, lane }
   claim @differs_only_at(old self, spot) and @cell(spot).is_raised == is_raised
+  claim @keeps_books_of(old self)
 
   @surfaces[plate].rows[row][lane].set_raised(is_raised, edit @rag)
 }
@@ -244,6 +251,7 @@ pub fn Press.set_relief(edit self, row: Size, lane: Lane, is_raised: Bool) {
 
 pub fn Press.add_roller(edit self, mount: Mount) {
   claim if fails { identical(self, old self) }
+  claim @keeps_books_of(old self)
   claim @surfaces[..(old @surfaces).size] == old @surfaces and @sheet == old @sheet
 
   @train = Train.of(copy @train.mounts + [mount])
@@ -254,6 +262,7 @@ pub fn Press.add_roller(edit self, mount: Mount) {
 // Moves a roller or changes its size. It keeps its ink, apart from that of any rows that it loses.
 pub fn Press.refit_roller(edit self, roller: Size, mount: Mount) {
   claim if fails { identical(self, old self) }
+  claim @keeps_books_of(old self)
   claim every other, before in old @surfaces { other == roller or @surfaces[other] == before }
   claim @sheet == old @sheet
 
@@ -266,6 +275,7 @@ pub fn Press.refit_roller(edit self, roller: Size, mount: Mount) {
 // A roller is wiped clean as it's taken out.
 pub fn Press.remove_roller(edit self, roller: Size) {
   claim if fails { identical(self, old self) }
+  claim @keeps_books_of(old self)
   claim if succeeds {
     @surfaces == (old @surfaces).without(roller) and @sheet == old @sheet
   }
