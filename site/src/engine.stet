@@ -43,9 +43,11 @@ pub fn play(canvas: HTMLCanvasElement) {
     seconds = F32(min(now - last_frame, longest_frame_ms) / 1000.0)
     last_frame = now
 
-    // The painter's textures go with the GPU, but the ink is safe in the world.
+    // The painter's textures go with the GPU, but the ink is safe in the world. The pointer
+    // isn't followed meanwhile, so the hand lets go.
     if @has_gpu != true {
       painter = none
+      Order.leave.apply(edit world)
       continue
     }
 

@@ -83,14 +83,9 @@ pub fn Order.apply(self, edit world: World) {
 // Whether someone is taking over from the apprentice, who would otherwise undo their work.
 fn Order.changes_the_job(self, world: World) -> Bool {
   match self {
-    :press(at) => match Target.at(
-      world.layout.from_picture(at),
-      world.sight().barrels,
-      world.layout,
-    ) {
-      :wheel(roller) => not arranging.is_bolted(roller)
-      :block | :dabber(_) => true
-      :skin(..) | :rag | :nothing => false
+    :press(at) => {
+      target = Target.at(world.layout.from_picture(at), world.sight().barrels, world.layout)
+      target is :block | :dabber(_) or target.is_loose_wheel()
     }
     :load_design(_) | :load_rig(_) | :add_roller => true
     else => false

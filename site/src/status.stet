@@ -41,8 +41,7 @@ pub fn Status.of(world: World) -> Status {
     flow: world.shop.dabbers.flow,
     picked: world.hand.picked.map(roller => world.shop.press.train.mounts[roller]),
     has_room: arranging.has_room(world.shop.press),
-    is_over_wheel: world.hand.target(world.sight()) is :wheel(roller)
-      and not arranging.is_bolted(roller),
+    is_over_wheel: world.hand.target(world.sight()).is_loose_wheel(),
     hint: hints.hint(world),
     captions: captions(world),
   }

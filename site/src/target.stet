@@ -1,5 +1,6 @@
 // Works out what's at a place in the picture.
 import shading { Vec2, vec2 }
+import ./arranging
 import ./barrel { Barrel }
 import ./dabbers
 import ./layout { Layout }
@@ -31,4 +32,9 @@ pub fn Target.at(at: Vec2, barrels: [Barrel], layout: Layout) -> Target {
   if shapes.rounded_box(at, layout.block, layout.block_half_size(), 0) < 0 { return :block }
   if shapes.rounded_box(at, layout.rag, layout.rag_half_size(), 4) < 0 { return :rag }
   :nothing
+}
+
+// Whether this is the wheel of a roller that can be dragged.
+pub fn Target.is_loose_wheel(self) -> Bool {
+  self is :wheel(roller) and not arranging.is_bolted(roller)
 }

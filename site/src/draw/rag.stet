@@ -1,7 +1,9 @@
 // The cleaning rag, which hangs from a nail and is stained by all that it has wiped up.
 import gpu
 import graphics { RenderPass }
-import shading { Quad, Vec2, Vec3, abs, black, ln, noise, rgb, sin, smoothstep, vec2, vec3 }
+import shading {
+  Quad, Rgb, Vec2, Vec3, abs, black, exp, ln, noise, rgb, sin, smoothstep, vec2, vec3,
+}
 import ../ink { Tally }
 import ../layout { Layout }
 import ./paint { cover, tint }
@@ -27,10 +29,13 @@ pub fn draw(edit pass: RenderPass, layout: Layout, wiped: Tally, pixel_size: F32
 // This runs from 0.0 to 1.0, so that one wipe shows and a hundred washes aren't all black.
 fn soil_of(units: Int) -> F32 { 1 - 1 / (1 + ln(1 + F32(units) / 60_000) * 0.35) }
 
-// The folds fan out from the nail, which is at the origin. This runs from -1.0 to 1.0 across them.
-fn across_folds(at: Vec2, half_size: Vec2) -> F32 {
-  at.x / (1.2 + half_size.x * (1 - shading.exp(-max(at.y, 0.0) / 17)))
+// The cloth fans out from the nail, which is at the origin.
+fn half_width(at: Vec2, half_size: Vec2) -> F32 {
+  1.2 + half_size.x * (1 - exp(-max(at.y, 0.0) / 17))
 }
+
+// This runs from -1.0 to 1.0 across the folds.
+fn across_folds(at: Vec2, half_size: Vec2) -> F32 { at.x / half_width(at, half_size) }
 
 fn hem(across: F32, half_size: Vec2) -> F32 {
   half_size.y * (2 - 0.75 * abs(across - 0.15)) + sin(across * 9) * 1.3
@@ -38,11 +43,11 @@ fn hem(across: F32, half_size: Vec2) -> F32 {
 
 fn outside(at: Vec2, half_size: Vec2) -> F32 {
   across = across_folds(at, half_size)
-  beside = abs(at.x) - 1.2 - half_size.x * (1 - shading.exp(-max(at.y, 0.0) / 17))
+  beside = abs(at.x) - half_width(at, half_size)
   max(max(beside, -at.y), (at.y - hem(across, half_size)) * 0.7)
 }
 
-fn cloth(at: Vec2, half_size: Vec2, soil: Vec3) -> shading.Rgb {
+fn cloth(at: Vec2, half_size: Vec2, soil: Vec3) -> Rgb {
   across = across_folds(at, half_size)
   fold = 0.74 + 0.26 * sin(across * 9 + 1.2 + at.y * 0.03)
   above_hem = hem(across, half_size) - at.y
