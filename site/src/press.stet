@@ -29,6 +29,11 @@ pub type Press {
   }
   claim @surfaces.size == @poses.size == @train.mounts.size and @sheet.rows.size == plate_rows
   claim every roller, mount in @train.mounts { @surfaces[roller].rows.size == mount.rows }
+  // Only the plate has recessed cells, so a roller or the paper takes ink all over.
+  claim @sheet.is_smooth()
+  claim every roller, surface in @surfaces { roller == plate or surface.is_smooth() }
+  // Nothing else raises a recessed cell or wears a raised one down.
+  claim every method except [set_relief] { @has_relief_of(old self) }
 
 // A clean press, with only its two bolted rollers.
 pub fn Press.new() -> Press {
@@ -70,7 +75,7 @@ spec fn Press.differs_only_where_touched(self, before: Press) -> Bool {
   }
 }
 
-spec fn Press.has_relief_of(self, before: Press) -> Bool {
+pub spec fn Press.has_relief_of(self, before: Press) -> Bool {
   every row, cells in before.surfaces[plate].rows {
     every lane in 0..lanes {
       @surfaces[plate].rows[row][lane].is_raised == cells[lane].is_raised
@@ -89,9 +94,6 @@ pub fn Press.step(edit self) {
         or @sheet.rows[row][lane] == cells[lane]
     }
   }
-
-  // Running never raises a recessed cell, or wears one down.
-  claim @has_relief_of(old self)
 
   // Running can't balance the books by losing ink to the rag, or by dabbing on more.
   claim @dabbed == old @dabbed and @rag == old @rag and @delivered == old @delivered
@@ -144,7 +146,7 @@ fn Press.cross(edit self, nip: Nip) {
     }
   }
 
-  claim identical(self, Press { ..old self, surfaces: @surfaces }) and @has_relief_of(old self)
+  claim identical(self, Press { ..old self, surfaces: @surfaces })
 
   (first, second) = (nip.first, nip.second)
   (first_row, second_row) = (@row_at(first, nip.first_seat), @row_at(second, nip.second_seat))
@@ -263,6 +265,7 @@ pub fn Press.add_roller(edit self, mount: Mount) {
 pub fn Press.refit_roller(edit self, roller: Size, mount: Mount) {
   claim if fails { identical(self, old self) }
   claim @keeps_books_of(old self)
+  claim if succeeds { @surfaces[roller].is_resized_from((old @surfaces)[roller]) }
   claim every other, before in old @surfaces { other == roller or @surfaces[other] == before }
   claim @sheet == old @sheet
 

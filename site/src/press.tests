@@ -88,3 +88,26 @@ test "every nip of a branching train passes ink" {
   press.step()
   expect (press.cell(from).ink.cyan, press.cell(to).ink.cyan) == (4, 3)
 }
+
+test "a dab or a wipe leaves a recessed cell recessed, and dry" {
+  var press = Press()
+  spot = Spot { roller: plate, row: 3, lane: 7 }
+  press.set_relief(3, 7, false)
+  press.dab(spot, Ink { cyan: 400 })
+  expect not press.cell(spot).is_raised and press.dabbed == Tally {}
+  press.wipe(spot)
+  expect not press.cell(spot).is_raised
+}
+
+test "a roller that's resized keeps the ink on its remaining rows" {
+  var press = press_with([form_mount])
+  for row in 0..60 {
+    press.dab(Spot { roller: form, row, lane: 7 }, Ink { cyan: i32(row) })
+  }
+
+  press.refit_roller(form, Mount { ..form_mount, rows: 40 })
+  press.refit_roller(form, Mount { ..form_mount, rows: 50 })
+  expect cyan_in_lane(press.surfaces[form], 7)
+    == List.filled_by(50, row => if row < 40 { row } else { 0 })
+  expect press.rag == Tally { cyan: 990 }
+}

@@ -65,6 +65,12 @@ pub data Surface { rows: List<Row> }
 
 pub spec fn Surface.holds(self, pigment: Pigment) -> Int { @rows.sum(row => in_row(row, pigment)) }
 
+pub spec fn Surface.is_smooth(self) -> Bool {
+  every row in @rows {
+    every cell in row { cell.is_raised }
+  }
+}
+
 pub fn Surface.clean(row_count: Size) -> Surface {
   claim result.rows.size == row_count
   claim every row in result.rows {
@@ -95,12 +101,25 @@ fn count_row(row: Row, edit tally: Tally) {
   tally.yellow += row.sum(cell => cell.ink.yellow)
 }
 
+// Whether the rows that both have are the same, and any further ones are clean.
+pub spec fn Surface.is_resized_from(self, before: Surface) -> Bool {
+  every row, cells in @rows {
+    if row < before.rows.size {
+      cells == before.rows[row]
+    } else {
+      every cell in cells { cell == Cell {} }
+    }
+  }
+}
+
 // Adds clean rows, or takes rows away and leaves their ink on the rag.
 pub fn Surface.resize(edit self, row_count: Size, edit rag: Tally) {
   claim @rows.size == row_count
   claim every pigment: Pigment {
     @holds(pigment) + rag.units(pigment) == old @holds(pigment) + (old rag).units(pigment)
   }
+
+  claim @is_resized_from(old self)
 
   while @rows.size > row_count { count_row(@rows.remove(@rows.size - 1), edit rag) }
   while @rows.size < row_count { @rows.push(clean_row()) }
