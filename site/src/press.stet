@@ -1,6 +1,6 @@
 // The press and all the ink in it. Other modules can only change a Press through these methods, so
 // its rules hold whatever they do.
-import ./ink { Ink, Pigment, Tally }
+import ./ink { Ink, Pigment, Tally, most_units }
 import ./pose { Pose }
 import ./surface { Cell, Lane, Surface, lanes }
 import ./train { Mount, Nip, Train, plate, plate_rows }
@@ -34,6 +34,26 @@ pub type Press {
   claim every roller, surface in @surfaces { roller == plate or surface.is_smooth() }
   // Nothing else raises a recessed cell or wears a raised one down.
   claim every method except [set_relief] { @has_relief_of(old self) }
+  // Ink never comes back off the rag or a finished sheet, and a dab is never taken off the books.
+  claim every method { @follows(old self) }
+  // Only a dab brings ink into the press, and only a delivery takes it out on a sheet.
+  claim every method except [dab] { @dabbed == old @dabbed }
+  claim every method except [deliver] { @delivered == old @delivered }
+  // Only wiping, cutting, or losing some of a roller puts ink on the rag.
+  claim every method except [wipe, set_relief, refit_roller, remove_roller] { @rag == old @rag }
+  // A roller only turns or slides as the press runs.
+  claim every method except [step, add_roller, remove_roller] { @poses == old @poses }
+  // Working by hand never marks the paper, and running the press never moves an axle.
+  claim every method except [step, print, deliver] { @sheet == old @sheet }
+  claim every method except [add_roller, refit_roller, remove_roller] { @train == old @train }
+
+pub spec fn Press.follows(self, before: Press) -> Bool {
+  every pigment: Pigment {
+    @rag.units(pigment) >= before.rag.units(pigment)
+      and @delivered.units(pigment) >= before.delivered.units(pigment)
+      and @dabbed.units(pigment) >= before.dabbed.units(pigment)
+  }
+}
 
 // A clean press, with only its two bolted rollers.
 pub fn Press.new() -> Press {
@@ -94,9 +114,6 @@ pub fn Press.step(edit self) {
         or @sheet.rows[row][lane] == cells[lane]
     }
   }
-
-  // Running can't balance the books by losing ink to the rag, or by dabbing on more.
-  claim @dabbed == old @dabbed and @rag == old @rag and @delivered == old @delivered
 
   @print()
   spec printed = self
@@ -160,14 +177,12 @@ fn Press.cross(edit self, nip: Nip) {
 
 // Takes the sheet out, and feeds in a clean one.
 pub fn Press.deliver(edit self) -> Surface {
-  claim result == old @sheet and @surfaces == old @surfaces and @dabbed == old @dabbed
+  claim result == old @sheet and @surfaces == old @surfaces
   claim every pigment: Pigment {
     @delivered.units(pigment) == old @delivered.units(pigment) + result.holds(pigment)
   }
 
-  claim every row in @sheet.rows {
-    every cell in row { cell.ink == Ink {} }
-  }
+  claim @sheet.is_clean()
 
   @sheet.count_into(edit @delivered)
   replace(edit @sheet, Surface.clean(plate_rows))
@@ -212,7 +227,7 @@ pub fn Press.cell(self, spot: Spot) -> read Cell {
 }
 
 spec fn Press.differs_only_at(self, before: Press, spot: Spot) -> Bool {
-  @sheet == before.sheet and every roller, surface in before.surfaces {
+  every roller, surface in before.surfaces {
     every row, cells in surface.rows {
       every lane in 0..lanes {
         (roller == spot.roller and row == spot.row and lane == spot.lane)
@@ -222,20 +237,22 @@ spec fn Press.differs_only_at(self, before: Press, spot: Spot) -> Bool {
   }
 }
 
-// Only a dab brings ink into the press, and only a delivery takes it out on a sheet.
-spec fn Press.keeps_books_of(self, before: Press) -> Bool {
-  @dabbed == before.dabbed and @delivered == before.delivered
-}
-
 pub fn Press.dab(edit self, spot: Spot, ink: Ink) {
-  claim @differs_only_at(old self, spot) and @rag == old @rag and @delivered == old @delivered
+  claim @differs_only_at(old self, spot)
+
+  // A raised cell takes as much of the dab as fits.
+  claim if old @cell(spot).is_raised {
+    every pigment: Pigment {
+      @cell(spot).ink.units(pigment)
+        == min(old @cell(spot).ink.units(pigment) + ink.units(pigment), most_units)
+    }
+  }
 
   @surfaces[spot.roller].rows[spot.row][spot.lane].dab(ink, edit @dabbed)
 }
 
 pub fn Press.wipe(edit self, spot: Spot) {
   claim @differs_only_at(old self, spot) and @cell(spot).ink == Ink {}
-  claim @keeps_books_of(old self)
 
   @surfaces[spot.roller].rows[spot.row][spot.lane].wipe(edit @rag)
 }
@@ -243,7 +260,7 @@ pub fn Press.wipe(edit self, spot: Spot) {
 pub fn Press.set_relief(edit self, row: Size, lane: Lane, is_raised: Bool) {
   spec spot = Spot { roller: plate, row, lane }
   claim @differs_only_at(old self, spot) and @cell(spot).is_raised == is_raised
-  claim @keeps_books_of(old self)
+  claim if is_raised { @cell(spot).ink == old @cell(spot).ink }
 
   @surfaces[plate].rows[row][lane].set_raised(is_raised, edit @rag)
 }
@@ -253,8 +270,10 @@ pub fn Press.set_relief(edit self, row: Size, lane: Lane, is_raised: Bool) {
 
 pub fn Press.add_roller(edit self, mount: Mount) {
   claim if fails { identical(self, old self) }
-  claim @keeps_books_of(old self)
-  claim @surfaces[..(old @surfaces).size] == old @surfaces and @sheet == old @sheet
+  claim if succeeds { @train.mounts == old @train.mounts + [mount] }
+  claim if succeeds { @surfaces[(old @surfaces).size].is_clean() }
+  claim @surfaces[..(old @surfaces).size] == old @surfaces
+  claim @poses[..(old @poses).size] == old @poses
 
   @train = Train.of(copy @train.mounts + [mount])
   @surfaces.push(Surface.clean(mount.rows))
@@ -264,10 +283,12 @@ pub fn Press.add_roller(edit self, mount: Mount) {
 // Moves a roller or changes its size. It keeps its ink, apart from that of any rows that it loses.
 pub fn Press.refit_roller(edit self, roller: Size, mount: Mount) {
   claim if fails { identical(self, old self) }
-  claim @keeps_books_of(old self)
+  claim if succeeds {
+    @train.mounts == (old @train.mounts).with_item_at(roller, mount)
+  }
+
   claim if succeeds { @surfaces[roller].is_resized_from((old @surfaces)[roller]) }
   claim every other, before in old @surfaces { other == roller or @surfaces[other] == before }
-  claim @sheet == old @sheet
 
   var mounts = copy @train.mounts
   mounts[roller] = mount
@@ -278,10 +299,9 @@ pub fn Press.refit_roller(edit self, roller: Size, mount: Mount) {
 // A roller is wiped clean as it's taken out.
 pub fn Press.remove_roller(edit self, roller: Size) {
   claim if fails { identical(self, old self) }
-  claim @keeps_books_of(old self)
-  claim if succeeds {
-    @surfaces == (old @surfaces).without(roller) and @sheet == old @sheet
-  }
+  claim if succeeds { @train.mounts == (old @train.mounts).without(roller) }
+  claim if succeeds { @surfaces == (old @surfaces).without(roller) }
+  claim if succeeds { @poses == (old @poses).without(roller) }
 
   var mounts = copy @train.mounts
   _ = mounts.remove(roller)

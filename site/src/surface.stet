@@ -11,7 +11,11 @@ pub type Cell { pub readonly ink: Ink = Ink {}, pub readonly is_raised: Bool = t
 
 pub type Row = [Cell; lanes]
 
-pub spec fn in_row(row: Row, pigment: Pigment) -> Int { row.sum(cell => cell.ink.units(pigment)) }
+pub spec fn in_row(row: Row, pigment: Pigment) -> Int {
+  claim result >= 0
+
+  row.sum(cell => cell.ink.units(pigment))
+}
 
 fn clean_row() -> Row {
   claim every pigment: Pigment { in_row(result, pigment) == 0 }
@@ -63,7 +67,11 @@ spec fn are_shared(a: Cell, b: Cell, new_a: Cell, new_b: Cell) -> Bool {
 
 pub data Surface { rows: List<Row> }
 
-pub spec fn Surface.holds(self, pigment: Pigment) -> Int { @rows.sum(row => in_row(row, pigment)) }
+pub spec fn Surface.holds(self, pigment: Pigment) -> Int {
+  claim result >= 0
+
+  @rows.sum(row => in_row(row, pigment))
+}
 
 pub spec fn Surface.is_smooth(self) -> Bool {
   every row in @rows {
@@ -71,12 +79,14 @@ pub spec fn Surface.is_smooth(self) -> Bool {
   }
 }
 
-pub fn Surface.clean(row_count: Size) -> Surface {
-  claim result.rows.size == row_count
-  claim every row in result.rows {
+pub spec fn Surface.is_clean(self) -> Bool {
+  every row in @rows {
     every cell in row { cell == Cell {} }
   }
+}
 
+pub fn Surface.clean(row_count: Size) -> Surface {
+  claim result.rows.size == row_count and result.is_clean()
   claim every pigment: Pigment { result.holds(pigment) == 0 }
 
   Surface { rows: List.filled_by(row_count, _ => clean_row()) }
@@ -119,6 +129,7 @@ pub fn Surface.resize(edit self, row_count: Size, edit rag: Tally) {
     @holds(pigment) + rag.units(pigment) == old @holds(pigment) + (old rag).units(pigment)
   }
 
+  claim every pigment: Pigment { rag.units(pigment) >= (old rag).units(pigment) }
   claim @is_resized_from(old self)
 
   while @rows.size > row_count { count_row(@rows.remove(@rows.size - 1), edit rag) }
