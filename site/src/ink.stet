@@ -19,11 +19,21 @@ pub fn Ink.units(self, pigment: Pigment) -> Int {
 
 pub fn Ink.thickness(self) -> i32 { @cyan + @magenta + @yellow }
 
-// Halves what two cells hold between them. An odd unit stays with the cell that had more, so that
-// it can't creep along the train, or hop back and forth between two cells that are at rest.
+// Whether two amounts have been halved between them. An odd unit stays with the one that had more,
+// so that it can't creep along the train, or hop back and forth between two cells that are at rest.
+spec fn are_halved(a: Int, b: Int, new_a: Int, new_b: Int) -> Bool {
+  new_a + new_b == a + b and if a >= b { 0 <= new_a - new_b <= 1 } else { 0 <= new_b - new_a <= 1 }
+}
+
+// Whether two cells have ended up with even shares of each pigment.
+pub spec fn are_shared(a: Ink, b: Ink, new_a: Ink, new_b: Ink) -> Bool {
+  are_halved(a.cyan, b.cyan, new_a.cyan, new_b.cyan)
+    and are_halved(a.magenta, b.magenta, new_a.magenta, new_b.magenta)
+    and are_halved(a.yellow, b.yellow, new_a.yellow, new_b.yellow)
+}
+
 pub fn split(a: Units, b: Units) -> (Units, Units) {
-  claim result.0 + result.1 == a + b
-  claim if a >= b { 0 <= result.0 - result.1 <= 1 } else { 0 <= result.1 - result.0 <= 1 }
+  claim are_halved(a, b, result.0, result.1)
 
   smaller = (a + b) / 2
   larger = a + b - smaller
@@ -32,9 +42,12 @@ pub fn split(a: Units, b: Units) -> (Units, Units) {
 
 // Splits each pigment by itself, which is what blends two colors.
 pub fn Ink.share_with(edit self, edit other: Ink) {
+  claim are_shared(old self, old other, self, other)
+
+  // Ink never runs uphill: neither cell ends up with more than both had, or less.
   claim every pigment: Pigment {
-    @units(pigment) + other.units(pigment) == old @units(pigment) + (old other).units(pigment)
-      and (@units(pigment) - other.units(pigment)).abs() <= 1
+    (a, b) = (old @units(pigment), (old other).units(pigment))
+    min(a, b) <= @units(pigment) <= max(a, b) and min(a, b) <= other.units(pigment) <= max(a, b)
   }
 
   (@cyan, other.cyan) = split(@cyan, other.cyan)
@@ -72,10 +85,22 @@ pub fn Tally.units(self, pigment: Pigment) -> Int {
   }
 }
 
-pub fn Tally.total(self) -> Int { @cyan + @magenta + @yellow }
+pub fn Tally.total(self) -> Int {
+  claim result == @units(:cyan) + @units(:magenta) + @units(:yellow)
+
+  @cyan + @magenta + @yellow
+}
 
 pub fn Tally.count(edit self, ink: Ink) {
   @cyan += ink.cyan
   @magenta += ink.magenta
   @yellow += ink.yellow
+}
+
+// The claims about ink all read it through `units`, so they'd miss a pigment that it left out.
+pub proof fn each_pigment_is_counted(ink: Ink, tally: Tally) {
+  claim ink.units(:cyan) == ink.cyan and tally.units(:cyan) == tally.cyan
+  claim ink.units(:magenta) == ink.magenta and tally.units(:magenta) == tally.magenta
+  claim ink.units(:yellow) == ink.yellow and tally.units(:yellow) == tally.yellow
+  claim ink.thickness() == ink.units(:cyan) + ink.units(:magenta) + ink.units(:yellow)
 }

@@ -200,11 +200,22 @@ pub fn Press.take_stock(self) -> Stock {
         + result.rag.units(pigment)
   }
 
+  // Each figure is the true one, which leaves the rollers' no room to be wrong.
+  claim result.dabbed == @dabbed and result.rag == @rag
+  claim every pigment: Pigment {
+    result.plate.units(pigment) == @surfaces[plate].holds(pigment)
+      and result.sheets.units(pigment) == @delivered.units(pigment) + @sheet.holds(pigment)
+  }
+
   var on_rollers = Tally {}, on_plate = Tally {}, on_sheets = @delivered
   for roller, surface in @surfaces {
     invariant every pigment: Pigment {
       on_plate.units(pigment) + on_rollers.units(pigment)
         == @surfaces[..roller].sum(done => done.holds(pigment))
+    }
+
+    invariant every pigment: Pigment {
+      on_plate.units(pigment) == if roller > plate { @surfaces[plate].holds(pigment) } else { 0 }
     }
 
     if roller == plate {

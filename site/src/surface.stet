@@ -49,20 +49,14 @@ pub fn press_together(edit a: Row, edit b: Row, shift: i8) {
 pub spec fn are_pressed(a: Row, b: Row, new_a: Row, new_b: Row, shift: Int) -> Bool {
   every lane in 0..lanes {
     if meets(a, lane, b, lane + shift) {
-      are_shared(a[lane], b[lane + shift], new_a[lane], new_b[lane + shift])
+      (new_cell, new_other) = (new_a[lane], new_b[lane + shift])
+      new_cell.is_raised
+        and new_other.is_raised
+        and ink.are_shared(a[lane].ink, b[lane + shift].ink, new_cell.ink, new_other.ink)
     } else {
       new_a[lane] == a[lane]
     }
   } and every lane in 0..lanes { meets(b, lane, a, lane - shift) or new_b[lane] == b[lane] }
-}
-
-// Whether two cells have ended up with even shares of what they had, to the last unit.
-spec fn are_shared(a: Cell, b: Cell, new_a: Cell, new_b: Cell) -> Bool {
-  new_a.is_raised and new_b.is_raised and every pigment: Pigment {
-    new_a.ink.units(pigment) + new_b.ink.units(pigment)
-        == a.ink.units(pigment) + b.ink.units(pigment)
-      and (new_a.ink.units(pigment) - new_b.ink.units(pigment)).abs() <= 1
-  }
 }
 
 pub data Surface { rows: List<Row> }

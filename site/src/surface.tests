@@ -31,3 +31,9 @@ test "a cell that's cut away gives its ink to the rag, and takes no dab" {
   cell.dab(Ink { cyan: 5 }, edit dabbed)
   expect (cell.ink, rag, dabbed) == (Ink {}, Tally { cyan: 9 }, Tally {})
 }
+
+test "an odd unit stays on the row that had more, whichever is named first" {
+  var a = inked_row(Ink { cyan: 7, yellow: 2 }), b = inked_row(Ink { cyan: 2, yellow: 7 })
+  press_together(edit a, edit b, 0)
+  expect (a[0].ink, b[0].ink) == (Ink { cyan: 5, yellow: 4 }, Ink { cyan: 4, yellow: 5 })
+}
