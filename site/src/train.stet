@@ -2,7 +2,7 @@
 //
 // Places are whole numbers, measured from the plate cylinder's axle with y running down. A roller's
 // size is the number of rows around it, so that all surfaces move at the same speed.
-import math { tau }
+import ./rim { Arrow }
 
 pub const most_rollers = 14
 pub const plate_rows = 192
@@ -49,10 +49,13 @@ fn Mount.is_in_frame(self) -> Bool {
     and frame_top + @radius() <= @y <= frame_floor - @radius()
 }
 
-// How far around the rim the other roller is, in rows, clockwise from three o'clock.
-fn Mount.seat_of(self, other: Mount) -> Int {
-  angle = F64(other.y - @y).atan2(F64(other.x - @x))
-  (angle / tau * F64(@rows)).round().to_int_clamped(-plate_rows, plate_rows).floor_mod(@rows)
+fn Mount.toward(self, other: Mount) -> Arrow { Arrow { x: other.x - @x, y: other.y - @y } }
+
+fn Mount.seat_of(self, other: Mount) -> Int { rim.seat_facing(@toward(other), u8(@rows)) }
+
+// Whether this seat is on the line from this roller's axle to the other's.
+spec fn Mount.faces(self, seat: Int, other: Mount) -> Bool {
+  rim.faces(seat, u8(@rows), Arrow { x: other.x - @x, y: other.y - @y })
 }
 
 // A nip is the line along which two rollers touch. Each seat says where that is on one's rim.
@@ -83,7 +86,7 @@ pub type Train {
   claim 2 <= @mounts.size <= most_rollers and @spins.size == @mounts.size
   claim @mounts[plate] == plate_mount and @mounts[duct] == duct_mount
   claim are_apart(@mounts)
-  // There's a nip wherever two rollers touch, and nowhere else.
+  // There's a nip wherever two rollers touch, on the seats that face each other, and nowhere else.
   claim every nip in @nips { nip.is_between_touching(@mounts) }
   claim has_every_nip(@mounts, @nips)
   // The plate always turns, and no roller skids on another.
@@ -115,7 +118,10 @@ fn are_apart(mounts: [Mount]) -> Bool {
 }
 
 pub spec fn Nip.is_between_touching(self, mounts: [Mount]) -> Bool {
-  @first < @second < mounts.size and touches(mounts[@first], mounts[@second])
+  @first < @second < mounts.size
+    and touches(mounts[@first], mounts[@second])
+    and mounts[@first].faces(@first_seat, mounts[@second])
+    and mounts[@second].faces(@second_seat, mounts[@first])
 }
 
 spec fn has_every_nip(mounts: [Mount], nips: [Nip]) -> Bool {
