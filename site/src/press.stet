@@ -3,10 +3,7 @@
 import ./ink { Ink, Pigment, Tally, most_units }
 import ./pose { Pose }
 import ./surface { Cell, Lane, Surface, lanes }
-import ./train { Mount, Nip, Train, plate, plate_rows }
-
-// The paper passes under the plate cylinder, at six o'clock.
-pub const paper_seat = plate_rows / 4
+import ./train { Mount, Nip, Train, paper_seat, plate, plate_rows }
 
 // `surfaces` and `poses` have an item for each of the train's rollers, and the first is the plate.
 // `sheet` is the one being printed, and `delivered` is the ink on all those that have left.

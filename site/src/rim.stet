@@ -2,14 +2,26 @@
 // from three o'clock, and the seats stay put as the rows turn past them.
 import math { tau }
 
+part proofs/rim
+
 const mark_length = 1_000_000
 pub type Length = Int where -mark_length <= it <= mark_length
 
 // A direction, with y running down. It's in whole numbers, so that claims about it can be proved.
 pub data Arrow { x: Length, y: Length }
 
+pub fn Arrow.dot(self, other: Arrow) -> Int { @x * other.x + @y * other.y }
+
 // This is positive if the other arrow is clockwise from this one, by less than half a turn.
-fn Arrow.cross(self, other: Arrow) -> Int { @x * other.y - @y * other.x }
+pub fn Arrow.cross(self, other: Arrow) -> Int { @x * other.y - @y * other.x }
+
+// Whether two arrows are within 5.7 degrees, which is just over half a row of the smallest roller.
+pub fn Arrow.is_near(self, other: Arrow) -> Bool { 10 * @cross(other).abs() <= @dot(other) }
+
+// Whether two arrows are within 14 degrees.
+pub spec fn Arrow.is_alongside(self, other: Arrow) -> Bool {
+  4 * @cross(other).abs() <= @dot(other)
+}
 
 fn scaled(part: F64) -> Length {
   (part * mark_length).round().to_int_clamped(-mark_length, mark_length)
@@ -24,9 +36,13 @@ fn mark(number: Int, rows: u8) -> Arrow {
   Arrow { x: scaled(angle.cos()), y: scaled(angle.sin()) }
 }
 
+// Whether one mark is a short way clockwise from another.
+fn is_short_step(from: Arrow, to: Arrow) -> Bool { from.cross(to) > 0 and from.is_near(to) }
+
 // Whether an arrow points between this mark and the next.
 spec fn follows_mark(number: Int, rows: u8, toward: Arrow) -> Bool {
-  mark(number, rows).cross(toward) >= 0 and mark(number + 1, rows).cross(toward) <= 0
+  (from, to) = (mark(number, rows), mark(number + 1, rows))
+  is_short_step(from, to) and from.cross(toward) >= 0 and to.cross(toward) <= 0
 }
 
 // Whether an arrow from the axle passes within half a row of the middle of this seat.
@@ -49,6 +65,11 @@ fn mark_before(toward: Arrow, rows: u8) -> Int {
     if mark(middle, rows).cross(toward) >= 0 { behind = middle } else { ahead = middle }
   }
 
+  // The prover can't follow a sine, so this is checked here, and tested for every mark.
+  if not is_short_step(mark(behind, rows), mark(ahead, rows)) {
+    panic("the marks on a rim are close together")
+  }
+
   behind
 }
 
@@ -58,4 +79,13 @@ pub fn seat_facing(toward: Arrow, rows: u8) -> Int {
 
   seat = (mark_before(toward, rows) + 1) / 2
   if seat == rows { 0 } else { seat }
+}
+
+pub proof fn same_seat_same_way(seat: Int, rows: u8, a: Arrow, b: Arrow) {
+  require faces(seat, rows, a) and faces(seat, rows, b)
+  claim a.is_alongside(b)
+
+  is_near_middle(seat, rows, a)
+  is_near_middle(seat, rows, b)
+  are_near_each_other(mark(2 * seat, rows), a, b)
 }

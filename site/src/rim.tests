@@ -18,6 +18,7 @@ test "every mark on a roller of every size points where it should" {
   for rows in fewest_rows..=plate_rows {
     for number in 0..=2 * rows {
       expect rows_between(mark(number, u8(rows)), F64(number) / 2.0, rows) < 0.0001
+      expect number == 2 * rows or is_short_step(mark(number, u8(rows)), mark(number + 1, u8(rows)))
     }
   }
 }

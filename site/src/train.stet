@@ -4,6 +4,8 @@
 // size is the number of rows around it, so that all surfaces move at the same speed.
 import ./rim { Arrow }
 
+part proofs/train
+
 pub const most_rollers = 14
 pub const plate_rows = 192
 pub const fewest_rows = 32
@@ -24,6 +26,9 @@ pub const duct = 1
 pub const plate_mount = Mount { x: 0, y: 0, rows: plate_rows }
 pub const duct_mount = Mount { x: -1500, y: -7900, rows: 72 }
 
+// The paper passes under the plate cylinder, at six o'clock.
+pub const paper_seat = plate_rows / 4
+
 pub type Coordinate = i32 where -20_000 <= it <= 20_000
 pub type Rows = Int where fewest_rows <= it <= plate_rows
 
@@ -36,11 +41,21 @@ fn squared(length: Int) -> Int { length * length }
 
 fn distance_squared(a: Mount, b: Mount) -> Int { squared(a.x - b.x) + squared(a.y - b.y) }
 
+// How much the gap between two rims exceeds this width, on a scale where only the sign matters.
+spec fn gap_beyond(a: Mount, b: Mount, width: Int) -> Int {
+  (across, down, reach) = (a.x - b.x, a.y - b.y, (a.rows + b.rows) * radius_per_row + width)
+  across * across + down * down - reach * reach
+}
+
 pub fn overlaps(a: Mount, b: Mount) -> Bool {
+  claim result == (gap_beyond(a, b, -give) < 0)
+
   distance_squared(a, b) < squared(a.radius() + b.radius() - give)
 }
 
 pub fn touches(a: Mount, b: Mount) -> Bool {
+  claim result == (gap_beyond(a, b, give) <= 0)
+
   distance_squared(a, b) <= squared(a.radius() + b.radius() + give)
 }
 
@@ -85,10 +100,12 @@ pub type Train {
 }
   claim 2 <= @mounts.size <= most_rollers and @spins.size == @mounts.size
   claim @mounts[plate] == plate_mount and @mounts[duct] == duct_mount
-  claim are_apart(@mounts)
+  claim have_room(@mounts)
   // There's a nip wherever two rollers touch, on the seats that face each other, and nowhere else.
   claim every nip in @nips { nip.is_between_touching(@mounts) }
   claim has_every_nip(@mounts, @nips)
+  // No seat is in two places at once: at two nips, or at a nip and against the paper.
+  claim have_own_seats(@nips)
   // The plate always turns, and no roller skids on another.
   claim @spins[plate] == :counterclockwise
   claim every nip in @nips { @spins[nip.first].step == -@spins[nip.second].step }
@@ -106,6 +123,7 @@ pub fn Train.of(mounts: [Mount]) -> Train {
   nips = find_nips(mounts)
   spins = drive(mounts.size, nips)
   if nips.any(nip => spins[nip.first] != spins[nip.second].reversed()) { fail Refusal.locked }
+  proof seats_are_not_shared(mounts, nips)
   Train { mounts, nips, spins }
 }
 
@@ -114,6 +132,37 @@ pub fn Train.is_turning(self, roller: Size) -> Bool { @spins[roller] != :still }
 fn are_apart(mounts: [Mount]) -> Bool {
   every second in 0..mounts.size {
     every first in 0..second { not overlaps(mounts[first], mounts[second]) }
+  }
+}
+
+// Whether no roller overlaps another, and only the plate reaches down to the paper.
+spec fn have_room(mounts: [Mount]) -> Bool {
+  every roller, mount in mounts {
+    (roller == plate or mount.y + mount.radius() < plate_mount.radius())
+      and every other in 0..roller { not overlaps(mounts[other], mount) }
+  }
+}
+
+spec fn Nip.is_on(self, roller: Int, seat: Int) -> Bool {
+  (@first == roller and @first_seat == seat) or (@second == roller and @second_seat == seat)
+}
+
+spec fn Nip.shares_seat_with(self, other: Nip) -> Bool {
+  @is_on(other.first, other.first_seat) or @is_on(other.second, other.second_seat)
+}
+
+spec fn have_own_seats(nips: [Nip]) -> Bool {
+  every later, nip in nips {
+    not nip.is_on(plate, paper_seat)
+      and every earlier in 0..later { not nips[earlier].shares_seat_with(nip) }
+  }
+}
+
+spec fn has_no_pair_twice(nips: [Nip]) -> Bool {
+  every later, nip in nips {
+    every earlier in 0..later {
+      nips[earlier].first != nip.first or nips[earlier].second != nip.second
+    }
   }
 }
 
@@ -138,7 +187,7 @@ spec fn has_nip_if_touching(mounts: [Mount], nips: [Nip], first: Int, second: In
 
 fn find_nips(mounts: [Mount]) -> List<Nip> {
   claim every nip in result { nip.is_between_touching(mounts) }
-  claim has_every_nip(mounts, result)
+  claim has_every_nip(mounts, result) and has_no_pair_twice(result)
 
   var nips = List<Nip>()
   for second, b in mounts {
@@ -147,12 +196,18 @@ fn find_nips(mounts: [Mount]) -> List<Nip> {
       every i in 0..j { has_nip_if_touching(mounts, nips, i, j) }
     }
 
+    invariant has_no_pair_twice(nips) and every nip in nips { nip.second < second }
+
     for first, a in mounts[..second] {
       invariant every j in 0..second {
         every i in 0..j { has_nip_if_touching(mounts, nips, i, j) }
       }
 
       invariant every i in 0..first { has_nip_if_touching(mounts, nips, i, second) }
+      invariant has_no_pair_twice(nips)
+      invariant every nip in nips {
+        nip.second < second or (nip.second == second and nip.first < first)
+      }
 
       if touches(a, b) {
         nips.push(Nip { first, second, first_seat: a.seat_of(b), second_seat: b.seat_of(a) })

@@ -37,3 +37,10 @@ test "rollers stay in the frame and off the paper, and the bolted ones stay put"
   expect Train.of([]) fails Refusal.bolted
   expect train_with(List.filled(most_rollers - 1, form)) fails Refusal.too_many
 }
+
+test "the two smallest rollers, as close as they go on the plate, meet it on different seats" {
+  left = Mount { x: -319, y: -2217, rows: fewest_rows }
+  right = Mount { ..left, x: 319 }
+  nips = find_nips([plate_mount, left, right])
+  expect nips.filter(nip => nip.first == plate).map(nip => nip.first_seat) == [140, 148]
+}
