@@ -15,7 +15,7 @@ pub data Pose { turned: u8 = 0, stroke: Stroke = 0 }
 
 // The row that's now at this seat on the rim.
 pub fn Pose.row_at(self, seat: Int, mount: Mount) -> Size {
-  claim result < mount.rows
+  claim result < mount.rows and (result + @turned - seat).floor_mod(mount.rows) == 0
 
   (seat.floor_mod(mount.rows) - @turned).floor_mod(mount.rows)
 }
@@ -33,8 +33,25 @@ pub fn Pose.exact_slide(self) -> F32 { F32(@swing()) / F32(steps_per_lane) }
 
 // The stroke is driven by the turning, so two sliding rollers that touch go opposite ways.
 pub fn Pose.next(self, mount: Mount, spin: Spin) -> Pose {
+  // Every row moves on to the next seat, the way that the roller spins.
+  claim every seat in 0..mount.rows {
+    result.row_at(seat + spin.step, mount) == @row_at(seat, mount)
+  }
+
+  // A roller only slides if it's set to, while it turns, and by no more than a lane at a time.
+  claim if mount.slides {
+    (result.slide() - @slide()).abs() <= spin.step.abs()
+  } else {
+    result.slide() == 0
+  }
+
   Pose {
     turned: u8((Int(@turned) + spin.step).floor_mod(mount.rows)),
     stroke: if mount.slides { (@stroke + spin.step).floor_mod(stroke_steps) } else { 0 },
   }
+}
+
+pub proof fn row_is_at_one_seat(pose: Pose, mount: Mount, a: Int, b: Int) {
+  require 0 <= a < mount.rows and 0 <= b < mount.rows
+  claim if a != b { pose.row_at(a, mount) != pose.row_at(b, mount) }
 }

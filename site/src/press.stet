@@ -5,6 +5,8 @@ import ./pose { Pose }
 import ./surface { Cell, Lane, Surface, lanes }
 import ./train { Mount, Nip, Train, paper_seat, plate, plate_rows }
 
+part proofs/press
+
 // `surfaces` and `poses` have an item for each of the train's rollers, and the first is the plate.
 // `sheet` is the one being printed, and `delivered` is the ink on all those that have left.
 pub type Press {
@@ -26,6 +28,8 @@ pub type Press {
   }
   claim @surfaces.size == @poses.size == @train.mounts.size and @sheet.rows.size == plate_rows
   claim every roller, mount in @train.mounts { @surfaces[roller].rows.size == mount.rows }
+  // The plate never slides, so it meets the paper lane for lane.
+  claim @poses[plate].stroke == 0
   // Only the plate has recessed cells, so a roller or the paper takes ink all over.
   claim @sheet.is_smooth()
   claim every roller, surface in @surfaces { roller == plate or surface.is_smooth() }
@@ -67,6 +71,9 @@ pub fn Press.new() -> Press {
 
 // The row of a roller that's now at this seat on its rim.
 pub fn Press.row_at(self, roller: Size, seat: Int) -> Size {
+  require roller < @train.mounts.size
+  claim never panics
+
   @poses[roller].row_at(seat, @train.mounts[roller])
 }
 
@@ -100,8 +107,35 @@ pub spec fn Press.has_relief_of(self, before: Press) -> Bool {
   }
 }
 
+// Whether the two rows that were at a nip have shared their ink with each other, and with no
+// others.
+spec fn Press.has_crossed(self, before: Press, nip: Nip) -> Bool {
+  (a, b) = (before.row_at(nip.first, nip.first_seat), before.row_at(nip.second, nip.second_seat))
+  surface.are_pressed(
+    before.surfaces[nip.first].rows[a],
+    before.surfaces[nip.second].rows[b],
+    @surfaces[nip.first].rows[a],
+    @surfaces[nip.second].rows[b],
+    before.poses[nip.first].slide() - before.poses[nip.second].slide(),
+  )
+}
+
+// The same for the row of the plate that was against the paper.
+spec fn Press.has_printed(self, before: Press) -> Bool {
+  row = before.printing_row()
+  surface.are_pressed(
+    before.surfaces[plate].rows[row],
+    before.sheet.rows[row],
+    @surfaces[plate].rows[row],
+    @sheet.rows[row],
+    0,
+  )
+}
+
 // Shares ink wherever two surfaces touch, and then turns everything on by one row.
 pub fn Press.step(edit self) {
+  claim every nip in old @train.nips { @has_crossed(old self, nip) }
+  claim @has_printed(old self)
   claim @differs_only_where_touched(old self)
 
   // The paper changes only under the plate, and never under a recessed cell.
@@ -112,7 +146,15 @@ pub fn Press.step(edit self) {
     }
   }
 
+  // Each roller moves on as its spin says, so each row of a sheet is printed once, in order.
+  claim every roller, pose in old @poses {
+    @poses[roller] == pose.next(@train.mounts[roller], @train.spins[roller])
+  }
+
+  claim @printing_row() == (old @printing_row() + 1) % plate_rows
+
   @print()
+  proof printing_leaves_the_nips(old self, self)
   spec printed = self
   for k in 0..@train.nips.size {
     invariant identical(self, Press { ..printed, surfaces: @surfaces })
@@ -120,7 +162,12 @@ pub fn Press.step(edit self) {
     // Each nip changes only its own two rows, and both of those are touched.
     invariant @differs_only_where_touched(old self) and @has_relief_of(old self)
 
+    // No row is touched twice, so the nips don't disturb each other, in whatever order they come.
+    invariant @has_printed(old self) and @has_crossed_up_to(old self, k)
+
+    spec before = self
     @cross(copy @train.nips[k])
+    proof crossing_leaves_the_others(old self, before, self, k)
   }
 
   for roller, edit pose in @poses {
@@ -129,37 +176,24 @@ pub fn Press.step(edit self) {
 }
 
 fn Press.print(edit self) {
-  spec at = old @printing_row()
-  claim surface.are_pressed(
-    (old @surfaces)[plate].rows[at],
-    (old @sheet).rows[at],
-    @surfaces[plate].rows[at],
-    @sheet.rows[at],
-    0,
-  )
+  claim @has_printed(old self)
 
   row = @printing_row()
   surface.press_together(edit @surfaces[plate].rows[row], edit @sheet.rows[row], 0)
 }
 
+spec fn Press.differs_only_in(self, before: Press, nip: Nip) -> Bool {
+  every roller, surface in before.surfaces {
+    every row, cells in surface.rows {
+      before.is_in(nip, roller, row) or @surfaces[roller].rows[row] == cells
+    }
+  }
+}
+
 // This is the only way for ink to get from one roller to another.
 fn Press.cross(edit self, nip: Nip) {
   proved require nip.is_between_touching(@train.mounts)
-  spec a = old @row_at(nip.first, nip.first_seat)
-  spec b = old @row_at(nip.second, nip.second_seat)
-  claim surface.are_pressed(
-    (old @surfaces)[nip.first].rows[a],
-    (old @surfaces)[nip.second].rows[b],
-    @surfaces[nip.first].rows[a],
-    @surfaces[nip.second].rows[b],
-    (old @poses)[nip.first].slide() - (old @poses)[nip.second].slide(),
-  )
-  claim every roller, before in old @surfaces {
-    every row, cells in before.rows {
-      (old self).is_in(nip, roller, row) or @surfaces[roller].rows[row] == cells
-    }
-  }
-
+  claim @has_crossed(old self, nip) and @differs_only_in(old self, nip)
   claim identical(self, Press { ..old self, surfaces: @surfaces })
 
   (first, second) = (nip.first, nip.second)

@@ -111,3 +111,21 @@ test "a roller that's resized keeps the ink on its remaining rows" {
     == List.filled_by(50, row => if row < 40 { row } else { 0 })
   expect press.rag == Tally { cyan: 990 }
 }
+
+test "one step shares ink at every nip at once, and carries none from one nip to another" {
+  var press = press_with(Rig.grand.mounts())
+  nips = copy press.train.nips
+  ends = nips.map(
+    nip => (
+      Spot { roller: nip.first, row: press.row_at(nip.first, nip.first_seat), lane: 9 },
+      Spot { roller: nip.second, row: press.row_at(nip.second, nip.second_seat), lane: 9 },
+    )
+  )
+  for k, (_, to) in ends { press.dab(to, Ink { cyan: i32(20 * k + 1) }) }
+  press.step()
+  for k, (from, to) in ends {
+    expect (Int(press.cell(from).ink.cyan), Int(press.cell(to).ink.cyan)) == (10 * k, 10 * k + 1)
+  }
+
+  expect press.take_stock().sheets == Tally {}
+}

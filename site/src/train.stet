@@ -143,11 +143,11 @@ spec fn have_room(mounts: [Mount]) -> Bool {
   }
 }
 
-spec fn Nip.is_on(self, roller: Int, seat: Int) -> Bool {
+pub spec fn Nip.is_on(self, roller: Int, seat: Int) -> Bool {
   (@first == roller and @first_seat == seat) or (@second == roller and @second_seat == seat)
 }
 
-spec fn Nip.shares_seat_with(self, other: Nip) -> Bool {
+pub spec fn Nip.shares_seat_with(self, other: Nip) -> Bool {
   @is_on(other.first, other.first_seat) or @is_on(other.second, other.second_seat)
 }
 
