@@ -311,6 +311,7 @@ pub fn Press.set_relief(edit self, row: Size, lane: Lane, is_raised: Bool) {
 // Each of these fails with a train.Refusal if the result couldn't run, and then changes nothing.
 
 pub fn Press.add_roller(edit self, mount: Mount) {
+  claim succeeds == train.is_workable(old @train.mounts + [mount])
   claim if fails { identical(self, old self) }
   claim if succeeds { @train.mounts == old @train.mounts + [mount] }
   claim if succeeds { @surfaces[(old @surfaces).size].is_clean() }
@@ -324,11 +325,10 @@ pub fn Press.add_roller(edit self, mount: Mount) {
 
 // Moves a roller or changes its size. It keeps its ink, apart from that of any rows that it loses.
 pub fn Press.refit_roller(edit self, roller: Size, mount: Mount) {
+  spec wanted = (old @train.mounts).with_item_at(roller, mount)
+  claim succeeds == train.is_workable(wanted)
   claim if fails { identical(self, old self) }
-  claim if succeeds {
-    @train.mounts == (old @train.mounts).with_item_at(roller, mount)
-  }
-
+  claim if succeeds { @train.mounts == wanted }
   claim if succeeds { @surfaces[roller].is_resized_from((old @surfaces)[roller]) }
   claim every other, before in old @surfaces { other == roller or @surfaces[other] == before }
 
@@ -340,6 +340,7 @@ pub fn Press.refit_roller(edit self, roller: Size, mount: Mount) {
 
 // A roller is wiped clean as it's taken out.
 pub fn Press.remove_roller(edit self, roller: Size) {
+  claim succeeds == (roller > train.duct)
   claim if fails { identical(self, old self) }
   claim if succeeds { @train.mounts == (old @train.mounts).without(roller) }
   claim if succeeds { @surfaces == (old @surfaces).without(roller) }
@@ -347,6 +348,7 @@ pub fn Press.remove_roller(edit self, roller: Size) {
 
   var mounts = copy @train.mounts
   _ = mounts.remove(roller)
+  proof if roller > train.duct { train.works_without(@train, roller) }
   @train = Train.of(mounts)
   @surfaces.remove(roller).count_into(edit @rag)
   _ = @poses.remove(roller)

@@ -98,9 +98,7 @@ pub type Train {
   pub readonly nips: List<Nip>,
   pub readonly spins: List<Spin>,
 }
-  claim 2 <= @mounts.size <= most_rollers and @spins.size == @mounts.size
-  claim @mounts[plate] == plate_mount and @mounts[duct] == duct_mount
-  claim have_room(@mounts)
+  claim fit(@mounts) and @spins.size == @mounts.size
   // There's a nip wherever two rollers touch, on the seats that face each other, and nowhere else.
   claim every nip in @nips { nip.is_between_touching(@mounts) }
   claim has_every_nip(@mounts, @nips)
@@ -109,9 +107,12 @@ pub type Train {
   // The plate always turns, and no roller skids on another.
   claim @spins[plate] == :counterclockwise
   claim every nip in @nips { @spins[nip.first].step == -@spins[nip.second].step }
+  // A roller only turns if it would skid otherwise, which is to say that it's linked to the plate.
+  claim turn_only_as_needed(@mounts, @spins)
 
 pub fn Train.of(mounts: [Mount]) -> Train {
   claim if succeeds { result.mounts == mounts }
+  claim succeeds == is_workable(mounts)
 
   if mounts.size > most_rollers { fail Refusal.too_many }
   if mounts.size < 2 or mounts[plate] != plate_mount or mounts[duct] != duct_mount {
@@ -124,6 +125,7 @@ pub fn Train.of(mounts: [Mount]) -> Train {
   spins = drive(mounts.size, nips)
   if nips.any(nip => spins[nip.first] != spins[nip.second].reversed()) { fail Refusal.locked }
   proof seats_are_not_shared(mounts, nips)
+  prove can_run(mounts, spins)
   Train { mounts, nips, spins }
 }
 
@@ -133,6 +135,45 @@ fn are_apart(mounts: [Mount]) -> Bool {
   every second in 0..mounts.size {
     every first in 0..second { not overlaps(mounts[first], mounts[second]) }
   }
+}
+
+// Whether rollers fit in the frame, and there's some way for them all to turn.
+pub spec fn is_workable(mounts: [Mount]) -> Bool {
+  opaque
+
+  fit(mounts) and any spins: List<Spin> { can_run(mounts, spins) }
+}
+
+spec fn fit(mounts: [Mount]) -> Bool {
+  2 <= mounts.size <= most_rollers
+    and mounts[plate] == plate_mount
+    and mounts[duct] == duct_mount
+    and have_room(mounts)
+    and every roller in duct..mounts.size { mounts[roller].is_in_frame() }
+}
+
+// Whether the plate would turn, and no roller would skid, with these spins.
+spec fn can_run(mounts: [Mount], spins: [Spin]) -> Bool {
+  spins.size == mounts.size > plate
+    and spins[plate] == :counterclockwise
+    and every second in 0..mounts.size {
+      every first in 0..second {
+        if touches(mounts[first], mounts[second]) { spins[first].step == -spins[second].step }
+      }
+    }
+}
+
+spec fn turn_only_as_needed(mounts: [Mount], spins: [Spin]) -> Bool {
+  opaque
+
+  every others: List<Spin> {
+    if can_run(mounts, others) { turn_no_more_than(spins, others) }
+  }
+}
+
+spec fn turn_no_more_than(spins: [Spin], others: [Spin]) -> Bool {
+  spins.size == others.size
+    and every roller, spin in spins { spin == :still or spin == others[roller] }
 }
 
 // Whether no roller overlaps another, and only the plate reaches down to the paper.
@@ -218,20 +259,46 @@ fn find_nips(mounts: [Mount]) -> List<Nip> {
   nips
 }
 
-// The motor turns the plate, and the plate turns whatever is linked to it. Each pass reaches at
-// least one roller further along the train.
+// The motor turns the plate, and the plate turns whatever is linked to it.
 fn drive(roller_count: Size, nips: [Nip]) -> List<Spin> {
   require roller_count > plate
+  proved require every nip in nips { nip.first < nip.second < roller_count }
   claim result.size == roller_count and result[plate] == :counterclockwise
+  claim is_forced(result, nips) and is_settled(result, nips)
 
   var spins = List.filled(roller_count, Spin.still)
   spins[plate] = :counterclockwise
-  for _ in 0..roller_count {
-    for nip in nips {
-      if spins[nip.first] == :still { spins[nip.first] = spins[nip.second].reversed() }
-      if spins[nip.second] == :still { spins[nip.second] = spins[nip.first].reversed() }
-    }
+  for pass in 0..roller_count {
+    // Each pass reaches at least one roller further along the train, until there are none left.
+    invariant spins.size == roller_count and spins[plate] == :counterclockwise
+    invariant is_forced(spins, nips)
+    invariant is_settled(spins, nips) or turning(spins) > pass
+
+    pass_on(edit spins, nips)
   }
 
   spins
+}
+
+fn pass_on(edit spins: List<Spin>, nips: [Nip]) {
+  proved require every nip in nips { nip.first < nip.second < spins.size }
+  proved require is_forced(spins, nips)
+  claim is_forced(spins, nips) and turn_no_more_than(old spins, spins)
+  claim if is_settled(old spins, nips) {
+    spins == old spins
+  } else {
+    turning(spins) > turning(old spins)
+  }
+
+  for k, nip in nips {
+    invariant is_forced(spins, nips) and turn_no_more_than(old spins, spins)
+    invariant if is_settled(old spins, nips[..k]) {
+      spins == old spins
+    } else {
+      turning(spins) > turning(old spins)
+    }
+
+    if spins[nip.first] == :still { spins[nip.first] = spins[nip.second].reversed() }
+    if spins[nip.second] == :still { spins[nip.second] = spins[nip.first].reversed() }
+  }
 }

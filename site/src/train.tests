@@ -44,3 +44,11 @@ test "the two smallest rollers, as close as they go on the plate, meet it on dif
   nips = find_nips([plate_mount, left, right])
   expect nips.filter(nip => nip.first == plate).map(nip => nip.first_seat) == [140, 148]
 }
+
+test "a ring of four runs" {
+  left = Mount { x: -1000, y: -2313, rows: 60 }
+  right = Mount { ..left, x: 1000 }
+  train = train_with([left, right, Mount { x: 0, y: -2976, rows: 60 }])
+  expect train.nips.size == 4
+  expect train.spins[2..] == [:clockwise, :clockwise, :counterclockwise]
+}

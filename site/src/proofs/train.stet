@@ -109,3 +109,45 @@ proof fn axles_are_too_close(center: Int, a: Int, b: Int, square_a: Int, square_
   product_grows(center + a - give, center + b - give, 7 * a, 7 * b)
   mul_nonnegative(a - least, b - least)
 }
+
+// ## The drive
+
+spec fn turning(spins: [Spin]) -> Int { spins.count(spin => spin != :still) }
+
+// Whether no nip has a turning roller against a still one.
+spec fn is_settled(spins: [Spin], nips: [Nip]) -> Bool {
+  every nip in nips {
+    nip.first < spins.size
+      and nip.second < spins.size
+      and (spins[nip.first] == :still) == (spins[nip.second] == :still)
+  }
+}
+
+spec fn never_skid(spins: [Spin], nips: [Nip]) -> Bool {
+  every nip in nips {
+    nip.first < spins.size
+      and nip.second < spins.size
+      and spins[nip.first].step == -spins[nip.second].step
+  }
+}
+
+// Whether each roller that turns would have to turn that way, however the train ran.
+spec fn is_forced(spins: [Spin], nips: [Nip]) -> Bool {
+  every others: List<Spin> {
+    if others.size == spins.size > plate
+        and others[plate] == :counterclockwise
+        and never_skid(others, nips) {
+      turn_no_more_than(spins, others)
+    }
+  }
+}
+
+// The same spins will do for a train with a roller fewer.
+pub proof fn works_without(train: Train, roller: Int) {
+  require duct < roller < train.mounts.size
+  claim is_workable(train.mounts.without(roller))
+
+  prove can_run(train.mounts, train.spins)
+  prove fit(train.mounts.without(roller))
+  prove can_run(train.mounts.without(roller), train.spins.without(roller))
+}
