@@ -1,7 +1,11 @@
 // The page: a picture of the shop, with labels over it and controls below it.
 import widgets/shortcuts
 import widgets/tooltips
+import ./dabbers
 import ./engine
+import ./orders { Order }
+import ./press { Press }
+import ./shop { Shop }
 import ./status { Status }
 import ./views/captions { Captions }
 import ./views/chisels { Chisels }
@@ -11,6 +15,12 @@ import ./views/picture { Picture }
 import ./views/roller_card { RollerCard }
 import ./views/title { Title }
 import ./views/toolbar { Toolbar }
+import ./world { World }
+
+// No handler or task goes around the functions that have the claims about these.
+claim never uses Press.set_relief except [Order.apply, World.advance, World.new]
+claim never uses Press.deliver except [Shop.step]
+claim never uses Press.dab except [dabbers.top_up]
 
 view Page() {
   var listener = shortcuts.Listener()

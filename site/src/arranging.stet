@@ -14,6 +14,8 @@ pub fn has_room(press: Press) -> Bool { press.train.mounts.size < train.most_rol
 
 // Returns the new roller, which goes at the front of the train, where all of it can be seen.
 pub fn add(edit press: Press) -> Size? {
+  claim press.follows_uncut(old press)
+
   count = press.train.mounts.size
   wanted = Mount {
     x: 900,
@@ -29,6 +31,8 @@ pub fn add(edit press: Press) -> Size? {
 // Puts a roller as near as it can go to where it's wanted, or leaves it alone if there's no room.
 // Returns whether it had to keep out of a place where it would have locked the train.
 pub fn refit(edit press: Press, roller: Size, wanted: Mount) -> Bool {
+  claim press.follows_uncut(old press)
+
   var others = copy press.train.mounts
   _ = others.remove(roller)
   fit = fitting.settle(wanted, others) else return false

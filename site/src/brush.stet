@@ -15,6 +15,8 @@ pub fn Brush.radius(self) -> F32 {
 
 // Works on a round patch of a roller, which may wrap around it or hang over its end.
 pub fn Brush.touch(self, edit press: Press, roller: Size, row: F32, lane: F32) {
+  claim press.follows_uncut(old press)
+
   (reach, rows) = (@radius().to_int_clamped(0, 16), press.train.mounts[roller].rows)
   for down in -reach..=reach {
     for across in -reach..=reach {

@@ -42,6 +42,16 @@ pub fn Dabbers.lift(self, dabber: Size) -> F32 {
 
 // The duct roller drives the dabbers, so they stop when it does.
 pub fn Dabbers.step(edit self, edit press: Press) {
+  claim press.follows_uncut(old press)
+
+  // They only reach the row that's on top of the duct roller.
+  claim every roller, surface in (old press).surfaces {
+    every row, cells in surface.rows {
+      (roller == duct and row == (old press).row_at(duct, seat))
+        or press.surfaces[roller].rows[row] == cells
+    }
+  }
+
   if not press.train.is_turning(duct) { return }
   @steps += 1
   row = press.row_at(duct, seat)
@@ -56,6 +66,8 @@ pub fn Dabbers.step(edit self, edit press: Press) {
 
 // Brings a cell up to this thickness and no further, so that the press can never flood.
 pub fn top_up(edit press: Press, spot: Spot, pot: Pot, thickness: Units) {
+  claim press.cell(spot).ink.thickness() <= max((old press).cell(spot).ink.thickness(), thickness)
+
   lacking = thickness - press.cell(spot).ink.thickness()
   if lacking > 0 { press.dab(spot, pot.measure(lacking)) }
 }

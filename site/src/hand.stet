@@ -42,6 +42,9 @@ pub fn Hand.target(self, sight: Sight) -> Target {
 }
 
 pub fn Hand.press(edit self, at: Vec2, edit shop: Shop, sight: Sight) {
+  claim shop.press.follows((old shop).press)
+    and (@grip == :carving or shop.press.has_relief_of((old shop).press))
+
   (@at, @picked, @grip) = (at, none, :open)
   match @target(sight) {
     :wheel(roller) if not arranging.is_bolted(roller) => {
@@ -58,6 +61,9 @@ pub fn Hand.press(edit self, at: Vec2, edit shop: Shop, sight: Sight) {
 }
 
 pub fn Hand.move_to(edit self, to: Vec2, edit shop: Shop, sight: Sight) {
+  claim shop.press.follows((old shop).press)
+    and (@grip == :carving or shop.press.has_relief_of((old shop).press))
+
   match @grip {
     :open => {}
     :brushing => @sweep_to(to, edit shop, sight)
@@ -72,6 +78,8 @@ pub fn Hand.move_to(edit self, to: Vec2, edit shop: Shop, sight: Sight) {
 }
 
 fn Hand.sweep_to(edit self, to: Vec2, edit shop: Shop, sight: Sight) {
+  claim shop.press.follows_uncut((old shop).press)
+
   from = @at else to
   touches = ((to - from).length() / touch_spacing).to_int_clamped(1, 400)
   for touch in 1..=touches {
@@ -81,6 +89,8 @@ fn Hand.sweep_to(edit self, to: Vec2, edit shop: Shop, sight: Sight) {
 }
 
 fn Hand.carve_to(self, to: Vec2, edit shop: Shop, layout: Layout) {
+  claim shop.press.follows((old shop).press)
+
   (start, end) = (layout.to_stamp(@at else to), layout.to_stamp(to))
   stamp.carve(edit shop.press, cell => if shapes.stroke(cell, start, end, chisel_radius) < 0 {
     @chisel == :raise
@@ -94,6 +104,8 @@ pub fn Hand.pick(edit self, roller: Size?) { (@picked, @grip) = (roller, :open) 
 
 // A brush that's held still goes on working, and leaves a stripe as the roller turns under it.
 pub fn Hand.hold(self, edit shop: Shop, sight: Sight) {
+  claim shop.press.follows_uncut((old shop).press)
+
   if @grip == :brushing and @target(sight) is :skin(roller, row, lane) {
     @brush.touch(edit shop.press, roller, row, lane)
   }

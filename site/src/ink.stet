@@ -91,6 +91,10 @@ pub fn Tally.total(self) -> Int {
   @cyan + @magenta + @yellow
 }
 
+pub spec fn Tally.covers(self, other: Tally) -> Bool {
+  @cyan >= other.cyan and @magenta >= other.magenta and @yellow >= other.yellow
+}
+
 pub fn Tally.count(edit self, ink: Ink) {
   @cyan += ink.cyan
   @magenta += ink.magenta

@@ -33,6 +33,14 @@ pub type Order =
   | remove_roller
 
 pub fn Order.apply(self, edit world: World) {
+  claim world.shop.press.follows((old world).shop.press)
+
+  // Only the chisel or a new picture changes the plate. The apprentice may have begun one.
+  claim world.shop.press.has_relief_of((old world).shop.press)
+    or (self is :press(_) | :point(_) and world.hand.grip == :carving)
+    or self is :load_design(_)
+    or (old world).apprentice.recutting is not none
+
   if @changes_the_job(world) { world.apprentice.dismiss(edit world.shop) }
   match self {
     :point(at) => world.hand.move_to(world.layout.from_picture(at), edit world.shop, world.sight())

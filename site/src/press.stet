@@ -48,12 +48,14 @@ pub type Press {
   claim every method except [step, print, deliver] { @sheet == old @sheet }
   claim every method except [add_roller, refit_roller, remove_roller] { @train == old @train }
 
+// Whether this could be the same press later on, as far as its books go.
 pub spec fn Press.follows(self, before: Press) -> Bool {
-  every pigment: Pigment {
-    @rag.units(pigment) >= before.rag.units(pigment)
-      and @delivered.units(pigment) >= before.delivered.units(pigment)
-      and @dabbed.units(pigment) >= before.dabbed.units(pigment)
-  }
+  @rag.covers(before.rag) and @delivered.covers(before.delivered) and @dabbed.covers(before.dabbed)
+}
+
+// The same, and with no work done on the plate.
+pub spec fn Press.follows_uncut(self, before: Press) -> Bool {
+  @follows(before) and @has_relief_of(before)
 }
 
 // A clean press, with only its two bolted rollers.

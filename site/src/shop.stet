@@ -1,6 +1,7 @@
 // The print shop: a press, the dabbers that feed it, and the jobs that take more than one cell.
 import ./dabbers { Dabbers }
 import ./designs { Design }
+import ./ink { Ink, Pigment }
 import ./pots
 import ./press { Press, Spot }
 import ./rigs { Rig }
@@ -28,6 +29,16 @@ pub fn Shop.new(rig: Rig, design: Design) -> Shop {
 
 // Turns the press by one row, and returns the sheet if that finished one.
 pub fn Shop.step(edit self) -> Sheet? {
+  claim @press.follows_uncut(old @press)
+  claim @press.rag == old @press.rag
+
+  // A sheet leaves after its last row, and has on it all the ink that's booked as delivered.
+  claim (result is not none) == (old @press.printing_row() == plate_rows - 1)
+  claim every pigment: Pigment {
+    @press.delivered.units(pigment) - old @press.delivered.units(pigment)
+      == if result is some(sheet) { sheet.paper.holds(pigment) } else { 0 }
+  }
+
   row = @press.printing_row()
   @dabbers.step(edit @press)
   @press.step()
@@ -41,11 +52,15 @@ pub fn Shop.step(edit self) -> Sheet? {
 }
 
 pub fn Shop.load_design(edit self, design: Design) {
+  claim @press.follows(old @press)
+
   stamp.carve(edit @press, at => design.is_raised(at))
 }
 
 // The old rollers come out last first, since the others are numbered by their places in the train.
 pub fn Shop.load_rig(edit self, rig: Rig) {
+  claim @press.follows_uncut(old @press)
+
   {
     for roller in reverse duct + 1..@press.surfaces.size { @press.remove_roller(roller) }
     for mount in rig.mounts() { @press.add_roller(mount) }
@@ -58,6 +73,8 @@ pub fn Shop.load_rig(edit self, rig: Rig) {
 
 // Ink would take many sheets to come down a clean train, so new rollers get the dabbers' stripes.
 fn Shop.ink_up(edit self, roller: Size) {
+  claim @press.follows_uncut(old @press)
+
   thickness = @dabbers.flow * pots.full_color / 2
   for lane in 0..lanes {
     pot = @dabbers.working_pot(lane / dabbers.stripe_lanes) else continue
@@ -69,6 +86,13 @@ fn Shop.ink_up(edit self, roller: Size) {
 
 // Wipes every roller and the plate.
 pub fn Shop.wash_up(edit self) {
+  claim @press.follows_uncut(old @press)
+  claim every surface in @press.surfaces {
+    every row in surface.rows {
+      every cell in row { cell.ink == Ink {} }
+    }
+  }
+
   for roller in 0..@press.surfaces.size {
     for row in 0..@press.surfaces[roller].rows.size {
       for lane in 0..lanes { @press.wipe(Spot { roller, row, lane }) }

@@ -91,6 +91,8 @@ pub fn Surface.count_into(self, edit tally: Tally) {
     tally.units(pigment) == (old tally).units(pigment) + @holds(pigment)
   }
 
+  claim tally.covers(old tally)
+
   for row in @rows { count_row(row, edit tally) }
 }
 
@@ -98,6 +100,8 @@ fn count_row(row: Row, edit tally: Tally) {
   claim every pigment: Pigment {
     tally.units(pigment) == (old tally).units(pigment) + in_row(row, pigment)
   }
+
+  claim tally.covers(old tally)
 
   // A page adds small numbers far faster than large ones, so the tally is only touched once a row.
   tally.cyan += row.sum(cell => cell.ink.cyan)
@@ -123,8 +127,7 @@ pub fn Surface.resize(edit self, row_count: Size, edit rag: Tally) {
     @holds(pigment) + rag.units(pigment) == old @holds(pigment) + (old rag).units(pigment)
   }
 
-  claim every pigment: Pigment { rag.units(pigment) >= (old rag).units(pigment) }
-  claim @is_resized_from(old self)
+  claim @is_resized_from(old self) and rag.covers(old rag)
 
   while @rows.size > row_count { count_row(@rows.remove(@rows.size - 1), edit rag) }
   while @rows.size < row_count { @rows.push(clean_row()) }

@@ -42,6 +42,13 @@ pub fn World.new() -> World {
 pub fn World.resize(edit self, aspect: F32) { @layout = Layout(aspect) }
 
 pub fn World.advance(edit self, seconds: F32) {
+  claim @shop.press.follows(old @shop.press)
+
+  // The plate doesn't change by itself, once the apprentice has stood back.
+  claim if old @apprentice == (Apprentice { is_working: false }) {
+    @shop.press.has_relief_of(old @shop.press) and @apprentice == old @apprentice
+  }
+
   @gallery.advance(seconds)
   if @is_running {
     @fraction += seconds * F32(@speed * rows_per_second_at_slowest)
@@ -55,6 +62,11 @@ pub fn World.advance(edit self, seconds: F32) {
 }
 
 fn World.step(edit self) {
+  claim @shop.press.follows(old @shop.press)
+  claim if old @apprentice == (Apprentice { is_working: false }) {
+    @shop.press.has_relief_of(old @shop.press) and @apprentice == old @apprentice
+  }
+
   row = @shop.press.printing_row()
   if @shop.step() is some(sheet) { @leaving = sheet }
   @apprentice.step(edit @shop, row)

@@ -71,3 +71,22 @@ test "whatever anyone does, the world goes on and the ink adds up" (gestures: Li
   expect stock.dabbed.total()
     == stock.rollers.total() + stock.plate.total() + stock.sheets.total() + stock.rag.total()
 }
+
+test "washing, dabbing, changing the train and running all leave the plate as it was cut" {
+  var world = World { shop: Shop(:classic, :ring) }
+  on_plate = world.layout.to_picture(stage.plate_axle + vec2(26.5, -15.3) + stage.lane_step * 72)
+  orders: List<Order> = [
+    :wash_up,
+    :load_rig(:grand),
+    :press(on_plate),
+    :pick_up(:rag),
+    :add_roller,
+    :remove_roller,
+  ]
+  for order in orders {
+    order.apply(edit world)
+    world.advance(0.5)
+  }
+
+  expect relief(world.shop) == relief(Shop(:bare, :ring))
+}
