@@ -17,6 +17,14 @@ test "a dab wraps around a roller, but not past its end" {
   expect spots.all(((row, lane)) => lane <= 6 and (row <= 6 or row >= 66))
 }
 
+test "a dab is a round patch, as wide as the brush" {
+  var press = Press()
+  Brush.ink(:sky).touch(edit press, train.duct, 30.5, 70.5)
+  spots = inked_spots(press, train.duct)
+  expect spots.all(((row, lane)) => (row - 30).pow(2) + (lane - 70).pow(2) <= 36)
+  expect spots.size == 113
+}
+
 test "the rag takes back all of a dab" {
   var press = Press()
   Brush.ink(:orange).touch(edit press, plate, 50, 50)

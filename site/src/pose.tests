@@ -22,3 +22,9 @@ test "a plain roller never slides, and an idle one doesn't move at all" {
   expect poses(plain, :clockwise, 300).all(pose => pose.slide() == 0)
   expect poses(Mount { ..plain, slides: true }, :still, 300).all(pose => pose == Pose {})
 }
+
+test "two sliding rollers that turn opposite ways slide opposite ways" {
+  sliding = Mount { ..plain, slides: true }
+  expect poses(sliding, :counterclockwise, stroke_steps).map(pose => pose.slide())
+    == poses(sliding, :clockwise, stroke_steps).map(pose => -pose.slide())
+}

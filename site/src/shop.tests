@@ -67,3 +67,20 @@ test "any rig can take the place of any other" {
   shop.load_rig(rig)
   expect shop.press.train.mounts[duct + 1..] == rig.mounts()
 }
+
+test "a sheet is scored by every raised cell of its own, and is bare under every recessed one" {
+  var shop = Shop(:haunted, each(Design.boat, Design.ring))
+  sheet = shop.sheet_number(3)
+  var films = List<F64>()
+  for row, cells in shop.press.surfaces[plate].rows {
+    for lane, cell in cells {
+      printed = sheet.paper.rows[row][lane].ink.thickness()
+      expect (printed > 0) == cell.is_raised
+      if cell.is_raised { films.push(F64(printed)) }
+    }
+  }
+
+  average = films.sum() / F64(films.size)
+  percent_off = films.sum(film => (film - average).abs() / average * 100.0) / F64(films.size)
+  expect (F64(sheet.evenness else -1) - (100.0 - 2.0 * percent_off)).abs() <= 0.5
+}

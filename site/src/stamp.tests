@@ -33,3 +33,16 @@ test "every picture leaves most of the stamp solid, but not all of it" {
   carve(edit press, at => design.is_raised(at))
   expect 55 <= raised_cells(press).size * 100 / (6 * 50 * 60) <= 90
 }
+
+test "a picture comes out the same on all six stamps" {
+  var press = Press()
+  cut_away_all(edit press)
+  carve(edit press, at => Design.cat.is_raised(at))
+  rows = press.surfaces[plate].rows
+  for row in margin_x..margin_x + across * width {
+    for lane in margin_y..margin_y + down * height {
+      first = rows[margin_x + (row - margin_x) % width][margin_y + (lane - margin_y) % height]
+      expect rows[row][lane].is_raised == first.is_raised
+    }
+  }
+}

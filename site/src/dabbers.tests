@@ -1,0 +1,15 @@
+import ./rigs { Rig }
+
+test "each dabber inks the whole of its own stripe, on top of the duct roller, and no more" {
+  var press = Press()
+  for mount in Rig.stripes.mounts() { press.add_roller(mount) }
+  var dabbers = Dabbers { pots: [none; count] }
+  dabber = each(0..count)
+  dabbers.pots[dabber] = :gold
+  for _ in 0..cycle_steps { dabbers.step(edit press) }
+
+  // The press hasn't turned, so the row at twelve o'clock is three quarters of the way around.
+  expect press.surfaces[duct].rows[54].map(cell => Int(cell.ink.yellow))
+    == List.filled_by(lanes, lane => if lane / 24 == dabber { 7992 } else { 0 })
+  expect press.dabbed.total() == 24 * 7992
+}
