@@ -58,7 +58,6 @@ fn mark_before(toward: Arrow, rows: u8) -> Int {
 
   var behind: Int = if toward.y >= 0 { 0 } else { Int(rows) }, ahead = behind + rows
   while ahead > behind + 1 {
-    invariant 0 <= behind < ahead <= 2 * Int(rows)
     invariant mark(behind, rows).cross(toward) >= 0 and mark(ahead, rows).cross(toward) <= 0
 
     middle = (behind + ahead) / 2

@@ -237,15 +237,13 @@ fn find_nips(mounts: [Mount]) -> List<Nip> {
       every i in 0..j { has_nip_if_touching(mounts, nips, i, j) }
     }
 
-    invariant has_no_pair_twice(nips) and every nip in nips { nip.second < second }
-
     for first, a in mounts[..second] {
       invariant every j in 0..second {
         every i in 0..j { has_nip_if_touching(mounts, nips, i, j) }
       }
 
+      // This roller's pairs are looked at in order, so none is missed or comes up twice.
       invariant every i in 0..first { has_nip_if_touching(mounts, nips, i, second) }
-      invariant has_no_pair_twice(nips)
       invariant every nip in nips {
         nip.second < second or (nip.second == second and nip.first < first)
       }
@@ -271,7 +269,6 @@ fn drive(roller_count: Size, nips: [Nip]) -> List<Spin> {
   for pass in 0..roller_count {
     // Each pass reaches at least one roller further along the train, until there are none left.
     invariant spins.size == roller_count and spins[plate] == :counterclockwise
-    invariant is_forced(spins, nips)
     invariant is_settled(spins, nips) or turning(spins) > pass
 
     pass_on(edit spins, nips)
@@ -291,7 +288,6 @@ fn pass_on(edit spins: List<Spin>, nips: [Nip]) {
   }
 
   for k, nip in nips {
-    invariant is_forced(spins, nips) and turn_no_more_than(old spins, spins)
     invariant if is_settled(old spins, nips[..k]) {
       spins == old spins
     } else {

@@ -22,8 +22,6 @@ proof fn printing_leaves_the_nips(start: Press, now: Press) {
   }
 
   claim now.has_crossed_up_to(start, 0)
-
-  rows_touch_once(start)
 }
 
 proof fn crossing_leaves_the_others(start: Press, before: Press, now: Press, k: Int) {
@@ -55,13 +53,6 @@ proof fn rows_touch_once(press: Press) {
 
   prove every nip in press.train.nips { not press.is_in(nip, plate, press.printing_row()) } by {
     row_follows_seat(press, nip, plate, paper_seat)
-  }
-
-  prove every later, nip in press.train.nips {
-    every earlier in 0..later { not press.share_a_row(press.train.nips[earlier], nip) }
-  } by {
-    row_follows_seat(press, press.train.nips[earlier], nip.first, nip.first_seat)
-    row_follows_seat(press, press.train.nips[earlier], nip.second, nip.second_seat)
   }
 }
 

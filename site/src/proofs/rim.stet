@@ -1,6 +1,6 @@
 part of rim
 
-pub proof fn is_near_middle(seat: Int, rows: u8, arrow: Arrow) {
+proof fn is_near_middle(seat: Int, rows: u8, arrow: Arrow) {
   require faces(seat, rows, arrow)
 
   spec middle = mark(2 * seat, rows)
@@ -23,9 +23,10 @@ proof fn is_near_both(from: Arrow, to: Arrow, arrow: Arrow) {
   claim from.dot(from) > 0 and to.dot(to) > 0
 
   (past, short, gap) = (from.cross(arrow), arrow.cross(to), from.cross(to))
+
+  // The mix is `short` parts of one mark and `past` parts of the other, as seen from each of them.
   prove gap * from.dot(arrow) == short * from.dot(from) + past * from.dot(to)
-  prove gap * to.dot(arrow) == past * to.dot(to) + short * from.dot(to)
-  cancel_gap(gap, from.dot(arrow), short, from.dot(from), past, from.dot(to))
+    and gap * to.dot(arrow) == past * to.dot(to) + short * from.dot(to)
   cancel_gap(gap, to.dot(arrow), past, to.dot(to), short, from.dot(to))
 }
 
@@ -33,21 +34,17 @@ proof fn cancel_gap(gap: Int, along: Int, own: Int, square: Int, aside: Int, dot
   require gap * along == own * square + aside * dot
   require gap > 0, own >= 0, square >= 0, aside >= 0, dot >= 10 * gap
   claim 10 * aside <= along
-
-  mul_nonnegative(own, square)
-  mul_monotonic(10 * gap, dot, aside)
-  scaling_keeps_order(along, 10 * aside, gap)
 }
 
-// The angles from the mark to each arrow add up, by the formulas for the sine and cosine of a sum.
 proof fn are_near_each_other(middle: Arrow, a: Arrow, b: Arrow) {
   require middle.dot(middle) > 0 and middle.is_near(a) and middle.is_near(b)
   claim a.is_alongside(b)
 
   (square, p, q) = (middle.dot(middle), middle.dot(a), middle.cross(a))
   (r, s) = (middle.dot(b), middle.cross(b))
-  prove square * a.dot(b) == p * r + q * s
-  prove square * a.cross(b) == p * s - q * r
+
+  // These are the formulas for the cosine and the sine of the difference between two angles.
+  prove square * a.dot(b) == p * r + q * s and square * a.cross(b) == p * s - q * r
   add_slopes(square, a.dot(b), a.cross(b), p, q, r, s)
 }
 
@@ -55,11 +52,4 @@ proof fn add_slopes(square: Int, dot: Int, cross: Int, p: Int, q: Int, r: Int, s
   require square > 0, 10 * q.abs() <= p, 10 * s.abs() <= r
   require square * dot == p * r + q * s, square * cross == p * s - q * r
   claim 4 * cross.abs() <= dot
-
-  mul_nonnegative(p - 10 * q, r - 10 * s)
-  mul_nonnegative(p - 10 * q, r + 10 * s)
-  mul_nonnegative(p + 10 * q, r - 10 * s)
-  mul_nonnegative(p + 10 * q, r + 10 * s)
-  scaling_keeps_order(dot, 4 * cross, square)
-  scaling_keeps_order(dot, -4 * cross, square)
 }

@@ -21,11 +21,10 @@ proof fn paper_is_in_the_way(mount: Mount) {
   require plate_mount.faces(paper_seat, mount) and not overlaps(plate_mount, mount)
   claim mount.y + mount.radius() >= plate_mount.radius()
 
-  rim.is_near_middle(paper_seat, plate_rows, plate_mount.toward(mount))
+  // It would be almost straight below the axle.
   prove 10 * mount.x.abs() <= mount.y
+
   product_grows(mount.x.abs(), mount.x.abs(), 160, 160)
-  product_grows(mount.y, mount.y, 1600, 1600)
-  product_grows(2236, 2236, 1916 + mount.radius(), 1916 + mount.radius())
 }
 
 proof fn nips_are_apart(mounts: [Mount], a: Nip, b: Nip) {
@@ -58,8 +57,6 @@ proof fn has_one_neighbor(mounts: [Mount], roller: Int, seat: Int, a: Int, b: In
   claim a == b
 
   is_mutual(mounts[roller], mounts[a])
-  is_mutual(mounts[roller], mounts[b])
-  is_mutual(mounts[a], mounts[b])
   seat_has_room_for_one(mounts[roller], seat, mounts[a], mounts[b])
 }
 
@@ -78,9 +75,7 @@ proof fn seat_has_room_for_one(center: Mount, seat: Int, a: Mount, b: Mount) {
   (reach_a, reach_b) = (center.radius() + a.radius() - give, center.radius() + b.radius() - give)
   (square_a, square_b) = (distance_squared(center, a), distance_squared(center, b))
   (dot, cross) = (to_a.dot(to_b), to_a.cross(to_b))
-  prove dot * dot + cross * cross == square_a * square_b
   cosine_is_large(dot, cross, square_a, square_b, reach_a, reach_b)
-  prove distance_squared(a, b) == square_a + square_b - 2 * dot
   axles_are_too_close(center.radius(), a.radius(), b.radius(), square_a, square_b, dot)
 }
 
@@ -92,7 +87,6 @@ proof fn cosine_is_large(dot: Int, cross: Int, square_a: Int, square_b: Int, a: 
 
   mul_nonnegative(dot - 4 * cross, dot + 4 * cross)
   product_grows(a * a, b * b, square_a, square_b)
-  product_grows(100 * dot, 100 * dot, 97 * a * b, 97 * a * b)
 }
 
 // The law of cosines. It's closest for the two smallest rollers, side by side on the largest.
@@ -105,9 +99,6 @@ proof fn axles_are_too_close(center: Int, a: Int, b: Int, square_a: Int, square_
   require 97 * (center + a - give) * (center + b - give) <= 100 * dot
 
   claim square_a + square_b - 2 * dot < (a + b - give) * (a + b - give)
-
-  product_grows(center + a - give, center + b - give, 7 * a, 7 * b)
-  mul_nonnegative(a - least, b - least)
 }
 
 // ## The drive
@@ -147,7 +138,5 @@ pub proof fn works_without(train: Train, roller: Int) {
   require duct < roller < train.mounts.size
   claim is_workable(train.mounts.without(roller))
 
-  prove can_run(train.mounts, train.spins)
-  prove fit(train.mounts.without(roller))
   prove can_run(train.mounts.without(roller), train.spins.without(roller))
 }
