@@ -70,7 +70,10 @@ test "any rig can take the place of any other" {
 
 test "a sheet is scored by every raised cell of its own, and is bare under every recessed one" {
   var shop = Shop(:haunted, each(Design.boat, Design.ring))
-  sheet = shop.sheet_number(3)
+
+  // The far stripe fades, so the score would change if it were left out.
+  shop.dabbers.pots[5] = none
+  sheet = shop.sheet_number(6)
   var films = List<F64>()
   for row, cells in shop.press.surfaces[plate].rows {
     for lane, cell in cells {
