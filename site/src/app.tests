@@ -101,6 +101,19 @@ test "the sheets are still there after the GPU has been lost" {
   expect shows_fish(tab, room.place(4))
 }
 
+test "the press goes on after a sleep, in which the GPU went and came back between two frames" {
+  set_time_limit(120s)
+  tab = open_press()
+  look(tab)
+  tab.hide()
+  tab.lose_gpu(missing_for: 1s)
+  wait(10s)
+  tab.show()
+  wait(100ms)
+  look(tab)
+  expect shows_fish(tab, room.place(4))
+}
+
 test "a browser with no GPU is told so" {
   tab = open_tab("/")
   wait(50ms)
