@@ -18,6 +18,9 @@ pub var status: Status? = none
 pub var stock: Stock? = none
 var waiting: List<Order> = []
 
+// A GPU can go and come back between two frames, so `has_gpu` alone can't say that it's a new one.
+var gpus_lost = 0
+
 pub fn send(order: Order) {
   if @has_gpu == true { @waiting.push(order) }
 }
@@ -29,6 +32,10 @@ task find_gpu {
     if @has_gpu == true {
       await gpu.lost()
       @has_gpu = none
+      @gpus_lost += 1
+
+      // The pointer isn't followed meanwhile, so the hand lets go.
+      @waiting.push(:leave)
     }
 
     await sleep(2s)
@@ -36,20 +43,16 @@ task find_gpu {
 }
 
 pub fn play(canvas: HTMLCanvasElement) {
-  var world = World(), painter: Painter? = none
+  var world = World(), painter: Painter? = none, losses_seen = 0
   var last_frame = await Window.next_frame(), next_count = 0.0
   loop {
     now = await Window.next_frame()
     seconds = F32(min(now - last_frame, longest_frame_ms) / 1000.0)
     last_frame = now
 
-    // The painter's textures go with the GPU, but the ink is safe in the world. The pointer
-    // isn't followed meanwhile, so the hand lets go.
-    if @has_gpu != true {
-      painter = none
-      Order.leave.apply(edit world)
-      continue
-    }
+    // The painter's textures go with the GPU, but the ink is safe in the world.
+    if losses_seen != @gpus_lost { (painter, losses_seen) = (none, @gpus_lost) }
+    if @has_gpu != true { continue }
 
     graphics.resize_to_display(canvas)
     world.resize(F32(max(canvas.width, 1)) / F32(max(canvas.height, 1)))

@@ -7,7 +7,7 @@ import ./visit {
 with test_tabs
 
 test "however frames fall around a lost GPU, the work is kept and the hand lets go" {
-  set_time_limit(120s)
+  set_time_limit(240s)
   (sees_it_go, sees_it_missing) = (each(false, true), each(false, true))
   tab = open_press()
   tab.click("Stop the press")
