@@ -32,6 +32,18 @@ test "the apprentice stands back once someone else changes the press" {
   expect world.shop.press.train.mounts.size == 7
 }
 
+// The help suggests this, and the apprentice is due to change the train after sheet 15.
+test "one dab can be followed down a washed press, without the apprentice wiping it off" {
+  var world = World { shop: Shop { ..Shop(:classic, :ring), printed: 14 } }
+  on_rider = world.layout.to_picture(vec2(163.4, 142))
+  orders: List<Order> = [:set_flow(0), :wash_up, :press(on_rider), :release]
+  for order in orders { order.apply(edit world) }
+  before = world.shop.press.take_stock()
+  world.run_to_sheet(16)
+  after = world.shop.press.take_stock()
+  expect after.rag == before.rag and after.sheets.total() > 0
+}
+
 test "a plate that someone loads isn't cut over by the apprentice's unfinished one" {
   var world = World()
   world.run_to_sheet(9)
