@@ -41,6 +41,13 @@ pub fn Order.apply(self, edit world: World) {
     or self is :load_design(_)
     or (old world).apprentice.recutting is not none
 
+  // Whoever changes the press or a dabber's ink has taken over, so the apprentice can't undo it.
+  claim if (old world).has_one_printer() { world.has_one_printer() }
+  claim if (old world).has_one_printer() and world.apprentice.is_working {
+    identical(world.shop.press, (old world).shop.press)
+      and world.shop.dabbers.pots == (old world).shop.dabbers.pots
+  }
+
   if @changes_the_job(world) { world.apprentice.dismiss(edit world.shop) }
   match self {
     :point(at) => world.hand.move_to(world.layout.from_picture(at), edit world.shop, world.sight())

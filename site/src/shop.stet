@@ -27,10 +27,17 @@ pub fn Shop.new(rig: Rig, design: Design) -> Shop {
   shop
 }
 
+// Whether the plate, the train and the dabbers are set up as they were.
+pub spec fn Shop.has_job_of(self, before: Shop) -> Bool {
+  @press.has_relief_of(before.press)
+    and @press.train == before.press.train
+    and (@dabbers.pots, @dabbers.flow) == (before.dabbers.pots, before.dabbers.flow)
+}
+
 // Turns the press by one row, and returns the sheet if that finished one.
 pub fn Shop.step(edit self) -> Sheet? {
   claim @press.follows_uncut(old @press)
-  claim @press.rag == old @press.rag
+  claim @press.rag == old @press.rag and @has_job_of(old self)
 
   // A sheet leaves after its last row, and has on it all the ink that's booked as delivered.
   claim (result is not none) == (old @press.printing_row() == plate_rows - 1)

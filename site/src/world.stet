@@ -30,8 +30,19 @@ pub data World {
   speed: Speed = 4,
 }
 
+// Whether the press is being worked by the apprentice or by someone else, and not by both at once.
+pub spec fn World.has_one_printer(self) -> Bool {
+  if @apprentice.is_working {
+    @hand.grip == :open and @hand.picked is none
+  } else {
+    @apprentice.recutting is none
+  }
+}
+
 // The press has already been running for a while, so there's something to see at once.
 pub fn World.new() -> World {
+  claim result.has_one_printer()
+
   var world = World { shop: Shop(apprentice.rig_round[0], apprentice.design_round[0]) }
   for _ in 0..7 * plate_rows { world.step() }
   world.gallery.advance(1)
@@ -44,9 +55,10 @@ pub fn World.resize(edit self, aspect: F32) { @layout = Layout(aspect) }
 pub fn World.advance(edit self, seconds: F32) {
   claim @shop.press.follows(old @shop.press)
 
-  // The plate doesn't change by itself, once the apprentice has stood back.
-  claim if old @apprentice == (Apprentice { is_working: false }) {
-    @shop.press.has_relief_of(old @shop.press) and @apprentice == old @apprentice
+  // Nothing that someone has set up changes by itself, once the apprentice has stood back.
+  claim @apprentice.is_working == old @apprentice.is_working
+  claim if old @has_one_printer() {
+    @has_one_printer() and (@apprentice.is_working or @shop.has_job_of(old @shop))
   }
 
   @gallery.advance(seconds)
@@ -63,8 +75,9 @@ pub fn World.advance(edit self, seconds: F32) {
 
 fn World.step(edit self) {
   claim @shop.press.follows(old @shop.press)
-  claim if old @apprentice == (Apprentice { is_working: false }) {
-    @shop.press.has_relief_of(old @shop.press) and @apprentice == old @apprentice
+  claim @apprentice.is_working == old @apprentice.is_working
+  claim if old @has_one_printer() {
+    @has_one_printer() and (@apprentice.is_working or @shop.has_job_of(old @shop))
   }
 
   row = @shop.press.printing_row()
