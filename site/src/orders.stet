@@ -6,7 +6,6 @@ import ./dabbers { Flow }
 import ./designs { Design }
 import ./hand { Chisel }
 import ./rigs { Rig }
-import ./target { Target }
 import ./train { Mount, Rows }
 import ./world { Speed, World }
 
@@ -35,11 +34,12 @@ pub type Order =
 pub fn Order.apply(self, edit world: World) {
   claim world.shop.press.follows((old world).shop.press)
 
-  // Only the chisel or a new picture changes the plate. The apprentice may have begun one.
+  // Only the chisel or a new picture changes the plate. The apprentice finishes any that it has
+  // begun as it stands back.
   claim world.shop.press.has_relief_of((old world).shop.press)
     or (self is :press(_) | :point(_) and world.hand.grip == :carving)
     or self is :load_design(_)
-    or (old world).apprentice.recutting is not none
+    or ((old world).apprentice.recutting is not none and not world.apprentice.is_working)
 
   // Whoever changes the press or a dabber's ink has taken over, so the apprentice can't undo it.
   claim if (old world).has_one_printer() { world.has_one_printer() }
@@ -48,7 +48,7 @@ pub fn Order.apply(self, edit world: World) {
       and world.shop.dabbers.pots == (old world).shop.dabbers.pots
   }
 
-  if @changes_the_job(world) { world.apprentice.dismiss(edit world.shop) }
+  if @takes_over() { world.apprentice.dismiss(edit world.shop) }
   match self {
     :point(at) => world.hand.move_to(world.layout.from_picture(at), edit world.shop, world.sight())
     :press(at) => world.hand.press(world.layout.from_picture(at), edit world.shop, world.sight())
@@ -95,14 +95,8 @@ pub fn Order.apply(self, edit world: World) {
   }
 }
 
-// Whether someone is taking over from the apprentice, who would otherwise undo their work.
-fn Order.changes_the_job(self, world: World) -> Bool {
-  match self {
-    :press(at) => {
-      target = Target.at(world.layout.from_picture(at), world.sight().barrels, world.layout)
-      target is :block | :dabber(_) or target.is_loose_wheel()
-    }
-    :load_design(_) | :load_rig(_) | :add_roller => true
-    else => false
-  }
+// Whether someone is taking over from the apprentice, who would otherwise undo their work. A press
+// on the bare wall counts, since a stroke of the brush can start there.
+fn Order.takes_over(self) -> Bool {
+  self is :press(_) | :wash_up | :load_design(_) | :load_rig(_) | :add_roller
 }
