@@ -23,6 +23,19 @@ test "a plain roller never slides, and an idle one doesn't move at all" {
   expect poses(Mount { ..plain, slides: true }, :still, 300).all(pose => pose == Pose {})
 }
 
+test "a roller whose sliding is switched off glides back to the middle, and stays there" {
+  (start, side) = each((65, 1), (195, -1))
+  var pose = poses(Mount { ..plain, slides: true }, :clockwise, start)[start]
+  spin = each(Spin.clockwise, Spin.counterclockwise)
+  var slides = List<Int>()
+  for step in 0..100 {
+    pose = pose.next(plain, spin)
+    if step % 13 == 0 { slides.push(pose.slide() * side) }
+  }
+
+  expect slides == [5, 4, 3, 2, 1, 0, 0, 0]
+}
+
 test "two sliding rollers that turn opposite ways slide opposite ways" {
   sliding = Mount { ..plain, slides: true }
   expect poses(sliding, :counterclockwise, stroke_steps).map(pose => pose.slide())
