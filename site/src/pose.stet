@@ -38,12 +38,11 @@ pub fn Pose.next(self, mount: Mount, spin: Spin) -> Pose {
     result.row_at(seat + spin.step, mount) == @row_at(seat, mount)
   }
 
-  // A roller only slides if it's set to, while it turns, and by no more than a lane at a time.
-  claim if mount.slides {
-    (result.slide() - @slide()).abs() <= spin.step.abs()
-  } else {
-    result.slide() == 0
-  }
+  // A roller only slides while it turns, and by no more than a lane at a time.
+  claim (result.slide() - @slide()).abs() <= spin.step.abs()
+
+  // One that isn't set to slide makes straight for the middle, and stays there.
+  claim if not mount.slides { result.swing().abs() == max(@swing().abs() - spin.step.abs(), 0) }
 
   Pose {
     turned: u8((Int(@turned) + spin.step).floor_mod(mount.rows)),
