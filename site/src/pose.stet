@@ -31,6 +31,12 @@ pub fn Pose.slide(self) -> Slide { (@swing() + steps_per_lane / 2).floor_div(ste
 // The same without rounding, so that the roller is seen to glide.
 pub fn Pose.exact_slide(self) -> F32 { F32(@swing()) / F32(steps_per_lane) }
 
+// A stroke passes through the middle twice. This is the step along it toward the nearer time.
+fn Pose.way_to_middle(self) -> Int {
+  past = @stroke % (2 * steps_to_side)
+  if past == 0 { 0 } else if past <= steps_to_side { -1 } else { 1 }
+}
+
 // The stroke is driven by the turning, so two sliding rollers that touch go opposite ways.
 pub fn Pose.next(self, mount: Mount, spin: Spin) -> Pose {
   // Every row moves on to the next seat, the way that the roller spins.
@@ -42,11 +48,14 @@ pub fn Pose.next(self, mount: Mount, spin: Spin) -> Pose {
   claim (result.slide() - @slide()).abs() <= spin.step.abs()
 
   // One that isn't set to slide makes straight for the middle, and stays there.
-  claim if not mount.slides { result.swing().abs() == max(@swing().abs() - spin.step.abs(), 0) }
+  claim if not mount.slides {
+    result.swing().abs() == max(@swing().abs() - spin.step.abs(), 0)
+  }
 
+  slid = if mount.slides { spin.step } else { @way_to_middle() * spin.step.abs() }
   Pose {
     turned: u8((Int(@turned) + spin.step).floor_mod(mount.rows)),
-    stroke: if mount.slides { (@stroke + spin.step).floor_mod(stroke_steps) } else { 0 },
+    stroke: (@stroke + slid).floor_mod(stroke_steps),
   }
 }
 
