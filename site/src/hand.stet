@@ -14,6 +14,9 @@ import ./target { Target }
 // A quick stroke is filled in with touches this far apart.
 const touch_spacing: F32 = 1.5
 
+// A press on a wheel is only a click until the pointer has gone this far.
+const click_slack: F32 = 2
+
 pub table Chisel | label: Str {
   cut            | "Cut"
   raise          | "Raise"
@@ -23,7 +26,12 @@ pub table Chisel | label: Str {
 pub const chisel_radius: F32 = 1.9
 
 // What the pointer has been doing since it was pressed.
-pub type Grip = open | brushing | carving | moving(offset: Vec2, avoided_lock: Bool)
+pub type Grip =
+  | open
+  | brushing
+  | carving
+  | picking(from: Vec2)
+  | moving(offset: Vec2, avoided_lock: Bool)
 
 // `at` is none while the pointer is off the picture. `picked` is the roller that's being worked on.
 pub data Hand {
@@ -47,10 +55,7 @@ pub fn Hand.press(edit self, at: Vec2, edit shop: Shop, sight: Sight) {
 
   (@at, @picked, @grip) = (at, none, :open)
   match @target(sight) {
-    :wheel(roller) if not arranging.is_bolted(roller) => {
-      axle = fitting.center(shop.press.train.mounts[roller])
-      (@picked, @grip) = (roller, :moving(axle - stage.to_train(at), false))
-    }
+    :wheel(roller) if not arranging.is_bolted(roller) => (@picked, @grip) = (roller, :picking(at))
     :dabber(dabber) => shop.dabbers.pots[dabber] = if @brush is :ink(pot) { pot } else { none }
     :block => @grip = :carving
     :rag => shop.wash_up()
@@ -68,13 +73,20 @@ pub fn Hand.move_to(edit self, to: Vec2, edit shop: Shop, sight: Sight) {
     :open => {}
     :brushing => @sweep_to(to, edit shop, sight)
     :carving => @carve_to(to, edit shop, sight.layout)
-    :moving(offset, _) => if @picked is some(roller) {
-      wanted = fitting.moved(shop.press.train.mounts[roller], stage.to_train(to) + offset)
-      @grip = :moving(offset, arranging.refit(edit shop.press, roller, wanted))
+    :picking(from) => if @picked is some(roller) and (to - from).length() > click_slack {
+      axle = fitting.center(shop.press.train.mounts[roller])
+      @grip = drag(edit shop, roller, to, axle - stage.to_train(from))
     }
+    :moving(offset, _) => if @picked is some(roller) { @grip = drag(edit shop, roller, to, offset) }
   }
 
   @at = to
+}
+
+// `offset` is the way from the pointer to the roller's axle, in the train's units.
+fn drag(edit shop: Shop, roller: Size, to: Vec2, offset: Vec2) -> Grip {
+  wanted = fitting.moved(shop.press.train.mounts[roller], stage.to_train(to) + offset)
+  :moving(offset, arranging.refit(edit shop.press, roller, wanted))
 }
 
 fn Hand.sweep_to(edit self, to: Vec2, edit shop: Shop, sight: Sight) {
