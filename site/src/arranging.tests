@@ -27,3 +27,15 @@ test "setting a roller sliding doesn't snap it to a neighbor" {
   set_sliding(edit press, 2, true)
   expect press.train.mounts[2] == Mount { x: 0, y: -2600, rows: 60, slides: true }
 }
+
+// Adds a roller, and then makes it this size if there's a place for that.
+fn add_and_resize(edit press: Press, rows: Rows) -> Bool {
+  roller = add(edit press) else return false
+  _ = refit(edit press, roller, Mount { ..press.train.mounts[roller], rows })
+  true
+}
+
+test "a roller can be added to a frame that only has gaps for a small one" {
+  var shop = Shop(:classic, :blank)
+  for _ in 6..train.most_rollers { expect add_and_resize(edit shop.press, 100) }
+}
