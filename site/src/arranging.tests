@@ -1,3 +1,4 @@
+import ./rigs { Rig }
 import ./shop { Shop }
 
 test "rollers can be added until the frame is full" {
@@ -38,4 +39,13 @@ fn add_and_resize(edit press: Press, rows: Rows) -> Bool {
 test "a roller can be added to a frame that only has gaps for a small one" {
   var shop = Shop(:classic, :blank)
   for _ in 6..train.most_rollers { expect add_and_resize(edit shop.press, 100) }
+}
+
+test "whenever there's said to be room, a roller is added" (rig: Rig, sizes: [u8; 12]) {
+  var press = Press()
+  for mount in rig.mounts() { press.add_roller(mount) }
+  for size in sizes {
+    had_room = has_room(press)
+    expect add_and_resize(edit press, most_rows - Int(size) / 2) == had_room
+  }
 }
