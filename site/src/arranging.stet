@@ -13,6 +13,7 @@ pub fn is_bolted(roller: Size) -> Bool { roller <= duct }
 pub fn has_room(press: Press) -> Bool { press.train.mounts.size < train.most_rollers }
 
 // Returns the new roller, which goes at the front of the train, where all of it can be seen.
+// It's of the smallest size if there's no place for the next one in stock.
 pub fn add(edit press: Press) -> Size? {
   claim press.follows_uncut(old press)
 
@@ -23,7 +24,9 @@ pub fn add(edit press: Press) -> Size? {
     rows: stock_sizes[count % stock_sizes.size],
   }
 
-  fit = try fitting.settle(wanted, press.train.mounts)
+  smallest = Mount { ..wanted, rows: train.fewest_rows }
+  fit = fitting.settle(wanted, press.train.mounts)
+    else try fitting.settle(smallest, press.train.mounts)
   press.add_roller(fit.mount) catch _ { return none }
   count
 }
