@@ -1,6 +1,9 @@
 import test_tabs { BrowserTab, css, wait }
 import ../layout { Layout }
-import ../visit { color_at, is_dark, look, on_block, open_press, sky }
+import ../stage
+import ../visit {
+  color_at, drag, is_dark, is_gold, ledger, look, on_block, on_duct, open_press, room, run_for, sky,
+}
 
 with test_tabs
 
@@ -37,4 +40,53 @@ test "the plate can be drawn on with the keyboard alone" {
   look(tab)
   expect is_dark(color_at(tab, on_block(sky)))
   expect not is_dark(color_at(tab, on_block(sky + vec2(0, 10))))
+}
+
+// The keys' pointer stays where it was left.
+type Tool = mouse | keys(at: Vec2)
+
+fn Tool.stroke(edit self, tab: BrowserTab, path: [Vec2]) {
+  if edit self is :keys(at) {
+    steer(tab, edit at, path[0])
+    tab.key_down("space")
+    for to in path { steer(tab, edit at, to) }
+    tab.key_up("space")
+  } else {
+    drag(tab, path)
+  }
+
+  run_for(tab, 200ms)
+}
+
+test "each thing in the picture answers to the keys as it does to the mouse" {
+  set_time_limit(240s)
+  tab = open_press()
+  var tool: Tool = if each(false, true) { :keys(take_keys(tab)) } else { :mouse }
+  tab.press("p")
+  tab.press("4")
+  run_for(tab, 200ms)
+  before = ledger(tab)
+
+  tool.stroke(tab, [on_duct(12)])
+  expect tab.texts(css(".hint")) == ["Press to dab on gold ink, or hold still to lay a stripe."]
+  expect ledger(tab).dabbed > before.dabbed
+  knob = stage.dabber_foot(0) - vec2(0, 16)
+  tool.stroke(tab, [knob])
+  look(tab)
+  expect [0, 3, 6].any(up => is_gold(color_at(tab, knob - vec2(0, F32(up)))))
+
+  // This is the wheel of the classic train's second roller.
+  rider = vec2(133.4, 156)
+  tool.stroke(tab, [rider])
+  expect tab.is_visible("1.00 stamps around")
+  tool.stroke(tab, [rider, vec2(90, 120)])
+  tool.stroke(tab, [vec2(80, 160)])
+  expect tab.texts(css(".hint"))[0].starts_with("The top roller is idle.")
+  expect not tab.is_visible("1.00 stamps around")
+
+  tool.stroke(tab, [on_block(sky)])
+  look(tab)
+  expect is_dark(color_at(tab, on_block(sky)))
+  tool.stroke(tab, [room.rag])
+  expect ledger(tab).rollers == 0
 }
