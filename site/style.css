@@ -9,6 +9,7 @@ main { display: grid; grid-template: minmax(0, 1fr) auto / minmax(0, 1fr); heigh
 
 .stage { position: relative; overflow: hidden; container-type: size; user-select: none; }
 .stage canvas { position: absolute; inset: 0; width: 100%; height: 100%; touch-action: none; }
+.stage canvas:focus { outline: none; } /* The keyboard's pointer shows the focus. */
 .stage .alert { position: absolute; inset: 1rem 1rem auto; }
 
 /* Labels over the picture. --cell is one of the stage's units. */
@@ -51,6 +52,9 @@ main { display: grid; grid-template: minmax(0, 1fr) auto / minmax(0, 1fr); heigh
   pointer-events: none;
 }
 .grabs { cursor: grab; }
+.aim, .aim-help { position: absolute; z-index: 1; pointer-events: none; }
+.aim { width: 8px; height: 8px; translate: -50% -50%; border-radius: 50%; background: white; box-shadow: 0 0 0 2px black, 0 0 0 4px var(--primary); }
+.aim-help { inset: auto 0 26px; width: fit-content; margin: 0 auto; padding: 2px 10px; border-radius: var(--radius); color: var(--chalk); background: #17110c; }
 .roller-card {
   position: absolute;
   inset: auto auto 30px 12px;

@@ -63,6 +63,7 @@ pub view Help(status: Status, on.close) {
       <li>"Click a sheet to keep it beside the latest, and then change something."</li>
     </ul>
     <h3>"Keys"</h3>
+    <p>"Tab to the picture to point with the arrow keys. Space is the mouse's button there."</p>
     <shortcuts.Sheet commands={commands(status)}/>
   </dialog.Dialog>
 }

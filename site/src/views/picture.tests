@@ -2,7 +2,8 @@ import test_tabs { BrowserTab, css, wait }
 import ../layout { Layout }
 import ../stage
 import ../visit {
-  color_at, drag, is_dark, is_gold, ledger, look, on_block, on_duct, open_press, room, run_for, sky,
+  color_at, drag, is_dark, is_gold, ledger, look, on_block, on_duct, open_press, point_at, room,
+  run_for, sky,
 }
 
 with test_tabs
@@ -89,4 +90,35 @@ test "each thing in the picture answers to the keys as it does to the mouse" {
   expect is_dark(color_at(tab, on_block(sky)))
   tool.stroke(tab, [room.rag])
   expect ledger(tab).rollers == 0
+}
+
+test "a stroke of the keys ignores the mouse, and ends when the focus leaves" {
+  set_time_limit(120s)
+  tab = open_press()
+  var at = take_keys(tab)
+  steer(tab, edit at, on_block(sky - vec2(0, 5)))
+  tab.key_down("space")
+  point_at(tab, on_block(sky + vec2(0, 5)))
+  expect tab.count(css(".aim")) == 1
+  tab.focus("Help")
+  point_at(tab, on_block(sky + vec2(0, 6)))
+  look(tab)
+  expect is_dark(color_at(tab, on_block(sky - vec2(0, 5))))
+  expect not is_dark(color_at(tab, on_block(sky))) and tab.count(css(".aim")) == 0
+}
+
+test "after a click, Space shows the keys' pointer before it presses anything" {
+  set_time_limit(120s)
+  tab = open_press()
+  tab.press("p")
+  var at = take_keys(tab)
+  steer(tab, edit at, on_duct(84))
+  drag(tab, [room.rag])
+  expect tab.count(css(".aim")) == 0
+  tab.press("space")
+  run_for(tab, 200ms)
+  expect tab.count(css(".aim")) == 1 and ledger(tab).rollers == 0
+  tab.press("space")
+  run_for(tab, 200ms)
+  expect ledger(tab).rollers > 0
 }
