@@ -19,6 +19,7 @@ import ./world { World }
 
 // No handler or task goes around the functions that have the claims about these.
 claim never uses Press.set_relief except [Order.apply, World.advance, World.new]
+claim never uses Press.step except [Shop.step]
 claim never uses Press.deliver except [Shop.step]
 claim never uses Press.dab except [dabbers.top_up]
 

@@ -40,15 +40,17 @@ pub fn Dabbers.lift(self, dabber: Size) -> F32 {
   4 * progress * (1 - progress)
 }
 
+// They only reach the row that's on top of the duct roller.
+pub spec fn reach(press: Press, roller: Int, row: Int) -> Bool {
+  roller == duct and row == press.row_at(duct, seat)
+}
+
 // The duct roller drives the dabbers, so they stop when it does.
 pub fn Dabbers.step(edit self, edit press: Press) {
   claim press.follows_uncut(old press)
-
-  // They only reach the row that's on top of the duct roller.
   claim every roller, surface in (old press).surfaces {
     every row, cells in surface.rows {
-      (roller == duct and row == (old press).row_at(duct, seat))
-        or press.surfaces[roller].rows[row] == cells
+      reach(old press, roller, row) or press.surfaces[roller].rows[row] == cells
     }
   }
 

@@ -88,7 +88,7 @@ spec fn Press.is_in(self, nip: Nip, roller: Int, row: Int) -> Bool {
 }
 
 // Whether a row is pressed against another roller or the paper.
-spec fn Press.is_touched(self, roller: Int, row: Int) -> Bool {
+pub spec fn Press.is_touched(self, roller: Int, row: Int) -> Bool {
   (roller == plate and row == @printing_row())
     or any nip in @train.nips { @is_in(nip, roller, row) }
 }

@@ -39,6 +39,18 @@ pub fn Shop.step(edit self) -> Sheet? {
   claim @press.follows_uncut(old @press)
   claim @press.rag == old @press.rag and @has_job_of(old self)
 
+  // The press moves on by one row, so a sheet's rows are each printed once before it leaves.
+  claim @press.printing_row() == (old @press.printing_row() + 1) % plate_rows
+
+  // Running puts ink on no row that touches nothing, and takes none off one.
+  claim every roller, surface in old @press.surfaces {
+    every row, cells in surface.rows {
+      (old @press).is_touched(roller, row)
+        or dabbers.reach(old @press, roller, row)
+        or @press.surfaces[roller].rows[row] == cells
+    }
+  }
+
   // A sheet leaves after its last row, and has on it all the ink that's booked as delivered.
   claim (result is not none) == (old @press.printing_row() == plate_rows - 1)
   claim every pigment: Pigment {
