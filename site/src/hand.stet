@@ -10,6 +10,7 @@ import ./shop { Shop }
 import ./stage
 import ./stamp
 import ./target { Target }
+import ./train
 
 // A quick stroke is filled in with touches this far apart.
 const touch_spacing: F32 = 1.5
@@ -40,6 +41,10 @@ pub data Hand {
   brush: Brush = :ink(:rose),
   chisel: Chisel = :cut,
   picked: Size? = none,
+}
+
+pub spec fn Hand.picks_within(self, shop: Shop) -> Bool {
+  if @picked is some(roller) { train.duct < roller < shop.press.train.mounts.size }
 }
 
 // What can be seen of the shop, for the hand to aim at.

@@ -42,8 +42,8 @@ pub fn Order.apply(self, edit world: World) {
     or ((old world).apprentice.recutting is not none and not world.apprentice.is_working)
 
   // Whoever changes the press or a dabber's ink has taken over, so the apprentice can't undo it.
-  claim if (old world).has_one_printer() { world.has_one_printer() }
-  claim if (old world).has_one_printer() and world.apprentice.is_working {
+  claim if (old world).is_in_order() { world.is_in_order() }
+  claim if (old world).is_in_order() and world.apprentice.is_working {
     identical(world.shop.press, (old world).shop.press)
       and world.shop.dabbers.pots == (old world).shop.dabbers.pots
   }

@@ -30,18 +30,19 @@ pub data World {
   speed: Speed = 4,
 }
 
-// Whether the press is being worked by the apprentice or by someone else, and not by both at once.
-pub spec fn World.has_one_printer(self) -> Bool {
+// Whether the press is being worked by the apprentice or by someone else, and not by both at once,
+// and any roller that's picked is a loose one that's still in the train.
+pub spec fn World.is_in_order(self) -> Bool {
   if @apprentice.is_working {
     @hand.grip == :open and @hand.picked is none
   } else {
-    @apprentice.recutting is none
+    @apprentice.recutting is none and @hand.picks_within(@shop)
   }
 }
 
 // The press has already been running for a while, so there's something to see at once.
 pub fn World.new() -> World {
-  claim result.has_one_printer()
+  claim result.is_in_order()
 
   var world = World { shop: Shop(apprentice.rig_round[0], apprentice.design_round[0]) }
   for _ in 0..7 * plate_rows { world.step() }
@@ -57,8 +58,8 @@ pub fn World.advance(edit self, seconds: F32) {
 
   // Nothing that someone has set up changes by itself, once the apprentice has stood back.
   claim @apprentice.is_working == old @apprentice.is_working
-  claim if old @has_one_printer() {
-    @has_one_printer() and (@apprentice.is_working or @shop.has_job_of(old @shop))
+  claim if old @is_in_order() {
+    @is_in_order() and (@apprentice.is_working or @shop.has_job_of(old @shop))
   }
 
   @gallery.advance(seconds)
@@ -76,8 +77,8 @@ pub fn World.advance(edit self, seconds: F32) {
 fn World.step(edit self) {
   claim @shop.press.follows(old @shop.press)
   claim @apprentice.is_working == old @apprentice.is_working
-  claim if old @has_one_printer() {
-    @has_one_printer() and (@apprentice.is_working or @shop.has_job_of(old @shop))
+  claim if old @is_in_order() {
+    @is_in_order() and (@apprentice.is_working or @shop.has_job_of(old @shop))
   }
 
   row = @shop.press.printing_row()
