@@ -27,7 +27,7 @@ pub fn add(edit press: Press) -> Size? {
   smallest = Mount { ..wanted, rows: train.fewest_rows }
   fit = fitting.settle(wanted, press.train.mounts)
     else try fitting.settle(smallest, press.train.mounts)
-  press.add_roller(fit.mount) catch _ { return none }
+  press.add_roller(fit.mount) catch _ { panic("a roller settles where the train runs") }
   count
 }
 
@@ -39,7 +39,7 @@ pub fn refit(edit press: Press, roller: Size, wanted: Mount) -> Bool {
   var others = copy press.train.mounts
   _ = others.remove(roller)
   fit = fitting.settle(wanted, others) else return false
-  press.refit_roller(roller, fit.mount) catch _ { return false }
+  press.refit_roller(roller, fit.mount) catch _ { panic("a roller settles where the train runs") }
   fit.avoided_lock
 }
 
