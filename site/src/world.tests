@@ -71,9 +71,18 @@ fn Gesture.make(self, edit world: World) {
   }
 }
 
-test "whatever anyone does, the world goes on and the ink adds up" (gestures: List<Gesture>) {
+test "whatever anyone does, the world goes on and the ink adds up" (
+  start: u8,
+  gestures: List<Gesture>,
+) {
   set_time_limit(120s)
-  var world = World { shop: Shop(:classic, :ring) }
+
+  // The apprentice begins a new plate after sheet 14, and changes the train after sheet 15.
+  var world = World {
+    shop: Shop { ..Shop(:classic, :ring), printed: 13 + Int(start) % 3 },
+    speed: 16,
+  }
+
   for gesture in gestures {
     gesture.make(edit world)
     _ = Status.of(world)
