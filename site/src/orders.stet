@@ -41,11 +41,17 @@ pub fn Order.apply(self, edit world: World) {
     or self is :load_design(_)
     or ((old world).apprentice.recutting is not none and not world.apprentice.is_working)
 
-  // Whoever changes the press or a dabber's ink has taken over, so the apprentice can't undo it.
   claim if (old world).is_in_order() { world.is_in_order() }
+
+  // Whoever changes the press or a dabber's ink has taken over, so the apprentice can't undo it.
   claim if (old world).is_in_order() and world.apprentice.is_working {
     identical(world.shop.press, (old world).shop.press)
       and world.shop.dabbers.pots == (old world).shop.dabbers.pots
+  }
+
+  // It only comes back when it's asked to.
+  claim if world.apprentice.is_working {
+    (old world).apprentice.is_working or self is :set_apprentice(true)
   }
 
   if @takes_over() { world.apprentice.dismiss(edit world.shop) }
