@@ -54,6 +54,15 @@ pub fn Order.apply(self, edit world: World) {
     (old world).apprentice.is_working or self is :set_apprentice(true)
   }
 
+  // Resizing a roller never breaks a touch, and moves no other.
+  claim if self is :resize_roller(_) and (old world).hand.picked is some(roller) {
+    train.is_refitted_in_touch(
+      (old world).shop.press.train.mounts,
+      world.shop.press.train.mounts,
+      roller,
+    )
+  }
+
   if @takes_over() { world.apprentice.dismiss(edit world.shop) }
   match self {
     :point(at) => world.hand.move_to(world.layout.from_picture(at), edit world.shop, world.sight())

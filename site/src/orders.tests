@@ -1,3 +1,5 @@
+import ./fitting
+import ./press { Press }
 import ./rigs { Rig }
 import ./shop { Shop }
 import ./train { duct }
@@ -25,4 +27,49 @@ test "Grand's middle roller is held by three others, and stays as it is" {
   Order.resize_roller(each(77, 75)).apply(edit world)
   expect world.shop.press.train.mounts[3] == before.train.mounts[3]
   expect world.shop.press == before and before.train.nips.size == 10
+}
+
+// Which side of the line from `a` to `b` a roller's axle is on.
+fn side_of(mount: Mount, a: Mount, b: Mount) -> Int {
+  cross = Int(b.x - a.x) * (mount.y - a.y) - Int(b.y - a.y) * (mount.x - a.x)
+  cross.clamp(-1, 1)
+}
+
+test "in any train, a resized roller creeps from row to row, and never hops or loses a touch" (
+  rig: Rig,
+  dropped: [(u8, u8, u8); 4],
+  picked: u8,
+  size: u8,
+) {
+  var press = Press()
+  for mount in rig.mounts() { press.add_roller(mount) }
+  for (x, y, rows) in dropped {
+    wanted = Mount { x: i32(x) * 20 - 3500, y: i32(y) * -30, rows: 32 + Int(rows) / 4 }
+    if fitting.settle(wanted, press.train.mounts) is some(fit) { press.add_roller(fit.mount) }
+  }
+
+  (roller, asked) = (2 + picked % (press.train.mounts.size - 2), Rows(32 + Int(size) / 2))
+  var by_rows = World { shop: Shop { press } }
+  Order.set_apprentice(false).apply(edit by_rows)
+  by_rows.hand.pick(roller)
+  var at_once = copy by_rows
+  Order.resize_roller(asked).apply(edit at_once)
+
+  loop {
+    before = copy by_rows.shop.press.train.mounts
+    was = before[roller]
+    Order.resize_roller(Rows(asked.clamp(was.rows - 1, was.rows + 1))).apply(edit by_rows)
+    now = by_rows.shop.press.train.mounts[roller]
+    if now.rows == was.rows { break }
+
+    // The smallest roller is 640 across.
+    expect (fitting.center(now) - fitting.center(was)).length() < 400
+    neighbors = before.filter(other => other != was and train.touches(other, was))
+    for a in neighbors {
+      expect train.touches(a, now)
+      expect neighbors.all(b => side_of(was, a, b) * side_of(now, a, b) >= 0)
+    }
+  }
+
+  expect at_once.shop.press.train == by_rows.shop.press.train
 }

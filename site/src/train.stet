@@ -59,6 +59,17 @@ pub fn touches(a: Mount, b: Mount) -> Bool {
   distance_squared(a, b) <= squared(a.radius() + b.radius() + give)
 }
 
+// Whether one roller at most has changed, and every two that touched still do.
+pub spec fn is_refitted_in_touch(before: [Mount], now: [Mount], roller: Int) -> Bool {
+  now.size == before.size
+    and every second in 0..before.size {
+      (second == roller or now[second] == before[second])
+        and every first in 0..second {
+          if touches(before[first], before[second]) { touches(now[first], now[second]) }
+        }
+    }
+}
+
 fn Mount.is_in_frame(self) -> Bool {
   frame_left + @radius() <= @x <= frame_right - @radius()
     and frame_top + @radius() <= @y <= frame_floor - @radius()
