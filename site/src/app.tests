@@ -257,6 +257,50 @@ test "a roller can be added, resized, set sliding and taken out" {
   expect ledger(tab).rag > rag_before and not tab.is_visible("Take out")
 }
 
+// The wheels of Classic's roller on the plate, and of the middle one of Grand's three.
+const form = vec2(146.2, 174.2)
+const grand_middle = vec2(136.8, 177.4)
+const would_lose_touch = "It stops at this size, or it couldn't keep all its touches."
+
+test "the slider shows the size that a roller stopped at, and the advice says why" {
+  set_time_limit(120s)
+  tab = open_press()
+  drag(tab, [form])
+  for _ in 0..2 {
+    tab.type("Size", "32")
+    wait(50ms)
+    expect tab.is_visible("1.39 stamps around") and tab.value("Size") == "78"
+    expect tab.texts(css(".hint")) == [would_lose_touch]
+  }
+
+  point_at(tab, vec2(5, 5))
+  expect tab.texts(css(".hint")) == [would_lose_touch]
+  tab.type("Size", "160")
+  wait(50ms)
+  expect tab.is_visible("2.86 stamps around") and tab.texts(css(".hint"))[0].starts_with("Dab ink")
+}
+
+test "the keys can't resize a roller that three others hold" {
+  set_time_limit(120s)
+  tab = open_press()
+  tab.click("Stop the press")
+  tab.click("Trains")
+  tab.click("Grand: three rollers on the plate")
+  run_for(tab, 200ms)
+  before = ledger(tab)
+  for key in ["]", "["] {
+    drag(tab, [grand_middle])
+    expect tab.texts(css(".hint"))[0].starts_with("Drag to move")
+    tab.press(key)
+    run_for(tab, 200ms)
+    expect tab.is_visible("1.36 stamps around") and tab.texts(css(".hint")) == [would_lose_touch]
+    expect ledger(tab) == before
+  }
+
+  point_at(tab, on_duct(84))
+  expect tab.texts(css(".hint"))[0].starts_with("Press to dab")
+}
+
 test "a ready-made train takes the place of the old one" {
   set_time_limit(120s)
   tab = open_press()

@@ -1,6 +1,7 @@
 // Adding, moving and changing rollers by hand. A roller always settles where the train can run.
 import ./fitting
 import ./press { Press }
+import ./resizing { Obstacle }
 import ./train { Coordinate, Mount, Rows, duct }
 
 pub const most_rows = 160
@@ -41,6 +42,18 @@ pub fn refit(edit press: Press, roller: Size, wanted: Mount) -> Bool {
   fit = fitting.settle(wanted, others) else return false
   press.refit_roller(roller, fit.mount) catch _ { panic("a roller settles where the train runs") }
   fit.avoided_lock
+}
+
+// Makes a roller as near to this size as it can be, and returns what stopped it, if anything did.
+pub fn resize(edit press: Press, roller: Size, rows: Rows) -> Obstacle? {
+  require not is_bolted(roller)
+  claim press.follows_uncut(old press)
+  claim train.is_refitted_in_touch((old press).train.mounts, press.train.mounts, roller)
+  claim (result is none) == (press.train.mounts[roller].rows == rows)
+
+  resized = resizing.toward(rows, press.train.mounts, roller)
+  press.refit_roller(roller, resized.mount) catch _ { panic("a resized roller is where it runs") }
+  resized.stopped_by
 }
 
 pub fn set_sliding(edit press: Press, roller: Size, slides: Bool) {

@@ -10,7 +10,7 @@ test "rollers can be added until the frame is full" {
 
 test "a roller that grows stays between its neighbors, and keeps its ink" {
   var shop = Shop(:classic, :blank)
-  _ = refit(edit shop.press, 3, Mount { ..shop.press.train.mounts[3], rows: 70 })
+  expect resize(edit shop.press, 3, 70) is none
   expect shop.press.train.mounts[3].rows == 70
   expect shop.press.train.is_turning(duct)
   expect shop.press.rag.total() == 0

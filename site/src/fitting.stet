@@ -24,6 +24,12 @@ pub fn resting_on(mount: Mount, other: Mount, angle: F32) -> Mount {
   moved(mount, center(other) + direction(angle) * spacing(mount, other))
 }
 
+// The roller resting on another, on the side that faces this place.
+pub fn resting_toward(mount: Mount, other: Mount, place: Vec2) -> Mount {
+  toward = place - center(other)
+  resting_on(mount, other, toward.y.atan2(toward.x))
+}
+
 // The roller touching both others, on the right as seen from `a` toward `b`. It's none if the
 // roller is too small to reach them.
 pub fn bridging(mount: Mount, a: Mount, b: Mount) -> Mount? {
@@ -49,8 +55,7 @@ fn kept_in_frame(mount: Mount) -> Mount {
 fn candidates(wanted: Mount, others: [Mount]) -> List<Mount> {
   var places: List<(Mount, F32)> = [(wanted, 0.0)]
   for i, a in others {
-    toward = center(wanted) - center(a)
-    places.push((resting_on(wanted, a, toward.y.atan2(toward.x)), pull_of_one))
+    places.push((resting_toward(wanted, a, center(wanted)), pull_of_one))
 
     // In a crowded frame, the only free place may be around the other side.
     for hour in 0..12 {

@@ -5,6 +5,7 @@ import ./barrel { Barrel }
 import ./brush { Brush }
 import ./fitting
 import ./layout { Layout }
+import ./resizing { Obstacle }
 import ./shapes
 import ./shop { Shop }
 import ./stage
@@ -34,13 +35,15 @@ pub type Grip =
   | picking(from: Vec2)
   | moving(offset: Vec2, avoided_lock: Bool)
 
-// `at` is none while the pointer is off the picture. `picked` is the roller that's being worked on.
+// `at` is none while the pointer is off the picture. `picked` is the roller that's being worked on,
+// and `stopped_by` is what has just kept it from the size that was asked for.
 pub data Hand {
   at: Vec2? = none,
   grip: Grip = :open,
   brush: Brush = :ink(:rose),
   chisel: Chisel = :cut,
   picked: Size? = none,
+  stopped_by: Obstacle? = none,
 }
 
 pub spec fn Hand.picks_within(self, shop: Shop) -> Bool {
@@ -58,7 +61,8 @@ pub fn Hand.press(edit self, at: Vec2, edit shop: Shop, sight: Sight) {
   claim shop.press.follows((old shop).press)
     and (@grip == :carving or shop.press.has_relief_of((old shop).press))
 
-  (@at, @picked, @grip) = (at, none, :open)
+  @at = at
+  @pick(none)
   match @target(sight) {
     :wheel(roller) if not arranging.is_bolted(roller) => (@picked, @grip) = (roller, :picking(at))
     :dabber(dabber) => shop.dabbers.pots[dabber] = if @brush is :ink(pot) { pot } else { none }
@@ -86,6 +90,9 @@ pub fn Hand.move_to(edit self, to: Vec2, edit shop: Shop, sight: Sight) {
   }
 
   @at = to
+
+  // The advice about a size gives way once the pointer has gone on to other work.
+  if @grip != :open or @target(sight) is not :nothing | :wheel(_) { @stopped_by = none }
 }
 
 // `offset` is the way from the pointer to the roller's axle, in the train's units.
@@ -117,7 +124,7 @@ fn Hand.carve_to(self, to: Vec2, edit shop: Shop, layout: Layout) {
 }
 
 // Picks another roller, or none, and lets go of any that was being moved.
-pub fn Hand.pick(edit self, roller: Size?) { (@picked, @grip) = (roller, :open) }
+pub fn Hand.pick(edit self, roller: Size?) { (@picked, @grip, @stopped_by) = (roller, :open, none) }
 
 // A brush that's held still goes on working, and leaves a stripe as the roller turns under it.
 pub fn Hand.hold(self, edit shop: Shop, sight: Sight) {

@@ -1,8 +1,10 @@
 // A line of advice about whatever the pointer is on, or else about the state of the press.
+import ./resizing { Obstacle }
 import ./train { duct }
 import ./world { World }
 
 pub fn hint(world: World) -> Text {
+  if world.hand.stopped_by is some(obstacle) { return why_it_stopped(obstacle) }
   if world.hand.grip is :moving(_, avoided_lock) {
     return if avoided_lock {
       "Not there: a ring with an odd number of rollers would lock."
@@ -31,6 +33,13 @@ pub fn hint(world: World) -> Text {
     :wheel(_) => "Drag to move this roller, or click to change it."
     :nothing => state_of_press(world)
   }
+}
+
+table why_it_stopped(obstacle: Obstacle) -> Str {
+  :lost_touch   => "It stops at this size, or it couldn't keep all its touches."
+  :other_roller => "It stops at this size, since another roller is in the way."
+  :frame        => "It stops at this size, since the frame is in the way."
+  :lock         => "It stops at this size, or an odd ring of rollers would lock."
 }
 
 fn state_of_press(world: World) -> Text {

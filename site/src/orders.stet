@@ -6,7 +6,7 @@ import ./dabbers { Flow }
 import ./designs { Design }
 import ./hand { Chisel }
 import ./rigs { Rig }
-import ./train { Mount, Rows }
+import ./train { Rows }
 import ./world { Speed, World }
 
 // The pointer's places run from (0, 0) to (1, 1) across the picture.
@@ -97,8 +97,7 @@ pub fn Order.apply(self, edit world: World) {
     }
     :add_roller => world.hand.pick(arranging.add(edit world.shop.press))
     :resize_roller(rows) => if world.hand.picked is some(roller) {
-      wanted = Mount { ..world.shop.press.train.mounts[roller], rows }
-      _ = arranging.refit(edit world.shop.press, roller, wanted)
+      world.hand.stopped_by = arranging.resize(edit world.shop.press, roller, rows)
     }
     :set_sliding(slides) => if world.hand.picked is some(roller) {
       arranging.set_sliding(edit world.shop.press, roller, slides)

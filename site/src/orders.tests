@@ -2,7 +2,7 @@ import ./fitting
 import ./press { Press }
 import ./rigs { Rig }
 import ./shop { Shop }
-import ./train { duct }
+import ./train { Mount, duct }
 
 // A world with this train in it, and one of its rollers picked.
 fn picking(rig: Rig, roller: Size) -> World {

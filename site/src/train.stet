@@ -61,13 +61,11 @@ pub fn touches(a: Mount, b: Mount) -> Bool {
 
 // Whether one roller at most has changed, and every two that touched still do.
 pub spec fn is_refitted_in_touch(before: [Mount], now: [Mount], roller: Int) -> Bool {
-  now.size == before.size
-    and every second in 0..before.size {
-      (second == roller or now[second] == before[second])
-        and every first in 0..second {
-          if touches(before[first], before[second]) { touches(now[first], now[second]) }
-        }
+  now.size == before.size and every second in 0..before.size {
+    (second == roller or now[second] == before[second]) and every first in 0..second {
+      if touches(before[first], before[second]) { touches(now[first], now[second]) }
     }
+  }
 }
 
 fn Mount.is_in_frame(self) -> Bool {
@@ -75,7 +73,7 @@ fn Mount.is_in_frame(self) -> Bool {
     and frame_top + @radius() <= @y <= frame_floor - @radius()
 }
 
-fn Mount.toward(self, other: Mount) -> Arrow { Arrow { x: other.x - @x, y: other.y - @y } }
+pub fn Mount.toward(self, other: Mount) -> Arrow { Arrow { x: other.x - @x, y: other.y - @y } }
 
 fn Mount.seat_of(self, other: Mount) -> Int { rim.seat_facing(@toward(other), u8(@rows)) }
 
