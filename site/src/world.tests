@@ -1,4 +1,5 @@
 import shading { vec2 }
+import ./designs { Design }
 import ./orders { Order }
 import ./rigs { Rig }
 import ./status { Status }
@@ -51,6 +52,47 @@ test "a plate that someone loads isn't cut over by the apprentice's unfinished o
   Order.load_design(:ring).apply(edit world)
   world.run_to_sheet(11)
   expect relief(world.shop) == relief(Shop(:bare, :ring))
+}
+
+// Runs until this sheet has been hung.
+fn World.run_to_hang(edit self, number: Int) {
+  while @gallery.prints.first()?.sheet.number != number { @step() }
+}
+
+// The number and the score of the sheet that's labeled as the best.
+fn World.best_shown(self) -> (Int, Int)? {
+  best = try Status.of(self).captions.first_where(caption => caption.reason == :most_even)
+  (best.number, try best.evenness)
+}
+
+fn worked_by_hand(rig: Rig, design: Design) -> World {
+  var world = World { shop: Shop(rig, design) }
+  Order.set_apprentice(false).apply(edit world)
+  world
+}
+
+test "letting go of a chosen sheet shows the best at once, though it has left the line" {
+  var world = worked_by_hand(:grand, :solid)
+  world.run_to_hang(6)
+  (number, score) = world.best_shown() else panic("six sheets have a best")
+  expect 91 <= score <= 93 and number > 1
+  Order.keep_sheet(1).apply(edit world)
+  Order.load_rig(:haunted).apply(edit world)
+  world.run_to_hang(18)
+  expect world.gallery.prints.all(print => print.sheet.number != number)
+  Order.let_go_of_sheet.apply(edit world)
+  expect world.best_shown() == (number, score)
+}
+
+test "the first whole sheet from a new plate is the best, though the old plate's scored more" {
+  var world = worked_by_hand(:classic, :solid)
+  world.run_to_hang(5)
+  solid = world.best_shown() else panic("five sheets have a best")
+  Order.load_design(:cat).apply(edit world)
+  world.run_to_hang(6)
+  expect world.best_shown() == solid
+  world.run_to_hang(7)
+  expect world.best_shown() is some((7, score)) and score < solid.1
 }
 
 // A place is a byte each way. That reaches a little past the picture's edges, as a drag can.
