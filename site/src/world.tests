@@ -3,7 +3,7 @@ import ./designs { Design }
 import ./orders { Order }
 import ./rigs { Rig }
 import ./status { Status }
-import ./train { plate }
+import ./train { plate, plate_rows }
 
 fn World.run_to_sheet(edit self, number: Int) {
   while @shop.printed < number { @step() }
@@ -93,6 +93,62 @@ test "the first whole sheet from a new plate is the best, though the old plate's
   expect world.best_shown() == solid
   world.run_to_hang(7)
   expect world.best_shown() is some((7, score)) and score < solid.1
+}
+
+// A plain model of the search for the best sheet. `rivals` are the numbers and scores of the sheets
+// that count. Time is in rows, so sheet 1 is printed from 0 to 192.
+data Judge {
+  now: Int = 0,
+  last_cut: Int = 0,
+  rivals: List<(Int, Int)> = [],
+  best: (Int, Int)? = none,
+  has_chosen: Bool = false,
+}
+
+fn Judge.see_cut(edit self) { (@last_cut, @rivals) = (@now, []) }
+
+fn Judge.watch_step(edit self, edit world: World) {
+  row = world.shop.press.printing_row()
+  cells = world.shop.press.surfaces[plate].rows[row].map(cell => cell.is_raised)
+  latest = world.gallery.prints.first()?.sheet.number
+  world.step()
+  @now += 1
+  if world.shop.press.surfaces[plate].rows[row].map(cell => cell.is_raised) != cells { @see_cut() }
+  sheet = world.gallery.prints.first()?.sheet else return
+  if sheet.number == latest or @last_cut > (sheet.number - 1) * plate_rows { return }
+  @rivals.push((sheet.number, sheet.evenness else return))
+  @best = @rivals.min_by(((number, score)) => (-score, number))
+}
+
+type Chore = load(Design) | chisel | keep_latest | let_go | wash_up | call_apprentice | nothing
+type Chores = List<(Chore, u8)> where it.size <= 12
+
+test "whatever is done between sheets or during one, the best is the one a judge would pick" (
+  chores: Chores,
+) {
+  set_time_limit(120s)
+  var world = worked_by_hand(:haunted, :ring), judge = Judge {}
+  for (chore, wait) in [(Chore.nothing, u8(24))] + chores {
+    before = relief(world.shop)
+    orders: List<Order> = match chore {
+      :load(design) => [:load_design(design)]
+      :chisel => [:press(world.layout.to_picture(world.layout.block)), :release]
+      :keep_latest => [:keep_sheet(world.gallery.prints[0].sheet.number)]
+      :let_go => [:let_go_of_sheet]
+      :wash_up => [:wash_up]
+      :call_apprentice => [:set_apprentice(true)]
+      :nothing => []
+    }
+
+    for order in orders { order.apply(edit world) }
+    if relief(world.shop) != before { judge.see_cut() }
+    if chore == :let_go and not judge.has_chosen { (judge.rivals, judge.best) = ([], none) }
+    if chore is :keep_latest | :let_go { judge.has_chosen = chore == :keep_latest }
+
+    // A sheet is sixteen of these, so some chores fall just between two sheets.
+    for _ in 0..Int(wait) % 33 * 12 { judge.watch_step(edit world) }
+    expect world.best_shown() == if judge.has_chosen { none } else { judge.best }
+  }
 }
 
 // A place is a byte each way. That reaches a little past the picture's edges, as a drag can.
