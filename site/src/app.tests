@@ -70,7 +70,7 @@ test "sheets ride out on the belt with their sails left white, and gather on the
   tab = open_press()
   look(tab)
   expect shows_boats(tab, stage.on_belt(195))
-  expect shows_boats(tab, room.place(0)) and shows_fish(tab, room.kept_place())
+  expect shows_boats(tab, room.place(0)) and shows_boats(tab, room.kept_place())
   expect shows_fish(tab, room.place(4))
   expect is_dark(color_at(tab, room.place(6).center))
   run_for(tab, 6s)
@@ -142,7 +142,7 @@ test "each sheet is labeled, and one can be kept beside the latest" {
     "No. 3, 78%",
     "No. 2, 75%",
     "No. 1, 0%",
-    "Best: no. 3, 78% even",
+    "Best: no. 6, 78% even",
   ]
   tab.click("Compare sheet 1")
   run_for(tab, 1s)
@@ -152,6 +152,9 @@ test "each sheet is labeled, and one can be kept beside the latest" {
   look(tab)
   expect is_paper(color_at(tab, on_stamp(room.kept_place(), 2, 1, sky)))
   tab.click("Let go of sheet 1")
+  wait(50ms)
+  expect large_captions(tab)[1] == "Best: no. 7, 80% even"
+  tab.click("Let go of sheet 7")
   wait(50ms)
   expect large_captions(tab).size == 1
 }

@@ -8,27 +8,51 @@ const flight_seconds: F32 = 0.9
 // A sheet on its way from one place to another. It has arrived when `progress` is 1.0.
 pub data Print { sheet: Sheet, from: Quad, progress: F32 = 0 }
 
-// `prints` has the newest first. One sheet is kept on show, and unless someone `has_chosen` it,
-// it's the most even so far.
+// `prints` has the newest first. `best` is the most even sheet that was printed wholly since the
+// plate last changed, or else the last one that was. A `chosen` sheet is shown in its place.
 pub type Gallery {
   pub readonly prints: List<Print> = [],
-  pub readonly kept: Print? = none,
-  pub readonly has_chosen: Bool = false,
+  pub readonly best: Print? = none,
+  pub readonly chosen: Print? = none,
 }
+  claim if @best is some(best) { best.sheet.evenness is not none }
+  // Only a new sheet or taking it down changes the best, so the search outlasts a chosen one.
+  claim every method except [hang, let_go] { @best?.sheet == old @best?.sheet }
 
 pub fn Gallery.new() -> Gallery { Gallery {} }
 
+// The sheet that's on show beside the latest.
+pub fn Gallery.kept(self) -> read Print? {
+  if @chosen is none { @best } else { @chosen }
+}
+
 // The others each move along a peg. Only the top two of the wad can be seen, so only they are held.
-pub fn Gallery.hang(edit self, sheet: Sheet, from: Quad, layout: Layout) {
+// `edition` is the plate's as it is now.
+pub fn Gallery.hang(edit self, sheet: Sheet, edition: Int, from: Quad, layout: Layout) {
+  spec counts = sheet.edition == edition and sheet.evenness is not none
+  claim identical(@chosen, old @chosen)
+
+  // A sheet that counts is never better than the best, which is then from the same plate.
+  claim if counts {
+    @best is some(best) and best.sheet.edition == edition and score(best.sheet) >= score(sheet)
+  }
+
+  // The best only gives way to one that counts, and to one from its own plate only if it's beaten.
+  claim identical(@best, old @best) or (counts and @best?.sheet == sheet)
+  claim if old @best is some(was) and was.sheet.edition == edition {
+    score(sheet) > score(was.sheet) or identical(@best, old @best)
+  }
+
   for age, edit print in @prints {
     print = Print { sheet: print.sheet, from: print.on_way_to(layout.place(age)) }
   }
 
   @prints.insert(0, Print { sheet, from })
   @prints.truncate(last_peg + 2)
-  if not @has_chosen and score(sheet) > (@kept.map(kept => score(kept.sheet)) else -1) {
-    @kept = Print { sheet, from }
-  }
+  if sheet.edition != edition or sheet.evenness is none { return }
+  is_beaten =
+    @best is some(best) and best.sheet.edition == edition and score(best.sheet) >= score(sheet)
+  if not is_beaten { @best = Print { sheet, from } }
 }
 
 fn score(sheet: Sheet) -> Int { sheet.evenness else -1 }
@@ -36,16 +60,21 @@ fn score(sheet: Sheet) -> Int { sheet.evenness else -1 }
 // Keeps a sheet on show until it's let go. It may have been dropped since it was picked.
 pub fn Gallery.keep(edit self, number: Int, layout: Layout) {
   age = @prints.find_where(print => print.sheet.number == number) else return
-  @kept = Print { sheet: @prints[age].sheet, from: layout.place(age) }
-  @has_chosen = true
+  @chosen = Print { sheet: @prints[age].sheet, from: layout.place(age) }
 }
 
-// The search for the most even sheet starts again with the next one.
-pub fn Gallery.let_go(edit self) { (@kept, @has_chosen) = (none, false) }
+// Takes down the sheet on show. If that's the best, the search starts again with the next one.
+pub fn Gallery.let_go(edit self) {
+  claim @chosen is none
+  claim if old @chosen is none { @best is none } else { identical(@best, old @best) }
+
+  if @chosen.take() is none { @best = none }
+}
 
 pub fn Gallery.advance(edit self, seconds: F32) {
   for edit print in @prints { print.advance(seconds) }
-  if edit @kept is some(kept) { kept.advance(seconds) }
+  if edit @best is some(best) { best.advance(seconds) }
+  if edit @chosen is some(chosen) { chosen.advance(seconds) }
 }
 
 fn Print.advance(edit self, seconds: F32) {
@@ -71,7 +100,7 @@ pub fn Gallery.on_show(self, layout: Layout) -> List<(Sheet, Quad)> {
   }
 
   // The newest sheet flies up in front of the kept one.
-  if @kept is some(kept) {
+  if @kept() is some(kept) {
     shown.insert(max(shown.size - 1, 0), (kept.sheet, kept.on_way_to(layout.kept_place())))
   }
 

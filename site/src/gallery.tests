@@ -10,22 +10,30 @@ fn gallery_of(scores: [Int?]) -> Gallery {
 
 fn Gallery.hang_next(edit self, evenness: Int?) {
   number = (@prints.first()?.sheet.number else 0) + 1
-  @hang(Sheet { number, evenness, paper: Frozen.of(Surface.clean(1)) }, room.kept_place(), room)
+  sheet = Sheet { number, edition: 0, evenness, paper: Frozen.of(Surface.clean(1)) }
+  @hang(sheet, 0, room.kept_place(), room)
 }
 
 test "the first of the most even sheets is kept, and never a blank one" {
-  expect gallery_of([70, 85, none, 85, 80]).kept?.sheet.number == 2
-  expect gallery_of([none, none]).kept is none
+  expect gallery_of([70, 85, none, 85, 80]).kept()?.sheet.number == 2
+  expect gallery_of([none, none]).kept() is none
 }
 
 test "a chosen sheet stays on show, whatever comes after, until it's let go" {
   var gallery = gallery_of([70, 85])
   gallery.keep(1, room)
   for _ in 0..20 { gallery.hang_next(99) }
-  expect gallery.kept?.sheet.number == 1
+  expect gallery.kept()?.sheet.number == 1
   gallery.let_go()
+  expect gallery.kept()?.sheet.number == 3
+}
+
+test "taking down the best starts the search afresh" {
+  var gallery = gallery_of([70, 85])
+  gallery.let_go()
+  expect gallery.kept() is none
   gallery.hang_next(50)
-  expect gallery.kept?.sheet.number == 23
+  expect gallery.kept()?.sheet.number == 3
 }
 
 test "old sheets pile up on the last peg, and aren't held in memory" {

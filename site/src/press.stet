@@ -9,6 +9,7 @@ part proofs/press
 
 // `surfaces` and `poses` have an item for each of the train's rollers, and the first is the plate.
 // `sheet` is the one being printed, and `delivered` is the ink on all those that have left.
+// `edition` goes up whenever the plate's relief changes.
 pub type Press {
   pub readonly train: Train,
   pub readonly surfaces: List<Surface>,
@@ -17,6 +18,7 @@ pub type Press {
   pub readonly dabbed: Tally = Tally {},
   pub readonly delivered: Tally = Tally {},
   pub readonly rag: Tally = Tally {},
+  pub readonly edition: Int = 0,
 }
   // Every unit that was ever dabbed on is on a roller, the plate, a sheet or the rag.
   claim every pigment: Pigment {
@@ -35,6 +37,9 @@ pub type Press {
   claim every roller, surface in @surfaces { roller == plate or surface.is_smooth() }
   // Nothing else raises a recessed cell or wears a raised one down.
   claim every method except [set_relief] { @has_relief_of(old self) }
+  claim every method {
+    @edition == old @edition + if @has_relief_of(old self) { 0 } else { 1 }
+  }
   // Ink never comes back off the rag or a finished sheet, and a dab is never taken off the books.
   claim every method { @follows(old self) }
   // Only a dab brings ink into the press, and only a delivery takes it out on a sheet.
@@ -306,6 +311,7 @@ pub fn Press.set_relief(edit self, row: Size, lane: Lane, is_raised: Bool) {
   claim @differs_only_at(old self, spot) and @cell(spot).is_raised == is_raised
   claim if is_raised { @cell(spot).ink == old @cell(spot).ink }
 
+  if @surfaces[plate].rows[row][lane].is_raised != is_raised { @edition += 1 }
   @surfaces[plate].rows[row][lane].set_raised(is_raised, edit @rag)
 }
 

@@ -1,12 +1,13 @@
 // A printed sheet, and how well it came out.
 import ./surface { Surface }
 
-// `evenness` is a percentage, and is none if the sheet came out blank.
-pub data Sheet { number: Int, paper: Frozen<Surface>, evenness: Int? }
+// `evenness` is a percentage, and is none if the sheet came out blank. `edition` is the plate's, as
+// it was when the sheet was begun.
+pub data Sheet { number: Int, edition: Int, paper: Frozen<Surface>, evenness: Int? }
 
 // `films` has the thickness that each raised cell of the plate left on the paper.
-pub fn Sheet.judged(number: Int, take paper: Surface, films: [i32]) -> Sheet {
-  Sheet { number, evenness: evenness(films), paper: Frozen.of(paper) }
+pub fn Sheet.judged(number: Int, edition: Int, take paper: Surface, films: [i32]) -> Sheet {
+  Sheet { number, edition, evenness: evenness(films), paper: Frozen.of(paper) }
 }
 
 // This is 100 if every film is equally thick. It loses two points for each percent by which a film

@@ -11,12 +11,14 @@ import ./surface { lanes }
 import ./train { duct, plate, plate_rows }
 
 // `films` has what each raised cell has left on the sheet in the press. It's noted row by row, as
-// the plate may be recut before the sheet is finished.
+// the plate may be recut before the sheet is finished. `sheet_edition` is the plate's at that
+// sheet's first row.
 pub data Shop {
   press: Press,
   dabbers: Dabbers = Dabbers {},
   printed: Int = 0,
   films: List<i32> = [],
+  sheet_edition: Int = 0,
 }
 
 pub fn Shop.new(rig: Rig, design: Design) -> Shop {
@@ -59,6 +61,7 @@ pub fn Shop.step(edit self) -> Sheet? {
   }
 
   row = @press.printing_row()
+  if row == 0 { @sheet_edition = @press.edition }
   @dabbers.step(edit @press)
   @press.step()
   for lane, cell in @press.surfaces[plate].rows[row] {
@@ -67,7 +70,7 @@ pub fn Shop.step(edit self) -> Sheet? {
 
   if row < plate_rows - 1 { return none }
   @printed += 1
-  Sheet.judged(@printed, @press.deliver(), replace(edit @films, []))
+  Sheet.judged(@printed, @sheet_edition, @press.deliver(), replace(edit @films, []))
 }
 
 pub fn Shop.load_design(edit self, design: Design) {

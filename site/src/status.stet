@@ -64,8 +64,8 @@ fn captions(world: World) -> List<Caption> {
     all.push(caption(gallery.prints[age].sheet, reason, world.layout.place(age)))
   }
 
-  if gallery.kept is some(kept) {
-    reason: Reason = if gallery.has_chosen { :chosen } else { :most_even }
+  if gallery.kept() is some(kept) {
+    reason: Reason = if gallery.chosen is none { :most_even } else { :chosen }
     all.push(caption(kept.sheet, reason, world.layout.kept_place()))
   }
 

@@ -85,7 +85,7 @@ fn World.step(edit self) {
   if @shop.step() is some(sheet) { @leaving = sheet }
   @apprentice.step(edit @shop, row)
   if @shop.press.printing_row() == lift_off_row and @leaving.take() is some(sheet) {
-    @gallery.hang(sheet, stage.on_belt(plate_rows + lift_off_row), @layout)
+    @gallery.hang(sheet, @shop.press.edition, stage.on_belt(plate_rows + lift_off_row), @layout)
   }
 }
 
