@@ -1,0 +1,51 @@
+// What's laid over the picture mustn't hide the work, in a small window least of all.
+import shading { Vec2, vec2 }
+import test_tabs { BoundingBox, BrowserTab, css, wait }
+import ./arranging
+import ./fitting
+import ./shop { Shop }
+import ./stage
+import ./train { Mount }
+import ./visit { color_at, is_dark, look, on_canvas, open_press, run_for }
+
+with test_tabs
+
+// The part of the window that shows this part of the train's frame.
+fn box_around(tab: BrowserTab, top_left: Vec2, bottom_right: Vec2) -> BoundingBox {
+  (x, y) = on_canvas(tab, stage.from_train(top_left))
+  (right, bottom) = on_canvas(tab, stage.from_train(bottom_right))
+  BoundingBox { x, y, width: right - x, height: bottom - y }
+}
+
+fn wheel_box(tab: BrowserTab, mount: Mount) -> BoundingBox {
+  (axle, radius) = (fitting.center(mount), F32(mount.radius()))
+  box_around(tab, axle - radius, axle + radius)
+}
+
+test "on a phone, the card of a new roller covers no wheel, and a finger can drag that one" {
+  set_time_limit(120s)
+  var shop = Shop(:classic, :blank)
+  added = arranging.add(edit shop.press) else panic("there's room")
+  tab = open_press(width: 390, height: 800)
+  tab.click("Add a roller")
+  wait(50ms)
+  card = tab.bounding_box(css(".roller-card"))
+  for mount in shop.press.train.mounts { expect not card.overlaps(wheel_box(tab, mount)) }
+
+  clear_place = vec2(90, 120)
+  (x, y) = on_canvas(tab, stage.from_train(fitting.center(shop.press.train.mounts[added])))
+  (to_x, to_y) = on_canvas(tab, clear_place)
+  look(tab)
+  expect is_dark(color_at(tab, clear_place))
+  tab.finger_down(css("canvas"), x, y)
+  tab.finger_move(css("canvas"), to_x, to_y)
+  tab.finger_up()
+  look(tab)
+  expect not is_dark(color_at(tab, clear_place + vec2(0, -1.7)))
+}
+
+test "on a phone, the small sheets show their scores" {
+  set_time_limit(120s)
+  tab = open_press(width: 390, height: 800)
+  expect tab.texts(css(".caption:not(.large)")) == ["78%", "78%", "78%", "75%", "0%"]
+}
