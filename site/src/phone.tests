@@ -49,3 +49,27 @@ test "on a phone, the small sheets show their scores" {
   tab = open_press(width: 390, height: 800)
   expect tab.texts(css(".caption:not(.large)")) == ["78%", "78%", "78%", "75%", "0%"]
 }
+
+test "in any window, the card is clear of all the frame, and each hanging sheet shows its score" {
+  set_time_limit(120s)
+  tab = open_press()
+  tab.click("Add a roller")
+
+  // By now every peg is taken, and the last has a wad on it.
+  tab.type("Speed", "16")
+  run_for(tab, 5s)
+  tab.click("Stop the press")
+  for (width, height) in [(320, 568), (390, 800), (600, 900), (800, 390), (800, 600), (1280, 800)] {
+    tab.resize(width, height)
+    wait(50ms)
+    frame = box_around(
+      tab,
+      vec2(train.frame_left, train.frame_top),
+      vec2(train.frame_right, F32(train.plate_mount.radius())),
+    )
+    card = tab.bounding_box(css(".roller-card"))
+    expect not card.overlaps(frame) and card.y >= 0.0 and card.x + card.width <= F64(width)
+    expect not tab.overflows_horizontally(css(".roller-card"))
+    expect tab.texts(css(".caption")).count(words => words.contains("%")) == 10
+  }
+}
