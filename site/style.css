@@ -31,9 +31,10 @@ main { display: grid; grid-template: minmax(0, 1fr) auto / minmax(0, 1fr); heigh
 }
 .caption.large { font-size: calc(5.6 * var(--cell)); }
 
-/* On a phone, there's only room for the large sheets' labels. */
+/* On a phone, there's only room for a small sheet's score. */
 @container (max-width: 520px) {
-  .caption:not(.large) { display: none; }
+  .caption:not(.large) { font-size: calc(8.6 * var(--cell)); line-height: 1; }
+  .caption:not(.large) .name { display: none; }
   .caption.large { font-size: calc(6.6 * var(--cell)); }
   .stage .hint { font-size: 12px; }
 }
@@ -57,17 +58,24 @@ main { display: grid; grid-template: minmax(0, 1fr) auto / minmax(0, 1fr); heigh
 .aim-help { inset: auto 0 26px; width: fit-content; margin: 0 auto; padding: 2px 10px; border-radius: var(--radius); color: var(--chalk); background: #17110c; }
 .roller-card {
   position: absolute;
-  inset: auto auto 30px 12px;
+  inset: auto 8px 38px auto;
   display: grid;
   gap: 6px;
-  width: 210px;
+  grid-template-columns: minmax(0, 1fr);
+  width: min(210px, var(--room-right) - 12px);
   padding: 10px 12px 8px;
   border: 1px solid var(--primary);
   border-radius: var(--radius);
   background: #17110c;
 }
+
+/* In a low window, it would cover the sheets on the right. */
+@container (min-aspect-ratio: 2.2) {
+  .roller-card { inset: auto auto 30px 8px; width: min(210px, var(--room-left) - 12px); }
+}
+
 .roller-card small { color: var(--muted-foreground); }
-.roller-card .group { justify-content: space-between; }
+.roller-card .group { flex-wrap: wrap; justify-content: space-between; }
 
 /* The footer has its height from the start, so that the picture doesn't jump as it's filled. */
 main > footer { display: grid; gap: 6px; min-height: 76px; padding: 8px 6px; background: #17110c; }

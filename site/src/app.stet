@@ -54,5 +54,5 @@ view Labels(status: Status) {
   <Chisels status={status}/>
   <Captions status={status}/>
   <p class="hint">{status.hint}</p>
-  if status.picked is some(mount) { <RollerCard mount={mount}/> }
+  if status.picked is some(mount) { <RollerCard mount={mount} layout={status.layout}/> }
 }

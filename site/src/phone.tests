@@ -71,5 +71,6 @@ test "in any window, the card is clear of all the frame, and each hanging sheet 
     expect not card.overlaps(frame) and card.y >= 0.0 and card.x + card.width <= F64(width)
     expect not tab.overflows_horizontally(css(".roller-card"))
     expect tab.texts(css(".caption")).count(words => words.contains("%")) == 10
+    expect not tab.bounding_boxes(css(".caption")).any(caption => caption.overlaps(card))
   }
 }

@@ -8,6 +8,7 @@ pub view Captions(status: Status) {
   for slot, caption in status.captions key slot {
     size = vec2(caption.place.across.x, caption.place.down.y) * 2
     is_kept = caption.reason is :chosen | :most_even
+    is_large = is_kept or caption.reason == :latest
     <Pinned layout={status.layout} center={caption.place.center} size={size}>
       <button
         class="plain sheet"
@@ -23,22 +24,24 @@ pub view Captions(status: Status) {
         }
         on.click={engine.send(if is_kept { :let_go_of_sheet } else { :keep_sheet(caption.number) })}
       ></button>
-      <p class="caption" class.large={is_kept or caption.reason == :latest}>{words(caption)}</p>
+      <p class="caption" class.large={is_large}>
+        <span class="name">"{name(caption)}, "</span>
+        match caption.evenness {
+          some(percent) => if is_large { "{percent}% even" } else { "{percent}%" }
+          none => "blank"
+        }
+      </p>
     </Pinned>
   }
 }
 
-fn words(caption: Caption) -> Text {
-  (short, long) = match caption.evenness {
-    some(percent) => ("{percent}%", "{percent}% even")
-    none => ("blank", "blank")
-  }
-
+// A wad's score is that of its top sheet, which is the last of those named.
+fn name(caption: Caption) -> Text {
   match caption.reason {
-    :latest => "Latest: no. {caption.number}, {long}"
-    :most_even => "Best: no. {caption.number}, {long}"
-    :chosen => "Kept: no. {caption.number}, {long}"
-    :drying => "No. {caption.number}, {short}"
+    :latest => "Latest: no. {caption.number}"
+    :most_even => "Best: no. {caption.number}"
+    :chosen => "Kept: no. {caption.number}"
+    :drying => "No. {caption.number}"
     :wad(size) => "Nos. 1 to {size}"
   }
 }

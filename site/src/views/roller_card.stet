@@ -1,12 +1,26 @@
 // The controls for the roller that's been picked.
 import icons { Icon }
+import shading { vec2 }
 import ../arranging
 import ../engine { send }
+import ../layout { Layout }
+import ../pose
+import ../stage
 import ../stamp
 import ../train { Mount }
 
-pub view RollerCard(mount: Mount) {
-  <section class="roller-card" aria-label="The picked roller">
+// The card stays beside the frame, where there's never a wheel. The style sheet picks the side.
+pub view RollerCard(mount: Mount, layout: Layout) {
+  slide = stage.lane_step * pose.reach
+  left = layout.to_picture(stage.from_train(vec2(train.frame_left, 0)) - slide).x
+  right = layout.to_picture(stage.from_train(vec2(train.frame_right, 0)) + slide).x
+
+  <section
+    class="roller-card"
+    aria-label="The picked roller"
+    style.--room-left="{left * 100}%"
+    style.--room-right="{(1 - right) * 100}%"
+  >
     <label>
       <span>"Size " <small>{size_in_stamps(mount)}</small></span>
       <input
