@@ -70,3 +70,19 @@ pub fn remove(edit press: Press, roller: Size) {
 
   press.remove_roller(roller) catch _ { panic("a train with one roller fewer still runs") }
 }
+
+// Takes out every loose roller, and puts these in, clean. They must make a train that runs.
+pub fn replace_all(edit press: Press, loose: [Mount]) {
+  claim press.follows_uncut(old press) and press.dabbed == (old press).dabbed
+  claim press.train.mounts == (old press).train.mounts[..=duct] + loose
+  claim press.surfaces[..=duct] == (old press).surfaces[..=duct]
+  claim every roller, surface in press.surfaces { is_bolted(roller) or surface.is_clean() }
+
+  // The old ones come out last first, since the others are numbered by their places in the train.
+  {
+    for roller in reverse duct + 1..press.surfaces.size { press.remove_roller(roller) }
+    for mount in loose { press.add_roller(mount) }
+  } catch refusal {
+    panic("any part of a train that runs will run too, but this was {refusal.name}")
+  }
+}

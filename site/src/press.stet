@@ -48,10 +48,10 @@ pub type Press {
   // Only wiping, cutting, or losing some of a roller puts ink on the rag.
   claim every method except [wipe, set_relief, refit_roller, remove_roller] { @rag == old @rag }
   // A roller only turns or slides as the press runs.
-  claim every method except [step, add_roller, remove_roller] { @poses == old @poses }
+  claim every method except [step, add_roller, insert_roller, remove_roller] { @poses == old @poses }
   // Working by hand never marks the paper, and running the press never moves an axle.
   claim every method except [step, print, deliver] { @sheet == old @sheet }
-  claim every method except [add_roller, refit_roller, remove_roller] { @train == old @train }
+  claim every method except [add_roller, insert_roller, refit_roller, remove_roller] { @train == old @train }
 
 // Whether this could be the same press later on, as far as its books go.
 pub spec fn Press.follows(self, before: Press) -> Bool {
@@ -326,9 +326,24 @@ pub fn Press.add_roller(edit self, mount: Mount) {
   claim @surfaces[..(old @surfaces).size] == old @surfaces
   claim @poses[..(old @poses).size] == old @poses
 
-  @train = Train.of(copy @train.mounts + [mount])
-  @surfaces.push(Surface.clean(mount.rows))
-  @poses.push(Pose {})
+  @insert_roller(@surfaces.size, mount)
+}
+
+// The same at any place in the list, which moves the later rollers along by one.
+pub fn Press.insert_roller(edit self, roller: Size, mount: Mount) {
+  require train.duct < roller <= @surfaces.size
+  spec wanted = (old @train.mounts)[..roller] + [mount] + (old @train.mounts)[roller..]
+  claim succeeds == train.is_workable(wanted)
+  claim if fails { identical(self, old self) }
+  claim if succeeds { @train.mounts == wanted and @surfaces[roller].is_clean() }
+  claim if succeeds { @surfaces.without(roller) == old @surfaces }
+  claim if succeeds { @poses.without(roller) == old @poses }
+
+  var mounts = copy @train.mounts
+  mounts.insert(roller, mount)
+  @train = Train.of(mounts)
+  @surfaces.insert(roller, Surface.clean(mount.rows))
+  @poses.insert(roller, Pose {})
 }
 
 // Moves a roller or changes its size. It keeps its ink, apart from that of any rows that it loses.

@@ -1,4 +1,5 @@
 // The print shop: a press, the dabbers that feed it, and the jobs that take more than one cell.
+import ./arranging
 import ./dabbers { Dabbers }
 import ./designs { Design }
 import ./ink { Ink, Pigment }
@@ -79,17 +80,10 @@ pub fn Shop.load_design(edit self, design: Design) {
   stamp.carve(edit @press, at => design.is_raised(at))
 }
 
-// The old rollers come out last first, since the others are numbered by their places in the train.
 pub fn Shop.load_rig(edit self, rig: Rig) {
   claim @press.follows_uncut(old @press)
 
-  {
-    for roller in reverse duct + 1..@press.surfaces.size { @press.remove_roller(roller) }
-    for mount in rig.mounts() { @press.add_roller(mount) }
-  } catch refusal {
-    panic("any part of a train that runs will run too, but this was {refusal.name}")
-  }
-
+  arranging.replace_all(edit @press, rig.mounts())
   for roller in duct..@press.surfaces.size { @ink_up(roller) }
 }
 

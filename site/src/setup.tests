@@ -1,0 +1,60 @@
+import ./designs { Design }
+import ./ink { Ink }
+import ./rigs { Rig }
+import ./surface { Surface }
+
+fn inked_shop(rig: Rig, design: Design) -> Shop {
+  var shop = Shop(rig, design)
+  for _ in 0..plate_rows { _ = shop.step() }
+  shop
+}
+
+test "a roller that was taken out comes back clean, in its place, and the others keep their ink" {
+  var shop = inked_shop(:classic, :boat)
+  (before, setup, roller) = (copy shop.press, Setup.of(shop), each(2..6))
+  arranging.remove(edit shop.press, roller)
+  rag = shop.press.rag
+  setup.restore(edit shop, false)
+  expect shop.press.train == before.train and shop.press.rag == rag and rag.total() > 0
+  for other, surface in before.surfaces {
+    expected = if other == roller { Surface.clean(surface.rows.size) } else { surface }
+    expect shop.press.surfaces[other] == expected
+  }
+}
+
+test "a roller that was shrunk keeps its ink, and gets its lost rows back clean" {
+  var shop = inked_shop(:classic, :boat)
+  (before, setup) = (copy shop.press, Setup.of(shop))
+  _ = arranging.resize(edit shop.press, 2, 80)
+  setup.restore(edit shop, false)
+  expect shop.press.train == before.train and shop.press.surfaces[3..] == before.surfaces[3..]
+  expect shop.press.surfaces[2].rows == before.surfaces[2].rows[..80] + Surface.clean(4).rows
+}
+
+test "another train's rollers come back clean, even those that stand in the same places" {
+  setup = Setup.of(Shop(each(Rig.haunted, Rig.grand, Rig.bare), :boat))
+  var shop = inked_shop(:stripes, :boat)
+  before = copy shop.press
+  setup.restore(edit shop, true)
+  expect Setup.of(shop) == setup and shop.press.surfaces[..=duct] == before.surfaces[..=duct]
+  expect shop.press.surfaces[2..].all(surface => surface == Surface.clean(surface.rows.size))
+}
+
+test "the plate keeps the ink of the cells that stay raised, and the rest goes to the rag" {
+  setup = Setup.of(Shop(:classic, :cat))
+  var shop = inked_shop(:classic, :boat)
+  before = copy shop.press
+  setup.restore(edit shop, true)
+  expect Setup.of(shop) == setup and shop.press.surfaces[duct..] == before.surfaces[duct..]
+  var lost = 0
+  for row, cells in before.surfaces[plate].rows {
+    for lane, cell in cells {
+      is_raised = setup.relief[row][lane]
+      expect shop.press.surfaces[plate].rows[row][lane].ink
+        == if is_raised { cell.ink } else { Ink {} }
+      if not is_raised { lost += cell.ink.thickness() }
+    }
+  }
+
+  expect lost > 0 and shop.press.rag.total() == before.rag.total() + lost
+}
