@@ -4,12 +4,13 @@ import ./arranging
 import ./brush { Brush }
 import ./dabbers { Flow }
 import ./designs { Design }
-import ./hand { Chisel }
+import ./hand { Chisel, Grip }
 import ./rigs { Rig }
 import ./train { Rows }
 import ./world { Speed, World }
 
-// The pointer's places run from (0, 0) to (1, 1) across the picture.
+// The pointer's places run from (0, 0) to (1, 1) across the picture. `set_flow` and `drag_size`
+// come from sliders, and a run of them is one change, which `release_slider` ends.
 pub type Order =
   | point(Vec2)
   | press(Vec2)
@@ -28,25 +29,28 @@ pub type Order =
   | load_rig(Rig)
   | add_roller
   | resize_roller(Rows)
+  | drag_size(Rows)
   | set_sliding(Bool)
   | remove_roller
+  | release_slider
+  | undo
 
 pub fn Order.apply(self, edit world: World) {
   claim world.shop.press.follows((old world).shop.press)
 
-  // Only the chisel or a new picture changes the plate. The apprentice finishes any that it has
-  // begun as it stands back.
+  // Only the chisel, a new picture or Undo changes the plate. The apprentice finishes any picture
+  // that it has begun as it stands back.
   claim world.shop.press.has_relief_of((old world).shop.press)
     or (self is :press(_) | :point(_) and world.hand.grip == :carving)
-    or self is :load_design(_)
+    or self is :load_design(_) | :undo
     or ((old world).apprentice.recutting is not none and not world.apprentice.is_working)
 
   claim if (old world).is_in_order() { world.is_in_order() }
 
-  // Whoever changes the press or a dabber's ink has taken over, so the apprentice can't undo it.
+  // Whoever changes the press or the dabbers has taken over, so the apprentice can't undo it.
   claim if (old world).is_in_order() and world.apprentice.is_working {
     identical(world.shop.press, (old world).shop.press)
-      and world.shop.dabbers.pots == (old world).shop.dabbers.pots
+      and world.shop.dabbers == (old world).shop.dabbers
   }
 
   // It only comes back when it's asked to.
@@ -55,7 +59,7 @@ pub fn Order.apply(self, edit world: World) {
   }
 
   // Resizing a roller never breaks a touch, and moves no other.
-  claim if self is :resize_roller(_) and (old world).hand.picked is some(roller) {
+  claim if self is :resize_roller(_) | :drag_size(_) and (old world).hand.picked is some(roller) {
     train.is_refitted_in_touch(
       (old world).shop.press.train.mounts,
       world.shop.press.train.mounts,
@@ -63,7 +67,13 @@ pub fn Order.apply(self, edit world: World) {
     )
   }
 
-  if @takes_over() { world.apprentice.dismiss(edit world.shop) }
+  // Undo puts no ink back, and sends the apprentice away.
+  claim if self is :undo { world.shop.press.dabbed == (old world).shop.press.dabbed }
+  claim if self is :undo and (old world).history.can_undo() { not world.apprentice.is_working }
+
+  grip_before = world.hand.grip
+  if @begins_change() { world.end_change() }
+  if @takes_over() { world.dismiss_apprentice() }
   match self {
     :point(at) => world.hand.move_to(world.layout.from_picture(at), edit world.shop, world.sight())
     :press(at) => world.hand.press(world.layout.from_picture(at), edit world.shop, world.sight())
@@ -73,9 +83,10 @@ pub fn Order.apply(self, edit world: World) {
     :set_speed(speed) => world.speed = speed
     :set_apprentice(is_working) => {
       if is_working {
+        world.history.hand_over()
         world.apprentice.is_working = true
       } else {
-        world.apprentice.dismiss(edit world.shop)
+        world.dismiss_apprentice()
       }
 
       // The apprentice may change the train, and then the picked roller would be another one.
@@ -96,7 +107,7 @@ pub fn Order.apply(self, edit world: World) {
       world.hand.pick(none)
     }
     :add_roller => world.hand.pick(arranging.add(edit world.shop.press))
-    :resize_roller(rows) => if world.hand.picked is some(roller) {
+    :resize_roller(rows) | :drag_size(rows) => if world.hand.picked is some(roller) {
       world.hand.stopped_by = arranging.resize(edit world.shop.press, roller, rows)
     }
     :set_sliding(slides) => if world.hand.picked is some(roller) {
@@ -106,11 +117,39 @@ pub fn Order.apply(self, edit world: World) {
       arranging.remove(edit world.shop.press, roller)
       world.hand.pick(none)
     }
+    :release_slider => {}
+    :undo => world.undo()
+  }
+
+  if @ends_change(grip_before, world.hand.grip) {
+    world.end_change(has_other_rollers: self is :load_rig(_))
+  }
+}
+
+// Whether this is a click, a key or a menu pick that may alter the setup, or may begin a stroke.
+fn Order.begins_change(self) -> Bool {
+  match self {
+    :press(_) | :set_apprentice(_) | :load_design(_) | :load_rig(_) | :undo => true
+    :add_roller | :resize_roller(_) | :set_sliding(_) | :remove_roller => true
+    :point(_) | :release | :leave | :set_flow(_) | :drag_size(_) | :release_slider => false
+    :set_running(_) | :set_speed(_) | :keep_sheet(_) | :let_go_of_sheet => false
+    :pick_up(_) | :pick_chisel(_) | :wash_up => false
+  }
+}
+
+// A stroke or a drag is one change until it's let go. The pointer also leaves the picture on its
+// way to a slider, which ends nothing.
+fn Order.ends_change(self, grip_before: Grip, grip: Grip) -> Bool {
+  match self {
+    :press(_) => grip == :open
+    :release | :leave => grip_before != :open
+    :release_slider => true
+    else => @begins_change()
   }
 }
 
 // Whether someone is taking over from the apprentice, who would otherwise undo their work. A press
 // on the bare wall counts, since a stroke of the brush can start there.
 fn Order.takes_over(self) -> Bool {
-  self is :press(_) | :wash_up | :load_design(_) | :load_rig(_) | :add_roller
+  self is :press(_) | :set_flow(_) | :wash_up | :load_design(_) | :load_rig(_) | :add_roller
 }

@@ -48,10 +48,14 @@ pub type Press {
   // Only wiping, cutting, or losing some of a roller puts ink on the rag.
   claim every method except [wipe, set_relief, refit_roller, remove_roller] { @rag == old @rag }
   // A roller only turns or slides as the press runs.
-  claim every method except [step, add_roller, insert_roller, remove_roller] { @poses == old @poses }
+  claim every method except [step, add_roller, insert_roller, remove_roller] {
+    @poses == old @poses
+  }
   // Working by hand never marks the paper, and running the press never moves an axle.
   claim every method except [step, print, deliver] { @sheet == old @sheet }
-  claim every method except [add_roller, insert_roller, refit_roller, remove_roller] { @train == old @train }
+  claim every method except [add_roller, insert_roller, refit_roller, remove_roller] {
+    @train == old @train
+  }
 
 // Whether this could be the same press later on, as far as its books go.
 pub spec fn Press.follows(self, before: Press) -> Bool {

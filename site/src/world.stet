@@ -3,6 +3,7 @@ import ./apprentice { Apprentice }
 import ./barrel
 import ./gallery { Gallery }
 import ./hand { Hand, Sight }
+import ./history { History }
 import ./layout { Layout }
 import ./sheet { Sheet }
 import ./shop { Shop }
@@ -24,6 +25,7 @@ pub data World {
   layout: Layout = Layout(2),
   apprentice: Apprentice = Apprentice {},
   hand: Hand = Hand {},
+  history: History = History(),
   leaving: Sheet? = none,
   fraction: F32 = 0,
   is_running: Bool = true,
@@ -34,7 +36,7 @@ pub data World {
 // and any roller that's picked is a loose one that's still in the train.
 pub spec fn World.is_in_order(self) -> Bool {
   if @apprentice.is_working {
-    @hand.grip == :open and @hand.picked is none
+    @hand.grip == :open and @hand.picked is none and @history.settled is none
   } else {
     @apprentice.recutting is none and @hand.picks_within(@shop)
   }
@@ -53,8 +55,34 @@ pub fn World.new() -> World {
 // `aspect` is the picture's width over its height.
 pub fn World.resize(edit self, aspect: F32) { @layout = Layout(aspect) }
 
+// Ends the change that the printer has been making to the setup, if there's one.
+pub fn World.end_change(edit self, has_other_rollers: Bool = false) {
+  claim identical(self, World { ..old self, history: @history })
+  claim if @apprentice.is_working { identical(@history, old @history) }
+
+  if not @apprentice.is_working { @history.end_change(@shop, has_other_rollers) }
+}
+
+// What the apprentice leaves is where her next change starts from.
+pub fn World.dismiss_apprentice(edit self) {
+  if not @apprentice.is_working { return }
+  @apprentice.dismiss(edit @shop)
+  @end_change()
+}
+
+pub fn World.undo(edit self) {
+  claim if old @is_in_order() { @is_in_order() }
+
+  if not @history.can_undo() { return }
+
+  // Any recutting is dropped, since finishing it would wipe cells that are to stay raised.
+  @apprentice = Apprentice { is_working: false }
+  keeps_numbers = @history.undo(edit @shop)
+  @hand.pick(if keeps_numbers { @hand.picked } else { none })
+}
+
 pub fn World.advance(edit self, seconds: F32) {
-  claim @shop.press.follows(old @shop.press)
+  claim @shop.press.follows(old @shop.press) and identical(@history, old @history)
 
   // Nothing that someone has set up changes by itself, once the apprentice has stood back.
   claim @apprentice.is_working == old @apprentice.is_working
@@ -75,7 +103,7 @@ pub fn World.advance(edit self, seconds: F32) {
 }
 
 fn World.step(edit self) {
-  claim @shop.press.follows(old @shop.press)
+  claim @shop.press.follows(old @shop.press) and identical(@history, old @history)
   claim @apprentice.is_working == old @apprentice.is_working
   claim if old @is_in_order() {
     @is_in_order() and (@apprentice.is_working or @shop.has_job_of(old @shop))
