@@ -25,6 +25,7 @@ pub data Status {
   flow: Flow,
   picked: Mount?,
   has_room: Bool,
+  can_undo: Bool,
   is_over_wheel: Bool,
   hint: Text,
   captions: List<Caption>,
@@ -41,6 +42,7 @@ pub fn Status.of(world: World) -> Status {
     flow: world.shop.dabbers.flow,
     picked: world.hand.picked.map(roller => world.shop.press.train.mounts[roller]),
     has_room: arranging.has_room(world.shop.press),
+    can_undo: world.history.can_undo(),
     is_over_wheel: world.hand.target(world.sight()).is_loose_wheel(),
     hint: hints.hint(world),
     captions: captions(world),

@@ -13,6 +13,7 @@ pub fn commands(status: Status) -> List<Command<Order>> {
     Command { id: :set_running(not status.is_running), label: "Stop or run the press", keys: "p" },
     Command { id: :add_roller, label: "Add a roller", keys: "a" },
     Command { id: :wash_up, label: "Wash the press", keys: "w" },
+    Command { id: :undo, label: "Undo", keys: "mod+z" },
     Command { id: :pick_up(:rag), label: "Rag", keys: "r" },
   ]
 

@@ -8,6 +8,7 @@ import ../pose
 import ../stage
 import ../stamp
 import ../train { Mount }
+import ./setup_slider { SetupSlider }
 
 // The card stays beside the frame, where there's never a wheel. The style sheet picks the side.
 pub view RollerCard(mount: Mount, layout: Layout) {
@@ -23,13 +24,12 @@ pub view RollerCard(mount: Mount, layout: Layout) {
   >
     <label>
       <span>"Size " <small>{size_in_stamps(mount)}</small></span>
-      <input
-        type="range"
+      <SetupSlider
         aria-label="Size"
         min={train.fewest_rows}
         max={arranging.most_rows}
         value={mount.rows}
-        on.input={send(:resize_roller(value))}
+        on.input={send(:drag_size(value))}
       />
     </label>
     <div class="group">

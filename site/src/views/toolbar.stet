@@ -6,12 +6,22 @@ import ../engine { send }
 import ../pots { Pot }
 import ../rigs { Rig }
 import ../status { Status }
+import ./setup_slider { SetupSlider }
 
 pub view Toolbar(status: Status, on.help) {
   <div class="toolbar">
     <Motor status={status}/>
     <Inks status={status}/>
     <div class="group"><Rollers status={status}/><Plates/></div>
+    <button
+      class="icon"
+      aria-label="Undo"
+      data-tip="Undo the last change to the plate, the train or the dabbers"
+      disabled={not status.can_undo}
+      on.click={send(:undo)}
+    >
+      <Icon name={icons.undo_2}/>
+    </button>
     <label data-tip="Changes the plate, the inks and the train now and then">
       <input
         type="checkbox"
@@ -80,8 +90,7 @@ view Inks(status: Status) {
   </div>
   <div class="group">
     <Icon name={icons.droplet}/>
-    <input
-      type="range"
+    <SetupSlider
       aria-label="Ink flow"
       data-tip="How much ink the dabbers put on"
       min="0"

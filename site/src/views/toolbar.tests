@@ -1,0 +1,96 @@
+import shading { vec2 }
+import test_tabs { BrowserTab, css, wait }
+import ../visit { color_at, drag, is_dark, ledger, look, on_block, open_press, run_for, sky }
+
+with test_tabs
+
+fn undo_by(tab: BrowserTab, way: Str) {
+  before = ledger(tab)
+  if way == "button" { tab.click("Undo") } else { tab.press(way) }
+  run_for(tab, 200ms)
+  expect ledger(tab).rag >= before.rag and ledger(tab).dabbed == before.dabbed
+}
+
+test "the button, Ctrl+Z and Cmd+Z each take back one change, until there's none" {
+  set_time_limit(120s)
+  tab = open_press()
+  tab.click("Stop the press")
+  expect tab.is_disabled("Undo")
+  (first, second) = (on_block(sky), on_block(sky + vec2(0, 8)))
+  for at in [first, second] { drag(tab, [at - vec2(4, 0), at, at + vec2(4, 0)]) }
+  tab.click("Plates")
+  tab.click("Daisy")
+  run_for(tab, 200ms)
+  for (way, is_cut) in [
+    ("button", [true, true]),
+    ("ctrl+z", [true, false]),
+    ("meta+z", [false, false]),
+  ] {
+    expect tab.is_enabled("Undo")
+    undo_by(tab, way)
+    look(tab)
+    expect [first, second].map(at => is_dark(color_at(tab, at))) == is_cut
+  }
+
+  expect tab.is_disabled("Undo")
+}
+
+// Presses on a slider, and lets go at the last of these fractions of its length.
+fn pull(tab: BrowserTab, slider: Str, fractions: [F64]) {
+  box = tab.bounding_box(slider)
+  for k, fraction in fractions {
+    tab.point_at(slider, box.width * fraction, box.height / 2.0)
+    if k == 0 { tab.pointer_down() }
+    wait(34ms)
+  }
+
+  tab.pointer_up()
+  wait(34ms)
+}
+
+test "each drag of a slider is one change, and so is each key" {
+  set_time_limit(120s)
+  tab = open_press()
+  tab.click("Stop the press")
+  pull(tab, "Ink flow", [0.5, 0.7, 0.8, 1.3])
+  expect tab.value("Ink flow") == "16" and not tab.is_checked("Apprentice")
+  for _ in 0..2 {
+    tab.press_in("Ink flow", "left")
+    wait(34ms)
+  }
+
+  // This is the wheel of Classic's roller on the plate, which stops short of the slider's end.
+  drag(tab, [vec2(146.2, 174.2)])
+  pull(tab, "Size", [0.41, 0.3, 0.2, -0.05])
+  expect tab.value("Size") == "78"
+  pull(tab, "Size", [0.37, 0.6, 0.8, 1.05])
+  tab.press("[")
+  wait(34ms)
+
+  for (size, flow) in [(159, 14), (160, 14), (78, 14), (84, 14), (84, 15), (84, 16)] {
+    expect (tab.value("Size"), tab.value("Ink flow")) == ("{size}", "{flow}")
+    tab.press("ctrl+z")
+    wait(34ms)
+  }
+
+  expect tab.value("Ink flow") == "8" and tab.is_disabled("Undo")
+}
+
+test "Undo sends away an apprentice who was switched on" {
+  set_time_limit(120s)
+  tab = open_press()
+  for is_working in [false, true] {
+    tab.click("Apprentice")
+    wait(50ms)
+    expect tab.is_checked("Apprentice") == is_working and tab.is_enabled("Undo") == is_working
+  }
+
+  tab.click("Undo")
+  wait(50ms)
+  expect not tab.is_checked("Apprentice") and tab.is_disabled("Undo")
+
+  // The keys still work, though the disabled button had the focus.
+  tab.press("a")
+  wait(50ms)
+  expect tab.count(css(".roller-card")) == 1
+}
