@@ -52,6 +52,7 @@ main { display: grid; grid-template: minmax(0, 1fr) auto / minmax(0, 1fr); heigh
   text-shadow: 0 1px 3px black;
   pointer-events: none;
 }
+.hint strong { display: block; width: fit-content; margin: 0 auto; padding: 0 10px; border-radius: var(--radius); background: #17110c; }
 .grabs { cursor: grab; }
 .aim, .aim-help { position: absolute; z-index: 1; pointer-events: none; }
 .aim { width: 8px; height: 8px; translate: -50% -50%; border-radius: 50%; background: white; box-shadow: 0 0 0 2px black, 0 0 0 4px var(--primary); }
@@ -79,7 +80,7 @@ main { display: grid; grid-template: minmax(0, 1fr) auto / minmax(0, 1fr); heigh
 
 /* The footer has its height from the start, so that the picture doesn't jump as it's filled. */
 main > footer { display: grid; gap: 6px; min-height: 76px; padding: 8px 6px; background: #17110c; }
-.toolbar { display: flex; flex-wrap: wrap; align-items: center; justify-content: center; gap: 6px 12px; }
+.toolbar { display: flex; flex-wrap: wrap; align-items: center; justify-content: center; gap: 6px 8px; }
 .group { display: flex; align-items: center; gap: 6px; }
 .group input[type="range"] { width: 68px; }
 .pot { display: grid; place-items: center; width: 22px; height: 22px; border-radius: 50%; background-color: #57504a; }

@@ -53,6 +53,9 @@ view Labels(status: Status) {
   <Title layout={status.layout}/>
   <Chisels status={status}/>
   <Captions status={status}/>
-  <p class="hint">{status.hint}</p>
+  <p class="hint">
+    if engine.has_failed_to_save { <strong>"This browser couldn't save your setup."</strong> }
+    {status.hint}
+  </p>
   if status.picked is some(mount) { <RollerCard mount={mount} layout={status.layout}/> }
 }

@@ -3,9 +3,11 @@
 import browser
 import gpu
 import graphics
+import storage
 import ./draw/picture { Painter }
 import ./orders { Order }
 import ./press { Stock }
+import ./setup { Setup }
 import ./status { Status }
 import ./world { World }
 
@@ -17,6 +19,10 @@ pub var has_gpu: Bool? = none
 pub var status: Status? = none
 pub var stock: Stock? = none
 var waiting: List<Order> = []
+
+// This is only read as the page opens, so that another tab's changes don't disturb this press.
+live saved = storage.slot<Setup?>("setup", none, shows_notice: false)
+pub live has_failed_to_save = @saved.has_failed
 
 // A GPU can go and come back between two frames, so `has_gpu` alone can't say that it's a new one.
 var gpus_lost = 0
@@ -35,7 +41,7 @@ task find_gpu {
       @gpus_lost += 1
 
       // The pointer isn't followed meanwhile, so the hand lets go.
-      @waiting.push(:leave)
+      @waiting.extend([:leave, :release_slider])
     }
 
     await sleep(2s)
@@ -43,7 +49,7 @@ task find_gpu {
 }
 
 pub fn play(canvas: HTMLCanvasElement) {
-  var world = World(), painter: Painter? = none, losses_seen = 0
+  var world = World(saved: @saved.value), painter: Painter? = none, losses_seen = 0
   var last_frame = await Window.next_frame(), next_count = 0.0
   loop {
     now = await Window.next_frame()
@@ -57,6 +63,7 @@ pub fn play(canvas: HTMLCanvasElement) {
     graphics.resize_to_display(canvas)
     world.resize(F32(max(canvas.width, 1)) / F32(max(canvas.height, 1)))
     for order in replace(edit @waiting, []) { order.apply(edit world) }
+    if world.history.take_unsaved() is some(changed) { @saved.set(changed) }
     world.advance(seconds)
     if painter is none { painter = Painter() }
     if edit painter is some(working) { working.draw(world, canvas) }

@@ -1,4 +1,4 @@
-// The printer's changes to the setup, for Undo to take back.
+// The printer's changes to the setup, for Undo to take back and the browser to save.
 import extra/undo
 import ./setup { Setup }
 import ./shop { Shop }
@@ -9,8 +9,12 @@ const most_steps = 100
 data Step { before: Setup, has_other_rollers: Bool }
 
 // `settled` is the setup as it was when the last change ended. It's none while the apprentice
-// works.
-pub type History { steps: undo.History<Step>, pub readonly settled: Setup? = none }
+// works. `unsaved` is what her last change left, until that's taken to be saved.
+pub type History {
+  steps: undo.History<Step>,
+  pub readonly settled: Setup? = none,
+  pub readonly unsaved: Setup? = none,
+}
   claim @steps.max_steps == most_steps
 
 pub fn History.new() -> History {
@@ -22,18 +26,24 @@ pub fn History.can_undo(self) -> Bool { @steps.can_undo() }
 // All that has been done since the last call is one change, if it altered the setup.
 pub fn History.end_change(edit self, shop: Shop, has_other_rollers: Bool) {
   claim @settled is some(setup) and setup.is_that_of(shop)
+  claim @unsaved
+    == if old @settled is none or @settled == old @settled { old @unsaved } else { @settled }
 
   now = Setup.of(shop)
   if @settled is some(before) and before != now {
     @steps.record(Step { before, has_other_rollers })
+    @unsaved = now
   }
 
   @settled = now
 }
 
-// All that the apprentice goes on to do is one change, which is recorded at once.
+pub fn History.take_unsaved(edit self) -> Setup? { @unsaved.take() }
+
+// All that the apprentice goes on to do is one change, which is recorded at once. There's nothing
+// to save, and the setup may be what he left the last time.
 pub fn History.hand_over(edit self) {
-  claim @settled is none
+  claim @settled is none and @unsaved == old @unsaved
 
   if @settled.take() is some(before) { @steps.record(Step { before, has_other_rollers: true }) }
 }
@@ -41,7 +51,7 @@ pub fn History.hand_over(edit self) {
 // Takes back the last change, and returns whether each roller still has the number that it had.
 pub fn History.undo(edit self, edit shop: Shop) -> Bool {
   require @can_undo()
-  claim @settled is some(setup) and setup.is_that_of(shop)
+  claim @settled is some(setup) and setup.is_that_of(shop) and @unsaved == setup
   claim shop.press.follows((old shop).press) and shop.press.dabbed == (old shop).press.dabbed
   claim if result {
     shop.press.train.mounts.size == (old shop).press.train.mounts.size
@@ -51,7 +61,7 @@ pub fn History.undo(edit self, edit shop: Shop) -> Bool {
   var step = Step { before: Setup.of(shop), has_other_rollers: false }
   @steps.undo(edit step)
   step.before.restore(edit shop, step.has_other_rollers)
-  @settled = step.before
+  (@settled, @unsaved) = (step.before, step.before)
   not step.has_other_rollers and step.before.mounts.size == roller_count
 }
 

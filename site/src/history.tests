@@ -100,11 +100,26 @@ test "one Undo takes back all that the apprentice has done, and sends him away" 
   expect (hers.mounts.size, hers.pots[0], hers.flow) == (7, :green, 5)
   give(edit world, [:set_apprentice(true)])
   world.advance(80)
+  expect world.history.take_unsaved() == hers
   his = Setup.of(world.shop)
   expect his.relief != hers.relief and his.mounts != hers.mounts and his.pots != hers.pots
   give(edit world, [:undo])
   world.advance(20)
   expect Setup.of(world.shop) == hers and not world.apprentice.is_working
+  expect world.history.take_unsaved() == hers
+}
+
+test "nothing that leaves the apprentice's setup as it is saves it" {
+  var world = worked_by_hand()
+  give(edit world, [:set_apprentice(true)])
+  world.advance(13)
+  orders: List<List<Order>> = [
+    [:set_apprentice(false)],
+    [:wash_up],
+    stroke(world, [vec2(166, 68.5)]),
+  ]
+  give(edit world, each(orders) + [Order.release_slider, :set_apprentice(true)])
+  expect world.history.unsaved is none
 }
 
 test "Undo doesn't let the apprentice finish a picture first, which would wipe the plate" {
@@ -200,6 +215,8 @@ fn Model.follow(edit self, deed: Deed, edit world: World) {
 
   now = Setup.of(world.shop)
   if now != before.setup or deed == :lend_to_apprentice { @past.push(before) }
+  is_hers = now != before.setup and deed != :lend_to_apprentice
+  expect world.history.take_unsaved() == if is_hers { now } else { none }
   if now.mounts == before.setup.mounts { return }
   match deed {
     :load_rig(_) | :lend_to_apprentice => @name_from(2, now.mounts.size)
@@ -218,7 +235,7 @@ fn Model.check_undo(edit self, edit world: World) {
     return
   }
 
-  expect Setup.of(world.shop) == moment.setup
+  expect Setup.of(world.shop) == moment.setup and world.history.take_unsaved() == moment.setup
   for roller in 1..moment.names.size {
     had = @names.find(moment.names[roller]).map(was => before.surfaces[was].rows) else []
     rows = press.surfaces[roller].rows

@@ -71,6 +71,12 @@ pub fn Order.apply(self, edit world: World) {
   claim if self is :undo { world.shop.press.dabbed == (old world).shop.press.dabbed }
   claim if self is :undo and (old world).history.can_undo() { not world.apprentice.is_working }
 
+  // What the apprentice has done isn't saved when he's sent away, unless she changes it too.
+  claim if (old world).is_in_order() and (old world).apprentice.is_working {
+    world.history.unsaved == (old world).history.unsaved
+      or self is :press(_) | :load_design(_) | :load_rig(_) | :add_roller | :undo
+  }
+
   grip_before = world.hand.grip
   if @begins_change() { world.end_change() }
   if @takes_over() { world.dismiss_apprentice() }

@@ -1,4 +1,5 @@
 // The inks on the shelf, in order around the color wheel.
+import json { Json }
 import ./ink { Ink, Units }
 
 // A recipe is in twelfths, so that every ink is equally thick. `swatch` is how it looks in the pot.
@@ -13,6 +14,8 @@ pub table Pot | label: Str | cyan: i32 | magenta: i32 | yellow: i32 | swatch: Li
   blue        | "Blue"     | 8         | 4            | 0           | "#3560c4"
   violet      | "Violet"   | 4         | 8            | 0           | "#8544b4"
 }
+
+pub Pot is Json
 
 // This many units on one cell of paper print a full, bright color.
 pub const full_color = 1000

@@ -1,17 +1,22 @@
 // The printer's setup: the plate's relief, the train, and the dabbers' inks and flow. It has no
 // ink.
+import json { Json }
 import ./arranging
 import ./dabbers { Flow }
 import ./pots { Pot }
 import ./press { Press }
 import ./shop { Shop }
 import ./surface { lanes }
-import ./train { Mount, duct, plate, plate_rows }
+import ./train { Mount, Train, duct, plate, plate_rows }
 
 // Which cells of the plate are raised.
 pub type Relief = [[Bool; lanes]; plate_rows]
 
 pub data Setup { relief: Relief, mounts: List<Mount>, pots: [Pot?; dabbers.count], flow: Flow }
+pub Setup is Json
+
+// What the browser saves reads back as the same setup.
+pub proof fn reads_back(setup: Setup) { claim json.try_decode<Setup>(json.encode(setup)) == setup }
 
 spec fn has_relief(press: Press, relief: Relief) -> Bool {
   every row in 0..plate_rows {
@@ -41,6 +46,18 @@ pub fn Setup.of(shop: Shop) -> Setup {
     pots: shop.dabbers.pots,
     flow: shop.dabbers.flow,
   }
+}
+
+// A new shop that's set up this way and inked, unless the train is refused.
+pub fn Setup.open_shop(self) -> Shop? {
+  claim (result is not none) == train.is_workable(@mounts)
+  claim if result is some(shop) { @is_that_of(shop) }
+
+  _ = Train.of(@mounts) catch _ { return none }
+  var shop = Shop { press: Press() }
+  @restore(edit shop, true)
+  shop.ink_up_train()
+  shop
 }
 
 // Sets a shop up this way. Ink on what's taken away goes to the rag, what's brought back is clean,

@@ -84,12 +84,18 @@ pub fn Shop.load_rig(edit self, rig: Rig) {
   claim @press.follows_uncut(old @press)
 
   arranging.replace_all(edit @press, rig.mounts())
-  for roller in duct..@press.surfaces.size { @ink_up(roller) }
+  @ink_up_train()
 }
 
 // Ink would take many sheets to come down a clean train, so new rollers get the dabbers' stripes.
+pub fn Shop.ink_up_train(edit self) {
+  claim @press.follows_uncut(old @press) and @has_job_of(old self)
+
+  for roller in duct..@press.surfaces.size { @ink_up(roller) }
+}
+
 fn Shop.ink_up(edit self, roller: Size) {
-  claim @press.follows_uncut(old @press)
+  claim @press.follows_uncut(old @press) and @has_job_of(old self)
 
   thickness = @dabbers.flow * pots.full_color / 2
   for lane in 0..lanes {

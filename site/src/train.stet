@@ -2,6 +2,7 @@
 //
 // Places are whole numbers, measured from the plate cylinder's axle with y running down. A roller's
 // size is the number of rows around it, so that all surfaces move at the same speed.
+import json { Json }
 import ./rim { Arrow }
 
 part proofs/train
@@ -34,6 +35,7 @@ pub type Rows = Int where fewest_rows <= it <= plate_rows
 
 // A roller that `slides` moves from side to side as it turns.
 pub data Mount { x: Coordinate, y: Coordinate, rows: Rows, slides: Bool = false }
+pub Mount is Json
 
 pub fn Mount.radius(self) -> Int { @rows * radius_per_row }
 

@@ -5,6 +5,7 @@ import ./gallery { Gallery }
 import ./hand { Hand, Sight }
 import ./history { History }
 import ./layout { Layout }
+import ./setup { Setup }
 import ./sheet { Sheet }
 import ./shop { Shop }
 import ./stage
@@ -42,13 +43,25 @@ pub spec fn World.is_in_order(self) -> Bool {
   }
 }
 
-// The press has already been running for a while, so there's something to see at once.
-pub fn World.new() -> World {
-  claim result.is_in_order()
+// The press has already been running for a while, so there's something to see at once. It has
+// the `saved` setup if that can run, and otherwise the apprentice's.
+pub fn World.new(saved: Setup? = none) -> World {
+  claim result.is_in_order() and result.history.unsaved is none
+  claim if saved is some(setup) and train.is_workable(setup.mounts) {
+    setup.is_that_of(result.shop) and not result.apprentice.is_working
+  } else {
+    result.apprentice.is_working
+  }
 
-  var world = World { shop: Shop(apprentice.rig_round[0], apprentice.design_round[0]) }
+  var world = if saved?.open_shop() is some(shop) {
+    World { shop, apprentice: Apprentice { is_working: false } }
+  } else {
+    World { shop: Shop(apprentice.rig_round[0], apprentice.design_round[0]) }
+  }
+
   for _ in 0..7 * plate_rows { world.step() }
   world.gallery.advance(1)
+  world.end_change()
   world
 }
 
