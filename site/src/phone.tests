@@ -26,7 +26,7 @@ test "on a phone, the card of a new roller covers no wheel, and a finger can dra
   set_time_limit(120s)
   var shop = Shop(:classic, :blank)
   added = arranging.add(edit shop.press) else panic("there's room")
-  tab = open_press(width: 390, height: 800)
+  tab = open_press(width: 390, height: 800, has_touch: each(false, true))
   tab.click("Add a roller")
   wait(50ms)
   card = tab.bounding_box(css(".roller-card"))
@@ -46,8 +46,10 @@ test "on a phone, the card of a new roller covers no wheel, and a finger can dra
 
 test "on a phone, the small sheets show their scores" {
   set_time_limit(120s)
-  tab = open_press(width: 390, height: 800)
-  expect tab.texts(css(".caption:not(.large)")) == ["78%", "78%", "78%", "75%", "0%"]
+  tab = open_press(width: 390, height: 800, has_touch: each(false, true))
+  small = css(".caption:not(.large)")
+  expect tab.texts(small) == ["78%", "78%", "78%", "75%", "0%"]
+  expect tab.bounding_boxes(small).all(box => box.height >= 9.5)
 }
 
 test "in any window, the card is clear of all the frame, and each hanging sheet shows its score" {

@@ -10,9 +10,10 @@ const canvas = css("canvas")
 pub const room = Layout(2)
 
 // Drawing in software is slow, so nothing is drawn until a test calls `look`.
-pub fn open_press(width: Int = 960, height: Int = 560) -> BrowserTab {
+pub fn open_press(width: Int = 960, height: Int = 560, has_touch: Bool = false) -> BrowserTab {
   tab = open_blank_tab()
   tab.add_gpu()
+  if has_touch { tab.add_touch_screen() }
   tab.set_gpu_drawing(false)
   tab.resize(width, height)
   tab.visit("/")
