@@ -127,6 +127,8 @@ pub fn Order.apply(self, edit world: World) {
     :undo => world.undo()
   }
 
+  // Ending a change leaves this as it is, so it's quicker to prove here.
+  prove if (old world).is_in_order() { world.is_in_order() }
   if @ends_change(grip_before, world.hand.grip) {
     world.end_change(has_other_rollers: self is :load_rig(_))
   }

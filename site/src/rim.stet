@@ -58,6 +58,7 @@ fn mark_before(toward: Arrow, rows: u8) -> Int {
 
   var behind: Int = if toward.y >= 0 { 0 } else { Int(rows) }, ahead = behind + rows
   while ahead > behind + 1 {
+    // The arrow stays between the two marks.
     invariant mark(behind, rows).cross(toward) >= 0 and mark(ahead, rows).cross(toward) <= 0
 
     middle = (behind + ahead) / 2

@@ -299,6 +299,7 @@ fn pass_on(edit spins: List<Spin>, nips: [Nip]) {
   }
 
   for k, nip in nips {
+    // A nip that wasn't settled has set one more roller turning.
     invariant if is_settled(old spins, nips[..k]) {
       spins == old spins
     } else {

@@ -78,6 +78,8 @@ pub fn World.end_change(edit self, has_other_rollers: Bool = false) {
 
 // What the apprentice leaves is where her next change starts from.
 pub fn World.dismiss_apprentice(edit self) {
+  claim if old @is_in_order() { @is_in_order() and not @apprentice.is_working }
+
   if not @apprentice.is_working { return }
   @apprentice.dismiss(edit @shop)
   @end_change()

@@ -23,8 +23,6 @@ proof fn paper_is_in_the_way(mount: Mount) {
 
   // It would be almost straight below the axle.
   prove 10 * mount.x.abs() <= mount.y
-
-  product_grows(mount.x.abs(), mount.x.abs(), 160, 160)
 }
 
 proof fn nips_are_apart(mounts: [Mount], a: Nip, b: Nip) {
