@@ -57,7 +57,7 @@ pub view Help(status: Status, on.close) {
     <ul>
       <li>"Put more rollers on the plate, of different sizes, and feed each from the train."</li>
       <li>
-        "On the Classic train, grow the roller on the plate to exactly 2.00 stamps around, so that a ghost lands squarely on a later stamp and hides."
+        "Resize the roller on the plate, and watch the ghost move. It falls one turn of that roller after its stamp."
       </li>
       <li>"Load the Stripes train, and set one roller sliding to blend it into a rainbow."</li>
       <li>"Shut off the ink flow, wash the press, and follow one dab all the way to the paper."</li>
