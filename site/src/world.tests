@@ -123,13 +123,10 @@ fn Judge.watch_step(edit self, edit world: World) {
 type Chore = load(Design) | chisel | keep_latest | let_go | wash_up | call_apprentice | nothing
 type Chores = List<(Chore, u8)> where it.size <= 12
 
-test "whatever is done between sheets or during one, the best is the one a judge would pick" (
-  chores: Chores,
-) {
-  set_time_limit(120s)
+fn judge_through(chores: [(Chore, u8)]) {
   var world = worked_by_hand(:haunted, :ring), judge = Judge {}
   for (chore, wait) in [(Chore.nothing, u8(24))] + chores {
-    before = relief(world.shop)
+    (before, begun) = (relief(world.shop), world.apprentice.recutting)
     orders: List<Order> = match chore {
       :load(design) => [:load_design(design)]
       :chisel => [:press(world.layout.to_picture(world.layout.block)), :release]
@@ -142,6 +139,12 @@ test "whatever is done between sheets or during one, the best is the one a judge
 
     for order in orders { order.apply(edit world) }
     if relief(world.shop) != before { judge.see_cut() }
+
+    // The apprentice finishes his picture as he leaves, even if she then cuts it back.
+    if begun is some(design) and not world.apprentice.is_working {
+      if relief(Shop(:bare, design)) != before { judge.see_cut() }
+    }
+
     if chore == :let_go and not judge.has_chosen { (judge.rivals, judge.best) = ([], none) }
     if chore is :keep_latest | :let_go { judge.has_chosen = chore == :keep_latest }
 
@@ -149,6 +152,17 @@ test "whatever is done between sheets or during one, the best is the one a judge
     for _ in 0..Int(wait) % 33 * 12 { judge.watch_step(edit world) }
     expect world.best_shown() == if judge.has_chosen { none } else { judge.best }
   }
+}
+
+test "whatever is done between sheets or during one, the best is the one a judge would pick" (
+  chores: Chores,
+) {
+  set_time_limit(120s)
+  judge_through(chores)
+}
+
+test "the picture that the apprentice finishes as he leaves is a change of plate" {
+  judge_through([(:load(:solid), 122), (:call_apprentice, 83), (:load(:solid), 4)])
 }
 
 // A place is a byte each way. That reaches a little past the picture's edges, as a drag can.
