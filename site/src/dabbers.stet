@@ -1,5 +1,5 @@
 // A row of inked pads that bob down onto the duct roller, each on its own stripe.
-import ./ink { Units }
+import ./ink { Ink, Units }
 import ./pots { Pot }
 import ./press { Press, Spot }
 import ./surface { lanes }
@@ -7,6 +7,9 @@ import ./train { duct, duct_mount }
 
 pub const count = 6
 pub const stripe_lanes = lanes / count
+
+// A dabber, or the lanes that it feeds. The first is along a sheet's bottom edge.
+pub type Stripe = Int where 0 <= it < count
 
 // They come down at twelve o'clock.
 const seat = duct_mount.rows * 3 / 4
@@ -19,16 +22,27 @@ const lag_steps = 5
 // How thick a film the dabbers keep up, in full colors. Zero shuts them off.
 pub type Flow = i32 where 0 <= it <= 16
 
-// A dabber with no pot is parked.
+// The share of the flow that one dabber keeps up, as a percentage.
+pub const widest_key = 150
+pub type Key = i32 where 0 <= it <= widest_key
+pub type Keys = [Key; count]
+
+// A dabber with no pot is parked, and one whose key is at zero rests.
 pub data Dabbers {
   pots: [Pot?; count] = [:sky, :blue, :violet, :rose, :orange, :gold],
   flow: Flow = 8,
+  keys: Keys = [100; count],
   steps: Int = 0,
 }
 
 // The pot that a dabber is working from, if it's working.
 pub fn Dabbers.working_pot(self, dabber: Size) -> Pot? {
-  if @flow > 0 { @pots[dabber] } else { none }
+  if @flow > 0 and @keys[dabber] > 0 { @pots[dabber] } else { none }
+}
+
+// How thick a film a dabber keeps up on its stripe.
+pub fn Dabbers.thickness(self, dabber: Size) -> Units {
+  @flow * pots.full_color * @keys[dabber] / 100
 }
 
 fn Dabbers.phase(self, dabber: Size) -> Int { (@steps - dabber * lag_steps).floor_mod(cycle_steps) }
@@ -45,6 +59,16 @@ pub spec fn reach(press: Press, roller: Int, row: Int) -> Bool {
   roller == duct and row == press.row_at(duct, seat)
 }
 
+// Whether a cell in this lane is as it was, or has been fed by the stripe's own dabber, with that
+// one's ink and no further than its key allows.
+pub spec fn Dabbers.may_feed(self, lane: Int, before: Ink, now: Ink) -> Bool {
+  dabber = lane / stripe_lanes
+  now == before
+    or (@pots[dabber] is some(pot)
+      and pot.was_added(before, now)
+      and 100 * now.thickness() <= @keys[dabber] * @flow * pots.full_color)
+}
+
 // The duct roller drives the dabbers, so they stop when it does.
 pub fn Dabbers.step(edit self, edit press: Press) {
   claim press.follows_uncut(old press)
@@ -54,13 +78,18 @@ pub fn Dabbers.step(edit self, edit press: Press) {
     }
   }
 
+  spec fed_row = (old press).row_at(duct, seat)
+  claim every lane, cell in (old press).surfaces[duct].rows[fed_row] {
+    @may_feed(lane, cell.ink, press.surfaces[duct].rows[fed_row][lane].ink)
+  }
+
   if not press.train.is_turning(duct) { return }
   @steps += 1
   row = press.row_at(duct, seat)
   for dabber in 0..count {
     if @working_pot(dabber) is some(pot) and @phase(dabber) < touching_steps {
       for lane in dabber * stripe_lanes..(dabber + 1) * stripe_lanes {
-        top_up(edit press, Spot { roller: duct, row, lane }, pot, @flow * pots.full_color)
+        top_up(edit press, Spot { roller: duct, row, lane }, pot, @thickness(dabber))
       }
     }
   }

@@ -140,6 +140,16 @@ test "with nothing to take back, Undo leaves even the apprentice alone" {
   expect not world.apprentice.is_working
 }
 
+test "a drag of a key sends the apprentice away, moves no ink, and is one change" {
+  var world = World { shop: Shop(:classic, :solid) }
+  before = copy world.shop.press
+  give(edit world, [:set_key(2, 80), :set_key(2, 60), :release_slider])
+  expect world.shop.dabbers.keys == [100, 100, 60, 100, 100, 100]
+  expect world.shop.press == before and not world.apprentice.is_working
+  give(edit world, [:undo])
+  expect world.shop.dabbers.keys == [100; 6] and not world.history.can_undo()
+}
+
 // ## A plain model
 
 type Deed =
@@ -148,6 +158,7 @@ type Deed =
   | load_rig(Rig)
   | load_dabber(u8)
   | drag_flow(u8, u8)
+  | drag_key(stripe: u8, u8, u8)
   | add
   | move(roller: u8, i8, i8)
   | drag_size(roller: u8, u8, u8)
@@ -191,6 +202,12 @@ fn Deed.orders(self, world: World) -> List<Order> {
     :load_rig(rig) => [:load_rig(rig)]
     :load_dabber(dabber) => stroke(world, [stage.dabber_foot(dabber % 6) - vec2(0, 12)])
     :drag_flow(a, b) => [:set_flow(a % 17), :leave, :set_flow(b % 17), :release_slider]
+    :drag_key(stripe, a, b) => [
+      :set_key(stripe % 6, a % 151),
+      :leave,
+      :set_key(stripe % 6, b % 151),
+      :release_slider,
+    ]
     :add => [:add_roller]
     :move(_, x, y) => stroke(world, [at, at + vec2(F32(x), 0) / 4, at + vec2(F32(x), F32(y)) / 4])
     :drag_size(_, a, b) => click

@@ -2,15 +2,15 @@
 import shading { Vec2 }
 import ./arranging
 import ./brush { Brush }
-import ./dabbers { Flow }
+import ./dabbers { Flow, Key, Stripe }
 import ./designs { Design }
 import ./hand { Chisel, Grip }
 import ./rigs { Rig }
 import ./train { Rows }
 import ./world { Speed, World }
 
-// The pointer's places run from (0, 0) to (1, 1) across the picture. `set_flow` and `drag_size`
-// come from sliders, and a run of them is one change, which `release_slider` ends.
+// The pointer's places run from (0, 0) to (1, 1) across the picture. `set_flow`, `set_key` and
+// `drag_size` come from sliders, and a run of them is one change, which `release_slider` ends.
 pub type Order =
   | point(Vec2)
   | press(Vec2)
@@ -23,6 +23,7 @@ pub type Order =
   | let_go_of_sheet
   | pick_up(Brush)
   | set_flow(Flow)
+  | set_key(Stripe, Key)
   | wash_up
   | pick_chisel(Chisel)
   | load_design(Design)
@@ -102,6 +103,7 @@ pub fn Order.apply(self, edit world: World) {
     :let_go_of_sheet => world.gallery.let_go()
     :pick_up(brush) => world.hand.brush = brush
     :set_flow(flow) => world.shop.dabbers.flow = flow
+    :set_key(stripe, key) => world.shop.dabbers.keys[stripe] = key
     :wash_up => world.shop.wash_up()
     :pick_chisel(chisel) => world.hand.chisel = chisel
     :load_design(design) => {
@@ -141,7 +143,7 @@ fn Order.begins_change(self) -> Bool {
     :add_roller | :resize_roller(_) | :set_sliding(_) | :remove_roller => true
     :point(_) | :release | :leave | :set_flow(_) | :drag_size(_) | :release_slider => false
     :set_running(_) | :set_speed(_) | :keep_sheet(_) | :let_go_of_sheet => false
-    :pick_up(_) | :pick_chisel(_) | :wash_up => false
+    :pick_up(_) | :pick_chisel(_) | :wash_up | :set_key(..) => false
   }
 }
 
@@ -160,4 +162,5 @@ fn Order.ends_change(self, grip_before: Grip, grip: Grip) -> Bool {
 // on the bare wall counts, since a stroke of the brush can start there.
 fn Order.takes_over(self) -> Bool {
   self is :press(_) | :set_flow(_) | :wash_up | :load_design(_) | :load_rig(_) | :add_roller
+    or self is :set_key(..)
 }

@@ -1,3 +1,4 @@
+import shading { vec2 }
 import ./fitting
 import ./press { Press }
 import ./rigs { Rig }
@@ -72,4 +73,14 @@ test "in any train, a resized roller creeps from row to row, and never hops or l
   }
 
   expect at_once.shop.press.train == by_rows.shop.press.train
+}
+
+test "the brush ignores the keys" {
+  var plain = picking(:classic, 2), keyed = picking(:classic, 2)
+  for stripe in 0..6 { Order.set_key(stripe, 0).apply(edit keyed) }
+  dab = Order.press(plain.layout.to_picture(vec2(166, 68.5)))
+  before = plain.shop.press.dabbed
+  dab.apply(edit plain)
+  dab.apply(edit keyed)
+  expect keyed.shop.press == plain.shop.press and keyed.shop.press.dabbed != before
 }

@@ -26,6 +26,15 @@ pub fn Pot.measure(self, units: Units) -> Ink {
   Ink { cyan: part * @cyan, magenta: part * @magenta, yellow: part * @yellow }
 }
 
+// Whether a cell has gained some of this ink, and nothing else.
+pub spec fn Pot.was_added(self, before: Ink, now: Ink) -> Bool {
+  gain = now.thickness() - before.thickness()
+  gain > 0
+    and 12 * (now.cyan - before.cyan) == gain * @cyan
+    and 12 * (now.magenta - before.magenta) == gain * @magenta
+    and 12 * (now.yellow - before.yellow) == gain * @yellow
+}
+
 // The pot that's this many places further around the wheel.
 pub fn Pot.shifted(self, places: Int) -> Pot {
   Pot.all[(Int(self) + places).floor_mod(Pot.all.size)]

@@ -1,8 +1,8 @@
-// The printer's setup: the plate's relief, the train, and the dabbers' inks and flow. It has no
-// ink.
+// The printer's setup: the plate's relief, the train, and the dabbers' inks, flow and keys. It has
+// no ink.
 import json { Json }
 import ./arranging
-import ./dabbers { Flow }
+import ./dabbers { Flow, Keys }
 import ./pots { Pot }
 import ./press { Press }
 import ./shop { Shop }
@@ -12,7 +12,15 @@ import ./train { Mount, Train, duct, plate, plate_rows }
 // Which cells of the plate are raised.
 pub type Relief = [[Bool; lanes]; plate_rows]
 
-pub data Setup { relief: Relief, mounts: List<Mount>, pots: [Pot?; dabbers.count], flow: Flow }
+// The defaults are for a setup that was saved before there was an ink desk.
+pub data Setup {
+  relief: Relief,
+  mounts: List<Mount>,
+  pots: [Pot?; dabbers.count],
+  flow: Flow,
+  keys: Keys = [100; dabbers.count],
+}
+
 pub Setup is Json
 
 // What the browser saves reads back as the same setup.
@@ -29,7 +37,7 @@ spec fn has_relief(press: Press, relief: Relief) -> Bool {
 pub spec fn Setup.is_that_of(self, shop: Shop) -> Bool {
   has_relief(shop.press, @relief)
     and @mounts == shop.press.train.mounts
-    and (@pots, @flow) == (shop.dabbers.pots, shop.dabbers.flow)
+    and (@pots, @flow, @keys) == (shop.dabbers.pots, shop.dabbers.flow, shop.dabbers.keys)
 }
 
 pub fn Setup.of(shop: Shop) -> Setup {
@@ -45,6 +53,7 @@ pub fn Setup.of(shop: Shop) -> Setup {
     mounts: shop.press.train.mounts,
     pots: shop.dabbers.pots,
     flow: shop.dabbers.flow,
+    keys: shop.dabbers.keys,
   }
 }
 
@@ -70,7 +79,7 @@ pub fn Setup.restore(self, edit shop: Shop, has_other_rollers: Bool) {
 
   restore_train(edit shop.press, @mounts, has_other_rollers)
   restore_relief(edit shop.press, @relief)
-  (shop.dabbers.pots, shop.dabbers.flow) = (@pots, @flow)
+  (shop.dabbers.pots, shop.dabbers.flow, shop.dabbers.keys) = (@pots, @flow, @keys)
 }
 
 fn restore_relief(edit press: Press, relief: Relief) {

@@ -58,3 +58,39 @@ test "the plate keeps the ink of the cells that stay raised, and the rest goes t
 
   expect lost > 0 and shop.press.rag.total() == before.rag.total() + lost
 }
+
+test "a ready-made train, or a new visit, comes inked in proportion to the keys" {
+  var shop = Shop(:bare, :solid)
+  shop.dabbers.keys = [120, 60, 30, 90, 0, 150]
+  if each("train", "visit") == "train" {
+    shop.wash_up()
+    shop.load_rig(:classic)
+  } else {
+    shop = Setup.of(shop).open_shop() else panic("it runs")
+  }
+
+  films = [4800, 2400, 1200, 3600, 0, 6000]
+  for surface in shop.press.surfaces[duct..] {
+    expect surface.rows.all(
+      row => row.map(cell => Int(cell.ink.thickness()))
+        == List.filled_by(lanes, lane => films[lane / 24])
+    )
+  }
+}
+
+test "a setup that was saved before there was an ink desk reads as it did, with all at 100" {
+  shop = Shop(:haunted, :cat)
+  (relief, mounts) = (Setup.of(shop).relief, shop.press.train.mounts)
+  text = `{"relief":`
+    + json.encode(relief)
+    + `,"mounts":`
+    + json.encode(mounts)
+    + `,"pots":["green",null,"sky","rose","red","gold"],"flow":5}`
+  expect json.decode<Setup>(text) == Setup {
+    relief,
+    mounts,
+    pots: [:green, none, :sky, :rose, :red, :gold],
+    flow: 5,
+    keys: [100; 6],
+  }
+}

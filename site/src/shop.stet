@@ -3,7 +3,6 @@ import ./arranging
 import ./dabbers { Dabbers }
 import ./designs { Design }
 import ./ink { Ink, Pigment }
-import ./pots
 import ./press { Press, Spot }
 import ./rigs { Rig }
 import ./sheet { Sheet }
@@ -35,6 +34,7 @@ pub spec fn Shop.has_job_of(self, before: Shop) -> Bool {
   @press.has_relief_of(before.press)
     and @press.train == before.press.train
     and (@dabbers.pots, @dabbers.flow) == (before.dabbers.pots, before.dabbers.flow)
+    and @dabbers.keys == before.dabbers.keys
 }
 
 // Turns the press by one row, and returns the sheet if that finished one.
@@ -97,9 +97,10 @@ pub fn Shop.ink_up_train(edit self) {
 fn Shop.ink_up(edit self, roller: Size) {
   claim @press.follows_uncut(old @press) and @has_job_of(old self)
 
-  thickness = @dabbers.flow * pots.full_color / 2
   for lane in 0..lanes {
-    pot = @dabbers.working_pot(lane / dabbers.stripe_lanes) else continue
+    dabber = lane / dabbers.stripe_lanes
+    pot = @dabbers.working_pot(dabber) else continue
+    thickness = @dabbers.thickness(dabber) / 2
     for row in 0..@press.surfaces[roller].rows.size {
       dabbers.top_up(edit @press, Spot { roller, row, lane }, pot, thickness)
     }
