@@ -1,4 +1,4 @@
-import ./surface { Surface }
+import ./sheet { sample_sheet }
 
 const room = Layout(2)
 
@@ -10,8 +10,7 @@ fn gallery_of(scores: [Int?]) -> Gallery {
 
 fn Gallery.hang_next(edit self, evenness: Int?) {
   number = (@prints.first()?.sheet.number else 0) + 1
-  sheet = Sheet { number, edition: 0, evenness, paper: Frozen.of(Surface.clean(1)) }
-  @hang(sheet, 0, room.kept_place(), room)
+  @hang(sample_sheet(number, evenness), 0, room.kept_place(), room)
 }
 
 test "the first of the most even sheets is kept, and never a blank one" {

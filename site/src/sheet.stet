@@ -1,13 +1,35 @@
 // A printed sheet, and how well it came out.
+import ./readings { Coverage, Readings }
 import ./surface { Surface }
 
 // `evenness` is a percentage, and is none if the sheet came out blank. `edition` is the plate's, as
-// it was when the sheet was begun.
-pub data Sheet { number: Int, edition: Int, paper: Frozen<Surface>, evenness: Int? }
+// it was when the sheet was begun. Nothing changes a Sheet once it's made.
+pub type Sheet {
+  pub readonly number: Int,
+  pub readonly edition: Int,
+  pub readonly paper: Frozen<Surface>,
+  pub readonly raised: Coverage,
+  pub readonly evenness: Int?,
+  pub readonly readings: Readings,
+}
+  claim @readings.are_true_to(@paper, @raised)
 
 // `films` has the thickness that each raised cell of the plate left on the paper.
-pub fn Sheet.judged(number: Int, edition: Int, take paper: Surface, films: [i32]) -> Sheet {
-  Sheet { number, edition, evenness: evenness(films), paper: Frozen.of(paper) }
+pub fn Sheet.judged(
+  number: Int,
+  edition: Int,
+  take paper: Surface,
+  films: [i32],
+  raised: Coverage,
+) -> Sheet {
+  Sheet {
+    number,
+    edition,
+    raised,
+    evenness: evenness(films),
+    readings: Readings.of(paper, raised),
+    paper: Frozen.of(paper),
+  }
 }
 
 // This is 100 if every film is equally thick. It loses two points for each percent by which a film

@@ -4,20 +4,22 @@ import ./dabbers { Dabbers }
 import ./designs { Design }
 import ./ink { Ink, Pigment }
 import ./press { Press, Spot }
+import ./readings { Coverage }
 import ./rigs { Rig }
 import ./sheet { Sheet }
 import ./stamp
 import ./surface { lanes }
 import ./train { duct, plate, plate_rows }
 
-// `films` has what each raised cell has left on the sheet in the press. It's noted row by row, as
-// the plate may be recut before the sheet is finished. `sheet_edition` is the plate's at that
-// sheet's first row.
+// `films` has what each raised cell has left on the sheet in the press, and `raised` counts those
+// cells. They're noted row by row, as the plate may be recut before the sheet is finished.
+// `sheet_edition` is the plate's at that sheet's first row.
 pub data Shop {
   press: Press,
   dabbers: Dabbers = Dabbers {},
   printed: Int = 0,
   films: List<i32> = [],
+  raised: Coverage = [0; dabbers.count],
   sheet_edition: Int = 0,
 }
 
@@ -66,12 +68,15 @@ pub fn Shop.step(edit self) -> Sheet? {
   @dabbers.step(edit @press)
   @press.step()
   for lane, cell in @press.surfaces[plate].rows[row] {
-    if cell.is_raised { @films.push(@press.sheet.rows[row][lane].ink.thickness()) }
+    if not cell.is_raised { continue }
+    @films.push(@press.sheet.rows[row][lane].ink.thickness())
+    @raised[lane / dabbers.stripe_lanes] += 1
   }
 
   if row < plate_rows - 1 { return none }
   @printed += 1
-  Sheet.judged(@printed, @sheet_edition, @press.deliver(), replace(edit @films, []))
+  (films, raised) = (replace(edit @films, []), replace(edit @raised, [0; dabbers.count]))
+  Sheet.judged(@printed, @sheet_edition, @press.deliver(), films, raised)
 }
 
 pub fn Shop.load_design(edit self, design: Design) {

@@ -87,3 +87,34 @@ test "a sheet is scored by every raised cell of its own, and is bare under every
   percent_off = films.sum(film => (film - average).abs() / average * 100.0) / F64(films.size)
   expect (F64(sheet.evenness else -1) - (100.0 - 2.0 * percent_off)).abs() <= 0.5
 }
+
+// The reading of these films, as the rule words it.
+fn plain_reading(films: [Int]) -> Int? {
+  if films.is_empty() { return none }
+  (F64(films.sum()) / F64(films.size * 10) + 0.5).floor().to_int()
+}
+
+test "the readings are true to the paper, though the plate is recut partway through the sheet" (
+  first: Design,
+  second: Design,
+  recut_at: u8,
+  keys: dabbers.Keys,
+) {
+  var shop = Shop(:haunted, first), cells = List<(Int, Int)>()
+  shop.dabbers.keys = keys
+  _ = shop.sheet_number(1)
+  for row in 0..plate_rows {
+    if row == recut_at { shop.load_design(second) }
+    for lane, cell in shop.press.surfaces[plate].rows[row] {
+      if cell.is_raised { cells.push((row, lane)) }
+    }
+
+    sheet = shop.step() else continue
+    films = cells.map(((at, lane)) => (lane, Int(sheet.paper.rows[at][lane].ink.thickness())))
+    expect sheet.readings.strength == plain_reading(films.map(((_, film)) => film))
+    for stripe, reading in sheet.readings.stripes {
+      own = films.filter(((lane, _)) => stripe * 24 <= lane < stripe * 24 + 24)
+      expect reading == plain_reading(own.map(((_, film)) => film))
+    }
+  }
+}
