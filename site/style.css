@@ -31,6 +31,21 @@ main { display: grid; grid-template: minmax(0, 1fr) auto / minmax(0, 1fr); heigh
 }
 .caption.large { font-size: calc(5.6 * var(--cell)); }
 
+/* This is struck across a sheet's corner, as by a rubber stamp. */
+.pale {
+  position: absolute;
+  inset: auto 3% 7% auto;
+  padding: 0 0.35em;
+  border: 0.12em solid;
+  border-radius: 0.2em;
+  color: #8c1d18;
+  background: var(--chalk);
+  font: 700 max(9px, 4.6 * var(--cell)) / 1.2 var(--lettering);
+  text-transform: uppercase;
+  rotate: -8deg;
+}
+.pale.large { font-size: max(11px, 6 * var(--cell)); }
+
 /* On a phone, there's only room for a small sheet's score. */
 @container (max-width: 520px) {
   .caption:not(.large) { font-size: calc(8.6 * var(--cell)); line-height: 1; }

@@ -144,9 +144,11 @@ test "each sheet is labeled, and one can be kept beside the latest" {
     "No. 1, 0%",
     "Best: no. 6, 78% even",
   ]
+  expect tab.count(css(".pale")) == 1 and tab.count(css(".pale.large")) == 0
   tab.click("Compare sheet 1")
   run_for(tab, 1s)
   expect large_captions(tab)[1] == "Kept: no. 1, 0% even"
+  expect tab.count(css(".pale.large")) == 1
 
   // The first sheet's right half went through before any ink had reached the plate.
   look(tab)

@@ -1,23 +1,35 @@
 // The printed sheets, which hang beside the press to be compared.
 import shading { Quad, random, smoothstep }
 import ./layout { Layout, last_peg }
+import ./readings { TargetStrength }
 import ./sheet { Sheet }
 
 const flight_seconds: F32 = 0.9
 
 // A sheet on its way from one place to another. It has arrived when `progress` is 1.0.
-pub data Print { sheet: Sheet, from: Quad, progress: F32 = 0 }
+// `is_pale` goes by the target as it was when the sheet was hung.
+pub data Print { sheet: Sheet, is_pale: Bool, from: Quad, progress: F32 = 0 }
 
 // `prints` has the newest first. `best` is the most even sheet that was printed wholly since the
-// plate last changed, or else the last one that was. A `chosen` sheet is shown in its place.
+// plate or the target last changed and isn't pale, or else the last one that was. A `chosen` sheet
+// is shown in its place.
 pub type Gallery {
   pub readonly prints: List<Print> = [],
   pub readonly best: Print? = none,
   pub readonly chosen: Print? = none,
 }
-  claim if @best is some(best) { best.sheet.evenness is not none }
+  claim if @best is some(best) { best.sheet.evenness is not none and not best.is_pale }
   // Only a new sheet or taking it down changes the best, so the search outlasts a chosen one.
   claim every method except [hang, let_go] { @best?.sheet == old @best?.sheet }
+  // A hanging sheet stays as it is, and pale or not for good.
+  claim every method except [hang] {
+    @prints.size == old @prints.size
+      and every age, print in @prints { print.is_of((old @prints)[age]) }
+  }
+
+spec fn Print.is_of(self, before: Print) -> Bool {
+  identical(@sheet, before.sheet) and @is_pale == before.is_pale
+}
 
 pub fn Gallery.new() -> Gallery { Gallery {} }
 
@@ -27,32 +39,43 @@ pub fn Gallery.kept(self) -> read Print? {
 }
 
 // The others each move along a peg. Only the top two of the wad can be seen, so only they are held.
-// `edition` is the plate's as it is now.
-pub fn Gallery.hang(edit self, sheet: Sheet, edition: Int, from: Quad, layout: Layout) {
-  spec counts = sheet.edition == edition and sheet.evenness is not none
+// `edition` and `target` are the shop's as they are now.
+pub fn Gallery.hang(
+  edit self,
+  sheet: Sheet,
+  edition: Int,
+  target: TargetStrength,
+  from: Quad,
+  layout: Layout,
+) {
+  spec is_weak = sheet.readings.strength is some(strength) and 100 * strength < 75 * target
+  spec counts = sheet.edition == edition and sheet.evenness is not none and not is_weak
   claim identical(@chosen, old @chosen)
+  claim identical(@prints[0].sheet, sheet) and @prints[0].is_pale == is_weak
+  claim every age in 1..@prints.size { @prints[age].is_of((old @prints)[age - 1]) }
 
-  // A sheet that counts is never better than the best, which is then from the same plate.
+  // A sheet that counts is never better than the best, which is then of the same edition.
   claim if counts {
     @best is some(best) and best.sheet.edition == edition and score(best.sheet) >= score(sheet)
   }
 
-  // The best only gives way to one that counts, and to one from its own plate only if it's beaten.
+  // The best only gives way to one that counts, and to one of its own edition only if it's beaten.
   claim identical(@best, old @best) or (counts and @best?.sheet == sheet)
   claim if old @best is some(was) and was.sheet.edition == edition {
     score(sheet) > score(was.sheet) or identical(@best, old @best)
   }
 
   for age, edit print in @prints {
-    print = Print { sheet: print.sheet, from: print.on_way_to(layout.place(age)) }
+    print = Print { ..print, from: print.on_way_to(layout.place(age)), progress: 0 }
   }
 
-  @prints.insert(0, Print { sheet, from })
+  is_pale = sheet.readings.are_pale(target)
+  @prints.insert(0, Print { sheet, is_pale, from })
   @prints.truncate(last_peg + 2)
-  if sheet.edition != edition or sheet.evenness is none { return }
+  if sheet.edition != edition or sheet.evenness is none or is_pale { return }
   is_beaten =
     @best is some(best) and best.sheet.edition == edition and score(best.sheet) >= score(sheet)
-  if not is_beaten { @best = Print { sheet, from } }
+  if not is_beaten { @best = Print { sheet, is_pale, from } }
 }
 
 fn score(sheet: Sheet) -> Int { sheet.evenness else -1 }
@@ -60,7 +83,7 @@ fn score(sheet: Sheet) -> Int { sheet.evenness else -1 }
 // Keeps a sheet on show until it's let go. It may have been dropped since it was picked.
 pub fn Gallery.keep(edit self, number: Int, layout: Layout) {
   age = @prints.find_where(print => print.sheet.number == number) else return
-  @chosen = Print { sheet: @prints[age].sheet, from: layout.place(age) }
+  @chosen = Print { ..@prints[age], from: layout.place(age), progress: 0 }
 }
 
 // Takes down the sheet on show. If that's the best, the search starts again with the next one.

@@ -8,9 +8,9 @@ fn gallery_of(scores: [Int?]) -> Gallery {
   gallery
 }
 
-fn Gallery.hang_next(edit self, evenness: Int?) {
+fn Gallery.hang_next(edit self, evenness: Int?, strength: i32 = 100, target: TargetStrength = 100) {
   number = (@prints.first()?.sheet.number else 0) + 1
-  @hang(sample_sheet(number, evenness), 0, room.kept_place(), room)
+  @hang(sample_sheet(number, evenness, strength: strength), 0, target, room.kept_place(), room)
 }
 
 test "the first of the most even sheets is kept, and never a blank one" {
@@ -39,4 +39,23 @@ test "old sheets pile up on the last peg, and aren't held in memory" {
   gallery = gallery_of(List.filled(30, some(80)))
   expect gallery.prints.map(print => print.sheet.number) == [30, 29, 28, 27, 26, 25, 24, 23, 22, 21]
   expect gallery.wad_size() == 22
+}
+
+test "a sheet under three quarters of the target is pale, and is never the best" {
+  (target, weakest) = each((100, i32(75)), (50, 38), (120, 90), (150, 113))
+  var gallery = gallery_of([])
+  gallery.hang_next(99, strength: weakest - 1, target: target)
+  expect gallery.kept() is none
+  gallery.hang_next(60, strength: weakest, target: target)
+  gallery.hang_next(99, strength: weakest - 1, target: target)
+  expect gallery.prints.map(print => print.is_pale) == [true, false, true]
+  expect gallery.kept()?.sheet.number == 2
+}
+
+test "a sheet stays pale, or not, whatever the target becomes, and also when it's kept" {
+  var gallery = gallery_of([])
+  for target in [100, 50, 150] { gallery.hang_next(80, strength: 60, target: target) }
+  expect gallery.prints.map(print => print.is_pale) == [true, false, true]
+  gallery.keep(1, room)
+  expect gallery.kept()?.is_pale == true
 }

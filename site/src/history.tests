@@ -159,6 +159,7 @@ type Deed =
   | load_dabber(u8)
   | drag_flow(u8, u8)
   | drag_key(stripe: u8, u8, u8)
+  | drag_target(u8, u8)
   | add
   | move(roller: u8, i8, i8)
   | drag_size(roller: u8, u8, u8)
@@ -206,6 +207,12 @@ fn Deed.orders(self, world: World) -> List<Order> {
       :set_key(stripe % 6, a % 151),
       :leave,
       :set_key(stripe % 6, b % 151),
+      :release_slider,
+    ]
+    :drag_target(a, b) => [
+      :set_target(50 + Int(a) % 21 * 5),
+      :leave,
+      :set_target(50 + Int(b) % 21 * 5),
       :release_slider,
     ]
     :add => [:add_roller]

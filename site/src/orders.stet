@@ -5,12 +5,14 @@ import ./brush { Brush }
 import ./dabbers { Flow, Key, Stripe }
 import ./designs { Design }
 import ./hand { Chisel, Grip }
+import ./readings { TargetStrength }
 import ./rigs { Rig }
 import ./train { Rows }
 import ./world { Speed, World }
 
-// The pointer's places run from (0, 0) to (1, 1) across the picture. `set_flow`, `set_key` and
-// `drag_size` come from sliders, and a run of them is one change, which `release_slider` ends.
+// The pointer's places run from (0, 0) to (1, 1) across the picture. `set_flow`, `set_key`,
+// `set_target` and `drag_size` come from sliders, and a run of them is one change, which
+// `release_slider` ends.
 pub type Order =
   | point(Vec2)
   | press(Vec2)
@@ -24,6 +26,7 @@ pub type Order =
   | pick_up(Brush)
   | set_flow(Flow)
   | set_key(Stripe, Key)
+  | set_target(TargetStrength)
   | wash_up
   | pick_chisel(Chisel)
   | load_design(Design)
@@ -48,10 +51,11 @@ pub fn Order.apply(self, edit world: World) {
 
   claim if (old world).is_in_order() { world.is_in_order() }
 
-  // Whoever changes the press or the dabbers has taken over, so the apprentice can't undo it.
+  // Whoever changes the press, the dabbers or the target has taken over from the apprentice.
   claim if (old world).is_in_order() and world.apprentice.is_working {
     identical(world.shop.press, (old world).shop.press)
       and world.shop.dabbers == (old world).shop.dabbers
+      and world.shop.target == (old world).shop.target
   }
 
   // It only comes back when it's asked to.
@@ -66,6 +70,11 @@ pub fn Order.apply(self, edit world: World) {
       world.shop.press.train.mounts,
       roller,
     )
+  }
+
+  // Turning a key or the target moves no ink, but for any that the apprentice cuts off as he goes.
+  claim if self is :set_key(..) | :set_target(_) and (old world).apprentice.recutting is none {
+    identical(world.shop.press, (old world).shop.press)
   }
 
   // Undo puts no ink back, and sends the apprentice away.
@@ -104,6 +113,7 @@ pub fn Order.apply(self, edit world: World) {
     :pick_up(brush) => world.hand.brush = brush
     :set_flow(flow) => world.shop.dabbers.flow = flow
     :set_key(stripe, key) => world.shop.dabbers.keys[stripe] = key
+    :set_target(target) => world.shop.set_target(target)
     :wash_up => world.shop.wash_up()
     :pick_chisel(chisel) => world.hand.chisel = chisel
     :load_design(design) => {
@@ -143,7 +153,7 @@ fn Order.begins_change(self) -> Bool {
     :add_roller | :resize_roller(_) | :set_sliding(_) | :remove_roller => true
     :point(_) | :release | :leave | :set_flow(_) | :drag_size(_) | :release_slider => false
     :set_running(_) | :set_speed(_) | :keep_sheet(_) | :let_go_of_sheet => false
-    :pick_up(_) | :pick_chisel(_) | :wash_up | :set_key(..) => false
+    :pick_up(_) | :pick_chisel(_) | :wash_up | :set_key(..) | :set_target(_) => false
   }
 }
 
@@ -162,5 +172,5 @@ fn Order.ends_change(self, grip_before: Grip, grip: Grip) -> Bool {
 // on the bare wall counts, since a stroke of the brush can start there.
 fn Order.takes_over(self) -> Bool {
   self is :press(_) | :set_flow(_) | :wash_up | :load_design(_) | :load_rig(_) | :add_roller
-    or self is :set_key(..)
+    or self is :set_key(..) | :set_target(_)
 }

@@ -10,6 +10,12 @@ pub type Coverage = [Size; dabbers.count]
 // if there were no such cells. `strength` is that of the whole sheet.
 pub data Readings { stripes: [Int?; dabbers.count], strength: Int? }
 
+// The strength that the printer is after.
+pub const weakest_target = 50
+pub const strongest_target = 150
+pub const target_step = 5
+pub type TargetStrength = Int where weakest_target <= it <= strongest_target and it % target_step == 0
+
 spec fn film_in(paper: Surface, stripe: Int) -> Int {
   paper.rows.sum(
     row => row[stripe * stripe_lanes..(stripe + 1) * stripe_lanes].sum(cell => cell.ink.thickness())
@@ -41,6 +47,10 @@ pub fn Readings.of(paper: Surface, raised: Coverage) -> Readings {
   }
 
   Readings { stripes, strength: average(whole, raised.sum()) }
+}
+
+pub fn Readings.are_pale(self, target: TargetStrength) -> Bool {
+  @strength is some(strength) and 4 * strength < 3 * target
 }
 
 fn film_across(row: Row, stripe: Stripe) -> Int {

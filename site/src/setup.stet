@@ -1,10 +1,11 @@
-// The printer's setup: the plate's relief, the train, and the dabbers' inks, flow and keys. It has
-// no ink.
+// The printer's setup: the plate's relief, the train, the dabbers' inks, flow and keys, and the
+// target. It has no ink.
 import json { Json }
 import ./arranging
 import ./dabbers { Flow, Keys }
 import ./pots { Pot }
 import ./press { Press }
+import ./readings { TargetStrength }
 import ./shop { Shop }
 import ./surface { lanes }
 import ./train { Mount, Train, duct, plate, plate_rows }
@@ -19,6 +20,7 @@ pub data Setup {
   pots: [Pot?; dabbers.count],
   flow: Flow,
   keys: Keys = [100; dabbers.count],
+  target: TargetStrength = 100,
 }
 
 pub Setup is Json
@@ -38,6 +40,7 @@ pub spec fn Setup.is_that_of(self, shop: Shop) -> Bool {
   has_relief(shop.press, @relief)
     and @mounts == shop.press.train.mounts
     and (@pots, @flow, @keys) == (shop.dabbers.pots, shop.dabbers.flow, shop.dabbers.keys)
+    and @target == shop.target
 }
 
 pub fn Setup.of(shop: Shop) -> Setup {
@@ -54,6 +57,7 @@ pub fn Setup.of(shop: Shop) -> Setup {
     pots: shop.dabbers.pots,
     flow: shop.dabbers.flow,
     keys: shop.dabbers.keys,
+    target: shop.target,
   }
 }
 
@@ -80,6 +84,7 @@ pub fn Setup.restore(self, edit shop: Shop, has_other_rollers: Bool) {
   restore_train(edit shop.press, @mounts, has_other_rollers)
   restore_relief(edit shop.press, @relief)
   (shop.dabbers.pots, shop.dabbers.flow, shop.dabbers.keys) = (@pots, @flow, @keys)
+  shop.set_target(@target)
 }
 
 fn restore_relief(edit press: Press, relief: Relief) {

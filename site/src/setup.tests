@@ -92,5 +92,6 @@ test "a setup that was saved before there was an ink desk reads as it did, with 
     pots: [:green, none, :sky, :rose, :red, :gold],
     flow: 5,
     keys: [100; 6],
+    target: 100,
   }
 }

@@ -2,7 +2,7 @@
 import ./readings { Coverage, Readings }
 import ./surface { Surface }
 
-// `evenness` is a percentage, and is none if the sheet came out blank. `edition` is the plate's, as
+// `evenness` is a percentage, and is none if the sheet came out blank. `edition` is the shop's, as
 // it was when the sheet was begun. Nothing changes a Sheet once it's made.
 pub type Sheet {
   pub readonly number: Int,

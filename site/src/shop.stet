@@ -4,7 +4,7 @@ import ./dabbers { Dabbers }
 import ./designs { Design }
 import ./ink { Ink, Pigment }
 import ./press { Press, Spot }
-import ./readings { Coverage }
+import ./readings { Coverage, TargetStrength }
 import ./rigs { Rig }
 import ./sheet { Sheet }
 import ./stamp
@@ -13,10 +13,12 @@ import ./train { duct, plate, plate_rows }
 
 // `films` has what each raised cell has left on the sheet in the press, and `raised` counts those
 // cells. They're noted row by row, as the plate may be recut before the sheet is finished.
-// `sheet_edition` is the plate's at that sheet's first row.
+// `sheet_edition` is the edition at that sheet's first row.
 pub data Shop {
   press: Press,
   dabbers: Dabbers = Dabbers {},
+  target: TargetStrength = 100,
+  target_changes: Int = 0,
   printed: Int = 0,
   films: List<i32> = [],
   raised: Coverage = [0; dabbers.count],
@@ -31,12 +33,26 @@ pub fn Shop.new(rig: Rig, design: Design) -> Shop {
   shop
 }
 
-// Whether the plate, the train and the dabbers are set up as they were.
+// This goes up whenever the plate or the target changes. Only sheets of one edition vie to be best.
+pub fn Shop.edition(self) -> Int { @press.edition + @target_changes }
+
+pub fn Shop.set_target(edit self, target: TargetStrength) {
+  claim @target == target and @edition() == old @edition() + Int(target != old @target)
+
+  if target != @target { @target_changes += 1 }
+  @target = target
+}
+
+// Whether the plate, the train, the dabbers and the target are set up as they were.
 pub spec fn Shop.has_job_of(self, before: Shop) -> Bool {
   @press.has_relief_of(before.press)
     and @press.train == before.press.train
     and (@dabbers.pots, @dabbers.flow) == (before.dabbers.pots, before.dabbers.flow)
-    and @dabbers.keys == before.dabbers.keys
+    and @has_desk_of(before)
+}
+
+pub spec fn Shop.has_desk_of(self, before: Shop) -> Bool {
+  @dabbers.keys == before.dabbers.keys and @target == before.target
 }
 
 // Turns the press by one row, and returns the sheet if that finished one.
@@ -64,7 +80,7 @@ pub fn Shop.step(edit self) -> Sheet? {
   }
 
   row = @press.printing_row()
-  if row == 0 { @sheet_edition = @press.edition }
+  if row == 0 { @sheet_edition = @edition() }
   @dabbers.step(edit @press)
   @press.step()
   for lane, cell in @press.surfaces[plate].rows[row] {

@@ -3,17 +3,17 @@ import shading { Quad }
 import ./arranging
 import ./brush { Brush }
 import ./dabbers { Flow }
+import ./gallery { Print }
 import ./hand { Chisel }
 import ./hints
 import ./layout { Layout, last_peg }
-import ./sheet { Sheet }
 import ./train { Mount }
 import ./world { Speed, World }
 
 // Why a sheet is hanging where it is.
 pub type Reason = latest | drying | wad(size: Int) | most_even | chosen
 
-pub data Caption { number: Int, evenness: Int?, reason: Reason, place: Quad }
+pub data Caption { number: Int, evenness: Int?, is_pale: Bool, reason: Reason, place: Quad }
 
 pub data Status {
   layout: Layout,
@@ -49,8 +49,9 @@ pub fn Status.of(world: World) -> Status {
   }
 }
 
-fn caption(sheet: Sheet, reason: Reason, place: Quad) -> Caption {
-  Caption { number: sheet.number, evenness: sheet.evenness, reason, place }
+fn caption(print: Print, reason: Reason, place: Quad) -> Caption {
+  sheet = print.sheet
+  Caption { number: sheet.number, evenness: sheet.evenness, is_pale: print.is_pale, reason, place }
 }
 
 fn captions(world: World) -> List<Caption> {
@@ -63,12 +64,12 @@ fn captions(world: World) -> List<Caption> {
       else => :drying
     }
 
-    all.push(caption(gallery.prints[age].sheet, reason, world.layout.place(age)))
+    all.push(caption(gallery.prints[age], reason, world.layout.place(age)))
   }
 
   if gallery.kept() is some(kept) {
     reason: Reason = if gallery.chosen is none { :most_even } else { :chosen }
-    all.push(caption(kept.sheet, reason, world.layout.kept_place()))
+    all.push(caption(kept, reason, world.layout.kept_place()))
   }
 
   all

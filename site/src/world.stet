@@ -99,6 +99,9 @@ pub fn World.undo(edit self) {
 pub fn World.advance(edit self, seconds: F32) {
   claim @shop.press.follows(old @shop.press) and identical(@history, old @history)
 
+  // Not even the apprentice changes the keys or the target.
+  claim @shop.has_desk_of(old @shop)
+
   // Nothing that someone has set up changes by itself, once the apprentice has stood back.
   claim @apprentice.is_working == old @apprentice.is_working
   claim if old @is_in_order() {
@@ -128,7 +131,8 @@ fn World.step(edit self) {
   if @shop.step() is some(sheet) { @leaving = sheet }
   @apprentice.step(edit @shop, row)
   if @shop.press.printing_row() == lift_off_row and @leaving.take() is some(sheet) {
-    @gallery.hang(sheet, @shop.press.edition, stage.on_belt(plate_rows + lift_off_row), @layout)
+    from = stage.on_belt(plate_rows + lift_off_row)
+    @gallery.hang(sheet, @shop.edition(), @shop.target, from, @layout)
   }
 }
 

@@ -1,6 +1,7 @@
 import shading { vec2 }
 import ./designs { Design }
 import ./orders { Order }
+import ./readings { TargetStrength }
 import ./rigs { Rig }
 import ./status { Status }
 import ./train { plate, plate_rows }
@@ -95,11 +96,44 @@ test "the first whole sheet from a new plate is the best, though the old plate's
   expect world.best_shown() is some((7, score)) and score < solid.1
 }
 
+test "a sheet that's even only because it's starved is pale, and doesn't take Best" {
+  var world = World()
+  for _ in 0..8 { Order.add_roller.apply(edit world) }
+  world.run_to_hang(10)
+  tenth = copy world.gallery.prints[0]
+  expect tenth.sheet.evenness is some(87..=93) and tenth.sheet.readings.strength is some(44..=50)
+  expect Status.of(world).captions[0].is_pale
+
+  var number = 10
+  while world.best_shown() is some((7, _)) {
+    expect world.gallery.prints[0].is_pale
+    number += 1
+    world.run_to_hang(number)
+  }
+
+  expect 15 <= number <= 17 and world.best_shown()?.0 == number
+  expect world.gallery.prints[0].sheet.readings.strength is some(75..=80)
+}
+
+test "after a new target, or its Undo, the next whole sheet is the best, though it's less even" {
+  var world = worked_by_hand(:grand, :cat)
+  world.run_to_hang(20)
+  for (order, number) in [(Order.set_target(120), 21), (Order.undo, 23)] {
+    (was, had) = world.best_shown() else panic("there's a best")
+    order.apply(edit world)
+    world.run_to_hang(number)
+    expect world.best_shown() == (was, had)
+    world.run_to_hang(number + 1)
+    expect world.best_shown() is some((best, score)) and best == number + 1 and score <= had
+  }
+}
+
 // A plain model of the search for the best sheet. `rivals` are the numbers and scores of the sheets
 // that count. Time is in rows, so sheet 1 is printed from 0 to 192.
 data Judge {
   now: Int = 0,
   last_cut: Int = 0,
+  target: Int = 100,
   rivals: List<(Int, Int)> = [],
   best: (Int, Int)? = none,
   has_chosen: Bool = false,
@@ -116,11 +150,21 @@ fn Judge.watch_step(edit self, edit world: World) {
   if world.shop.press.surfaces[plate].rows[row].map(cell => cell.is_raised) != cells { @see_cut() }
   sheet = world.gallery.prints.first()?.sheet else return
   if sheet.number == latest or @last_cut > (sheet.number - 1) * plate_rows { return }
+  if F64(sheet.readings.strength else return) < 0.75 * F64(@target) { return }
   @rivals.push((sheet.number, sheet.evenness else return))
   @best = @rivals.min_by(((number, score)) => (-score, number))
 }
 
-type Chore = load(Design) | chisel | keep_latest | let_go | wash_up | call_apprentice | nothing
+type Chore =
+  | load(Design)
+  | chisel
+  | set_target(TargetStrength)
+  | keep_latest
+  | let_go
+  | wash_up
+  | call_apprentice
+  | nothing
+
 type Chores = List<(Chore, u8)> where it.size <= 12
 
 fn judge_through(chores: [(Chore, u8)]) {
@@ -130,6 +174,7 @@ fn judge_through(chores: [(Chore, u8)]) {
     orders: List<Order> = match chore {
       :load(design) => [:load_design(design)]
       :chisel => [:press(world.layout.to_picture(world.layout.block)), :release]
+      :set_target(target) => [:set_target(target), :release_slider]
       :keep_latest => [:keep_sheet(world.gallery.prints[0].sheet.number)]
       :let_go => [:let_go_of_sheet]
       :wash_up => [:wash_up]
@@ -139,6 +184,11 @@ fn judge_through(chores: [(Chore, u8)]) {
 
     for order in orders { order.apply(edit world) }
     if relief(world.shop) != before { judge.see_cut() }
+
+    if chore is :set_target(target) and target != judge.target {
+      judge.target = target
+      judge.see_cut()
+    }
 
     // The apprentice finishes his picture as he leaves, even if she then cuts it back.
     if begun is some(design) and not world.apprentice.is_working {

@@ -31,6 +31,7 @@ pub view Captions(status: Status) {
           none => "blank"
         }
       </p>
+      if caption.is_pale { <span class="pale" class.large={is_large}>"Pale"</span> }
     </Pinned>
   }
 }
