@@ -7,6 +7,7 @@ import ./designs { Design }
 import ./hand { Chisel, Grip }
 import ./readings { TargetStrength }
 import ./rigs { Rig }
+import ./settling { Job }
 import ./train { Rows }
 import ./world { Speed, World }
 
@@ -87,7 +88,7 @@ pub fn Order.apply(self, edit world: World) {
       or self is :press(_) | :load_design(_) | :load_rig(_) | :add_roller | :undo
   }
 
-  grip_before = world.hand.grip
+  (grip_before, job) = (world.hand.grip, Job.of(world.shop))
   if @begins_change() { world.end_change() }
   if @takes_over() { world.dismiss_apprentice() }
   match self {
@@ -138,6 +139,8 @@ pub fn Order.apply(self, edit world: World) {
     :release_slider => {}
     :undo => world.undo()
   }
+
+  job.note_any_change(edit world.shop)
 
   // Ending a change leaves this as it is, so it's quicker to prove here.
   prove if (old world).is_in_order() { world.is_in_order() }

@@ -13,7 +13,8 @@ import ./train { duct, plate, plate_rows }
 
 // `films` has what each raised cell has left on the sheet in the press, and `raised` counts those
 // cells. They're noted row by row, as the plate may be recut before the sheet is finished.
-// `sheet_edition` is the edition at that sheet's first row.
+// `sheet_edition` is the edition at that sheet's first row. `first_undisturbed` is the number of
+// the first sheet to be printed wholly since the ink was last unsettled.
 pub data Shop {
   press: Press,
   dabbers: Dabbers = Dabbers {},
@@ -23,6 +24,7 @@ pub data Shop {
   films: List<i32> = [],
   raised: Coverage = [0; dabbers.count],
   sheet_edition: Int = 0,
+  first_undisturbed: Int = 1,
 }
 
 pub fn Shop.new(rig: Rig, design: Design) -> Shop {
@@ -41,6 +43,11 @@ pub fn Shop.set_target(edit self, target: TargetStrength) {
 
   if target != @target { @target_changes += 1 }
   @target = target
+}
+
+pub fn Shop.unsettle(edit self) {
+  is_between_sheets = @press.printing_row() == 0
+  @first_undisturbed = @printed + if is_between_sheets { 1 } else { 2 }
 }
 
 // Whether the plate, the train, the dabbers and the target are set up as they were.
@@ -142,4 +149,6 @@ pub fn Shop.wash_up(edit self) {
       for lane in 0..lanes { @press.wipe(Spot { roller, row, lane }) }
     }
   }
+
+  @unsettle()
 }

@@ -5,6 +5,7 @@ import ./gallery { Gallery }
 import ./hand { Hand, Sight }
 import ./history { History }
 import ./layout { Layout }
+import ./settling { Job }
 import ./setup { Setup }
 import ./sheet { Sheet }
 import ./shop { Shop }
@@ -129,11 +130,18 @@ fn World.step(edit self) {
 
   row = @shop.press.printing_row()
   if @shop.step() is some(sheet) { @leaving = sheet }
+  job = Job.of(@shop)
   @apprentice.step(edit @shop, row)
+  job.note_any_change(edit @shop)
   if @shop.press.printing_row() == lift_off_row and @leaving.take() is some(sheet) {
     from = stage.on_belt(plate_rows + lift_off_row)
     @gallery.hang(sheet, @shop.edition(), @shop.target, from, @layout)
   }
+}
+
+// How many more sheets must hang before the ink has settled.
+pub fn World.sheets_to_go(self) -> Int {
+  settling.sheets_to_go(@shop, @gallery.prints.first()?.sheet.number else 0)
 }
 
 // How many rows of the sheet in the press have passed under the plate.

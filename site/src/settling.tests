@@ -1,0 +1,134 @@
+import shading { Vec2, vec2 }
+import ./designs { Design }
+import ./orders { Order }
+import ./rigs { Rig }
+import ./setup { Setup }
+import ./stage
+import ./train { plate_rows }
+import ./world { World }
+import ./readings
+
+// At this speed, a second is one sheet.
+pub fn fast_world(rig: Rig, design: Design) -> World {
+  var world = World { shop: Shop(rig, design), speed: 16 }
+  Order.set_apprentice(false).apply(edit world)
+  world
+}
+
+fn click(world: World, at: Vec2) -> List<Order> { [:press(world.layout.to_picture(at)), :release] }
+
+test "a change between two sheets lets the next one count, and a row later it doesn't" {
+  var world = fast_world(:haunted, :ring)
+  (rows_late, expected) = each((0, 7), (1, 8))
+  world.advance(3 + F32(rows_late) / plate_rows + 0.001)
+  Order.set_flow(9).apply(edit world)
+  expect world.sheets_to_go() == 10
+  world.advance(3.5)
+  expect world.sheets_to_go() == expected
+}
+
+test "a new visit has had six sheets hung, though only one since the apprentice's recutting" {
+  expect World(saved: Setup.of(Shop(:haunted, :cat))).sheets_to_go() == 4
+  expect World().sheets_to_go() == 9
+}
+
+test "loading the train or the picture that's already there doesn't restart the count" {
+  var world = fast_world(:haunted, :ring)
+  world.advance(4.5)
+  each(Order.load_rig(:haunted), Order.load_design(:ring)).apply(edit world)
+  expect world.sheets_to_go() == 6
+}
+
+// ## A plain model
+
+type Deed =
+  | load_design(Design)
+  | load_rig(Rig)
+  | chisel
+  | load_dabber
+  | set_flow(Flow)
+  | set_key(dabbers.Key)
+  | set_key_and_back
+  | add_roller
+  | set_sliding(Bool)
+  | wash_by_button
+  | wash_by_rag
+  | dab
+  | wipe
+  | set_target(readings.TargetStrength)
+  | set_apprentice(Bool)
+  | undo
+
+fn Deed.orders(self, world: World) -> List<Order> {
+  on_duct = click(world, vec2(166, 68.5))
+  match self {
+    :load_design(design) => [:load_design(design)]
+    :load_rig(rig) => [:load_rig(rig)]
+    :chisel => click(world, world.layout.block)
+    :load_dabber => click(world, stage.dabber_foot(0) - vec2(0, 12))
+    :set_flow(flow) => [:set_flow(flow), :release_slider]
+    :set_key(key) => [:set_key(1, key), :release_slider]
+    :set_key_and_back => [:set_key(2, 60), :set_key(2, 100), :release_slider]
+    :add_roller => [:add_roller]
+    :set_sliding(slides) => [:set_sliding(slides)]
+    :wash_by_button => [:wash_up]
+    :wash_by_rag => click(world, world.layout.rag)
+    :dab => [Order.pick_up(:ink(:red))] + on_duct
+    :wipe => [Order.pick_up(:rag)] + on_duct
+    :set_target(target) => [:set_target(target), :release_slider]
+    :set_apprentice(is_working) => [:set_apprentice(is_working)]
+    :undo => [:undo]
+  }
+}
+
+// Time is in rows, so sheet 1 is printed from 0 to 192, and is hung 44 rows later.
+data Watcher { seen: Setup, now: Int = 0, last_upset: Int = 0 }
+
+fn Watcher.look_at(edit self, world: World) {
+  setup = Setup { ..Setup.of(world.shop), target: 100 }
+  if setup != @seen { (@seen, @last_upset) = (setup, @now) }
+}
+
+fn Watcher.sheets_to_go(self) -> Int {
+  var to_go = 10
+  for start in 0..@now by plate_rows {
+    if start >= @last_upset and start + plate_rows + 44 <= @now and to_go > 0 { to_go -= 1 }
+  }
+
+  to_go
+}
+
+type Deeds = List<(Deed, u8)> where it.size <= 8
+
+test "whatever is done, the sheets to go are those that a watcher would count" (deeds: Deeds) {
+  set_time_limit(120s)
+  var world = fast_world(:haunted, :ring)
+  var watcher = Watcher { seen: Setup.of(world.shop), now: 11 * plate_rows }
+  world.advance(11)
+  for (deed, wait) in deeds {
+    expect world.sheets_to_go() == watcher.sheets_to_go()
+
+    // The apprentice finishes his picture as he leaves, even if she then cuts it back.
+    if world.apprentice.recutting is not none and deed is :load_design(_) | :chisel {
+      Order.set_apprentice(false).apply(edit world)
+      watcher.look_at(world)
+    }
+
+    for order in deed.orders(world) {
+      order.apply(edit world)
+      watcher.look_at(world)
+    }
+
+    if deed is :wash_by_button | :wash_by_rag { watcher.last_upset = watcher.now }
+
+    // A sheet is sixteen of these, so some deeds fall just between two sheets.
+    for _ in 0..Int(wait) % 49 {
+      expect world.sheets_to_go() == watcher.sheets_to_go()
+      world.advance(0.0625)
+      watcher.now += 12
+      if world.apprentice.is_working { watcher.look_at(world) }
+    }
+  }
+
+  expect world.sheets_to_go() == watcher.sheets_to_go()
+}
