@@ -28,6 +28,7 @@ pub type Order =
   | set_flow(Flow)
   | set_key(Stripe, Key)
   | set_target(TargetStrength)
+  | correct
   | wash_up
   | pick_chisel(Chisel)
   | load_design(Design)
@@ -74,7 +75,7 @@ pub fn Order.apply(self, edit world: World) {
   }
 
   // Turning a key or the target moves no ink, but for any that the apprentice cuts off as he goes.
-  claim if self is :set_key(..) | :set_target(_) and (old world).apprentice.recutting is none {
+  claim if self is :set_key(..) | :set_target(_) | :correct and (old world).apprentice.recutting is none {
     identical(world.shop.press, (old world).shop.press)
   }
 
@@ -85,7 +86,7 @@ pub fn Order.apply(self, edit world: World) {
   // What the apprentice has done isn't saved when he's sent away, unless she changes it too.
   claim if (old world).is_in_order() and (old world).apprentice.is_working {
     world.history.unsaved == (old world).history.unsaved
-      or self is :press(_) | :load_design(_) | :load_rig(_) | :add_roller | :undo
+      or self is :press(_) | :load_design(_) | :load_rig(_) | :add_roller | :correct | :undo
   }
 
   (grip_before, job) = (world.hand.grip, Job.of(world.shop))
@@ -115,6 +116,7 @@ pub fn Order.apply(self, edit world: World) {
     :set_flow(flow) => world.shop.dabbers.flow = flow
     :set_key(stripe, key) => world.shop.dabbers.keys[stripe] = key
     :set_target(target) => world.shop.set_target(target)
+    :correct => world.correct()
     :wash_up => world.shop.wash_up()
     :pick_chisel(chisel) => world.hand.chisel = chisel
     :load_design(design) => {
@@ -153,7 +155,7 @@ pub fn Order.apply(self, edit world: World) {
 fn Order.begins_change(self) -> Bool {
   match self {
     :press(_) | :set_apprentice(_) | :load_design(_) | :load_rig(_) | :undo => true
-    :add_roller | :resize_roller(_) | :set_sliding(_) | :remove_roller => true
+    :add_roller | :resize_roller(_) | :set_sliding(_) | :remove_roller | :correct => true
     :point(_) | :release | :leave | :set_flow(_) | :drag_size(_) | :release_slider => false
     :set_running(_) | :set_speed(_) | :keep_sheet(_) | :let_go_of_sheet => false
     :pick_up(_) | :pick_chisel(_) | :wash_up | :set_key(..) | :set_target(_) => false
@@ -175,5 +177,5 @@ fn Order.ends_change(self, grip_before: Grip, grip: Grip) -> Bool {
 // on the bare wall counts, since a stroke of the brush can start there.
 fn Order.takes_over(self) -> Bool {
   self is :press(_) | :set_flow(_) | :wash_up | :load_design(_) | :load_rig(_) | :add_roller
-    or self is :set_key(..) | :set_target(_)
+    or self is :set_key(..) | :set_target(_) | :correct
 }

@@ -1,6 +1,7 @@
 // The shop as it runs in real time. Nothing here needs a GPU, so it outlasts the loss of one.
 import ./apprentice { Apprentice }
 import ./barrel
+import ./desk
 import ./gallery { Gallery }
 import ./hand { Hand, Sight }
 import ./history { History }
@@ -142,6 +143,15 @@ fn World.step(edit self) {
 // How many more sheets must hang before the ink has settled.
 pub fn World.sheets_to_go(self) -> Int {
   settling.sheets_to_go(@shop, @gallery.prints.first()?.sheet.number else 0)
+}
+
+// Correcting before the ink has settled would make it swing.
+pub fn World.correct(edit self) {
+  claim if old @sheets_to_go() > 0 { identical(self, old self) }
+
+  if @sheets_to_go() == 0 and @gallery.prints.first() is some(latest) {
+    desk.correct(edit @shop, latest.sheet.readings)
+  }
 }
 
 // How many rows of the sheet in the press have passed under the plate.

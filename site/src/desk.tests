@@ -1,0 +1,162 @@
+import ./orders { Order }
+import ./settling { fast_world }
+import ./setup { Setup }
+import ./sheet { Sheet }
+import ./world { World }
+
+fn reading(stripes: [Int?; 6]) -> Readings { Readings { stripes, strength: none } }
+
+fn verdict_on(stripes: [Int?; 6]) -> Verdict {
+  verdict(reading(stripes), [100, 150, 100, 100, 100, 100], 100)
+}
+
+test verdict_on {
+  [none, none, none, none, none, none] => :nothing_to_read
+  [95, 105, none, 100, none, none]     => :up_to_rollers
+  [95, 106, 100, 100, 100, 100]        => :heavy(1)
+  [100, 100, 80, 120, 80, 120]         => :starved(2)
+  [none, 100, 120, 80, 100, 100]       => :heavy(2)
+  [90, 80, 100, 100, 100, 119]         => :needs_flow(1)
+  [79, 80, 100, 100, 100, 100]         => :starved(0)
+  [none, none, none, none, none, 0]    => :starved(5)
+}
+
+test corrected {
+  100, 96, 120  => 125
+  100, 60, 120  => 150
+  101, 200, 100 => 51
+  1, 340, 50    => 1
+}
+
+test "Correct leaves a key alone if its dabber isn't working, or its reading is missing or 0" {
+  sheet = reading([125, 125, 125, none, 0, 50])
+  var shop = Shop(:haunted, :blank)
+  (shop.dabbers.keys[1], shop.dabbers.pots[2]) = (0, none)
+  hitch = each("none", "no flow", "no train")
+  if hitch == "no flow" { shop.dabbers.flow = 0 }
+  if hitch == "no train" { shop.load_rig(:bare) }
+  correct(edit shop, sheet)
+  expect shop.dabbers.keys
+    == if hitch == "none" { [80, 0, 100, 100, 100, 150] } else { [100, 0, 100, 100, 100, 100] }
+}
+
+// ## In a running shop
+
+fn give(edit world: World, orders: [Order]) {
+  for order in orders { order.apply(edit world) }
+}
+
+fn latest(world: World) -> Sheet { world.gallery.prints[0].sheet }
+
+fn hang_more(edit world: World, count: Int) {
+  last = (world.gallery.prints.first()?.sheet.number else 0) + count
+  while world.gallery.prints.first()?.sheet.number != last { world.advance(0.25) }
+}
+
+fn settle(edit world: World) {
+  while world.sheets_to_go() > 0 { hang_more(edit world, 1) }
+}
+
+fn verdict_in(world: World) -> Verdict {
+  verdict(latest(world).readings, world.shop.dabbers.keys, world.shop.target)
+}
+
+fn is_about(figure: Int?, expected: Int) -> Bool {
+  figure is some(found) and (found - expected).abs() <= 3
+}
+
+test "Correct sets the Cat's keys from its readings, and one Undo takes all six back" {
+  var world = fast_world(:classic, :cat)
+  hang_more(edit world, 40)
+  expect latest(world).evenness == 73
+  expect latest(world).readings
+    == Readings { stripes: [118, 123, 139, 112, 134, 142], strength: 126 }
+  expect verdict_in(world) == :heavy(5)
+  before = copy world.shop.press
+
+  // The second press comes too soon, and does nothing.
+  give(edit world, [:correct, :correct])
+  expect world.shop.dabbers.keys == [85, 81, 72, 89, 75, 70] and world.sheets_to_go() == 10
+  expect world.shop.press == before and world.history.take_unsaved() == Setup.of(world.shop)
+  hang_more(edit world, each(0, 12))
+  give(edit world, [:undo])
+  expect world.shop.dabbers.keys == [100; 6] and world.sheets_to_go() == 10
+  expect not world.history.can_undo()
+}
+
+test "six corrections bring the Cat on Grand to the target, and the rest is up to the rollers" {
+  var world = fast_world(:grand, :cat)
+  hang_more(edit world, 40)
+  expect is_about(latest(world).evenness, 75)
+  for _ in 0..6 {
+    give(edit world, [:correct])
+    settle(edit world)
+  }
+
+  expect is_about(latest(world).evenness, 84) and verdict_in(world) == :up_to_rollers
+  expect latest(world).readings.stripes.all(read => read is some(95..=105))
+}
+
+test "with nothing sliding, each stripe reads in proportion to its key, and one at 0 stays there" {
+  var world = fast_world(:classic, :boat)
+  give(edit world, [:set_key(2, 50), :set_key(4, 0), :set_key(5, 150), :release_slider])
+  give(edit world, [:load_design(:solid), :load_rig(:stripes), :wash_up, :load_rig(:stripes)])
+  for _ in 0..40 {
+    hang_more(edit world, 1)
+    stock = world.shop.press.take_stock()
+    expect stock.dabbed.total()
+      == stock.rollers.total() + stock.plate.total() + stock.sheets.total() + stock.rag.total()
+  }
+
+  stripes = latest(world).readings.stripes
+  for stripe, expected in [113, 113, 56, 112, 0, 170] { expect is_about(stripes[stripe], expected) }
+  expect stripes[4] == 0 and verdict_in(world) == :starved(4)
+  expect world.shop.dabbers.pots[4] == :orange and world.shop.dabbers.lift(4) == 1
+  give(edit world, [:correct])
+  expect world.shop.dabbers.keys[4] == 0 and world.shop.dabbers.keys[2] > 50
+}
+
+test "one dot is read in two stripes, and a kept sheet's readings outlast its plate" {
+  var world = fast_world(:classic, :boat)
+  give(edit world, [:load_design(:blank)])
+  give(edit world, [:press(world.layout.to_picture(world.layout.block)), :release])
+  settle(edit world)
+  dotted = latest(world)
+  has_dot = [false, true, false, false, true, false]
+  expect dotted.readings.stripes.map(read => read is not none) == has_dot
+  give(edit world, [:correct])
+  expect world.shop.dabbers.keys.map(key => key != 100) == has_dot
+
+  give(edit world, [:keep_sheet(dotted.number), :load_design(:solid)])
+  hang_more(edit world, 12)
+  expect world.gallery.kept()?.sheet.readings == dotted.readings
+  expect latest(world).readings.stripes.all(read => read is not none)
+}
+
+test "a new target leaves Correct enabled and gives it its aim, and a wash disables it" {
+  var world = fast_world(:classic, :cat)
+  hang_more(edit world, 40)
+  world.advance(0.25)
+  give(edit world, [:set_target(120), :release_slider])
+  expect world.sheets_to_go() == 0
+  if each("correct", "wash") == "correct" {
+    give(edit world, [:correct])
+    expect world.shop.dabbers.keys == [102, 98, 86, 107, 90, 85]
+  } else {
+    give(edit world, [:wash_up, :correct])
+    expect world.shop.dabbers.keys == [100; 6]
+  }
+
+  expect world.sheets_to_go() == 10
+}
+
+test "Correct, a key or the target sends the apprentice away, and his work is another change" {
+  var world = fast_world(:classic, :cat)
+  hang_more(edit world, 10)
+  hers = Setup.of(world.shop)
+  order = each(Order.correct, Order.set_key(0, 60), Order.set_target(90))
+  give(edit world, [:set_apprentice(true), order, :release_slider])
+  expect not world.apprentice.is_working and world.history.take_unsaved() == Setup.of(world.shop)
+  give(edit world, [:undo])
+  expect Setup.of(world.shop) == hers and world.history.can_undo()
+}
