@@ -5,7 +5,7 @@
 :root { --font-size: 14px; --lettering: "Iowan Old Style", Palatino, Georgia, serif; --chalk: #eadfc6; }
 
 html, body { height: 100%; margin: 0; overflow: hidden; }
-main { display: grid; grid-template: minmax(0, 1fr) auto / minmax(0, 1fr); height: 100dvh; }
+main { display: grid; grid-template: minmax(0, 1fr) auto auto / minmax(0, 1fr); height: 100dvh; }
 
 .stage { position: relative; overflow: hidden; container-type: size; user-select: none; }
 .stage canvas { position: absolute; inset: 0; width: 100%; height: 100%; touch-action: none; }
@@ -92,6 +92,50 @@ main { display: grid; grid-template: minmax(0, 1fr) auto / minmax(0, 1fr); heigh
 
 .roller-card small { color: var(--muted-foreground); }
 .roller-card .group { flex-wrap: wrap; justify-content: space-between; }
+
+/* The desk is a walnut board along the front of the bench, with a brass-edged channel for each key. */
+.desk {
+  --brass: #c9983f;
+  --steel: #9fb0b5;
+  display: grid;
+  grid-template-columns: minmax(150px, 190px) repeat(6, minmax(0, 150px)) minmax(170px, 230px);
+  justify-content: center;
+  gap: 6px;
+  box-sizing: border-box;
+  height: 112px;
+  padding: 7px 10px;
+  border-block: 1px solid #6b4c22;
+  color: var(--chalk);
+  background: repeating-linear-gradient(0deg, #0000 0 5px, #0002 6px, #0000 7px 13px), linear-gradient(#4a2f19, #2e1c0f);
+  font-family: var(--lettering);
+  font-variant-numeric: lining-nums tabular-nums;
+  line-height: 1.15;
+  user-select: none;
+}
+.desk p { margin: 0; }
+.channel {
+  display: grid;
+  grid-template: "tag setting" auto "slider slider" 1fr "latest latest" auto "kept kept" auto / 1fr auto;
+  align-items: center;
+  padding: 5px 8px;
+  border: 1px solid #6b4c22;
+  border-radius: 4px;
+  background: #17110c;
+}
+.channel .tag { grid-area: tag; display: flex; align-items: center; gap: 5px; font-weight: 700; }
+.channel input { grid-area: slider; width: 100%; min-width: 0; height: 24px; min-height: 0; margin: 0; }
+.channel .setting { grid-area: setting; color: var(--primary-text); text-align: right; }
+.swatch { width: 14px; height: 14px; border-radius: 50%; box-shadow: inset 0 0 0 1px #fff5; }
+.gauge { --fill: var(--brass); grid-area: latest; display: flex; align-items: center; gap: 5px; white-space: nowrap; }
+.gauge.kept { --fill: var(--steel); grid-area: kept; color: var(--steel); }
+.gauge .figure { min-width: 1.7em; margin-left: auto; text-align: right; }
+.strengths .gauge::before { content: ""; width: 12px; height: 7px; background: var(--fill); }
+.bar { position: relative; flex: 1; height: 7px; background: #382c20; }
+.bar i { display: block; max-width: 100%; height: 100%; background: var(--fill); }
+.bar::after { content: ""; position: absolute; inset: -3px auto -3px calc(50% - 1px); width: 2px; background: white; box-shadow: 0 0 0 1px #17110c; }
+.correct { display: grid; grid-template: 1fr auto / auto 1fr; align-items: center; gap: 2px 8px; padding: 2px 0 2px 6px; }
+.correct .verdict { grid-column: 1 / -1; font-size: 15px; font-style: italic; }
+.correct small { color: inherit; font-size: 13px; }
 
 /* The footer has its height from the start, so that the picture doesn't jump as it's filled. */
 main > footer { display: grid; gap: 6px; min-height: 76px; padding: 8px 6px; background: #17110c; }

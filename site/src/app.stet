@@ -9,6 +9,7 @@ import ./shop { Shop }
 import ./status { Status }
 import ./views/captions { Captions }
 import ./views/chisels { Chisels }
+import ./views/ink_desk { InkDesk }
 import ./views/keys { Help }
 import ./views/ledger { Ledger }
 import ./views/picture { Picture }
@@ -26,6 +27,14 @@ claim never uses Press.dab except [dabbers.top_up]
 view Page() {
   var listener = shortcuts.Listener()
   var shows_help = false
+  var is_roomy = has_room_for_desk()
+
+  task watch_window {
+    loop {
+      await Window.wait_for(["resize"])
+      @is_roomy = has_room_for_desk()
+    }
+  }
 
   fn hear(key: KeyEvent) {
     seen = engine.status else return
@@ -38,6 +47,7 @@ view Page() {
       if engine.status is some(seen) { <Labels status={seen}/> }
       if engine.has_gpu == false { <p class="alert">"This page needs WebGPU."</p> }
     </div>
+    if @is_roomy and engine.has_gpu != false { <InkDesk/> }
     <footer>
       if engine.status is some(seen) {
         <Toolbar status={seen} on.help={@shows_help = true}/>
@@ -47,6 +57,11 @@ view Page() {
     </footer>
     <tooltips.Tooltips/>
   </main>
+}
+
+fn has_room_for_desk() -> Bool {
+  (width, height) = Window.size()
+  width >= 1000 and height >= 600
 }
 
 view Labels(status: Status) {

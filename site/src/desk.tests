@@ -57,10 +57,6 @@ fn settle(edit world: World) {
   while world.sheets_to_go() > 0 { hang_more(edit world, 1) }
 }
 
-fn verdict_in(world: World) -> Verdict {
-  verdict(latest(world).readings, world.shop.dabbers.keys, world.shop.target)
-}
-
 fn is_about(figure: Int?, expected: Int) -> Bool {
   figure is some(found) and (found - expected).abs() <= 3
 }
@@ -71,7 +67,7 @@ test "Correct sets the Cat's keys from its readings, and one Undo takes all six 
   expect latest(world).evenness == 73
   expect latest(world).readings
     == Readings { stripes: [118, 123, 139, 112, 134, 142], strength: 126 }
-  expect verdict_in(world) == :heavy(5)
+  expect world.verdict() == :heavy(5)
   before = copy world.shop.press
 
   // The second press comes too soon, and does nothing.
@@ -93,7 +89,7 @@ test "six corrections bring the Cat on Grand to the target, and the rest is up t
     settle(edit world)
   }
 
-  expect is_about(latest(world).evenness, 84) and verdict_in(world) == :up_to_rollers
+  expect is_about(latest(world).evenness, 84) and world.verdict() == :up_to_rollers
   expect latest(world).readings.stripes.all(read => read is some(95..=105))
 }
 
@@ -110,7 +106,7 @@ test "with nothing sliding, each stripe reads in proportion to its key, and one 
 
   stripes = latest(world).readings.stripes
   for stripe, expected in [113, 113, 56, 112, 0, 170] { expect is_about(stripes[stripe], expected) }
-  expect stripes[4] == 0 and verdict_in(world) == :starved(4)
+  expect stripes[4] == 0 and world.verdict() == :starved(4)
   expect world.shop.dabbers.pots[4] == :orange and world.shop.dabbers.lift(4) == 1
   give(edit world, [:correct])
   expect world.shop.dabbers.keys[4] == 0 and world.shop.dabbers.keys[2] > 50

@@ -75,7 +75,8 @@ pub fn Order.apply(self, edit world: World) {
   }
 
   // Turning a key or the target moves no ink, but for any that the apprentice cuts off as he goes.
-  claim if self is :set_key(..) | :set_target(_) | :correct and (old world).apprentice.recutting is none {
+  claim if self is :set_key(..) | :set_target(_) | :correct
+      and (old world).apprentice.recutting is none {
     identical(world.shop.press, (old world).shop.press)
   }
 

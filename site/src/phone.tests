@@ -76,3 +76,19 @@ test "in any window, the card is clear of all the frame, and each hanging sheet 
     expect not tab.bounding_boxes(css(".caption")).any(caption => caption.overlaps(card))
   }
 }
+
+test "on a desktop the desk is in view from the start, clear of the picture and the card" {
+  set_time_limit(120s)
+  tab = open_press(width: 1280, height: 800)
+  tab.click("Add a roller")
+  for (width, height) in [(1280, 800), (1000, 600), (1920, 1000)] {
+    tab.resize(width, height)
+    wait(50ms)
+    desk = tab.bounding_box(css(".desk"))
+    for other in ["canvas", ".roller-card", ".toolbar"] {
+      expect not desk.overlaps(tab.bounding_box(css(other)))
+    }
+
+    expect desk.y + desk.height < F64(height) and not tab.overflows_horizontally(css(".desk"))
+  }
+}

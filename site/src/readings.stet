@@ -14,7 +14,9 @@ pub data Readings { stripes: [Int?; dabbers.count], strength: Int? }
 pub const weakest_target = 50
 pub const strongest_target = 150
 pub const target_step = 5
-pub type TargetStrength = Int where weakest_target <= it <= strongest_target and it % target_step == 0
+
+pub type TargetStrength = Int
+  where weakest_target <= it <= strongest_target and it % target_step == 0
 
 spec fn film_in(paper: Surface, stripe: Int) -> Int {
   paper.rows.sum(

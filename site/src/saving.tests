@@ -3,12 +3,12 @@ import json
 import shading { vec2 }
 import test_tabs { BrowserTab, css, wait }
 import ./rigs { Rig }
-import ./setup { Setup }
+import ./setup { Setup, saved_without_desk }
 import ./shop { Shop }
 import ./stage
 import ./train { Mount }
 import ./visit {
-  color_at, drag, is_dark, large_captions, ledger, look, on_block, open_press, run_for, sky,
+  color_at, desk_keys, drag, is_dark, large_captions, ledger, look, on_block, open_press, run_for, sky,
 }
 
 with test_tabs
@@ -85,6 +85,18 @@ test "a setup that can't be read or can't run opens as a first visit does, and i
 
   set_flow(tab, 5)
   expect saved(tab).flow == 5
+}
+
+test "a setup that was saved before there was an ink desk opens, with all seven at 100" {
+  set_time_limit(120s)
+  tab = open_press(width: 1280, height: 800)
+  hers = Setup { ..Setup.of(Shop(:haunted, :cat)), pots: [:green, none, :sky, :rose, :red, :gold] }
+  tab.store(:local, "setup", saved_without_desk(hers.relief))
+  reload(tab)
+  expect desk_keys(tab) == [100; 6] and tab.value("Target") == "100"
+  expect tab.value("Ink flow") == "5" and not tab.is_checked("Apprentice")
+  set_flow(tab, 8)
+  expect saved(tab) == hers
 }
 
 test "the press carries on if saving fails, and the next change is saved if it can be" {

@@ -78,15 +78,21 @@ test "a ready-made train, or a new visit, comes inked in proportion to the keys"
   }
 }
 
+// What the page wrote before there was an ink desk, for the Haunted train and this plate.
+pub fn saved_without_desk(relief: Relief) -> Text {
+  `{"relief":`
+    + json.encode(relief)
+    + `,"mounts":[{"x":0,"y":0,"rows":192,"slides":false},`
+    + `{"x":-1500,"y":-7900,"rows":72,"slides":false},`
+    + `{"x":-682,"y":-3208,"rows":136,"slides":false},`
+    + `{"x":-1666,"y":-5787,"rows":140,"slides":true}],`
+    + `"pots":["green",null,"sky","rose","red","gold"],"flow":5}`
+}
+
 test "a setup that was saved before there was an ink desk reads as it did, with all at 100" {
   shop = Shop(:haunted, :cat)
   (relief, mounts) = (Setup.of(shop).relief, shop.press.train.mounts)
-  text = `{"relief":`
-    + json.encode(relief)
-    + `,"mounts":`
-    + json.encode(mounts)
-    + `,"pots":["green",null,"sky","rose","red","gold"],"flow":5}`
-  expect json.decode<Setup>(text) == Setup {
+  expect json.decode<Setup>(saved_without_desk(relief)) == Setup {
     relief,
     mounts,
     pots: [:green, none, :sky, :rose, :red, :gold],

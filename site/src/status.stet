@@ -2,18 +2,28 @@
 import shading { Quad }
 import ./arranging
 import ./brush { Brush }
-import ./dabbers { Flow }
+import ./dabbers { Flow, Keys }
+import ./desk { Verdict }
 import ./gallery { Print }
 import ./hand { Chisel }
 import ./hints
 import ./layout { Layout, last_peg }
+import ./pots { Pot }
+import ./readings { Readings, TargetStrength }
 import ./train { Mount }
 import ./world { Speed, World }
 
 // Why a sheet is hanging where it is.
 pub type Reason = latest | drying | wad(size: Int) | most_even | chosen
 
-pub data Caption { number: Int, evenness: Int?, is_pale: Bool, reason: Reason, place: Quad }
+pub data Caption {
+  number: Int,
+  evenness: Int?,
+  readings: Readings,
+  is_pale: Bool,
+  reason: Reason,
+  place: Quad,
+}
 
 pub data Status {
   layout: Layout,
@@ -23,6 +33,11 @@ pub data Status {
   brush: Brush,
   chisel: Chisel,
   flow: Flow,
+  pots: [Pot?; dabbers.count],
+  keys: Keys,
+  target: TargetStrength,
+  verdict: Verdict,
+  sheets_to_go: Int,
   picked: Mount?,
   has_room: Bool,
   can_undo: Bool,
@@ -40,6 +55,11 @@ pub fn Status.of(world: World) -> Status {
     brush: world.hand.brush,
     chisel: world.hand.chisel,
     flow: world.shop.dabbers.flow,
+    pots: world.shop.dabbers.pots,
+    keys: world.shop.dabbers.keys,
+    target: world.shop.target,
+    verdict: world.verdict(),
+    sheets_to_go: world.sheets_to_go(),
     picked: world.hand.picked.map(roller => world.shop.press.train.mounts[roller]),
     has_room: arranging.has_room(world.shop.press),
     can_undo: world.history.can_undo(),
@@ -51,7 +71,14 @@ pub fn Status.of(world: World) -> Status {
 
 fn caption(print: Print, reason: Reason, place: Quad) -> Caption {
   sheet = print.sheet
-  Caption { number: sheet.number, evenness: sheet.evenness, is_pale: print.is_pale, reason, place }
+  Caption {
+    number: sheet.number,
+    evenness: sheet.evenness,
+    readings: sheet.readings,
+    is_pale: print.is_pale,
+    reason,
+    place,
+  }
 }
 
 fn captions(world: World) -> List<Caption> {

@@ -64,6 +64,19 @@ pub fn drag(tab: BrowserTab, path: [Vec2]) {
   wait(17ms)
 }
 
+// Presses on a slider, and lets go at the last of these fractions of its length.
+pub fn pull(tab: BrowserTab, slider: Str, fractions: [F64]) {
+  box = tab.bounding_box(slider)
+  for k, fraction in fractions {
+    tab.point_at(slider, box.width * fraction, box.height / 2.0)
+    if k == 0 { tab.pointer_down() }
+    wait(34ms)
+  }
+
+  tab.pointer_up()
+  wait(34ms)
+}
+
 pub fn color_at(tab: BrowserTab, at: Vec2) -> TestColor {
   (x, y) = on_canvas(tab, at)
   tab.color_at(canvas, x, y)
@@ -119,4 +132,11 @@ pub fn ledger(tab: BrowserTab) -> Figures {
   [dabbed, rollers, plate, sheets, rag] = numbers[..] else panic("the ledger has five numbers")
   expect dabbed == rollers + plate + sheets + rag
   Figures { dabbed, rollers, plate, sheets, rag }
+}
+
+// The six keys as the desk writes them, which is also where their sliders stand.
+pub fn desk_keys(tab: BrowserTab) -> List<Int> {
+  values = List.filled_by(6, stripe => tab.value("Key {stripe + 1}"))
+  expect tab.texts(css(".stripe .setting")) == values.map(value => "{value}%")
+  values.filter_map(value => value.to_int())
 }

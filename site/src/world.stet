@@ -1,7 +1,7 @@
 // The shop as it runs in real time. Nothing here needs a GPU, so it outlasts the loss of one.
 import ./apprentice { Apprentice }
 import ./barrel
-import ./desk
+import ./desk { Verdict }
 import ./gallery { Gallery }
 import ./hand { Hand, Sight }
 import ./history { History }
@@ -143,6 +143,11 @@ fn World.step(edit self) {
 // How many more sheets must hang before the ink has settled.
 pub fn World.sheets_to_go(self) -> Int {
   settling.sheets_to_go(@shop, @gallery.prints.first()?.sheet.number else 0)
+}
+
+pub fn World.verdict(self) -> Verdict {
+  latest = @gallery.prints.first() else return :nothing_to_read
+  desk.verdict(latest.sheet.readings, @shop.dabbers.keys, @shop.target)
 }
 
 // Correcting before the ink has settled would make it swing.

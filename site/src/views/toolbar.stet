@@ -16,7 +16,7 @@ pub view Toolbar(status: Status, on.help) {
     <button
       class="icon"
       aria-label="Undo"
-      data-tip="Undo the last change to the plate, the train or the dabbers"
+      data-tip="Undo the last change to the plate, the train, the dabbers or the target"
       disabled={not status.can_undo}
       on.click={send(:undo)}
     >

@@ -1,6 +1,6 @@
 import shading { vec2 }
 import test_tabs { BrowserTab, css, wait }
-import ../visit { color_at, drag, is_dark, ledger, look, on_block, open_press, run_for, sky }
+import ../visit { color_at, drag, is_dark, ledger, look, on_block, open_press, pull, run_for, sky }
 
 with test_tabs
 
@@ -33,19 +33,6 @@ test "the button, Ctrl+Z and Cmd+Z each take back one change, until there's none
   }
 
   expect tab.is_disabled("Undo")
-}
-
-// Presses on a slider, and lets go at the last of these fractions of its length.
-fn pull(tab: BrowserTab, slider: Str, fractions: [F64]) {
-  box = tab.bounding_box(slider)
-  for k, fraction in fractions {
-    tab.point_at(slider, box.width * fraction, box.height / 2.0)
-    if k == 0 { tab.pointer_down() }
-    wait(34ms)
-  }
-
-  tab.pointer_up()
-  wait(34ms)
 }
 
 test "each drag of a slider is one change, and so is each key" {

@@ -1,0 +1,130 @@
+import json
+import shading { vec2 }
+import test_tabs { BrowserTab, css, wait }
+import ../setup { Setup }
+import ../shop { Shop }
+import ../stage
+import ../visit { desk_keys, drag, open_press, pull, run_for }
+
+with test_tabs
+
+fn open_desk() -> BrowserTab { open_press(width: 1280, height: 800) }
+
+fn reopen_on(tab: BrowserTab, setup: Setup) {
+  tab.store(:local, "setup", json.encode(setup))
+  tab.reload()
+  wait(50ms)
+}
+
+// The strength, and then the six readings.
+fn latest_figures(tab: BrowserTab) -> List<Text> { tab.texts(css(".gauge:not(.kept) .figure")) }
+fn kept_figures(tab: BrowserTab) -> List<Text> { tab.texts(css(".gauge.kept .figure")) }
+
+fn verdict_shown(tab: BrowserTab) -> Text { tab.texts(css(".verdict"))[0] }
+
+test "the desk reads the Cat's fortieth sheet, and Correct and Undo each set all six keys" {
+  set_time_limit(240s)
+  tab = open_desk()
+  reopen_on(tab, Setup.of(Shop(:classic, :cat)))
+  expect tab.is_disabled("Correct") and tab.is_visible("4 sheets to go")
+  tab.type("Speed", "16")
+  run_for(tab, 2s)
+  expect tab.is_disabled("Correct") and tab.is_visible("1 sheet to go")
+  run_for(tab, 31s)
+  tab.click("Stop the press")
+  expect tab.is_visible("Latest: no. 40, 73% even")
+  expect latest_figures(tab) == ["126", "118", "123", "139", "112", "134", "142"]
+  expect verdict_shown(tab) == "Stripe 6 is heavy."
+
+  tab.click("Correct")
+  wait(50ms)
+  expect desk_keys(tab) == [85, 81, 72, 89, 75, 70]
+  expect tab.is_disabled("Correct") and tab.is_visible("10 sheets to go")
+  tab.press("ctrl+z")
+  wait(50ms)
+  expect desk_keys(tab) == [100; 6] and tab.is_disabled("Undo")
+  expect tab.is_disabled("Correct") and tab.is_visible("10 sheets to go")
+}
+
+// How far along its track each of these bars reaches, where the notch is at the target.
+fn bar_readings(tab: BrowserTab, gauges: Str, target: F64) -> List<F64> {
+  track = tab.bounding_boxes(css("{gauges} .bar"))[0]
+  tab.bounding_boxes(css("{gauges} .bar i")).map(bar => bar.width / track.width * 2.0 * target)
+}
+
+test "the desk shows the sheet that's beside the latest, and draws both against the target" {
+  set_time_limit(120s)
+  tab = open_desk()
+  tab.click("Stop the press")
+  sixth: List<Text> = ["101", "100", "106", "97", "100", "103", "98"]
+  expect latest_figures(tab) == sixth and kept_figures(tab) == sixth
+  expect tab.is_visible("Best strength") and verdict_shown(tab) == "Stripe 2 is heavy."
+  tab.click("Compare sheet 1")
+  tab.type("Target", "120")
+  wait(50ms)
+  expect latest_figures(tab) == sixth and kept_figures(tab)[0] == "51"
+  expect tab.is_visible("Kept strength") and verdict_shown(tab) == "Stripe 3 is starved."
+  for (gauges, figures) in [(".gauge:not(.kept)", sixth), (".gauge.kept", kept_figures(tab))] {
+    bars = bar_readings(tab, gauges, 120.0)
+    for stripe in 0..6 { expect "{bars[stripe].to_fixed(0)}" == figures[stripe + 1] }
+  }
+
+  for number in [1, 6] {
+    tab.click("Let go of sheet {number}")
+    wait(50ms)
+  }
+
+  expect kept_figures(tab) == List.filled(7, "–") and tab.count(css(".kept .bar i")) == 0
+}
+
+test "the desk says when to open the flow, when it's up to the rollers, and when nothing's raised" {
+  set_time_limit(120s)
+  tab = open_desk()
+  tab.click("Stop the press")
+  tab.type("Target", "150")
+  tab.type("Key 3", "150")
+  wait(50ms)
+  expect verdict_shown(tab) == "Stripe 3 is starved, with its key at 150. Try more flow."
+  reopen_on(tab, Setup { ..Setup.of(Shop(:stripes, :solid)), target: 110 })
+  expect verdict_shown(tab) == "All are within 5. The rest is up to the rollers."
+  reopen_on(tab, Setup.of(Shop(:classic, :blank)))
+  expect verdict_shown(tab) == "Nothing was raised, so there's nothing to read."
+  expect latest_figures(tab) == List.filled(7, "–")
+}
+
+fn swatch_style(tab: BrowserTab, stripe: Int) -> Text {
+  tab.attribute(css(".stripe[aria-label^='Stripe {stripe}'] .swatch"), "style") else ""
+}
+
+test "each key shows its dabber's color, even at rest, and none if that's empty" {
+  set_time_limit(120s)
+  tab = open_desk()
+  tab.type("Key 1", "0")
+  tab.click("Rag")
+  drag(tab, [stage.dabber_foot(1) - vec2(0, 12)])
+  expect swatch_style(tab, 1).contains("21, 150, 209")
+    and swatch_style(tab, 6).contains("246, 201, 21")
+  expect swatch_style(tab, 2) == "" and tab.count(css("[aria-label='Stripe 2, no ink']")) == 1
+}
+
+test "a drag of a key is one change, and the keys and the target outlast the apprentice" {
+  set_time_limit(240s)
+  tab = open_desk()
+  pull(tab, "Key 3", [0.645, 0.53, 0.414])
+  expect desk_keys(tab) == [100, 100, 60, 100, 100, 100] and not tab.is_checked("Apprentice")
+  tab.click("Undo")
+  wait(50ms)
+  expect desk_keys(tab) == [100; 6] and tab.is_disabled("Undo")
+
+  tab.type("Key 3", "60")
+  tab.type("Target", "90")
+  tab.click("Apprentice")
+  tab.type("Speed", "16")
+  run_for(tab, 20s)
+  for is_working in [true, false] {
+    expect tab.is_checked("Apprentice") == is_working
+    expect desk_keys(tab) == [100, 100, 60, 100, 100, 100] and tab.value("Target") == "90"
+    if is_working { tab.reload() }
+    wait(50ms)
+  }
+}
