@@ -122,6 +122,7 @@ main { display: grid; grid-template: minmax(0, 1fr) auto auto / minmax(0, 1fr); 
   border-radius: 4px;
   background: #17110c;
 }
+.channel.marked { border-color: #ffe9b5; box-shadow: 0 0 0 1px #ffe9b5; }
 .channel .tag { grid-area: tag; display: flex; align-items: center; gap: 5px; font-weight: 700; }
 .channel input { grid-area: slider; width: 100%; min-width: 0; height: 24px; min-height: 0; margin: 0; }
 .channel .setting { grid-area: setting; color: var(--primary-text); text-align: right; }

@@ -5,6 +5,7 @@ import gpu
 import graphics
 import storage
 import ./draw/picture { Painter }
+import ./marking
 import ./orders { Order }
 import ./press { Stock }
 import ./setup { Setup }
@@ -66,7 +67,7 @@ pub fn play(canvas: HTMLCanvasElement) {
     if world.history.take_unsaved() is some(changed) { @saved.set(changed) }
     world.advance(seconds)
     if painter is none { painter = Painter() }
-    if edit painter is some(working) { working.draw(world, canvas) }
+    if edit painter is some(working) { working.draw(world, marking.stripe, canvas) }
 
     @status = Status.of(world)
     if now >= next_count {

@@ -130,5 +130,12 @@ pub fn Gallery.on_show(self, layout: Layout) -> List<(Sheet, Quad)> {
   shown
 }
 
+// Where the latest sheet and the kept one are now.
+pub fn Gallery.large_on_show(self, layout: Layout) -> List<Quad> {
+  [@prints.first()?.on_way_to(layout.place(0)), @kept()?.on_way_to(layout.kept_place())].filter_map(
+    place => place
+  )
+}
+
 // How many sheets are in the wad on the last peg.
 pub fn Gallery.wad_size(self) -> Int { max((@prints.first()?.sheet.number else 0) - last_peg, 0) }

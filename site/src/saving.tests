@@ -8,7 +8,8 @@ import ./shop { Shop }
 import ./stage
 import ./train { Mount }
 import ./visit {
-  color_at, desk_keys, drag, is_dark, large_captions, ledger, look, on_block, open_press, run_for, sky,
+  color_at, desk_keys, drag, is_dark, large_captions, ledger, look, on_block, open_press, run_for,
+  sky,
 }
 
 with test_tabs

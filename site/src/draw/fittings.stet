@@ -1,13 +1,13 @@
 // The small parts of the press and of the drying lines, as lists of rods.
 import shading { Quad, Rgb, rgb, vec2 }
-import ../dabbers { Dabbers }
+import ../dabbers { Dabbers, Stripe }
 import ../fitting
 import ../layout { Layout }
 import ../pots { Pot, full_color }
 import ../press { Press }
 import ../stage
 import ../train { duct_mount }
-import ./paint { brass, steel }
+import ./paint { brass, highlight, iron, steel }
 import ./rods { Rod, ball }
 
 const bare_felt = rgb(0.3, 0.28, 0.25)
@@ -55,7 +55,7 @@ pub fn nip_beads(press: Press) -> List<Rod> {
     share = F32(first.rows) / F32(first.rows + second.rows)
     slide = (press.poses[nip.first].exact_slide() + press.poses[nip.second].exact_slide()) / 2
     at = stage.from_train(fitting.center(first).mix(fitting.center(second), share))
-    ball(at + stage.lane_step * slide, 1.3, paint.highlight)
+    ball(at + stage.lane_step * slide, 1.3, highlight)
   })
 }
 
@@ -80,4 +80,20 @@ pub fn pegs(room: Layout) -> List<Rod> {
     top = place.center - place.down
     Rod { from: top - vec2(0, 3.6), to: top + vec2(0, 0.4), radius: 0.95, color: pine }
   })
+}
+
+// A frame around one stripe of a sheet. A dark edge makes it show up on any ink.
+pub fn band_frame(sheet: Quad, stripe: Stripe) -> List<Rod> {
+  down = sheet.down / dabbers.count
+  center = sheet.center + sheet.down - down * F32(2 * stripe + 1)
+  (left, right) = (center - sheet.across, center + sheet.across)
+  corners = [left - down, right - down, right + down, left + down]
+  edge = List.filled_by(4, k => Rod {
+    from: corners[k],
+    to: corners[(k + 1) % 4],
+    radius: 1.3,
+    color: iron,
+  })
+
+  edge + edge.map(rod => Rod { ..rod, radius: 0.5, color: highlight })
 }

@@ -2,6 +2,7 @@
 import browser
 import graphics { Frame, RenderPass, Texture }
 import shading { Quad, black, vec2 }
+import ../dabbers { Stripe }
 import ../layout
 import ../stage
 import ../surface { Surface }
@@ -22,7 +23,7 @@ pub type Painter { blank: Texture, finished: Map<Int, Texture> = Map() }
 
 pub fn Painter.new() -> Painter { Painter { blank: paint.finished_texture(Surface.clean(1)) } }
 
-pub fn Painter.draw(edit self, world: World, canvas: HTMLCanvasElement) {
+pub fn Painter.draw(edit self, world: World, marked: Stripe?, canvas: HTMLCanvasElement) {
   @keep_textures_of(world)
   var frame = Frame.new(canvas)
   pixel_size = world.layout.camera.size.y / F32(frame.height)
@@ -37,6 +38,7 @@ pub fn Painter.draw(edit self, world: World, canvas: HTMLCanvasElement) {
     draw_press(edit pass, world, skins, pixel_size)
     @draw_gallery(edit pass, world, pixel_size)
     rings.draw(edit pass, rings.marks(world), pixel_size)
+    if marked is some(stripe) { mark_stripe(edit pass, world, stripe, pixel_size) }
   })
 }
 
@@ -76,6 +78,12 @@ fn draw_press(edit pass: RenderPass, world: World, skins: [Texture], pixel_size:
     fittings.dabber_rods(world.shop.dabbers) + fittings.nip_beads(world.shop.press),
     pixel_size,
   )
+}
+
+fn mark_stripe(edit pass: RenderPass, world: World, stripe: Stripe, pixel_size: F32) {
+  sheets = world.gallery.large_on_show(world.layout)
+  rods.draw(edit pass, sheets.flat_map(sheet => fittings.band_frame(sheet, stripe)), pixel_size)
+  rings.draw(edit pass, [rings.around_dabber(stripe)], pixel_size)
 }
 
 fn Painter.draw_gallery(self, edit pass: RenderPass, world: World, pixel_size: F32) {

@@ -1,10 +1,12 @@
-// Thin rings, which mark the brush and the chosen roller.
+// Thin rings, which mark the brush, the chosen roller and a dabber.
 import gpu
 import graphics { RenderPass }
-import shading { Quad, Rgb, Vec2, abs, black, white }
+import shading { Quad, Rgb, Vec2, abs, black, vec2, white }
+import ../dabbers { Stripe }
 import ../hand { chisel_radius }
 import ../layout { block_scale }
 import ../shapes
+import ../stage
 import ../world { World }
 import ./fittings
 import ./paint { cover, highlight }
@@ -19,6 +21,11 @@ fn around_picked(world: World) -> Ring? {
   picked = try world.hand.picked
   barrel = try world.sight().barrels.first_where(barrel => Int(barrel.roller) == picked)
   Ring { center: barrel.center, radius: barrel.radius() + 1.2, color: highlight }
+}
+
+// The dabber's knob bobs inside this.
+pub fn around_dabber(stripe: Stripe) -> Ring {
+  Ring { center: stage.dabber_foot(stripe) - vec2(0, 18.7), radius: 6.5, color: highlight }
 }
 
 fn around_pointer(world: World) -> Ring? {

@@ -2,6 +2,7 @@
 import ../dabbers { Stripe }
 import ../desk { Verdict }
 import ../engine { send }
+import ../marking
 import ../readings { Readings, TargetStrength }
 import ../status { Status }
 import ./setup_slider { SetupSlider }
@@ -59,8 +60,11 @@ view StripeKey(stripe: Stripe, status: Status, sheets: [Shown; 2]) {
 
   <div
     class="channel stripe"
+    class.marked={marking.stripe == stripe}
     role="group"
     aria-label="Stripe {stripe + 1}, {pot?.name else "no"} ink"
+    on.pointermove={marking.point_at(stripe)}
+    on.pointerleave={marking.point_at(none)}
   >
     <span class="tag">
       <i class="swatch" style.background-color={pot?.swatch}></i>"{stripe + 1}"
@@ -71,6 +75,8 @@ view StripeKey(stripe: Stripe, status: Status, sheets: [Shown; 2]) {
       max={dabbers.widest_key}
       value={status.keys[stripe]}
       on.input={send(:set_key(stripe, value))}
+      on.focus={marking.focus_on(stripe)}
+      on.blur={marking.blur()}
     />
     <b class="setting">"{status.keys[stripe]}%"</b>
     for sheet in sheets {

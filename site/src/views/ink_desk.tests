@@ -1,10 +1,12 @@
 import json
-import shading { vec2 }
+import shading { Quad, Vec2, vec2 }
 import test_tabs { BrowserTab, css, wait }
 import ../setup { Setup }
 import ../shop { Shop }
 import ../stage
-import ../visit { desk_keys, drag, open_press, pull, run_for }
+import ../visit {
+  color_at, desk_keys, drag, is_dark, look, open_press, point_at, pull, room, run_for,
+}
 
 with test_tabs
 
@@ -127,4 +129,66 @@ test "a drag of a key is one change, and the keys and the target outlast the app
     if is_working { tab.reload() }
     wait(50ms)
   }
+}
+
+// ## Marks
+
+// The stripes that have a frame's dark edge between them and the next, in a sheet's white margin.
+fn edges_above(tab: BrowserTab, sheet: Quad) -> List<Int> {
+  [1, 2, 3, 4, 5].filter(stripe => {
+    edge = sheet.center + vec2(-40.5, 33 - 11 * F32(stripe))
+    [-3, -2, -1, 0, 1, 2, 3].any(k => is_dark(color_at(tab, edge + vec2(0, F32(k) * 0.43))))
+  })
+}
+
+fn is_bright(tab: BrowserTab, at: Vec2) -> Bool {
+  color = color_at(tab, at)
+  color.r > 220 and color.g > 200 and color.b < color.r - 40
+}
+
+// The stripes whose dabbers have a ring, which are also the ones that are framed on both sheets.
+fn marked(tab: BrowserTab) -> List<Int> {
+  look(tab)
+  ringed = [1, 2, 3, 4, 5, 6].filter(
+    stripe => is_bright(tab, stage.dabber_foot(stripe - 1) - vec2(6.5, 18.7))
+  )
+  edges = [1, 2, 3, 4, 5].filter(stripe => ringed.has(stripe) or ringed.has(stripe + 1))
+  expect edges_above(tab, room.place(0)) == edges and edges_above(tab, room.kept_place()) == edges
+  ringed
+}
+
+test "Tab reaches each key, which marks its dabber and its bands, and an arrow moves it by 1" {
+  set_time_limit(240s)
+  tab = open_desk()
+  tab.press("p")
+  expect marked(tab) == []
+  for _ in 0..20 {
+    if not tab.is_focused("Target") { tab.press("tab") }
+  }
+
+  tab.press("right")
+  for stripe in 1..=6 {
+    tab.press("tab")
+    tab.press(if stripe % 2 == 0 { "right" } else { "left" })
+    expect marked(tab) == [stripe]
+  }
+
+  expect desk_keys(tab) == [99, 101, 99, 101, 99, 101] and tab.value("Target") == "105"
+  tab.press("tab")
+  tab.press("ctrl+z")
+  expect marked(tab) == [] and desk_keys(tab) == [99, 101, 99, 101, 99, 100]
+}
+
+test "pointing at a key marks its stripe, and the pointer or the focus that moved last wins" {
+  set_time_limit(240s)
+  tab = open_desk()
+  tab.click("Stop the press")
+  tab.hover("Key 2")
+  expect marked(tab) == [2] and tab.is_checked("Apprentice")
+  tab.focus("Key 5")
+  expect marked(tab) == [5]
+  tab.hover("Key 3")
+  expect marked(tab) == [3]
+  point_at(tab, vec2(5, 5))
+  expect marked(tab) == [5]
 }
