@@ -40,11 +40,11 @@ main { display: grid; grid-template: minmax(0, 1fr) auto auto / minmax(0, 1fr); 
   border-radius: 0.2em;
   color: #8c1d18;
   background: var(--chalk);
-  font: 700 max(9px, 4.6 * var(--cell)) / 1.2 var(--lettering);
+  font: 700 max(7px, 4.6 * var(--cell)) / 1.2 var(--lettering);
   text-transform: uppercase;
   rotate: -8deg;
 }
-.pale.large { font-size: max(11px, 6 * var(--cell)); }
+.pale.large { font-size: max(9px, 6 * var(--cell)); }
 
 /* On a phone, there's only room for a small sheet's score. */
 @container (max-width: 520px) {
@@ -98,19 +98,18 @@ main { display: grid; grid-template: minmax(0, 1fr) auto auto / minmax(0, 1fr); 
   --brass: #c9983f;
   --steel: #9fb0b5;
   display: grid;
-  grid-template-columns: minmax(150px, 190px) repeat(6, minmax(0, 150px)) minmax(170px, 230px);
-  justify-content: center;
+  grid-template-columns: minmax(150px, 1.2fr) repeat(6, minmax(0, 1fr)) minmax(190px, 1.6fr);
   gap: 6px;
   box-sizing: border-box;
   height: 112px;
-  padding: 7px 10px;
+  padding: 7px max(10px, 50% - 720px);
   border-block: 1px solid #6b4c22;
   color: var(--chalk);
   background: repeating-linear-gradient(0deg, #0000 0 5px, #0002 6px, #0000 7px 13px), linear-gradient(#4a2f19, #2e1c0f);
-  font-family: var(--lettering);
+  font: 14px/1.15 var(--lettering);
   font-variant-numeric: lining-nums tabular-nums;
-  line-height: 1.15;
   user-select: none;
+  outline: none;
 }
 .desk p { margin: 0; }
 .channel {
@@ -138,8 +137,30 @@ main { display: grid; grid-template: minmax(0, 1fr) auto auto / minmax(0, 1fr); 
 .correct .verdict { grid-column: 1 / -1; font-size: 15px; font-style: italic; }
 .correct small { color: inherit; font-size: 13px; }
 
+/* In a small window the desk folds away. It has a row for each key, and the picture makes room. */
+.desk.folding { grid-template-columns: minmax(0, 1fr); gap: 1px; height: auto; max-height: 55dvh; padding: 4px 6px; overflow-y: auto; }
+.folding .channel { grid-template: "tag slider setting latest" 1fr "tag slider setting kept" 1fr / 40px minmax(0, 1fr) 36px max(132px, 34%); column-gap: 4px; padding: 0 6px; font-size: 13px; line-height: 1.1; }
+.folding .channel input { height: 30px; }
+.folding .gauge { margin-left: 4px; }
+.folding .correct { grid-template: auto / 1fr auto auto; min-height: 48px; padding: 3px 0 0 2px; }
+.folding .verdict { grid-column: auto; font-size: 13px; }
+.folding .correct button { order: 1; }
+.unfold[aria-expanded="true"] { color: var(--primary-foreground); background: var(--primary); }
+
+@media (orientation: landscape) {
+  main:has(.folding) { grid-template-columns: minmax(0, 1fr) min(360px, 55%); }
+  .desk.folding { grid-area: 1 / 2; align-content: safe center; max-height: none; }
+}
+
+/* Where room is tight, just the motor, the flow and Undo stay, and no card covers the sheets. */
+@media (max-width: 767px), (orientation: landscape) {
+  main:has(.folding) :is(.spare, .ledger, .roller-card) { display: none; }
+  main:has(.folding) .group input { width: 52px; }
+  main:has(.folding) > footer { min-height: 0; }
+}
+
 /* The footer has its height from the start, so that the picture doesn't jump as it's filled. */
-main > footer { display: grid; gap: 6px; min-height: 76px; padding: 8px 6px; background: #17110c; }
+main > footer { grid-area: 3 / 1 / auto / -1; display: grid; gap: 6px; min-height: 76px; padding: 8px 6px; background: #17110c; }
 .toolbar { display: flex; flex-wrap: wrap; align-items: center; justify-content: center; gap: 6px 8px; }
 .group { display: flex; align-items: center; gap: 6px; }
 .group input[type="range"] { width: 68px; }

@@ -3,6 +3,7 @@ import widgets/shortcuts
 import widgets/tooltips
 import ./dabbers
 import ./engine
+import ./marking
 import ./orders { Order }
 import ./press { Press }
 import ./shop { Shop }
@@ -28,12 +29,21 @@ view Page() {
   var listener = shortcuts.Listener()
   var shows_help = false
   var is_roomy = has_room_for_desk()
+  var is_unfolded = false
+  live shows_desk = (@is_roomy or @is_unfolded) and engine.has_gpu != false
 
   task watch_window {
     loop {
       await Window.wait_for(["resize"])
       @is_roomy = has_room_for_desk()
     }
+  }
+
+  // A key that's taken away with its desk isn't told that the pointer or the focus has left.
+  task unmark {
+    restart on @shows_desk
+
+    marking.clear()
   }
 
   fn hear(key: KeyEvent) {
@@ -47,10 +57,15 @@ view Page() {
       if engine.status is some(seen) { <Labels status={seen}/> }
       if engine.has_gpu == false { <p class="alert">"This page needs WebGPU."</p> }
     </div>
-    if @is_roomy and engine.has_gpu != false { <InkDesk/> }
+    if @shows_desk { <InkDesk folds={not @is_roomy}/> }
     <footer>
       if engine.status is some(seen) {
-        <Toolbar status={seen} on.help={@shows_help = true}/>
+        <Toolbar
+          status={seen}
+          desk_folds={not @is_roomy}
+          is_unfolded={edit @is_unfolded}
+          on.help={@shows_help = true}
+        />
         if @shows_help { <Help status={seen} on.close={@shows_help = false}/> }
       }
       if engine.stock is some(stock) { <Ledger stock={stock}/> }

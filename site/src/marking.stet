@@ -12,3 +12,5 @@ pub fn point_at(key: Stripe?) { @pointed = key }
 pub fn focus_on(key: Stripe) { (@pointed, @focused) = (none, key) }
 
 pub fn blur() { @focused = none }
+
+pub fn clear() { (@pointed, @focused) = (none, none) }

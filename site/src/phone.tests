@@ -3,10 +3,11 @@ import shading { Vec2, vec2 }
 import test_tabs { BoundingBox, BrowserTab, css, wait }
 import ./arranging
 import ./fitting
+import ./layout { Layout }
 import ./shop { Shop }
 import ./stage
 import ./train { Mount }
-import ./visit { color_at, is_dark, look, on_canvas, open_press, run_for }
+import ./visit { color_at, desk_keys, is_dark, look, on_canvas, open_press, run_for, shows_boats }
 
 with test_tabs
 
@@ -90,5 +91,71 @@ test "on a desktop the desk is in view from the start, clear of the picture and 
     }
 
     expect desk.y + desk.height < F64(height) and not tab.overflows_horizontally(css(".desk"))
+  }
+}
+
+// Puts a finger on a slider, and slides it to this fraction of its length.
+fn slide(tab: BrowserTab, slider: Str, from: F64, to: F64) {
+  box = tab.bounding_box(slider)
+  tab.finger_down(slider, box.width * from, box.height / 2.0)
+  for fraction in [(from + to) / 2.0, to] {
+    tab.finger_move(slider, box.width * fraction, box.height / 2.0)
+    wait(17ms)
+  }
+
+  tab.finger_up()
+  wait(34ms)
+}
+
+test "on a phone, a finger can unfold the desk, press Correct, and move each key and the target" {
+  set_time_limit(240s)
+  tab = open_press(width: 390, height: 800, has_touch: true)
+  expect tab.count(css(".desk")) == 0
+  tab.tap("Apprentice")
+  tab.tap(css(".unfold"))
+  tab.type("Speed", "16")
+  run_for(tab, 9s)
+  tab.tap("Stop the press")
+  tab.tap("Correct")
+  wait(50ms)
+  corrected = desk_keys(tab)
+  expect corrected.all(key => 70 < key < 100) and tab.is_visible("10 sheets to go")
+  for stripe in 1..=6 {
+    slide(tab, "Key {stripe}", 0.6, if stripe % 2 == 0 { 1.0 } else { 0.0 })
+  }
+
+  slide(tab, "Target", 0.5, 1.0)
+  expect desk_keys(tab) == [0, 150, 0, 150, 0, 150] and tab.value("Target") == "150"
+  expect tab.bounding_boxes(css(".figure")).all(box => box.height >= 13.0)
+
+  // Each of those was one change.
+  for _ in 0..7 { tab.tap("Undo") }
+  wait(50ms)
+  expect desk_keys(tab) == corrected and tab.value("Target") == "100"
+  tab.tap(css(".unfold"))
+  expect tab.count(css(".desk")) == 0 and tab.is_visible("Plates")
+}
+
+test "in any small window, all of the desk and both large sheets are in view together" {
+  set_time_limit(240s)
+  tab = open_press(width: 390, height: 800, has_touch: each(false, true))
+  tab.click("Stop the press")
+  tab.click("Add a roller")
+  tab.click(css(".unfold"))
+  tab.press("tab")
+  expect tab.is_focused("Target")
+  look(tab)
+  expect shows_boats(tab, Layout(0.6).place(0)) and shows_boats(tab, Layout(0.6).kept_place())
+  for (width, height) in [(390, 800), (360, 640), (600, 900), (768, 1024), (800, 390), (960, 560)] {
+    tab.resize(width, height)
+    wait(50ms)
+    (desk, correct) = (tab.bounding_box(css(".desk")), tab.bounding_box("Correct"))
+    expect correct.y + correct.height <= desk.y + desk.height < F64(height)
+    expect not tab.overflows_horizontally(css(".desk"))
+    covers = tab.bounding_boxes(css(".desk, .roller-card, .toolbar"))
+    for label in ["Compare sheet 6", "Let go of sheet 6"] {
+      sheet = tab.bounding_box(label)
+      expect sheet.width > 60.0 and not covers.any(cover => cover.overlaps(sheet))
+    }
   }
 }

@@ -20,9 +20,10 @@ fn large_sheets(status: Status) -> [Shown; 2] {
   ]
 }
 
-// It takes up its room before there's a status, so that the picture doesn't jump.
-pub view InkDesk() {
-  <section class="desk" aria-label="Ink desk">
+// It takes up its room before there's a status, so that the picture doesn't jump. One that `folds`
+// takes the focus as it's unfolded, since its button comes after it.
+pub view InkDesk(folds: Bool) {
+  <section class="desk" class.folding={folds} aria-label="Ink desk" tabindex="-1" autofocus={folds}>
     if engine.status is some(status) {
       sheets = large_sheets(status)
       <Strengths target={status.target} sheets={sheets}/>

@@ -8,11 +8,21 @@ import ../rigs { Rig }
 import ../status { Status }
 import ./setup_slider { SetupSlider }
 
-pub view Toolbar(status: Status, on.help) {
+pub view Toolbar(status: Status, desk_folds: Bool, edit is_unfolded: Bool, on.help) {
   <div class="toolbar">
     <Motor status={status}/>
     <Inks status={status}/>
-    <div class="group"><Rollers status={status}/><Plates/></div>
+    <div class="group spare"><Rollers status={status}/><Plates/></div>
+    if desk_folds {
+      <button
+        class="unfold"
+        aria-label="Ink desk"
+        aria-expanded={@is_unfolded}
+        on.click={@is_unfolded = not @is_unfolded}
+      >
+        <Icon name={icons.sliders_horizontal}/><span class="spare">"Desk"</span>
+      </button>
+    }
     <button
       class="icon"
       aria-label="Undo"
@@ -22,7 +32,7 @@ pub view Toolbar(status: Status, on.help) {
     >
       <Icon name={icons.undo_2}/>
     </button>
-    <label data-tip="Changes the plate, the inks and the train now and then">
+    <label class="spare" data-tip="Changes the plate, the inks and the train now and then">
       <input
         type="checkbox"
         role="switch"
@@ -32,7 +42,7 @@ pub view Toolbar(status: Status, on.help) {
       "Apprentice"
     </label>
     <button
-      class="icon ghost"
+      class="icon ghost spare"
       aria-label="Help"
       data-tip="How the press works"
       on.click={on.help()}
@@ -67,7 +77,7 @@ view Motor(status: Status) {
 }
 
 view Inks(status: Status) {
-  <div class="group" role="group" aria-label="Inks">
+  <div class="group spare" role="group" aria-label="Inks">
     for pot in Pot.all {
       <button
         class="plain pot"
