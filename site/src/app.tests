@@ -360,7 +360,7 @@ test "the keys pick an ink and work on a roller, and the help lists them" {
   expect tab.attribute("Gold", "aria-pressed") == "true" and tab.is_visible("Run the press")
   expect tab.value("Size") == "78" and tab.is_checked("Slides")
   tab.click("Help")
-  expect tab.is_visible("Take the roller out")
+  expect tab.is_visible("Take the roller out") and tab.is_visible("The ink desk")
   tab.click("Back to the press")
   expect not tab.is_visible("Take the roller out")
 }
