@@ -2,7 +2,7 @@
 import ./ink { Ink, Units }
 import ./pots { Pot }
 import ./press { Press, Spot }
-import ./surface { lanes }
+import ./surface { Row, lanes }
 import ./train { duct, duct_mount }
 
 pub const count = 6
@@ -69,6 +69,13 @@ pub spec fn Dabbers.may_feed(self, lane: Int, before: Ink, now: Ink) -> Bool {
       and 100 * now.thickness() <= @keys[dabber] * @flow * pots.full_color)
 }
 
+// The same for a row's lanes before `end`, while the rest are as they were.
+pub spec fn Dabbers.has_fed_up_to(self, end: Int, before: Row, now: Row) -> Bool {
+  every lane, cell in before {
+    if lane < end { @may_feed(lane, cell.ink, now[lane].ink) } else { now[lane] == cell }
+  }
+}
+
 // The duct roller drives the dabbers, so they stop when it does.
 pub fn Dabbers.step(edit self, edit press: Press) {
   claim press.follows_uncut(old press)
@@ -86,9 +93,14 @@ pub fn Dabbers.step(edit self, edit press: Press) {
   if not press.train.is_turning(duct) { return }
   @steps += 1
   row = press.row_at(duct, seat)
+  spec before = press.surfaces[duct].rows[row]
   for dabber in 0..count {
+    invariant @has_fed_up_to(dabber * stripe_lanes, before, press.surfaces[duct].rows[row])
+
     if @working_pot(dabber) is some(pot) and @phase(dabber) < touching_steps {
       for lane in dabber * stripe_lanes..(dabber + 1) * stripe_lanes {
+        invariant @has_fed_up_to(lane, before, press.surfaces[duct].rows[row])
+
         top_up(edit press, Spot { roller: duct, row, lane }, pot, @thickness(dabber))
       }
     }
@@ -98,6 +110,10 @@ pub fn Dabbers.step(edit self, edit press: Press) {
 // Brings a cell up to this thickness and no further, so that the press can never flood.
 pub fn top_up(edit press: Press, spot: Spot, pot: Pot, thickness: Units) {
   claim press.cell(spot).ink.thickness() <= max((old press).cell(spot).ink.thickness(), thickness)
+  claim {
+    (before, now) = ((old press).cell(spot).ink, press.cell(spot).ink)
+    now == before or (pot.was_added(before, now) and now.thickness() <= thickness)
+  }
 
   lacking = thickness - press.cell(spot).ink.thickness()
   if lacking > 0 { press.dab(spot, pot.measure(lacking)) }

@@ -80,6 +80,10 @@ pub fn Order.apply(self, edit world: World) {
     identical(world.shop.press, (old world).shop.press)
   }
 
+  // Only she changes the keys or the target.
+  claim world.shop.has_desk_of((old world).shop)
+    or self is :set_key(..) | :set_target(_) | :correct | :undo
+
   // Undo puts no ink back, and sends the apprentice away.
   claim if self is :undo { world.shop.press.dabbed == (old world).shop.press.dabbed }
   claim if self is :undo and (old world).history.can_undo() { not world.apprentice.is_working }

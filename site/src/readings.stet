@@ -18,7 +18,22 @@ pub const target_step = 5
 pub type TargetStrength = Int
   where weakest_target <= it <= strongest_target and it % target_step == 0
 
+pub spec fn raised_in(row: Row, stripe: Stripe) -> Int {
+  row[stripe * stripe_lanes..(stripe + 1) * stripe_lanes].count(cell => cell.is_raised)
+}
+
+// Adds in the row of the plate that's being printed.
+pub fn count_raised(row: Row, edit raised: Coverage) {
+  claim every stripe, had in old raised { raised[stripe] == had + raised_in(row, stripe) }
+
+  for stripe, edit cells in raised {
+    first = stripe * stripe_lanes
+    cells += row[first..first + stripe_lanes].count(cell => cell.is_raised)
+  }
+}
+
 spec fn film_in(paper: Surface, stripe: Int) -> Int {
+  if not (0 <= stripe < dabbers.count) { return 0 }
   paper.rows.sum(
     row => row[stripe * stripe_lanes..(stripe + 1) * stripe_lanes].sum(cell => cell.ink.thickness())
   )
@@ -43,7 +58,12 @@ pub fn Readings.of(paper: Surface, raised: Coverage) -> Readings {
 
   var stripes: [Int?; dabbers.count] = [none; dabbers.count], whole = 0
   for stripe in 0..dabbers.count {
-    film = paper.rows.sum(row => film_across(row, stripe))
+    invariant whole == range_list(0, stripe).sum(done => film_in(paper, done))
+    invariant every done in 0..stripe {
+      is_average(stripes[done], film_in(paper, done), raised[done])
+    }
+
+    film = stripe_film(paper, stripe)
     stripes[stripe] = average(film, raised[stripe])
     whole += film
   }
@@ -55,11 +75,16 @@ pub fn Readings.are_pale(self, target: TargetStrength) -> Bool {
   @strength is some(strength) and 4 * strength < 3 * target
 }
 
-fn film_across(row: Row, stripe: Stripe) -> Int {
-  row[stripe * stripe_lanes..(stripe + 1) * stripe_lanes].sum(cell => cell.ink.thickness())
+fn stripe_film(paper: Surface, stripe: Stripe) -> Int {
+  claim result == film_in(paper, stripe)
+
+  first = stripe * stripe_lanes
+  paper.rows.sum(row => row[first..first + stripe_lanes].sum(cell => cell.ink.thickness()))
 }
 
 fn average(film: Int, cells: Size) -> Int? {
+  claim is_average(result, film, cells)
+
   if cells == 0 { none } else { rounded(100 * film, cells * full_color) }
 }
 

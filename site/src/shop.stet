@@ -86,14 +86,22 @@ pub fn Shop.step(edit self) -> Sheet? {
       == if result is some(sheet) { sheet.paper.holds(pigment) } else { 0 }
   }
 
+  // Its readings go by the cells that were raised as each row printed, counted afresh for each
+  // sheet.
+  spec cells_printed = (old @press).surfaces[plate].rows[old @press.printing_row()]
+  claim every stripe, had in old @raised {
+    (result?.raised else @raised)[stripe] == had + readings.raised_in(cells_printed, stripe)
+  }
+
+  claim result is none or @raised == [0; dabbers.count]
+
   row = @press.printing_row()
   if row == 0 { @sheet_edition = @edition() }
+  readings.count_raised(@press.surfaces[plate].rows[row], edit @raised)
   @dabbers.step(edit @press)
   @press.step()
   for lane, cell in @press.surfaces[plate].rows[row] {
-    if not cell.is_raised { continue }
-    @films.push(@press.sheet.rows[row][lane].ink.thickness())
-    @raised[lane / dabbers.stripe_lanes] += 1
+    if cell.is_raised { @films.push(@press.sheet.rows[row][lane].ink.thickness()) }
   }
 
   if row < plate_rows - 1 { return none }
@@ -123,13 +131,28 @@ pub fn Shop.ink_up_train(edit self) {
 }
 
 fn Shop.ink_up(edit self, roller: Size) {
+  require roller < @press.surfaces.size
   claim @press.follows_uncut(old @press) and @has_job_of(old self)
+  claim every row, cells in (old @press).surfaces[roller].rows {
+    every lane, cell in cells {
+      @dabbers.may_feed(lane, cell.ink, @press.surfaces[roller].rows[row][lane].ink)
+    }
+  }
 
+  spec before = @press.surfaces[roller].rows
   for lane in 0..lanes {
+    invariant every at, cells in before {
+      @dabbers.has_fed_up_to(lane, cells, @press.surfaces[roller].rows[at])
+    }
+
     dabber = lane / dabbers.stripe_lanes
     pot = @dabbers.working_pot(dabber) else continue
     thickness = @dabbers.thickness(dabber) / 2
     for row in 0..@press.surfaces[roller].rows.size {
+      invariant every at, cells in before {
+        @dabbers.has_fed_up_to(lane + Int(at < row), cells, @press.surfaces[roller].rows[at])
+      }
+
       dabbers.top_up(edit @press, Spot { roller, row, lane }, pot, thickness)
     }
   }
