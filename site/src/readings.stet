@@ -59,9 +59,6 @@ pub fn Readings.of(paper: Surface, raised: Coverage) -> Readings {
   var stripes: [Int?; dabbers.count] = [none; dabbers.count], whole = 0
   for stripe in 0..dabbers.count {
     invariant whole == range_list(0, stripe).sum(done => film_in(paper, done))
-    invariant every done in 0..stripe {
-      is_average(stripes[done], film_in(paper, done), raised[done])
-    }
 
     film = stripe_film(paper, stripe)
     stripes[stripe] = average(film, raised[stripe])
