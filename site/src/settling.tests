@@ -32,11 +32,29 @@ test "a new visit has had six sheets hung, though only one since the apprentice'
   expect World().sheets_to_go() == 9
 }
 
-test "loading the train or the picture that's already there doesn't restart the count" {
+test "loading the picture that's already there doesn't restart the count" {
   var world = fast_world(:haunted, :ring)
   world.advance(4.5)
-  each(Order.load_rig(:haunted), Order.load_design(:ring)).apply(edit world)
+  Order.load_design(:ring).apply(edit world)
   expect world.sheets_to_go() == 6
+}
+
+test "loading the train that's already there restarts the count, though it's no change for Undo" {
+  var world = fast_world(:classic, :cat)
+  world.advance(10.5)
+  expect world.sheets_to_go() == 0
+  Order.load_rig(:classic).apply(edit world)
+  expect world.sheets_to_go() == 10
+  expect not world.history.can_undo() and world.history.unsaved is none
+}
+
+test "the apprentice restarts the count too, by loading the train that's already there" {
+  var world = fast_world(:haunted, :ring)
+  world.advance(14.5)
+  Order.set_apprentice(true).apply(edit world)
+  (hers, to_go) = (Setup.of(world.shop), world.sheets_to_go())
+  world.advance(1)
+  expect Setup.of(world.shop) == hers and (to_go, world.sheets_to_go()) == (0, 10)
 }
 
 // ## A plain model
@@ -119,14 +137,18 @@ test "whatever is done, the sheets to go are those that a watcher would count" (
       watcher.look_at(world)
     }
 
-    if deed is :wash_by_button | :wash_by_rag { watcher.last_upset = watcher.now }
+    if deed is :wash_by_button | :wash_by_rag | :load_rig(_) { watcher.last_upset = watcher.now }
 
     // A sheet is sixteen of these, so some deeds fall just between two sheets.
     for _ in 0..Int(wait) % 49 {
       expect world.sheets_to_go() == watcher.sheets_to_go()
       world.advance(0.0625)
       watcher.now += 12
-      if world.apprentice.is_working { watcher.look_at(world) }
+      if not world.apprentice.is_working { continue }
+      watcher.look_at(world)
+
+      // He loads a train after every fifteenth sheet, and it may be the one that's there.
+      if watcher.now % (15 * plate_rows) == 0 { watcher.last_upset = watcher.now }
     }
   }
 

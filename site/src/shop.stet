@@ -116,11 +116,13 @@ pub fn Shop.load_design(edit self, design: Design) {
   stamp.carve(edit @press, at => design.is_raised(at))
 }
 
+// Even the train that's already there is inked afresh, which unsettles it.
 pub fn Shop.load_rig(edit self, rig: Rig) {
   claim @press.follows_uncut(old @press)
 
   arranging.replace_all(edit @press, rig.mounts())
   @ink_up_train()
+  @unsettle()
 }
 
 // Ink would take many sheets to come down a clean train, so new rollers get the dabbers' stripes.
