@@ -20,7 +20,8 @@ const touching_steps = 12
 const lag_steps = 5
 
 // How thick a film the dabbers keep up, in full colors. Zero shuts them off.
-pub type Flow = i32 where 0 <= it <= 16
+pub const most_flow = 16
+pub type Flow = i32 where 0 <= it <= most_flow
 
 // The share of the flow that one dabber keeps up, as a percentage.
 pub const widest_key = 150

@@ -1,12 +1,12 @@
 // What the ink desk makes of a sheet's readings, and how it corrects the keys by them.
-import ./dabbers { Dabbers, Key, Keys, Stripe, widest_key }
+import ./dabbers { Dabbers, Key, Stripe, most_flow, widest_key }
 import ./readings { Readings, TargetStrength }
 import ./shop { Shop }
 import ./train { duct }
 
 const near_enough = 5
 
-// A stripe that `needs_flow` is starved, though its key is wide open.
+// A stripe that `needs_flow` is starved, though its key is wide open, and more flow would feed it.
 pub type Verdict =
   | nothing_to_read
   | heavy(Stripe)
@@ -25,7 +25,7 @@ spec fn is_farthest(stripe: Stripe, sheet: Readings, target: Int) -> Bool {
     }
 }
 
-pub fn verdict(sheet: Readings, keys: Keys, target: TargetStrength) -> Verdict {
+pub fn verdict(sheet: Readings, feed: Dabbers, target: TargetStrength) -> Verdict {
   claim (result == :nothing_to_read) == sheet.stripes.all(reading => reading is none)
   claim if result == :up_to_rollers {
     every reading in sheet.stripes {
@@ -36,7 +36,11 @@ pub fn verdict(sheet: Readings, keys: Keys, target: TargetStrength) -> Verdict {
   claim if result is :heavy(stripe) | :starved(stripe) | :needs_flow(stripe) {
     is_farthest(stripe, sheet, target)
       and (result is :heavy(_)) == ((sheet.stripes[stripe] else 0) > target)
-      and (result is :heavy(_) or (result is :needs_flow(_)) == (keys[stripe] == 150))
+  }
+
+  claim if result is :starved(stripe) | :needs_flow(stripe) {
+    (result is :needs_flow(_))
+      == (feed.keys[stripe] == 150 and feed.flow < 16 and feed.pots[stripe] is not none)
   }
 
   var farthest: Stripe? = none, excess = 0
@@ -48,7 +52,9 @@ pub fn verdict(sheet: Readings, keys: Keys, target: TargetStrength) -> Verdict {
   stripe = farthest else return :nothing_to_read
   if excess.abs() <= near_enough { return :up_to_rollers }
   if excess > 0 { return :heavy(stripe) }
-  if keys[stripe] == widest_key { :needs_flow(stripe) } else { :starved(stripe) }
+  would_flow_help = feed.flow < most_flow and feed.pots[stripe] is not none
+  if feed.keys[stripe] == widest_key and would_flow_help { return :needs_flow(stripe) }
+  :starved(stripe)
 }
 
 // Sets the key of each working dabber to what should bring its stripe to the target.

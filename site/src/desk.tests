@@ -1,13 +1,16 @@
+import shading { vec2 }
+import ./brush { Brush }
 import ./orders { Order }
 import ./settling { fast_world }
 import ./setup { Setup }
 import ./sheet { Sheet }
+import ./stage
 import ./world { World }
 
 fn reading(stripes: [Int?; 6]) -> Readings { Readings { stripes, strength: none } }
 
 fn verdict_on(stripes: [Int?; 6]) -> Verdict {
-  verdict(reading(stripes), [100, 150, 100, 100, 100, 100], 100)
+  verdict(reading(stripes), Dabbers { keys: [100, 150, 100, 100, 100, 100] }, 100)
 }
 
 test verdict_on {
@@ -61,6 +64,12 @@ fn is_about(figure: Int?, expected: Int) -> Bool {
   figure is some(found) and (found - expected).abs() <= 3
 }
 
+// With the rag, this empties it.
+fn load_dabber(edit world: World, dabber: Int, brush: Brush) {
+  knob = world.layout.to_picture(stage.dabber_foot(dabber) - vec2(0, 12))
+  give(edit world, [:pick_up(brush), :press(knob), :release])
+}
+
 test "Correct sets the Cat's keys from its readings, and one Undo takes all six back" {
   var world = fast_world(:classic, :cat)
   hang_more(edit world, 40)
@@ -110,6 +119,24 @@ test "with nothing sliding, each stripe reads in proportion to its key, and one 
   expect world.shop.dabbers.pots[4] == :orange and world.shop.dabbers.lift(4) == 1
   give(edit world, [:correct])
   expect world.shop.dabbers.keys[4] == 0 and world.shop.dabbers.keys[2] > 50
+}
+
+test "more flow is only suggested while there's more to give, and an ink in that dabber" {
+  var world = fast_world(:stripes, :solid)
+  give(
+    edit world,
+    [Order.set_flow(2)] + [0, 1, 2, 3, 4, 5].map(at => Order.set_key(Stripe(at), 150)),
+  )
+  hang_more(edit world, 40)
+  expect latest(world).readings.stripes.all(read => is_about(read, 42))
+  :needs_flow(stripe) = world.verdict() else panic("it's starved with its key at 150")
+  give(edit world, [:set_flow(16)])
+  expect world.verdict() == :starved(stripe)
+  give(edit world, [:set_flow(15)])
+  load_dabber(edit world, (stripe + 1) % 6, :rag)
+  expect world.verdict() == :needs_flow(stripe)
+  load_dabber(edit world, stripe, :rag)
+  expect world.verdict() == :starved(stripe)
 }
 
 test "one dot is read in two stripes, and a kept sheet's readings outlast its plate" {

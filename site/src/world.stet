@@ -147,7 +147,7 @@ pub fn World.sheets_to_go(self) -> Int {
 
 pub fn World.verdict(self) -> Verdict {
   latest = @gallery.prints.first() else return :nothing_to_read
-  desk.verdict(latest.sheet.readings, @shop.dabbers.keys, @shop.target)
+  desk.verdict(latest.sheet.readings, @shop.dabbers, @shop.target)
 }
 
 // Correcting before the ink has settled would make it swing.

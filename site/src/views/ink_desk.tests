@@ -87,6 +87,9 @@ test "the desk says when to open the flow, when it's up to the rollers, and when
   tab.type("Key 3", "150")
   wait(50ms)
   expect verdict_shown(tab) == "Stripe 3 is starved, with its key at 150. Try more flow."
+  tab.type("Ink flow", "16")
+  wait(50ms)
+  expect verdict_shown(tab) == "Stripe 3 is starved."
   reopen_on(tab, Setup { ..Setup.of(Shop(:stripes, :solid)), target: 110 })
   expect verdict_shown(tab) == "All are within 5. The rest is up to the rollers."
   reopen_on(tab, Setup.of(Shop(:classic, :blank)))

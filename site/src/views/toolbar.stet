@@ -1,6 +1,7 @@
 // The controls along the bottom of the page.
 import icons { Icon }
 import widgets/menus
+import ../dabbers
 import ../designs { Design }
 import ../engine { send }
 import ../pots { Pot }
@@ -104,7 +105,7 @@ view Inks(status: Status) {
       aria-label="Ink flow"
       data-tip="How much ink the dabbers put on"
       min="0"
-      max="16"
+      max={dabbers.most_flow}
       value={status.flow}
       on.input={send(:set_flow(value))}
     />
