@@ -108,6 +108,14 @@ pub fn Dabbers.step(edit self, edit press: Press) {
   }
 }
 
+// Gives a washed cell as thick a film as it `had`, from its own stripe's dabber. Even here, that
+// goes no further than its key allows.
+pub fn Dabbers.reink(self, edit press: Press, spot: Spot, had: Ink) {
+  dabber = spot.lane / stripe_lanes
+  pot = @working_pot(dabber) else return
+  top_up(edit press, spot, pot, min(had.thickness(), @thickness(dabber)))
+}
+
 // Brings a cell up to this thickness and no further, so that the press can never flood.
 pub fn top_up(edit press: Press, spot: Spot, pot: Pot, thickness: Units) {
   claim press.cell(spot).ink.thickness() <= max((old press).cell(spot).ink.thickness(), thickness)

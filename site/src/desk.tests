@@ -45,13 +45,13 @@ test "Correct leaves a key alone if its dabber isn't working, or its reading is 
 
 // ## In a running shop
 
-fn give(edit world: World, orders: [Order]) {
+pub fn give(edit world: World, orders: [Order]) {
   for order in orders { order.apply(edit world) }
 }
 
-fn latest(world: World) -> Sheet { world.gallery.prints[0].sheet }
+pub fn latest(world: World) -> Sheet { world.gallery.prints[0].sheet }
 
-fn hang_more(edit world: World, count: Int) {
+pub fn hang_more(edit world: World, count: Int) {
   last = (world.gallery.prints.first()?.sheet.number else 0) + count
   while world.gallery.prints.first()?.sheet.number != last { world.advance(0.25) }
 }
@@ -60,12 +60,12 @@ fn settle(edit world: World) {
   while world.sheets_to_go() > 0 { hang_more(edit world, 1) }
 }
 
-fn is_about(figure: Int?, expected: Int) -> Bool {
+pub fn is_about(figure: Int?, expected: Int) -> Bool {
   figure is some(found) and (found - expected).abs() <= 3
 }
 
 // With the rag, this empties it.
-fn load_dabber(edit world: World, dabber: Int, brush: Brush) {
+pub fn load_dabber(edit world: World, dabber: Int, brush: Brush) {
   knob = world.layout.to_picture(stage.dabber_foot(dabber) - vec2(0, 12))
   give(edit world, [:pick_up(brush), :press(knob), :release])
 }

@@ -62,13 +62,13 @@ test "a roller that's taken out and brought back is clean, and nothing else chan
   expect press.surfaces == before.surfaces[..4] + [Surface.clean(96)] + before.surfaces[5..]
 }
 
-test "what alters nothing isn't a change, and neither is a dab, a wipe or a wash" {
+test "what alters nothing isn't a change, and neither is a dab, a wipe, a wash or Fresh ink" {
   var world = worked_by_hand()
   on_duct = vec2(166, 68.5)
   give(edit world, [:load_rig(:classic), :load_design(:solid), :set_flow(3), :set_flow(8)])
   give(edit world, [Order.release_slider] + stroke(world, [wheel(world, 2)]))
   give(edit world, stroke(world, [on_duct]) + [Order.pick_up(:rag)] + stroke(world, [on_duct]))
-  give(edit world, [:wash_up])
+  give(edit world, [:fresh_ink, :wash_up])
   expect not world.history.can_undo()
 }
 
@@ -116,6 +116,7 @@ test "nothing that leaves the apprentice's setup as it is saves it" {
   orders: List<List<Order>> = [
     [:set_apprentice(false)],
     [:wash_up],
+    [:fresh_ink],
     stroke(world, [vec2(166, 68.5)]),
   ]
   give(edit world, each(orders) + [Order.release_slider, :set_apprentice(true)])

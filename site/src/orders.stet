@@ -30,6 +30,7 @@ pub type Order =
   | set_target(TargetStrength)
   | correct
   | wash_up
+  | fresh_ink
   | pick_chisel(Chisel)
   | load_design(Design)
   | load_rig(Rig)
@@ -123,6 +124,7 @@ pub fn Order.apply(self, edit world: World) {
     :set_target(target) => world.shop.set_target(target)
     :correct => world.correct()
     :wash_up => world.shop.wash_up()
+    :fresh_ink => world.shop.freshen_ink()
     :pick_chisel(chisel) => world.hand.chisel = chisel
     :load_design(design) => {
       world.shop.load_design(design)
@@ -163,7 +165,7 @@ fn Order.begins_change(self) -> Bool {
     :add_roller | :resize_roller(_) | :set_sliding(_) | :remove_roller | :correct => true
     :point(_) | :release | :leave | :set_flow(_) | :drag_size(_) | :release_slider => false
     :set_running(_) | :set_speed(_) | :keep_sheet(_) | :let_go_of_sheet => false
-    :pick_up(_) | :pick_chisel(_) | :wash_up | :set_key(..) | :set_target(_) => false
+    :pick_up(_) | :pick_chisel(_) | :wash_up | :fresh_ink | :set_key(..) | :set_target(_) => false
   }
 }
 
@@ -182,5 +184,5 @@ fn Order.ends_change(self, grip_before: Grip, grip: Grip) -> Bool {
 // on the bare wall counts, since a stroke of the brush can start there.
 fn Order.takes_over(self) -> Bool {
   self is :press(_) | :set_flow(_) | :wash_up | :load_design(_) | :load_rig(_) | :add_roller
-    or self is :set_key(..) | :set_target(_) | :correct
+    or self is :set_key(..) | :set_target(_) | :correct | :fresh_ink
 }

@@ -71,6 +71,7 @@ type Deed =
   | set_sliding(Bool)
   | wash_by_button
   | wash_by_rag
+  | fresh_ink
   | dab
   | wipe
   | set_target(readings.TargetStrength)
@@ -91,6 +92,7 @@ fn Deed.orders(self, world: World) -> List<Order> {
     :set_sliding(slides) => [:set_sliding(slides)]
     :wash_by_button => [:wash_up]
     :wash_by_rag => click(world, world.layout.rag)
+    :fresh_ink => [:fresh_ink]
     :dab => [Order.pick_up(:ink(:red))] + on_duct
     :wipe => [Order.pick_up(:rag)] + on_duct
     :set_target(target) => [:set_target(target), :release_slider]
@@ -137,7 +139,9 @@ test "whatever is done, the sheets to go are those that a watcher would count" (
       watcher.look_at(world)
     }
 
-    if deed is :wash_by_button | :wash_by_rag | :load_rig(_) { watcher.last_upset = watcher.now }
+    if deed is :wash_by_button | :wash_by_rag | :fresh_ink | :load_rig(_) {
+      watcher.last_upset = watcher.now
+    }
 
     // A sheet is sixteen of these, so some deeds fall just between two sheets.
     for _ in 0..Int(wait) % 49 {

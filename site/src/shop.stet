@@ -177,3 +177,16 @@ pub fn Shop.wash_up(edit self) {
 
   @unsettle()
 }
+
+// Washes up, and has each dabber lay its present color wherever its stripe had a film.
+pub fn Shop.freshen_ink(edit self) {
+  claim @press.follows_uncut(old @press)
+
+  inked = copy @press.surfaces
+  @wash_up()
+  for roller, surface in inked {
+    for row, cells in surface.rows {
+      for lane, cell in cells { @dabbers.reink(edit @press, Spot { roller, row, lane }, cell.ink) }
+    }
+  }
+}
