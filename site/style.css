@@ -152,7 +152,7 @@ main { display: grid; grid-template: minmax(0, 1fr) auto auto / minmax(0, 1fr); 
   .desk.folding { grid-area: 1 / 2; align-content: safe center; max-height: none; }
 }
 
-/* Where room is tight, just the motor, the flow and Undo stay, and no card covers the sheets. */
+/* Where room is tight, just the motor, the ink's controls and Undo stay, and no card covers the sheets. */
 @media (max-width: 767px), (orientation: landscape) {
   main:has(.folding) :is(.spare, .ledger, .roller-card) { display: none; }
   main:has(.folding) .group input { width: 52px; }
@@ -166,6 +166,25 @@ main > footer { grid-area: 3 / 1 / auto / -1; display: grid; gap: 6px; min-heigh
 .group input[type="range"] { width: 68px; }
 .pot { display: grid; place-items: center; width: 22px; height: 22px; border-radius: 50%; background-color: #57504a; }
 .pot[aria-pressed="true"] { box-shadow: 0 0 0 2px #17110c, 0 0 0 4px var(--chalk); }
+.fresh svg { color: var(--primary-text); }
+
+@media (max-width: 1199px) {
+  .fresh { aspect-ratio: 1; padding: 0; }
+  .fresh span { display: none; }
+}
+
+/* On a phone the controls close up, since each row of them is taken from the picture. */
+@media (max-width: 767px) {
+  .toolbar, .toolbar .group:not(.pots) { column-gap: 4px; }
+  .toolbar .pots { margin-left: 4px; }
+  .toolbar .group input[type="range"] { width: 52px; }
+  .toolbar .group.spare > button:not(.pot) { padding-inline: 8px; }
+}
+
+/* The flow's droplet gives way, to keep them in one row under the open desk. */
+@media (max-width: 389px) {
+  main:has(.folding) .group > svg { display: none; }
+}
 
 .ledger { display: flex; flex-wrap: wrap; justify-content: center; gap: 0 10px; margin: 0; font-size: 12px; }
 .ledger div { display: flex; gap: 6px; }

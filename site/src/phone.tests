@@ -7,7 +7,9 @@ import ./layout { Layout }
 import ./shop { Shop }
 import ./stage
 import ./train { Mount }
-import ./visit { color_at, desk_keys, is_dark, look, on_canvas, open_press, run_for, shows_boats }
+import ./visit {
+  color_at, desk_keys, is_dark, ledger, look, on_canvas, open_press, run_for, shows_boats,
+}
 
 with test_tabs
 
@@ -157,5 +159,47 @@ test "in any small window, all of the desk and both large sheets are in view tog
       sheet = tab.bounding_box(label)
       expect sheet.width > 60.0 and not covers.any(cover => cover.overlaps(sheet))
     }
+  }
+}
+
+test "Fresh ink is beside the wash, with the desk open or folded, and costs the toolbar no row" {
+  set_time_limit(240s)
+
+  // These are the toolbar's heights from before it had Fresh ink, in each of the windows below.
+  (has_touch, folded, open) = each(
+    (true, [222, 222, 144, 44], [44, 44, 44, 44]),
+    (false, [174, 136, 108, 34], [32, 32, 32, 34]),
+  )
+  tab = open_press(width: 390, height: 800, has_touch: has_touch)
+  tab.click("Stop the press")
+  for heights in [folded, open] {
+    for at, width in [360, 390, 412, 1280] {
+      tab.resize(width, 800)
+      wait(50ms)
+      expect tab.bounding_box(css(".toolbar")).height.round() <= F64(heights[at])
+      (wash, fresh) = (tab.bounding_box("Wash the press"), tab.bounding_box("Fresh ink"))
+      expect fresh.y == wash.y and 0.0 < fresh.x - (wash.x + wash.width) <= 6.0
+      expect fresh.width >= wash.width and fresh.x + fresh.width <= F64(width)
+      expect fresh.height >= wash.height and fresh.y + fresh.height <= 800.0
+    }
+
+    tab.resize(390, 800)
+    wait(50ms)
+    tab.click(css(".unfold"))
+  }
+}
+
+test "on a phone, a finger can press Fresh ink with the desk open or folded" {
+  set_time_limit(120s)
+  tab = open_press(width: 390, height: 800, has_touch: true)
+  tab.tap("Stop the press")
+  for is_open in [false, true] {
+    run_for(tab, 200ms)
+    before = ledger(tab)
+    if is_open { tab.tap(css(".unfold")) }
+    tab.tap("Fresh ink")
+    if is_open { tab.tap(css(".unfold")) }
+    run_for(tab, 200ms)
+    expect ledger(tab).rag == before.rag + before.rollers + before.plate and ledger(tab).rollers > 0
   }
 }

@@ -13,6 +13,7 @@ pub fn commands(status: Status) -> List<Command<Order>> {
     Command { id: :set_running(not status.is_running), label: "Stop or run the press", keys: "p" },
     Command { id: :add_roller, label: "Add a roller", keys: "a" },
     Command { id: :wash_up, label: "Wash the press", keys: "w" },
+    Command { id: :fresh_ink, label: "Fresh ink", keys: "f" },
     Command { id: :undo, label: "Undo", keys: "mod+z" },
     Command { id: :pick_up(:rag), label: "Rag", keys: "r" },
   ]
@@ -53,6 +54,9 @@ pub view Help(status: Status, on.close) {
     <p>
       "The plate takes ink from a roller only where it's raised. That leaves its picture on the roller, which comes around again and prints a ghost."
     </p>
+    <p>
+      "A dabber's new color blends in slowly. To change at once, press Fresh ink, the paint bucket beside the wash. The old ink goes to the rag, and each dabber re-inks its stripe as thickly as it lay, so far as its key and the flow allow."
+    </p>
     <h3>"The ink desk"</h3>
     <p>
       "A picture takes more ink from some stripes than from others. So each dabber has a key, which feeds its own stripe with 0 to 150% of the flow. Stripe 1 is along the sheet's bottom edge, and pointing at a key marks its band."
@@ -61,7 +65,7 @@ pub view Help(status: Status, on.close) {
       "The bars show how much ink each stripe of the two large sheets got, where 100 is one full color and the notch is your target. A sheet's strength is the same over all of it. Under three quarters of the target it's marked pale, and can't be Best."
     </p>
     <p>
-      "Correct sets the keys from the latest sheet. Ink is slow to settle, so it waits for ten sheets after a wash, or a change to the plate, the train or the dabbers. In a small window, the Desk button unfolds the desk."
+      "Correct sets the keys from the latest sheet. Ink is slow to settle, so it waits for ten sheets after a wash, Fresh ink, a ready-made train, or a change to the plate, the train or the dabbers. In a small window, the Desk button unfolds the desk."
     </p>
     <h3>"Things to try"</h3>
     <ul>

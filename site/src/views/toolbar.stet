@@ -78,7 +78,7 @@ view Motor(status: Status) {
 }
 
 view Inks(status: Status) {
-  <div class="group spare" role="group" aria-label="Inks">
+  <div class="group spare pots" role="group" aria-label="Inks">
     for pot in Pot.all {
       <button
         class="plain pot"
@@ -116,6 +116,14 @@ view Inks(status: Status) {
       on.click={send(:wash_up)}
     >
       <Icon name={icons.spray_can}/>
+    </button>
+    <button
+      class="fresh"
+      aria-label="Fresh ink"
+      data-tip="Fresh ink: change the whole press to the dabbers' colors at once"
+      on.click={send(:fresh_ink)}
+    >
+      <Icon name={icons.paint_bucket}/><span>"Fresh ink"</span>
     </button>
   </div>
 }

@@ -1,6 +1,10 @@
 import shading { vec2 }
 import test_tabs { BrowserTab, css, wait }
-import ../visit { color_at, drag, is_dark, ledger, look, on_block, open_press, pull, run_for, sky }
+import ../stage
+import ../visit {
+  color_at, drag, is_blue, is_dark, is_gold, ledger, look, on_block, on_duct, open_press, pull,
+  run_for, sky,
+}
 
 with test_tabs
 
@@ -80,4 +84,44 @@ test "Undo sends away an apprentice who was switched on" {
   tab.press("a")
   wait(50ms)
   expect tab.count(css(".roller-card")) == 1
+}
+
+test "Fresh ink, by its button or its key, changes a stopped press's color and books the ink" {
+  set_time_limit(240s)
+  tab = open_press(width: 1280, height: 800)
+  tab.click("Stop the press")
+  tab.click("Gold")
+  drag(tab, [stage.dabber_foot(0) - vec2(0, 12)])
+  run_for(tab, 200ms)
+  look(tab)
+  expect is_blue(color_at(tab, on_duct(12)))
+  before = ledger(tab)
+  if each("button", "key") == "button" { tab.click("Fresh ink") } else { tab.press("f") }
+  run_for(tab, 200ms)
+  look(tab)
+  expect is_gold(color_at(tab, on_duct(12))) and is_blue(color_at(tab, on_duct(36)))
+  after = ledger(tab)
+  (had, has) = (before.rollers + before.plate, after.rollers + after.plate)
+  expect after.rag == before.rag + had and after.dabbed == before.dabbed + has
+  expect 99 * had <= 100 * has <= 100 * had and after.sheets == before.sheets
+
+  tab.click("Undo")
+  run_for(tab, 200ms)
+  expect tab.count(css("[aria-label='Stripe 1, sky ink']")) == 1 and ledger(tab) == after
+}
+
+test "Tab reaches Fresh ink after the wash, and on a first visit there's nothing to undo or save" {
+  set_time_limit(120s)
+  tab = open_press(width: 1280, height: 800)
+  tab.click("Stop the press")
+  expect tab.is_checked("Apprentice") and tab.is_visible("9 sheets to go")
+  tab.focus("Wash the press")
+  tab.press("tab")
+  expect tab.is_focused("Fresh ink")
+  tab.press("enter")
+  wait(50ms)
+  expect not tab.is_checked("Apprentice") and tab.is_visible("10 sheets to go")
+  expect tab.is_disabled("Undo") and tab.stored(:local, "setup") is none
+  tab.click("Help")
+  expect tab.has_text(css(".help"), "press Fresh ink, the paint bucket beside the wash")
 }
