@@ -108,12 +108,53 @@ pub fn Dabbers.step(edit self, edit press: Press) {
   }
 }
 
-// Gives a washed cell as thick a film as it `had`, from its own stripe's dabber. Even here, that
-// goes no further than its key allows.
-pub fn Dabbers.reink(self, edit press: Press, spot: Spot, had: Ink) {
-  dabber = spot.lane / stripe_lanes
-  pot = @working_pot(dabber) else return
-  top_up(edit press, spot, pot, min(had.thickness(), @thickness(dabber)))
+// Whether a cell in this lane has nothing on it but the ink of its stripe's own dabber, as thick as
+// the film that it `had` or as that key allows, to within the rounding to whole twelfths.
+pub spec fn Dabbers.has_reinked(self, lane: Int, had: Ink, now: Ink) -> Bool {
+  dabber = lane / stripe_lanes
+  @may_feed(lane, Ink {}, now)
+    and now.thickness() <= had.thickness()
+    and (@pots[dabber] is none
+      or now.thickness() + 12 > had.thickness()
+      or 100 * (now.thickness() + 12) > @keys[dabber] * @flow * pots.full_color)
+}
+
+// The same for the first `end` cells of a row, while the rest are as they were when `washed`.
+pub spec fn Dabbers.has_reinked_up_to(self, end: Int, had: Row, washed: Row, now: Row) -> Bool {
+  every lane, cell in had {
+    if lane < end { @has_reinked(lane, cell.ink, now[lane].ink) } else { now[lane] == washed[lane] }
+  }
+}
+
+// Gives each cell of a washed row as thick a film as it `had`, from its own stripe's dabber. Even
+// here, that goes no further than its key allows.
+pub fn Dabbers.reink(self, edit press: Press, roller: Size, row: Size, had: Row) {
+  spec washed = (old press).surfaces[roller].rows[row]
+  proved require roller < press.surfaces.size and row < press.surfaces[roller].rows.size
+  proved require every lane, cell in press.surfaces[roller].rows[row] {
+    cell.ink == Ink {} and cell.is_raised == had[lane].is_raised
+  }
+
+  claim @has_reinked_up_to(lanes, had, washed, press.surfaces[roller].rows[row])
+  claim press.follows_uncut(old press) and press.rag == (old press).rag
+  claim every other, surface in (old press).surfaces {
+    every at, cells in surface.rows {
+      (other == roller and at == row) or press.surfaces[other].rows[at] == cells
+    }
+  }
+
+  for lane, cell in had {
+    invariant @has_reinked_up_to(lane, had, washed, press.surfaces[roller].rows[row])
+
+    dabber = lane / stripe_lanes
+    pot = @working_pot(dabber) else continue
+    top_up(
+      edit press,
+      Spot { roller, row, lane },
+      pot,
+      min(cell.ink.thickness(), @thickness(dabber)),
+    )
+  }
 }
 
 // Brings a cell up to this thickness and no further, so that the press can never flood.

@@ -81,6 +81,16 @@ pub fn Order.apply(self, edit world: World) {
     identical(world.shop.press, (old world).shop.press)
   }
 
+  // Fresh ink changes no sheet. It leaves the setup alone, but for any picture that the apprentice
+  // finishes as he goes, and gives Undo and the browser nothing.
+  claim if self is :fresh_ink {
+    world.shop.press.sheet == (old world).shop.press.sheet
+      and identical(world.gallery, (old world).gallery)
+      and identical(world.leaving, (old world).leaving)
+      and ((old world).apprentice.recutting is not none or world.shop.has_job_of((old world).shop))
+      and ((old world).apprentice.is_working or identical(world.history, (old world).history))
+  }
+
   // Only she changes the keys or the target.
   claim world.shop.has_desk_of((old world).shop)
     or self is :set_key(..) | :set_target(_) | :correct | :undo

@@ -8,7 +8,7 @@ import ./readings { Coverage, TargetStrength }
 import ./rigs { Rig }
 import ./sheet { Sheet }
 import ./stamp
-import ./surface { lanes }
+import ./surface { Surface, lanes }
 import ./train { duct, plate, plate_rows }
 
 // `films` has what each raised cell has left on the sheet in the press, and `raised` counts those
@@ -180,13 +180,52 @@ pub fn Shop.wash_up(edit self) {
 
 // Washes up, and has each dabber lay its present color wherever its stripe had a film.
 pub fn Shop.freshen_ink(edit self) {
-  claim @press.follows_uncut(old @press)
+  claim @press.follows_uncut(old @press) and @has_job_of(old self)
+  claim every roller, surface in old @press.surfaces {
+    every row, cells in surface.rows {
+      every lane, cell in cells {
+        @dabbers.has_reinked(lane, cell.ink, @press.surfaces[roller].rows[row][lane].ink)
+      }
+    }
+  }
+
+  // All of the old ink goes to the rag. So by the press's books, all of the new was dabbed on.
+  claim every pigment: Pigment {
+    @press.rag.units(pigment)
+      == old @press.rag.units(pigment)
+        + (old @press).surfaces.sum(surface => surface.holds(pigment))
+  }
+
+  claim @press.sheet == old @press.sheet and @press.delivered == old @press.delivered
 
   inked = copy @press.surfaces
   @wash_up()
+  spec washed = self
+  proof surface.bare_hold_nothing(@press.surfaces)
   for roller, surface in inked {
-    for row, cells in surface.rows {
-      for lane, cell in cells { @dabbers.reink(edit @press, Spot { roller, row, lane }, cell.ink) }
+    invariant @is_reinked_up_to(roller, 0, inked, washed)
+
+    for row, had in surface.rows {
+      invariant @is_reinked_up_to(roller, row, inked, washed)
+
+      @dabbers.reink(edit @press, roller, row, had)
     }
   }
+}
+
+// Whether all the rows before this one have their fresh ink, and nothing else has changed.
+spec fn Shop.is_reinked_up_to(self, roller: Int, row: Int, inked: [Surface], washed: Shop) -> Bool {
+  @press.follows_uncut(washed.press)
+    and @has_job_of(washed)
+    and @press.rag == washed.press.rag
+    and every other, surface in inked {
+      every at, had in surface.rows {
+        (bare, now) = (washed.press.surfaces[other].rows[at], @press.surfaces[other].rows[at])
+        if other < roller or (other == roller and at < row) {
+          @dabbers.has_reinked_up_to(lanes, had, bare, now)
+        } else {
+          now == bare
+        }
+      }
+    }
 }

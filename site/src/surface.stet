@@ -79,6 +79,24 @@ pub spec fn Surface.is_clean(self) -> Bool {
   }
 }
 
+pub proof fn bare_hold_nothing(surfaces: [Surface]) {
+  require every surface in surfaces {
+    every row in surface.rows {
+      every cell in row { cell.ink == Ink {} }
+    }
+  }
+
+  claim every pigment: Pigment { surfaces.sum(surface => surface.holds(pigment)) == 0 }
+
+  if surfaces.is_empty() { return }
+  bare_hold_nothing(surfaces[1..])
+  prove every row in surfaces[0].rows {
+    every pigment: Pigment { in_row(row, pigment) == 0 }
+  }
+
+  prove every pigment: Pigment { surfaces[0].holds(pigment) == 0 }
+}
+
 pub fn Surface.clean(row_count: Size) -> Surface {
   claim result.rows.size == row_count and result.is_clean()
   claim every pigment: Pigment { result.holds(pigment) == 0 }
