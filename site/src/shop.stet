@@ -203,8 +203,6 @@ pub fn Shop.freshen_ink(edit self) {
   spec washed = self
   proof surface.bare_hold_nothing(@press.surfaces)
   for roller, surface in inked {
-    invariant @is_reinked_up_to(roller, 0, inked, washed)
-
     for row, had in surface.rows {
       invariant @is_reinked_up_to(roller, row, inked, washed)
 

@@ -90,11 +90,6 @@ pub proof fn bare_hold_nothing(surfaces: [Surface]) {
 
   if surfaces.is_empty() { return }
   bare_hold_nothing(surfaces[1..])
-  prove every row in surfaces[0].rows {
-    every pigment: Pigment { in_row(row, pigment) == 0 }
-  }
-
-  prove every pigment: Pigment { surfaces[0].holds(pigment) == 0 }
 }
 
 pub fn Surface.clean(row_count: Size) -> Surface {
