@@ -29,7 +29,7 @@ pub live has_failed_to_save = @saved.has_failed
 var gpus_lost = 0
 
 pub fn send(order: Order) {
-  if @has_gpu == true { @waiting.push(order) }
+  if @has_gpu == true { order.join(edit @waiting) }
 }
 
 // A browser may take its GPU away, as after a long sleep, and then have none for a while.

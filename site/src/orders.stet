@@ -42,6 +42,13 @@ pub type Order =
   | release_slider
   | undo
 
+// Queues this for the next frame. A held key repeats faster than a large press can be re-inked, and
+// would stall the page, so a run of Fresh ink counts as one.
+pub fn Order.join(self, edit waiting: List<Order>) {
+  if self is :fresh_ink and waiting.last() is some(:fresh_ink) { return }
+  waiting.push(self)
+}
+
 pub fn Order.apply(self, edit world: World) {
   claim world.shop.press.follows((old world).shop.press)
 

@@ -84,3 +84,12 @@ test "the brush ignores the keys" {
   dab.apply(edit keyed)
   expect keyed.shop.press == plain.shop.press and keyed.shop.press.dabbed != before
 }
+
+test "between two frames, a run of Fresh ink counts as one, and every other order is kept" {
+  var waiting = List<Order>()
+  for order in [Order.fresh_ink, :fresh_ink, :fresh_ink, :undo, :undo, :fresh_ink] {
+    order.join(edit waiting)
+  }
+
+  expect waiting == [:fresh_ink, :undo, :undo, :fresh_ink]
+}
