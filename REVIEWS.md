@@ -32,3 +32,38 @@ Each of these looks deliberate, and I saw each happen.
 3. **Should an Undo save the apprentice's work over hers?** Draw a plate, and switch him on until he has recut it. Switch him off and on again, and press Undo once. His plate and train are now saved, though she has altered nothing since her drawing. If she reloads before a second Undo, the drawing is lost.
 4. **Should a double click on a kept sheet take down Best too?** The first click lets go of the kept sheet, and the second lands on Best, which has taken its place. Undo doesn't bring that back.
 5. **Should the desk suggest more flow when the top roller is idle?** Set key 1 to 150, load Bare and wash the press. It says "Try more flow", which can't help.
+
+## 2027-01-09, a second review, of 5996b54
+
+The code is as it was for the review above, so its two bugs are still open. I looked elsewhere, on the built page in Chromium on a software GPU, with touch and high contrast emulated. I had no real phone or GPU either.
+
+- Whether the labels can be read at 13 touch screen sizes, upright and sideways, and the card in 17 desktop windows.
+- Over 900 sheets with the apprentice at full speed. The page's heap stayed at about 40 MB. The press carried on after a lost GPU, after leaving the page and coming back, and with storage blocked.
+- Holding W, F and ] with 14 rollers, none of which stalled the page. Shortcuts after the focused button is disabled or removed, a click on the picture that closes a menu or Help, and Undo in the middle of a slider's drag.
+- 140 random taps and swipes on the keys, with one finger or two. The sliders, their figures and the saved keys agreed after each.
+- In a test: growing and shrinking each loose roller of each ready-made train and taking it back, and pressing Correct as soon as it's enabled after a wash.
+
+I found no lost ink, wrong figure or panic. Both bugs are about what she can see.
+
+### Bugs
+
+**1. On a phone that's held sideways, the scores are too small to read.**
+
+- Input: open the page with a touch screen at 844 by 390 or 667 by 375, with the desk folded as it starts.
+- Right answer: scores that she can read, since they're how she compares sheets. README.md says that "each hanging sheet shows its score, on a phone too". Upright at 390 by 800 their type is 9.8 px, and phone.tests asks for 9.5 there.
+- What it did: the small sheets' scores were in type of 4.7 px and 4.4 px, and Latest, Best, Cut and Raise in 5.4 px and 5.1 px. At 844 by 340, which is about what's left under a browser's bar, the small scores were 3.8 px, and at 568 by 320 they were 2.2 px. Unfolding the desk at 844 by 340 leaves the picture less width, yet takes them up to 8.6 px.
+
+**2. In a high contrast theme, the inks have no colors.** This is a small one.
+
+- Input: open the page at 1280 by 800 with forced colors on, light or dark, as Windows' contrast themes have it.
+- Right answer: each pot shows its ink, and, as README.md says, "the desk shows each dabber's color". The color is all that tells one pot from the next.
+- What it did: all the pots but the chosen one were the same empty circle, so she has to point at each for its name. The desk lost its six swatches, all its bars and their target notches. Its figures and the picture were fine.
+
+### For the owner to decide
+
+Each of these looks deliberate, and I saw each happen.
+
+1. **Are ten sheets enough for Correct after a wash?** Load the Cat and Grand, and press Correct each time it's enabled until the strength is 100. Wash the press. Correct is enabled again at a strength of 66, while the ink is still coming back. Press it, and 30 sheets later the strength is 148, where leaving it alone gives 99. On Classic that's 128 against 99. Nothing warns her, though Undo gives the keys back.
+2. **Should a Size drag be able to go back to where it began?** Load Classic, add two rollers, and in one drag pull the second one's Size to its largest and then to its smallest. It starts at 0.64 stamps around and ends stuck at 2.02, since it met a third roller on the way and has to keep that touch. README.md allows this, and she has to Undo or drag it free.
+3. **Should a press on the bare wall beside the rag wash the press?** At 1280 by 800, a click at (211, 340), some 20 px to the right of the cloth, put all the ink on the rag. Undo can't bring that back. A mouse gets a line of advice first, but a finger doesn't. At 844 by 390 Raise is 11 px high, and a tap 16 px under its middle washed the press, while one 12 px over it cut the plate.
+4. **Should a held Ctrl+Z go on undoing, when there's no Redo?** Cut a dozen strokes, and hold it. Each repeat takes back a stroke and saves the result, so a third of a second of repeats lost most of the drawing for good.
