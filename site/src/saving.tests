@@ -9,14 +9,10 @@ import ./stage
 import ./train { Mount }
 import ./visit {
   color_at, desk_keys, drag, is_dark, large_captions, ledger, look, on_block, open_press, run_for,
-  sky,
+  saved, sky,
 }
 
 with test_tabs
-
-fn saved(tab: BrowserTab) -> Setup {
-  json.decode<Setup>(tab.stored(:local, "setup") else panic("nothing is saved"))
-}
 
 fn reload(tab: BrowserTab) {
   tab.reload()

@@ -1,7 +1,9 @@
 // Helpers for the tests that open the page.
+import json
 import shading { Quad, Vec2, vec2 }
 import test_tabs { BrowserTab, TestColor, css, open_blank_tab, wait }
 import ./layout { Layout }
+import ./setup { Setup }
 import ./stage
 
 const canvas = css("canvas")
@@ -139,4 +141,8 @@ pub fn desk_keys(tab: BrowserTab) -> List<Int> {
   values = List.filled_by(6, stripe => tab.value("Key {stripe + 1}"))
   expect tab.texts(css(".stripe .setting")) == values.map(value => "{value}%")
   values.filter_map(value => value.to_int())
+}
+
+pub fn saved(tab: BrowserTab) -> Setup {
+  json.decode<Setup>(tab.stored(:local, "setup") else panic("nothing is saved"))
 }
