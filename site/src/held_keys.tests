@@ -2,7 +2,11 @@
 import shading { vec2 }
 import test_tabs { BrowserTab, css, wait }
 import ./setup { Setup }
-import ./visit { desk_keys, drag, on_block, open_press, saved }
+import ./shop { Shop }
+import ./status { Status }
+import ./views/keys
+import ./visit { desk_keys, drag, on_block, open_press, pull, saved }
+import ./world { World }
 
 with test_tabs
 
@@ -109,5 +113,122 @@ test "a held Ctrl+Z or Cmd+Z takes back one stroke of twelve" {
     expect drawings.find(saved(tab)) == left - 1
     press(tab, "{modifier}+z")
     expect drawings.find(saved(tab)) == left - 2
+  }
+}
+
+// ## Every key and every control
+
+// The wheel of Classic's roller on the plate.
+const form = vec2(146.2, 174.2)
+
+fn pick_roller(tab: BrowserTab) {
+  if tab.count(css(".roller-card")) == 0 { drag(tab, [form]) }
+}
+
+// Takes back every change, and returns how many there were.
+fn undo_all(tab: BrowserTab) -> Int {
+  var steps = 0
+  while tab.is_enabled("Undo") {
+    press(tab, "ctrl+z")
+    steps += 1
+  }
+
+  steps
+}
+
+test "whichever shortcut is held, it uses one step of Undo at most" {
+  set_time_limit(240s)
+  var world = World { shop: Shop(:classic, :blank) }
+  world.hand.pick(2)
+  tab = open_stopped()
+  var steps = Map<Text, Int>()
+  for command in keys.commands(Status.of(world)) {
+    pick_roller(tab)
+    hold(tab, command.keys.replace("mod", "ctrl").split('+').list(), 3)
+    used = undo_all(tab)
+    if used > 0 { steps[command.keys] = used }
+    if command.keys == "p" { tab.click("Stop the press") }
+  }
+
+  changing: List<Text> = ["a", "[", "]", "s", "x"]
+  expect steps == Map.of(changing, key => (key, 1))
+}
+
+// The names of all that Tab stops at, from the card to the end of the page.
+fn controls(tab: BrowserTab) -> List<Text> {
+  var names: List<Text> = ["Size"]
+  tab.focus("Size")
+  while not tab.is_focused("Help") {
+    tab.press("tab")
+    names.push(tab.name_of(css(":focus")))
+  }
+
+  names
+}
+
+test "whichever control has the focus, a key that's held on it uses one step of Undo at most" {
+  set_time_limit(360s)
+  tab = open_stopped()
+  pick_roller(tab)
+  var steps = Map<Text, Int>()
+  for name in controls(tab) {
+    pick_roller(tab)
+    tab.focus(name)
+    is_slider = tab.count(css("[type=range]:focus")) == 1
+    is_switch = tab.count(css("[type=checkbox]:focus")) == 1
+    hold(tab, [if is_slider { "right" } else if is_switch { "space" } else { "enter" }], 3)
+
+    // A second press would have closed the menu or Help, or stopped the press again.
+    if name is "Trains" | "Plates" | "Help" {
+      expect tab.count(css("[role=menu], .help")) == 1
+      tab.press("escape")
+    }
+
+    if name == "Run the press" { tab.click("Stop the press") }
+    used = undo_all(tab)
+    if used > 0 { steps[name] = used }
+  }
+
+  sliders = ["Size", "Target", "Ink flow"] + List.filled_by(6, stripe => "Key {stripe + 1}")
+  others: List<Text> = ["Slides", "Take out", "Add a roller", "Apprentice"]
+  expect steps == Map.of(sliders + others, name => (name, 1))
+}
+
+test "Enter held on Undo takes back one change" {
+  set_time_limit(120s)
+  tab = open_stopped()
+  for _ in 0..3 { press(tab, "a") }
+  tab.focus("Undo")
+  hold(tab, ["enter"], 3)
+  expect saved(tab).mounts.size == 8
+}
+
+type Interruption = focus | other_key | other_slider_key | stroke | drag_slider
+
+test "whatever comes between two repeats ends the key's change, and the rest make no other" {
+  set_time_limit(360s)
+  key = each("right", "]")
+  tab = open_stopped()
+  for interruption in Interruption.all {
+    pick_roller(tab)
+    tab.focus("Size")
+    tab.key_down(key)
+    repeat(tab, key, 2)
+    match interruption {
+      :focus => tab.focus("Key 1")
+      :other_key => tab.press("s")
+      :other_slider_key => tab.press("up")
+      :stroke => cut(tab, 0)
+      :drag_slider => pull(tab, "Size", [0.41, 0.5])
+    }
+
+    wait(34ms)
+    interrupted = saved(tab)
+    repeat(tab, key, 2)
+    tab.key_up(key)
+    wait(34ms)
+    expect saved(tab) == interrupted
+    if interruption != :focus { press(tab, "ctrl+z") }
+    expect saved(tab).mounts[2].rows == 87 and undo_all(tab) == 1
   }
 }
