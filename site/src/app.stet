@@ -3,6 +3,7 @@ import widgets/shortcuts
 import widgets/tooltips
 import ./dabbers
 import ./engine
+import ./holding
 import ./marking
 import ./orders { Order }
 import ./press { Press }
@@ -48,10 +49,20 @@ view Page() {
 
   fn hear(key: KeyEvent) {
     seen = engine.status else return
-    if @listener.press(key, keys.commands(seen)) is some(order) { engine.send(order) }
+    order = @listener.press(key, keys.commands(seen)) else return
+
+    // A held key is one press, though a roller's size goes on moving as it repeats.
+    acts = if order is :resize_roller(_) { holding.admit(key) } else { not key.repeat }
+    if acts { engine.send(order) }
   }
 
-  <main class="dark" on.keydown={hear(event)}>
+  <main
+    class="dark"
+    on.keydown={hear(event)}
+    on.keyup={holding.hear_key_up(event)}
+    on.focusout={holding.end()}
+    on.pointerdown={holding.end()}
+  >
     <div class="stage">
       <Picture/>
       if engine.status is some(seen) { <Labels status={seen}/> }

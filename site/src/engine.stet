@@ -5,6 +5,7 @@ import gpu
 import graphics
 import storage
 import ./draw/picture { Painter }
+import ./holding
 import ./marking
 import ./orders { Order }
 import ./press { Stock }
@@ -29,6 +30,7 @@ pub live has_failed_to_save = @saved.has_failed
 var gpus_lost = 0
 
 pub fn send(order: Order) {
+  if order.interrupts_key() { holding.end() }
   if @has_gpu == true { order.join(edit @waiting) }
 }
 
@@ -42,6 +44,7 @@ task find_gpu {
       @gpus_lost += 1
 
       // The pointer isn't followed meanwhile, so the hand lets go.
+      holding.end()
       @waiting.extend([:leave, :release_slider])
     }
 

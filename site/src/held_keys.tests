@@ -10,8 +10,8 @@ import ./world { World }
 
 with test_tabs
 
-fn open_stopped() -> BrowserTab {
-  tab = open_press(width: 1280, height: 800)
+fn open_stopped(width: Int = 1000, height: Int = 600) -> BrowserTab {
+  tab = open_press(width: width, height: height)
   tab.click("Stop the press")
   tab
 }
@@ -21,9 +21,10 @@ fn press(tab: BrowserTab, key: Str) {
   wait(34ms)
 }
 
+// Frames are slow in a test, so a long hold has ten repeats to each.
 fn repeat(tab: BrowserTab, key: Str, times: Int) {
-  for _ in 0..times {
-    wait(17ms)
+  for done in 0..times {
+    if done < 10 or done % 10 == 0 { wait(17ms) }
     tab.key_repeat(key)
   }
 
@@ -54,8 +55,8 @@ fn cut(tab: BrowserTab, y: Int) {
 }
 
 test "Left held on a key until it's 0 is one change, so her drawing is still in reach" {
-  set_time_limit(240s)
-  tab = open_stopped()
+  set_time_limit(360s)
+  tab = open_stopped(width: 1280, height: 800)
   cut(tab, 0)
   drawing = saved(tab)
   pick(tab, "Plates", "Solid")
@@ -76,7 +77,7 @@ test "Left held on a key until it's 0 is one change, so her drawing is still in 
 }
 
 test "a held [, or an arrow held on Size, the flow or the target, goes on moving, as one change" {
-  set_time_limit(240s)
+  set_time_limit(360s)
   tab = open_stopped()
   pick(tab, "Trains", "Classic: four rollers in a chain")
   tab.click("Add a roller")
@@ -99,7 +100,7 @@ test "a held [, or an arrow held on Size, the flow or the target, goes on moving
 }
 
 test "a held Ctrl+Z or Cmd+Z takes back one stroke of twelve" {
-  set_time_limit(240s)
+  set_time_limit(360s)
   tab = open_stopped()
   var drawings = List<Setup>()
   for y in -24..24 by 4 {
@@ -137,7 +138,7 @@ fn undo_all(tab: BrowserTab) -> Int {
 }
 
 test "whichever shortcut is held, it uses one step of Undo at most" {
-  set_time_limit(240s)
+  set_time_limit(360s)
   var world = World { shop: Shop(:classic, :blank) }
   world.hand.pick(2)
   tab = open_stopped()

@@ -218,8 +218,12 @@ fn Deed.orders(self, world: World) -> List<Order> {
     ]
     :add => [:add_roller]
     :move(_, x, y) => stroke(world, [at, at + vec2(F32(x), 0) / 4, at + vec2(F32(x), F32(y)) / 4])
-    :drag_size(_, a, b) => click
-      + [Order.drag_size(32 + Int(a) / 2), :leave, :drag_size(32 + Int(b) / 2), :release_slider]
+    :drag_size(_, a, b) => click + [
+      Order.resize_roller(32 + Int(a) / 2),
+      :leave,
+      :resize_roller(32 + Int(b) / 2),
+      :release_slider,
+    ]
     :set_sliding(_) => click + [Order.set_sliding(true)]
     :remove(_) => click + [Order.remove_roller]
     :lend_to_apprentice => [:set_apprentice(true)]

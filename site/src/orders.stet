@@ -12,8 +12,8 @@ import ./train { Rows }
 import ./world { Speed, World }
 
 // The pointer's places run from (0, 0) to (1, 1) across the picture. `set_flow`, `set_key`,
-// `set_target` and `drag_size` come from sliders, and a run of them is one change, which
-// `release_slider` ends.
+// `set_target` and `resize_roller` come from sliders and held keys, and a run of them is one
+// change, which `release_slider` ends.
 pub type Order =
   | point(Vec2)
   | press(Vec2)
@@ -36,14 +36,13 @@ pub type Order =
   | load_rig(Rig)
   | add_roller
   | resize_roller(Rows)
-  | drag_size(Rows)
   | set_sliding(Bool)
   | remove_roller
   | release_slider
   | undo
 
-// Queues this for the next frame. A held key repeats faster than a large press can be re-inked, and
-// would stall the page, so a run of Fresh ink counts as one.
+// Queues this for the next frame. A large press is slow to re-ink, and quick presses would stall
+// the page, so a run of Fresh ink counts as one.
 pub fn Order.join(self, edit waiting: List<Order>) {
   if self is :fresh_ink and waiting.last() is some(:fresh_ink) { return }
   waiting.push(self)
@@ -74,7 +73,7 @@ pub fn Order.apply(self, edit world: World) {
   }
 
   // Resizing a roller never breaks a touch, and moves no other.
-  claim if self is :resize_roller(_) | :drag_size(_) and (old world).hand.picked is some(roller) {
+  claim if self is :resize_roller(_) and (old world).hand.picked is some(roller) {
     train.is_refitted_in_touch(
       (old world).shop.press.train.mounts,
       world.shop.press.train.mounts,
@@ -152,7 +151,7 @@ pub fn Order.apply(self, edit world: World) {
       world.hand.pick(none)
     }
     :add_roller => world.hand.pick(arranging.add(edit world.shop.press))
-    :resize_roller(rows) | :drag_size(rows) => if world.hand.picked is some(roller) {
+    :resize_roller(rows) => if world.hand.picked is some(roller) {
       world.hand.stopped_by = arranging.resize(edit world.shop.press, roller, rows)
     }
     :set_sliding(slides) => if world.hand.picked is some(roller) {
@@ -179,12 +178,15 @@ pub fn Order.apply(self, edit world: World) {
 fn Order.begins_change(self) -> Bool {
   match self {
     :press(_) | :set_apprentice(_) | :load_design(_) | :load_rig(_) | :undo => true
-    :add_roller | :resize_roller(_) | :set_sliding(_) | :remove_roller | :correct => true
-    :point(_) | :release | :leave | :set_flow(_) | :drag_size(_) | :release_slider => false
+    :add_roller | :set_sliding(_) | :remove_roller | :correct => true
+    :point(_) | :release | :leave | :set_flow(_) | :resize_roller(_) | :release_slider => false
     :set_running(_) | :set_speed(_) | :keep_sheet(_) | :let_go_of_sheet => false
     :pick_up(_) | :pick_chisel(_) | :wash_up | :fresh_ink | :set_key(..) | :set_target(_) => false
   }
 }
+
+// Whether this ends the change that a held key is making.
+pub fn Order.interrupts_key(self) -> Bool { @begins_change() or self is :release_slider }
 
 // A stroke or a drag is one change until it's let go. The pointer also leaves the picture on its
 // way to a slider, which ends nothing.

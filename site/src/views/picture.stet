@@ -2,6 +2,7 @@
 import browser
 import shading { Vec2, vec2 }
 import ../engine { send }
+import ../holding
 import ../orders { Order }
 
 // An arrow key goes this many cells, without Shift and with it.
@@ -26,7 +27,9 @@ pub view Picture() {
 
   fn follow(source: Source, order: Order) {
     if @pressed is some(holder) and holder != source { return }
-    if order is :release | :leave { @pressed = none }
+
+    // The end of a stroke ends any change, so a key that went down during it has to stop too.
+    if order is :release | :leave and @pressed.take() is not none { holding.end() }
     send(order)
   }
 

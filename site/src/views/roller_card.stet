@@ -29,7 +29,7 @@ pub view RollerCard(mount: Mount, layout: Layout) {
         min={train.fewest_rows}
         max={arranging.most_rows}
         value={mount.rows}
-        on.input={send(:drag_size(value))}
+        on.input={send(:resize_roller(value))}
       />
     </label>
     <div class="group">
