@@ -1,6 +1,7 @@
 import shading { vec2 }
 import ./brush { Brush }
 import ./orders { Order }
+import ./rigs { Rig }
 import ./settling { fast_world }
 import ./setup { Setup }
 import ./sheet { Sheet }
@@ -171,6 +172,26 @@ test "a new target leaves Correct enabled and gives it its aim, and a wash disab
   }
 
   expect world.sheets_to_go() == 10
+}
+
+test "after a wash, Correct waits for the ink to come back, and doesn't ruin good keys" {
+  set_time_limit(120s)
+  (rig, when_enabled, at_last) = each((Rig.grand, 97, 102), (Rig.classic, 99, 101))
+  var world = fast_world(rig, :cat)
+  settle(edit world)
+  while latest(world).readings.strength != 100 {
+    give(edit world, [:correct])
+    settle(edit world)
+  }
+
+  give(edit world, [:wash_up])
+  to_go = world.sheets_to_go()
+  settle(edit world)
+  expect is_about(latest(world).readings.strength, when_enabled) and to_go == 30
+  give(edit world, [:correct])
+  expect world.sheets_to_go() == 10
+  hang_more(edit world, 30)
+  expect is_about(latest(world).readings.strength, at_last)
 }
 
 test "Correct, a key or the target sends the apprentice away, and his work is another change" {

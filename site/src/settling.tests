@@ -57,6 +57,25 @@ test "the apprentice restarts the count too, by loading the train that's already
   expect Setup.of(world.shop) == hers and (to_go, world.sheets_to_go()) == (0, 10)
 }
 
+test "where a wash's wait and another overlap, the one that ends later stands" {
+  var world = fast_world(:haunted, :ring)
+  world.advance(1.5)
+  for order in click(world, world.layout.rag) { order.apply(edit world) }
+  expect world.sheets_to_go() == 30
+  world.advance(6)
+  for order in [Order.set_key(0, 90), :release_slider, :fresh_ink, :load_rig(:classic)] {
+    order.apply(edit world)
+    expect world.sheets_to_go() == 25
+  }
+
+  world.advance(21)
+  expect world.sheets_to_go() == 4
+  Order.set_key(0, 80).apply(edit world)
+  expect world.sheets_to_go() == 10
+  Order.wash_up.apply(edit world)
+  expect world.sheets_to_go() == 30
+}
+
 // ## A plain model
 
 type Deed =

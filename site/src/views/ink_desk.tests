@@ -48,6 +48,23 @@ test "the desk reads the Cat's fortieth sheet, and Correct and Undo each set all
   expect tab.is_disabled("Correct") and tab.is_visible("10 sheets to go")
 }
 
+test "after a wash by its button, its key or the rag, the desk and Help say thirty sheets" {
+  set_time_limit(120s)
+  tab = open_press(width: 1000, height: 600)
+  tab.click("Stop the press")
+  match each("button", "key", "rag") {
+    "button" => tab.click("Wash the press")
+    "key" => tab.press("w")
+    else => drag(tab, [room.rag])
+  }
+
+  tab.click("Fresh ink")
+  wait(34ms)
+  expect tab.is_disabled("Correct") and tab.is_visible("30 sheets to go")
+  tab.click("Help")
+  expect tab.has_text(css(".help"), "thirty sheets after a wash")
+}
+
 // How far along its track each of these bars reaches, where the notch is at the target.
 fn bar_readings(tab: BrowserTab, gauges: Str, target: F64) -> List<F64> {
   track = tab.bounding_boxes(css("{gauges} .bar"))[0]
