@@ -60,6 +60,7 @@ pub fn Hand.target(self, sight: Sight) -> Target {
 pub fn Hand.press(edit self, at: Vec2, edit shop: Shop, sight: Sight) {
   claim shop.press.follows((old shop).press)
     and (@grip == :carving or shop.press.has_relief_of((old shop).press))
+  claim if @target(sight) == :rag { shop.awaits_thirty_sheets() }
 
   @at = at
   @pick(none)

@@ -97,6 +97,10 @@ pub fn Order.apply(self, edit world: World) {
       and ((old world).apprentice.is_working or identical(world.history, (old world).history))
   }
 
+  // After a wash, Correct waits for thirty whole sheets, and nothing that she does cuts that short.
+  claim if self is :wash_up { world.shop.awaits_thirty_sheets() }
+  claim world.shop.waits_as_long_as((old world).shop)
+
   // Only she changes the keys or the target.
   claim world.shop.has_desk_of((old world).shop)
     or self is :set_key(..) | :set_target(_) | :correct | :undo

@@ -121,29 +121,44 @@ fn Deed.orders(self, world: World) -> List<Order> {
 }
 
 // Time is in rows, so sheet 1 is printed from 0 to 192, and is hung 44 rows later.
-data Watcher { seen: Setup, now: Int = 0, last_upset: Int = 0 }
+data Watcher { seen: Setup, now: Int = 0, last_upset: Int = 0, last_wash: Int? = none }
 
 fn Watcher.look_at(edit self, world: World) {
   setup = Setup { ..Setup.of(world.shop), target: 100 }
   if setup != @seen { (@seen, @last_upset) = (setup, @now) }
 }
 
+// When each of the first so many sheets to be begun since a time is hung.
+fn hangings(since: Int, count: Size) -> List<Int> {
+  List.filled_by(count, k => (since.ceil_div(plate_rows) + k + 1) * plate_rows + 44)
+}
+
 fn Watcher.sheets_to_go(self) -> Int {
-  var to_go = 10
-  for start in 0..@now by plate_rows {
-    if start >= @last_upset and start + plate_rows + 44 <= @now and to_go > 0 { to_go -= 1 }
+  var awaited = hangings(@last_upset, 10)
+  if @last_wash is some(washed) and hangings(washed, 30)[29] >= awaited[9] {
+    awaited = hangings(washed, 30)
   }
 
-  to_go
+  awaited.count(time => time > @now)
 }
 
 type Deeds = List<(Deed, u8)> where it.size <= 8
 
-test "whatever is done, the sheets to go are those that a watcher would count" (deeds: Deeds) {
+test "whatever is done, the sheets to go are those that a watcher would count" (
+  deeds: Deeds,
+  starts_washed: Bool,
+) {
   set_time_limit(120s)
   var world = fast_world(:haunted, :ring)
   var watcher = Watcher { seen: Setup.of(world.shop), now: 11 * plate_rows }
-  world.advance(11)
+
+  // The deeds then fall around the time when a new wait starts to outlast the wash's.
+  if starts_washed {
+    Order.wash_up.apply(edit world)
+    (watcher.last_wash, watcher.now) = (0, 19 * plate_rows)
+  }
+
+  world.advance(F32(watcher.now / plate_rows))
   for (deed, wait) in deeds {
     expect world.sheets_to_go() == watcher.sheets_to_go()
 
@@ -158,9 +173,8 @@ test "whatever is done, the sheets to go are those that a watcher would count" (
       watcher.look_at(world)
     }
 
-    if deed is :wash_by_button | :wash_by_rag | :fresh_ink | :load_rig(_) {
-      watcher.last_upset = watcher.now
-    }
+    if deed is :fresh_ink | :load_rig(_) { watcher.last_upset = watcher.now }
+    if deed is :wash_by_button | :wash_by_rag { watcher.last_wash = watcher.now }
 
     // A sheet is sixteen of these, so some deeds fall just between two sheets.
     for _ in 0..Int(wait) % 49 {

@@ -6,6 +6,7 @@ import ./ink { Ink, Pigment }
 import ./press { Press, Spot }
 import ./readings { Coverage, TargetStrength }
 import ./rigs { Rig }
+import ./settling
 import ./sheet { Sheet }
 import ./stamp
 import ./surface { Surface, lanes }
@@ -48,6 +49,21 @@ pub fn Shop.set_target(edit self, target: TargetStrength) {
 pub fn Shop.unsettle(edit self) {
   is_between_sheets = @press.printing_row() == 0
   @first_undisturbed = @printed + if is_between_sheets { 1 } else { 2 }
+}
+
+// Whether Correct is disabled until thirty sheets have hung that are printed wholly from now on.
+pub spec fn Shop.awaits_thirty_sheets(self) -> Bool {
+  every hung: Int {
+    whole_sheets = hung - @printed - Int(@press.printing_row() > 0)
+    if hung >= 0 and whole_sheets < 30 { settling.sheets_to_go(self, hung) > 0 }
+  }
+}
+
+// Whether Correct is enabled no sooner than it would have been.
+pub spec fn Shop.waits_as_long_as(self, before: Shop) -> Bool {
+  every hung: Int {
+    if hung >= 0 and settling.sheets_to_go(before, hung) > 0 { settling.sheets_to_go(self, hung) > 0 }
+  }
 }
 
 // Whether the plate, the train, the dabbers and the target are set up as they were.

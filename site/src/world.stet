@@ -104,6 +104,9 @@ pub fn World.advance(edit self, seconds: F32) {
   // Not even the apprentice changes the keys or the target.
   claim @shop.has_desk_of(old @shop)
 
+  // Nor does he cut Correct's wait short.
+  claim @shop.waits_as_long_as(old @shop)
+
   // Nothing that someone has set up changes by itself, once the apprentice has stood back.
   claim @apprentice.is_working == old @apprentice.is_working
   claim if old @is_in_order() {
