@@ -165,13 +165,11 @@ test "a new target leaves Correct enabled and gives it its aim, and a wash disab
   expect world.sheets_to_go() == 0
   if each("correct", "wash") == "correct" {
     give(edit world, [:correct])
-    expect world.shop.dabbers.keys == [102, 98, 86, 107, 90, 85]
+    expect world.shop.dabbers.keys == [102, 98, 86, 107, 90, 85] and world.sheets_to_go() == 10
   } else {
     give(edit world, [:wash_up, :correct])
-    expect world.shop.dabbers.keys == [100; 6]
+    expect world.shop.dabbers.keys == [100; 6] and world.sheets_to_go() == 30
   }
-
-  expect world.sheets_to_go() == 10
 }
 
 test "after a wash, Correct waits for the ink to come back, and doesn't ruin good keys" {

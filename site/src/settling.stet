@@ -6,6 +6,12 @@ import ./train { Mount }
 
 pub const sheets_to_settle = 10
 
+// A washed press has to fill with ink from the top roller down.
+pub const sheets_after_wash = 30
+
+// A wait for this many whole `sheets`, which ends when the one numbered `last` has hung.
+pub data Wait { sheets: Int, last: Int } where sheets > 0
+
 // All that disturbs the ink by changing: the plate, which its edition stands for, the train and the
 // dabbers.
 pub data Job {
@@ -28,11 +34,10 @@ pub fn Job.of(shop: Shop) -> Job {
 
 // Starts the count again, unless this is still the shop's job.
 pub fn Job.note_any_change(self, edit shop: Shop) {
-  if self != Job.of(shop) { shop.unsettle() }
+  if self != Job.of(shop) { shop.unsettle(sheets_to_settle) }
 }
 
 // `hung` is the number of the latest sheet to hang.
 pub fn sheets_to_go(shop: Shop, hung: Int) -> Int {
-  counted = max(hung + 1 - shop.first_undisturbed, 0)
-  max(sheets_to_settle - counted, 0)
+  (shop.wait.last - hung).clamp(0, shop.wait.sheets)
 }

@@ -6,7 +6,7 @@ import ./ink { Ink, Pigment }
 import ./press { Press, Spot }
 import ./readings { Coverage, TargetStrength }
 import ./rigs { Rig }
-import ./settling
+import ./settling { Wait, sheets_after_wash, sheets_to_settle }
 import ./sheet { Sheet }
 import ./stamp
 import ./surface { Surface, lanes }
@@ -14,8 +14,8 @@ import ./train { duct, plate, plate_rows }
 
 // `films` has what each raised cell has left on the sheet in the press, and `raised` counts those
 // cells. They're noted row by row, as the plate may be recut before the sheet is finished.
-// `sheet_edition` is the edition at that sheet's first row. `first_undisturbed` is the number of
-// the first sheet to be printed wholly since the ink was last unsettled.
+// `sheet_edition` is the edition at that sheet's first row. `wait` is Correct's, for the ink to
+// settle.
 pub data Shop {
   press: Press,
   dabbers: Dabbers = Dabbers {},
@@ -25,7 +25,7 @@ pub data Shop {
   films: List<i32> = [],
   raised: Coverage = [0; dabbers.count],
   sheet_edition: Int = 0,
-  first_undisturbed: Int = 1,
+  wait: Wait = Wait { sheets: sheets_to_settle, last: sheets_to_settle },
 }
 
 pub fn Shop.new(rig: Rig, design: Design) -> Shop {
@@ -46,9 +46,13 @@ pub fn Shop.set_target(edit self, target: TargetStrength) {
   @target = target
 }
 
-pub fn Shop.unsettle(edit self) {
-  is_between_sheets = @press.printing_row() == 0
-  @first_undisturbed = @printed + if is_between_sheets { 1 } else { 2 }
+// Starts a wait for this many whole sheets, unless the one that's under way ends no sooner.
+pub fn Shop.unsettle(edit self, sheets: Int) {
+  require sheets > 0
+
+  is_partly_printed = @press.printing_row() > 0
+  last = @printed + Int(is_partly_printed) + sheets
+  if last > @wait.last { @wait = Wait { sheets, last } }
 }
 
 // Whether Correct is disabled until thirty sheets have hung that are printed wholly from now on.
@@ -62,7 +66,9 @@ pub spec fn Shop.awaits_thirty_sheets(self) -> Bool {
 // Whether Correct is enabled no sooner than it would have been.
 pub spec fn Shop.waits_as_long_as(self, before: Shop) -> Bool {
   every hung: Int {
-    if hung >= 0 and settling.sheets_to_go(before, hung) > 0 { settling.sheets_to_go(self, hung) > 0 }
+    if hung >= 0 and settling.sheets_to_go(before, hung) > 0 {
+      settling.sheets_to_go(self, hung) > 0
+    }
   }
 }
 
@@ -138,7 +144,7 @@ pub fn Shop.load_rig(edit self, rig: Rig) {
 
   arranging.replace_all(edit @press, rig.mounts())
   @ink_up_train()
-  @unsettle()
+  @unsettle(sheets_to_settle)
 }
 
 // Ink would take many sheets to come down a clean train, so new rollers get the dabbers' stripes.
@@ -176,8 +182,20 @@ fn Shop.ink_up(edit self, roller: Size) {
   }
 }
 
-// Wipes every roller and the plate.
+// Wipes every roller and the plate, and leaves the ink to come back by itself.
 pub fn Shop.wash_up(edit self) {
+  claim @press.follows_uncut(old @press)
+  claim every surface in @press.surfaces {
+    every row in surface.rows {
+      every cell in row { cell.ink == Ink {} }
+    }
+  }
+
+  @wipe_all()
+  @unsettle(sheets_after_wash)
+}
+
+fn Shop.wipe_all(edit self) {
   claim @press.follows_uncut(old @press)
   claim every surface in @press.surfaces {
     every row in surface.rows {
@@ -190,11 +208,9 @@ pub fn Shop.wash_up(edit self) {
       for lane in 0..lanes { @press.wipe(Spot { roller, row, lane }) }
     }
   }
-
-  @unsettle()
 }
 
-// Washes up, and has each dabber lay its present color wherever its stripe had a film.
+// Wipes the press, and has each dabber lay its present color wherever its stripe had a film.
 pub fn Shop.freshen_ink(edit self) {
   claim @press.follows_uncut(old @press) and @has_job_of(old self)
   claim every roller, surface in old @press.surfaces {
@@ -215,7 +231,8 @@ pub fn Shop.freshen_ink(edit self) {
   claim @press.sheet == old @press.sheet and @press.delivered == old @press.delivered
 
   inked = copy @press.surfaces
-  @wash_up()
+  @wipe_all()
+  @unsettle(sheets_to_settle)
   spec washed = self
   proof surface.bare_hold_nothing(@press.surfaces)
   for roller, surface in inked {

@@ -119,6 +119,8 @@ pub fn World.advance(edit self, seconds: F32) {
   }
 
   while @fraction >= 1 {
+    invariant @shop.wait.last >= old @shop.wait.last
+
     @fraction -= 1
     @step()
     if @hand.grip == :brushing { @hand.hold(edit @shop, @sight()) }
@@ -126,6 +128,7 @@ pub fn World.advance(edit self, seconds: F32) {
 }
 
 fn World.step(edit self) {
+  claim @shop.wait.last >= old @shop.wait.last
   claim @shop.press.follows(old @shop.press) and identical(@history, old @history)
   claim @apprentice.is_working == old @apprentice.is_working
   claim if old @is_in_order() {

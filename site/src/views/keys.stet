@@ -65,7 +65,7 @@ pub view Help(status: Status, on.close) {
       "The bars show how much ink each stripe of the two large sheets got, where 100 is one full color and the notch is your target. A sheet's strength is the same over all of it. Under three quarters of the target it's marked pale, and can't be Best."
     </p>
     <p>
-      "Correct sets the keys from the latest sheet. Ink is slow to settle, so it waits for ten sheets after a wash, Fresh ink, a ready-made train, or a change to the plate, the train or the dabbers. In a small window, the Desk button unfolds the desk."
+      "Correct sets the keys from the latest sheet. Ink is slow to settle, so it waits for thirty sheets after a wash, and for ten after Fresh ink, a ready-made train, or a change to the plate, the train or the dabbers. Where two waits overlap, the one that ends later stands. In a small window, the Desk button unfolds the desk."
     </p>
     <h3>"Things to try"</h3>
     <ul>
