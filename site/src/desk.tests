@@ -140,6 +140,19 @@ test "more flow is only suggested while there's more to give, and an ink in that
   expect world.verdict() == :starved(stripe)
 }
 
+test "more flow isn't suggested while the top roller is idle, which a stopped motor doesn't make it" {
+  var world = fast_world(:stripes, :solid)
+  give(edit world, [:set_flow(2)])
+  for stripe in 0..6 { give(edit world, [:set_key(stripe, 150)]) }
+  hang_more(edit world, 40)
+  give(edit world, [:set_running(false)])
+  expect world.verdict() == :needs_flow(0)
+  give(edit world, [:load_rig(:bare)])
+  expect world.verdict() == :starved(0)
+  give(edit world, [:undo])
+  expect world.verdict() == :needs_flow(0)
+}
+
 test "one dot is read in two stripes, and a kept sheet's readings outlast its plate" {
   var world = fast_world(:classic, :boat)
   give(edit world, [:load_design(:blank)])

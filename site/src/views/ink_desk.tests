@@ -104,6 +104,13 @@ test "the desk says when to open the flow, when it's up to the rollers, and when
   tab.type("Key 3", "150")
   wait(50ms)
   expect verdict_shown(tab) == "Stripe 3 is starved, with its key at 150. Try more flow."
+  tab.click("Trains")
+  tab.click("Bare: build your own")
+  wait(50ms)
+  expect verdict_shown(tab) == "Stripe 3 is starved."
+  tab.click("Undo")
+  wait(50ms)
+  expect verdict_shown(tab).ends_with("Try more flow.")
   tab.type("Ink flow", "16")
   wait(50ms)
   expect verdict_shown(tab) == "Stripe 3 is starved."
