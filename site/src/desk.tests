@@ -1,6 +1,7 @@
 import shading { vec2 }
 import ./brush { Brush }
 import ./orders { Order }
+import ./pots { Pot }
 import ./rigs { Rig }
 import ./settling { fast_world }
 import ./setup { Setup }
@@ -151,6 +152,37 @@ test "more flow isn't suggested while the top roller is idle, which a stopped mo
   expect world.verdict() == :starved(0)
   give(edit world, [:undo])
   expect world.verdict() == :needs_flow(0)
+}
+
+// All the ink that the dabbers put on one stripe of a washed press, in a sheet's time.
+fn ink_fed(take shop: Shop, stripe: Stripe, flow: dabbers.Flow) -> Int {
+  shop.dabbers.flow = flow
+  for other, edit pot in shop.dabbers.pots {
+    if other != stripe { pot = none }
+  }
+
+  before = shop.press.dabbed.total()
+  for _ in 0..train.plate_rows { _ = shop.step() }
+  shop.press.dabbed.total() - before
+}
+
+test "with its key at 150, a starved stripe is advised more flow just if that would feed it more" (
+  rig: Rig,
+  taken_out: u8?,
+  loaded: [Pot?; 6],
+  flow: dabbers.Flow,
+  is_running: Bool,
+) {
+  set_time_limit(120s)
+  var world = fast_world(rig, :solid)
+  give(edit world, [:set_flow(0), :wash_up])
+  hang_more(edit world, 1)
+  loose = world.shop.press.train.mounts.size - 2
+  if taken_out is some(roller) and loose > 0 { world.hand.pick(2 + roller % loose) }
+  give(edit world, [:remove_roller, :set_key(0, 150), :set_flow(flow), :set_running(is_running)])
+  world.shop.dabbers.pots = loaded
+  would_help = ink_fed(world.shop, 0, most_flow) > ink_fed(world.shop, 0, flow)
+  expect world.verdict() == if would_help { :needs_flow(0) } else { :starved(0) }
 }
 
 test "one dot is read in two stripes, and a kept sheet's readings outlast its plate" {

@@ -152,6 +152,9 @@ pub fn World.sheets_to_go(self) -> Int {
 }
 
 pub fn World.verdict(self) -> Verdict {
+  // More flow is only suggested where it can reach the paper.
+  claim if result is :needs_flow(_) { @shop.press.train.is_turning(train.duct) }
+
   latest = @gallery.prints.first() else return :nothing_to_read
   desk.verdict(latest.sheet.readings, @shop.dabbers, @shop.target)
 }
