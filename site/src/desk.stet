@@ -25,7 +25,8 @@ spec fn is_farthest(stripe: Stripe, sheet: Readings, target: Int) -> Bool {
     }
 }
 
-pub fn verdict(sheet: Readings, feed: Dabbers, target: TargetStrength) -> Verdict {
+// `is_linked` says that the top roller is linked to the plate. The dabbers only work if it is.
+pub fn verdict(sheet: Readings, feed: Dabbers, target: TargetStrength, is_linked: Bool) -> Verdict {
   claim (result == :nothing_to_read) == sheet.stripes.all(reading => reading is none)
   claim if result == :up_to_rollers {
     every reading in sheet.stripes {
@@ -40,7 +41,10 @@ pub fn verdict(sheet: Readings, feed: Dabbers, target: TargetStrength) -> Verdic
 
   claim if result is :starved(stripe) | :needs_flow(stripe) {
     (result is :needs_flow(_))
-      == (feed.keys[stripe] == 150 and feed.flow < 16 and feed.pots[stripe] is not none)
+      == (feed.keys[stripe] == 150
+        and feed.flow < 16
+        and feed.pots[stripe] is not none
+        and is_linked)
   }
 
   var farthest: Stripe? = none, excess = 0
@@ -52,7 +56,7 @@ pub fn verdict(sheet: Readings, feed: Dabbers, target: TargetStrength) -> Verdic
   stripe = farthest else return :nothing_to_read
   if excess.abs() <= near_enough { return :up_to_rollers }
   if excess > 0 { return :heavy(stripe) }
-  would_flow_help = feed.flow < most_flow and feed.pots[stripe] is not none
+  would_flow_help = is_linked and feed.flow < most_flow and feed.pots[stripe] is not none
   if feed.keys[stripe] == widest_key and would_flow_help { return :needs_flow(stripe) }
   :starved(stripe)
 }

@@ -12,7 +12,7 @@ import ./world { World }
 fn reading(stripes: [Int?; 6]) -> Readings { Readings { stripes, strength: none } }
 
 fn verdict_on(stripes: [Int?; 6]) -> Verdict {
-  verdict(reading(stripes), Dabbers { keys: [100, 150, 100, 100, 100, 100] }, 100)
+  verdict(reading(stripes), Dabbers { keys: [100, 150, 100, 100, 100, 100] }, 100, true)
 }
 
 test verdict_on {

@@ -156,7 +156,8 @@ pub fn World.verdict(self) -> Verdict {
   claim if result is :needs_flow(_) { @shop.press.train.is_turning(train.duct) }
 
   latest = @gallery.prints.first() else return :nothing_to_read
-  desk.verdict(latest.sheet.readings, @shop.dabbers, @shop.target)
+  is_linked = @shop.press.train.is_turning(train.duct)
+  desk.verdict(latest.sheet.readings, @shop.dabbers, @shop.target, is_linked)
 }
 
 // Correcting before the ink has settled would make it swing.
