@@ -30,6 +30,7 @@ main { display: grid; grid-template: minmax(0, 1fr) auto auto / minmax(0, 1fr); 
   white-space: nowrap;
 }
 .caption.large { font-size: calc(5.6 * var(--cell)); }
+.score { display: inline-block; line-height: 1; }
 
 /* This is struck across a sheet's corner, as by a rubber stamp. */
 .pale {

@@ -37,6 +37,18 @@ pub fn run_for(tab: BrowserTab, time: Duration) {
   wait(250ms)
 }
 
+// Prints until every peg is taken and the last has a wad on it, and then stops.
+pub fn fill_lines(tab: BrowserTab) {
+  tab.type("Speed", "16")
+  run_for(tab, 5s)
+  tab.click("Stop the press")
+}
+
+pub fn resize(tab: BrowserTab, width: Int, height: Int) {
+  tab.resize(width, height)
+  wait(50ms)
+}
+
 // Where a place on the stage is on the canvas.
 pub fn on_canvas(tab: BrowserTab, at: Vec2) -> (F64, F64) {
   box = tab.bounding_box(canvas)

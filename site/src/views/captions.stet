@@ -26,10 +26,12 @@ pub view Captions(status: Status) {
       ></button>
       <p class="caption" class.large={is_large}>
         <span class="name">"{name(caption)}, "</span>
-        match caption.evenness {
-          some(percent) => if is_large { "{percent}% even" } else { "{percent}%" }
-          none => "blank"
-        }
+        <span class="score">
+          match caption.evenness {
+            some(percent) => if is_large { "{percent}% even" } else { "{percent}%" }
+            none => "blank"
+          }
+        </span>
       </p>
       if caption.is_pale { <span class="pale" class.large={is_large}>"Pale"</span> }
     </Pinned>
