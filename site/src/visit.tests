@@ -1,5 +1,6 @@
 // Helpers for the tests that open the page.
 import json
+import random
 import shading { Quad, Vec2, vec2 }
 import test_tabs { BrowserTab, TestColor, css, open_blank_tab, wait }
 import ./layout { Layout }
@@ -47,6 +48,18 @@ pub fn fill_lines(tab: BrowserTab) {
 pub fn resize(tab: BrowserTab, width: Int, height: Int) {
   tab.resize(width, height)
   wait(50ms)
+}
+
+// Windows of all shapes, from the smallest that README.md gives, and others drawn between them.
+pub fn windows() -> List<(Int, Int)> {
+  var all: List<(Int, Int)> = [(320, 500), (640, 340), (320, 900), (1300, 340), (1000, 600)]
+  var rng = random.new(26)
+  for width in 320..1300 by 50 {
+    lowest = if width < 640 { 500 } else { 340 }
+    all.push((width + rng.below(50), lowest + rng.below(900 - lowest)))
+  }
+
+  all
 }
 
 // Where a place on the stage is on the canvas.

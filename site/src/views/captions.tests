@@ -1,5 +1,5 @@
 import test_tabs { BrowserTab, css }
-import ../visit { fill_lines, large_captions, open_press, resize }
+import ../visit { fill_lines, large_captions, open_press, resize, windows }
 
 with test_tabs
 
@@ -43,6 +43,17 @@ test "on a phone, upright or sideways, the scores can be read and no two caption
     resize(tab, width, height)
     check_captions(tab)
     tab.tap(css(".unfold"))
+  }
+}
+
+test "in any window, all ten scores can be read and no two captions overlap" {
+  set_time_limit(360s)
+  tab = open_press(width: 390, height: 800, has_touch: each(true, false))
+  fill_lines(tab)
+  for (width, height) in windows() {
+    resize(tab, width, height)
+    expect (width, height, readable(tab, ".score")) == (width, height, 10)
+    check_captions(tab)
   }
 }
 
