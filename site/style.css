@@ -7,7 +7,7 @@
 html, body { height: 100%; margin: 0; overflow: hidden; }
 main { display: grid; grid-template: minmax(0, 1fr) auto auto / minmax(0, 1fr); height: 100dvh; }
 
-.stage { position: relative; overflow: hidden; container-type: size; user-select: none; }
+.stage { position: relative; overflow: hidden; container: stage / size; user-select: none; }
 .stage canvas { position: absolute; inset: 0; width: 100%; height: 100%; touch-action: none; }
 .stage canvas:focus { outline: none; } /* The keyboard's pointer shows the focus. */
 .stage .alert { position: absolute; inset: 1rem 1rem auto; }
@@ -19,18 +19,38 @@ main { display: grid; grid-template: minmax(0, 1fr) auto auto / minmax(0, 1fr); 
 .pinned h1 small { display: block; color: var(--chalk); font: italic 400 0.5em / 1.15 var(--lettering); }
 .sheet { position: absolute; inset: 0; width: 100%; height: 100%; border-radius: 2px; background: none; }
 .sheet:hover { outline: 2px solid var(--primary); outline-offset: 1px; }
+.hung { container: sheet / inline-size; }
+
+/* Type is --type cells high, but never under 9px unless the small sheets are too close for that. */
 .caption {
+  --type: 4.9;
   position: absolute;
   inset: calc(100% + 1.6 * var(--cell)) -20% auto;
-  margin: 0;
-  font-size: calc(4.9 * var(--cell));
+  width: fit-content;
+  margin: 0 auto;
+  font-size: max(var(--type) * var(--cell), min(9px, 15 * var(--cell)));
   line-height: 1.2;
   text-align: center;
   text-shadow: 0 0 2px black, 0 0 4px black;
   white-space: nowrap;
 }
-.caption.large { font-size: calc(5.6 * var(--cell)); }
-.score { display: inline-block; line-height: 1; }
+.caption.large { --type: 5.6; max-width: 100%; font-size: max(var(--type) * var(--cell), 9px); white-space: normal; }
+.score { display: inline-block; line-height: 1; white-space: nowrap; }
+
+/* Under a narrow sheet, there's room for just its name and score, which may lie over the belt. */
+@container sheet (max-width: 96px) {
+  .caption.large { border-radius: 2px; background: #17110cb0; }
+  .caption.large :is(.number, .even) { display: none; }
+}
+
+@container sheet (max-width: 70px) {
+  .caption .number { display: none; }
+}
+
+/* A small sheet's score moves up onto its edge, clear of the line below. */
+@container sheet (max-width: 40px) {
+  .caption:not(.large) { top: calc(100% + 11 * var(--cell) - 1em); padding-inline: 1px; border-radius: 2px; background: #17110c; line-height: 1; }
+}
 
 /* This is struck across a sheet's corner, as by a rubber stamp. */
 .pale {
@@ -48,10 +68,14 @@ main { display: grid; grid-template: minmax(0, 1fr) auto auto / minmax(0, 1fr); 
 .pale.large { font-size: max(9px, 6 * var(--cell)); }
 
 /* On a phone, there's only room for a small sheet's score. */
-@container (max-width: 520px) {
-  .caption:not(.large) { font-size: calc(8.6 * var(--cell)); line-height: 1; }
-  .caption:not(.large) .name { display: none; }
-  .caption.large { font-size: calc(6.6 * var(--cell)); }
+@container stage (max-width: 520px) {
+  .caption:not(.large) { --type: 8.6; line-height: 1; }
+  .caption:not(.large) .number { display: none; }
+  .caption.large { --type: 6.6; }
+}
+
+/* The advice keeps clear of the large sheets' captions. */
+@container stage ((max-width: 520px) or (max-height: 160px)) {
   .stage .hint { font-size: 12px; }
 }
 

@@ -52,10 +52,10 @@ pub fn resize(tab: BrowserTab, width: Int, height: Int) {
 
 // Windows of all shapes, from the smallest that README.md gives, and others drawn between them.
 pub fn windows() -> List<(Int, Int)> {
-  var all: List<(Int, Int)> = [(320, 500), (640, 340), (320, 900), (1300, 340), (1000, 600)]
+  var all: List<(Int, Int)> = [(320, 480), (640, 320), (320, 900), (1300, 320), (1000, 600)]
   var rng = random.new(26)
   for width in 320..1300 by 50 {
-    lowest = if width < 640 { 500 } else { 340 }
+    lowest = if width < 640 { 480 } else { 320 }
     all.push((width + rng.below(50), lowest + rng.below(900 - lowest)))
   }
 

@@ -1,7 +1,7 @@
 // The label under each hanging sheet, and the button that covers it.
 import shading { vec2 }
 import ../engine
-import ../status { Caption, Status }
+import ../status { Caption, Reason, Status }
 import ./pinned { Pinned }
 
 pub view Captions(status: Status) {
@@ -9,7 +9,7 @@ pub view Captions(status: Status) {
     size = vec2(caption.place.across.x, caption.place.down.y) * 2
     is_kept = caption.reason is :chosen | :most_even
     is_large = is_kept or caption.reason == :latest
-    <Pinned layout={status.layout} center={caption.place.center} size={size}>
+    <Pinned class="hung" layout={status.layout} center={caption.place.center} size={size}>
       <button
         class="plain sheet"
         aria-label={
@@ -25,10 +25,14 @@ pub view Captions(status: Status) {
         on.click={engine.send(if is_kept { :let_go_of_sheet } else { :keep_sheet(caption.number) })}
       ></button>
       <p class="caption" class.large={is_large}>
-        <span class="name">"{name(caption)}, "</span>
+        {name(caption.reason)}
+        <span class="number">"{number(caption)}, "</span>
         <span class="score">
           match caption.evenness {
-            some(percent) => if is_large { "{percent}% even" } else { "{percent}%" }
+            some(percent) => {
+              "{percent}%"
+              if is_large { <span class="even">" even"</span> }
+            }
             none => "blank"
           }
         </span>
@@ -38,12 +42,17 @@ pub view Captions(status: Status) {
   }
 }
 
+table name(reason: Reason) -> Str {
+  :latest    => "Latest: "
+  :most_even => "Best: "
+  :chosen    => "Kept: "
+  else       => ""
+}
+
 // A wad's score is that of its top sheet, which is the last of those named.
-fn name(caption: Caption) -> Text {
+fn number(caption: Caption) -> Text {
   match caption.reason {
-    :latest => "Latest: no. {caption.number}"
-    :most_even => "Best: no. {caption.number}"
-    :chosen => "Kept: no. {caption.number}"
+    :latest | :most_even | :chosen => "no. {caption.number}"
     :drying => "No. {caption.number}"
     :wad(size) => "Nos. 1 to {size}"
   }
