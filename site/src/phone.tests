@@ -8,7 +8,8 @@ import ./shop { Shop }
 import ./stage
 import ./train { Mount }
 import ./visit {
-  color_at, desk_keys, is_dark, ledger, look, on_canvas, open_press, run_for, shows_boats,
+  color_at, desk_keys, fill_lines, is_dark, ledger, look, on_canvas, open_press, resize, run_for,
+  saved, shows_boats,
 }
 
 with test_tabs
@@ -78,6 +79,71 @@ test "in any window, the card is clear of all the frame, and each hanging sheet 
     expect tab.texts(css(".caption")).count(words => words.contains("%")) == 10
     expect not tab.bounding_boxes(css(".caption")).any(caption => caption.overlaps(card))
   }
+}
+
+// The card is wholly on the page, and clear of each sheet, each score and all of the frame, which
+// is everywhere that a wheel can be.
+fn check_card(tab: BrowserTab, width: Int, height: Int) {
+  card = tab.bounding_box(css(".roller-card"))
+  frame = box_around(
+    tab,
+    vec2(train.frame_left, train.frame_top),
+    vec2(train.frame_right, F32(train.plate_mount.radius())),
+  )
+  work = tab.bounding_boxes(css(".sheet, .caption")) + [frame]
+  expect (width, height, work.size, work.count(box => box.overlaps(card))) == (width, height, 21, 0)
+  expect is_within(card, BoundingBox { x: 0, y: 0, width: F64(width), height: F64(height) })
+  expect tab.bounding_boxes(css(".roller-card :is(input, button)")).all(box => is_within(box, card))
+  for control in ["Undo", "Run the press", "Speed"] {
+    box = tab.bounding_box(control)
+    expect not box.overlaps(card) and box.y + box.height <= F64(height)
+  }
+}
+
+fn is_within(inner: BoundingBox, outer: BoundingBox) -> Bool {
+  outer.x <= inner.x <= outer.x + outer.width - inner.width
+    and outer.y <= inner.y <= outer.y + outer.height - inner.height
+}
+
+test "on any phone, the card hides nothing, and a finger can work it, undo and put it away" {
+  set_time_limit(480s)
+  var shop = Shop(:classic, :blank)
+  added = arranging.add(edit shop.press) else panic("there's room")
+  wheel = stage.from_train(fitting.center(shop.press.train.mounts[added]))
+  tab = open_press(width: 390, height: 800, has_touch: true)
+  fill_lines(tab)
+  for (width, height) in [(375, 553), (360, 560), (320, 568), (390, 800), (568, 320), (844, 390)] {
+    resize(tab, width, height)
+    picture = tab.bounding_box(css("canvas"))
+    tap_on(tab, "Add a roller")
+    check_card(tab, width, height)
+    expect tab.bounding_box(css("canvas")) == picture
+    (as_added, size) = (saved(tab).mounts, tab.value("Size"))
+    slide(tab, "Size", 0.36, 0.2)
+    tap_on(tab, "Slides")
+    expect saved(tab).mounts[added].slides and saved(tab).mounts[added].rows < 70
+    for _ in 0..2 { tap_on(tab, "Undo") }
+    expect saved(tab).mounts == as_added and tab.value("Size") == size
+    tap_on(tab, "Put the card away")
+    expect tab.count(css(".roller-card")) == 0 and tab.bounding_box(css("canvas")) == picture
+
+    ((x, y), (to_x, to_y)) = (on_canvas(tab, wheel), on_canvas(tab, vec2(90, 120)))
+    tab.finger_down(css("canvas"), x, y)
+    wait(34ms)
+    expect tab.count(css(".roller-card")) == 1 and tab.bounding_box(css("canvas")) == picture
+    tab.finger_move(css("canvas"), to_x, to_y)
+    tab.finger_up()
+    wait(34ms)
+    moved_to = stage.from_train(fitting.center(saved(tab).mounts[added]))
+    expect (moved_to - vec2(90, 120)).length() < 3
+    check_card(tab, width, height)
+    tap_on(tab, "Take out")
+  }
+}
+
+fn tap_on(tab: BrowserTab, control: Str) {
+  tab.tap(control)
+  wait(34ms)
 }
 
 test "on a desktop the desk is in view from the start, clear of the picture and the card" {
