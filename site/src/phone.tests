@@ -9,7 +9,7 @@ import ./stage
 import ./train { Mount }
 import ./visit {
   color_at, desk_keys, fill_lines, is_dark, ledger, look, on_canvas, open_press, resize, run_for,
-  saved, shows_boats,
+  saved, shows_boats, windows,
 }
 
 with test_tabs
@@ -56,31 +56,6 @@ test "on a phone, the small sheets show their scores" {
   expect tab.bounding_boxes(small).all(box => box.height >= 9.5)
 }
 
-test "in any window, the card is clear of all the frame, and each hanging sheet shows its score" {
-  set_time_limit(120s)
-  tab = open_press()
-  tab.click("Add a roller")
-
-  // By now every peg is taken, and the last has a wad on it.
-  tab.type("Speed", "16")
-  run_for(tab, 5s)
-  tab.click("Stop the press")
-  for (width, height) in [(320, 568), (390, 800), (600, 900), (800, 390), (800, 600), (1280, 800)] {
-    tab.resize(width, height)
-    wait(50ms)
-    frame = box_around(
-      tab,
-      vec2(train.frame_left, train.frame_top),
-      vec2(train.frame_right, F32(train.plate_mount.radius())),
-    )
-    card = tab.bounding_box(css(".roller-card"))
-    expect not card.overlaps(frame) and card.y >= 0.0 and card.x + card.width <= F64(width)
-    expect not tab.overflows_horizontally(css(".roller-card"))
-    expect tab.texts(css(".caption")).count(words => words.contains("%")) == 10
-    expect not tab.bounding_boxes(css(".caption")).any(caption => caption.overlaps(card))
-  }
-}
-
 // The card is wholly on the page, and clear of each sheet, each score and all of the frame, which
 // is everywhere that a wheel can be.
 fn check_card(tab: BrowserTab, width: Int, height: Int) {
@@ -103,6 +78,28 @@ fn check_card(tab: BrowserTab, width: Int, height: Int) {
 fn is_within(inner: BoundingBox, outer: BoundingBox) -> Bool {
   outer.x <= inner.x <= outer.x + outer.width - inner.width
     and outer.y <= inner.y <= outer.y + outer.height - inner.height
+}
+
+test "in any window, the card hides no wheel, sheet or score, and doesn't move the picture" {
+  set_time_limit(480s)
+  tab = open_press(width: 390, height: 800, has_touch: each(true, false))
+  fill_lines(tab)
+  sizes = windows()
+    + [(320, 568), (390, 800), (600, 900), (800, 390), (800, 600), (1100, 700), (1280, 800)]
+  var pictures = List<BoundingBox>()
+  for (width, height) in sizes {
+    resize(tab, width, height)
+    pictures.push(tab.bounding_box(css("canvas")))
+  }
+
+  tab.click("Add a roller")
+  for at, (width, height) in sizes {
+    resize(tab, width, height)
+    check_card(tab, width, height)
+    expect tab.bounding_box(css("canvas")) == pictures[at]
+    expect not tab.overflows_horizontally(css(".roller-card"))
+    expect tab.texts(css(".caption")).count(words => words.contains("%")) == 10
+  }
 }
 
 test "on any phone, the card hides nothing, and a finger can work it, undo and put it away" {
