@@ -74,9 +74,10 @@ main { display: grid; grid-template: minmax(0, 1fr) auto auto / minmax(0, 1fr); 
   .caption.large { --type: 6.6; }
 }
 
-/* The advice keeps clear of the large sheets' captions. */
+/* The advice keeps clear of the large sheets' captions, or else goes behind them. */
 @container stage ((max-width: 520px) or (max-height: 160px)) {
   .stage .hint { font-size: 12px; }
+  .hung { z-index: 1; }
 }
 
 .chisels { display: flex; gap: 3%; height: 100%; }
@@ -97,26 +98,19 @@ main { display: grid; grid-template: minmax(0, 1fr) auto auto / minmax(0, 1fr); 
 .aim, .aim-help { position: absolute; z-index: 1; pointer-events: none; }
 .aim { width: 8px; height: 8px; translate: -50% -50%; border-radius: 50%; background: white; box-shadow: 0 0 0 2px black, 0 0 0 4px var(--primary); }
 .aim-help { inset: auto 0 26px; width: fit-content; margin: 0 auto; padding: 2px 10px; border-radius: var(--radius); color: var(--chalk); background: #17110c; }
-.roller-card {
-  position: absolute;
-  inset: auto 8px 38px auto;
-  display: grid;
-  gap: 6px;
-  grid-template-columns: minmax(0, 1fr);
-  width: min(210px, var(--room-right) - 12px);
-  padding: 10px 12px 8px;
-  border: 1px solid var(--primary);
-  border-radius: var(--radius);
-  background: #17110c;
-}
-
-/* In a low window, it would cover the sheets on the right. */
-@container (min-aspect-ratio: 2.2) {
-  .roller-card { inset: auto auto 30px 8px; width: min(210px, var(--room-left) - 12px); }
-}
-
+.roller-card { padding: 10px 12px 8px; border: 1px solid var(--primary); border-radius: var(--radius); background: #17110c; user-select: none; }
 .roller-card small { color: var(--muted-foreground); }
-.roller-card .group { flex-wrap: wrap; justify-content: space-between; }
+
+/* On the picture, berth.stet gives the card its place and its size. */
+.stage .roller-card { position: absolute; display: grid; gap: 6px; grid-template-columns: minmax(0, 1fr); overflow-y: auto; }
+.stage .roller-card .group { flex-wrap: wrap; justify-content: space-between; }
+.stage .put-away { display: none; }
+
+/* In a small window, a finger has little bare wall to press on. */
+@media (pointer: coarse) and ((max-width: 999px) or (max-height: 599px)) {
+  .stage .put-away { display: inline-flex; }
+  .stage .roller-card .end { margin-left: 0; }
+}
 
 /* The desk is a walnut board along the front of the bench, with a brass-edged channel for each key. */
 .desk {
@@ -185,7 +179,17 @@ main { display: grid; grid-template: minmax(0, 1fr) auto auto / minmax(0, 1fr); 
 }
 
 /* The footer has its height from the start, so that the picture doesn't jump as it's filled. */
-main > footer { grid-area: 3 / 1 / auto / -1; display: grid; gap: 6px; min-height: 76px; padding: 8px 6px; background: #17110c; }
+main > footer { position: relative; grid-area: 3 / 1 / auto / -1; display: grid; gap: 6px; min-height: 76px; padding: 8px 6px; background: #17110c; }
+.controls, .stand-in { display: contents; }
+.stand-in { visibility: hidden; }
+
+/* With no room on the picture, the card takes the place of what the open desk does. */
+.with-card { position: absolute; inset: 0; display: flex; flex-wrap: wrap; align-items: center; justify-content: center; align-content: space-evenly; column-gap: 12px; padding-inline: 6px; }
+.with-card :is(.spare, .ledger) { display: none; }
+.with-card .roller-card { flex: 1 1 470px; display: flex; flex-wrap: wrap; align-items: center; gap: 6px 16px; max-width: 620px; padding-block: 3px; }
+.with-card .roller-card > label { flex: 100 1 190px; }
+.with-card .roller-card .group { flex: auto; }
+
 .toolbar { display: flex; flex-wrap: wrap; align-items: center; justify-content: center; gap: 6px 8px; }
 .group { display: flex; align-items: center; gap: 6px; }
 .group input[type="range"] { width: 68px; }
@@ -206,9 +210,9 @@ main > footer { grid-area: 3 / 1 / auto / -1; display: grid; gap: 6px; min-heigh
   .toolbar .group.spare > button:not(.pot) { padding-inline: 8px; }
 }
 
-/* The flow's droplet gives way, to keep them in one row under the open desk. */
+/* The flow's droplet gives way, to keep them in one row under the open desk or the card. */
 @media (max-width: 389px) {
-  main:has(.folding) .group > svg { display: none; }
+  :is(main:has(.folding), .with-card) .group > svg { display: none; }
 }
 
 .ledger { display: flex; flex-wrap: wrap; justify-content: center; gap: 0 10px; margin: 0; font-size: 12px; }

@@ -1,6 +1,7 @@
 // The page: a picture of the shop, with labels over it and controls below it.
 import widgets/shortcuts
 import widgets/tooltips
+import ./berth { Berth, Screen }
 import ./dabbers
 import ./engine
 import ./holding
@@ -15,7 +16,7 @@ import ./views/ink_desk { InkDesk }
 import ./views/keys { Help }
 import ./views/ledger { Ledger }
 import ./views/picture { Picture }
-import ./views/roller_card { RollerCard }
+import ./views/roller_card { CornerCard, RollerCard }
 import ./views/title { Title }
 import ./views/toolbar { Toolbar }
 import ./world { World }
@@ -30,13 +31,16 @@ view Page() {
   var listener = shortcuts.Listener()
   var shows_help = false
   var is_roomy = has_room_for_desk()
+  var screen = measure_screen()
   var is_unfolded = false
   live shows_desk = (@is_roomy or @is_unfolded) and engine.has_gpu != false
+  live card_berth = engine.status.map(seen => Berth.find(seen.layout, @screen))
+  live docked = if @card_berth is some(:toolbar) { engine.status?.picked } else { none }
 
   task watch_window {
     loop {
       await Window.wait_for(["resize"])
-      @is_roomy = has_room_for_desk()
+      (@is_roomy, @screen) = (has_room_for_desk(), measure_screen())
     }
   }
 
@@ -66,20 +70,32 @@ view Page() {
     <div class="stage">
       <Picture/>
       if engine.status is some(seen) { <Labels status={seen}/> }
+      if engine.status?.picked is some(mount) and @card_berth is some(:corner(area)) {
+        <CornerCard mount={mount} area={area}/>
+      }
       if engine.has_gpu == false { <p class="alert">"This page needs WebGPU."</p> }
     </div>
     if @shows_desk { <InkDesk folds={not @is_roomy}/> }
     <footer>
-      if engine.status is some(seen) {
-        <Toolbar
-          status={seen}
+      <div class="controls" class.with-card={@docked is not none}>
+        if @docked is some(mount) { <RollerCard mount={mount}/> }
+        <Controls
           desk_folds={not @is_roomy}
           is_unfolded={edit @is_unfolded}
           on.help={@shows_help = true}
         />
-        if @shows_help { <Help status={seen} on.close={@shows_help = false}/> }
+      </div>
+
+      // An unseen copy keeps the footer's height, so that the picture doesn't move under her
+      // finger.
+      if @docked is not none {
+        <div class="stand-in">
+          <Controls desk_folds={not @is_roomy} is_unfolded={edit @is_unfolded} on.help={}/>
+        </div>
       }
-      if engine.stock is some(stock) { <Ledger stock={stock}/> }
+      if @shows_help and engine.status is some(seen) {
+        <Help status={seen} on.close={@shows_help = false}/>
+      }
     </footer>
     <tooltips.Tooltips/>
   </main>
@@ -90,6 +106,22 @@ fn has_room_for_desk() -> Bool {
   width >= 1000 and height >= 600
 }
 
+fn measure_screen() -> Screen {
+  Screen { width: F32(Window.size().0), has_touch: Window.matches_media("(pointer: coarse)") }
+}
+
+view Controls(desk_folds: Bool, edit is_unfolded: Bool, on.help) {
+  if engine.status is some(seen) {
+    <Toolbar
+      status={seen}
+      desk_folds={desk_folds}
+      is_unfolded={edit @is_unfolded}
+      on.help={on.help()}
+    />
+  }
+  if engine.stock is some(stock) { <Ledger stock={stock}/> }
+}
+
 view Labels(status: Status) {
   <Title layout={status.layout}/>
   <Chisels status={status}/>
@@ -98,5 +130,4 @@ view Labels(status: Status) {
     if engine.has_failed_to_save { <strong>"This browser couldn't save your setup."</strong> }
     {status.hint}
   </p>
-  if status.picked is some(mount) { <RollerCard mount={mount} layout={status.layout}/> }
 }

@@ -38,6 +38,7 @@ pub type Order =
   | resize_roller(Rows)
   | set_sliding(Bool)
   | remove_roller
+  | put_card_away
   | release_slider
   | undo
 
@@ -165,6 +166,7 @@ pub fn Order.apply(self, edit world: World) {
       arranging.remove(edit world.shop.press, roller)
       world.hand.pick(none)
     }
+    :put_card_away => world.hand.pick(none)
     :release_slider => {}
     :undo => world.undo()
   }
@@ -178,11 +180,11 @@ pub fn Order.apply(self, edit world: World) {
   }
 }
 
-// Whether this is a click, a key or a menu pick that may alter the setup, or may begin a stroke.
+// Whether this is a click, a key or a menu pick that may alter the setup, or begin or end a stroke.
 fn Order.begins_change(self) -> Bool {
   match self {
     :press(_) | :set_apprentice(_) | :load_design(_) | :load_rig(_) | :undo => true
-    :add_roller | :set_sliding(_) | :remove_roller | :correct => true
+    :add_roller | :set_sliding(_) | :remove_roller | :put_card_away | :correct => true
     :point(_) | :release | :leave | :set_flow(_) | :resize_roller(_) | :release_slider => false
     :set_running(_) | :set_speed(_) | :keep_sheet(_) | :let_go_of_sheet => false
     :pick_up(_) | :pick_chisel(_) | :wash_up | :fresh_ink | :set_key(..) | :set_target(_) => false

@@ -1,27 +1,25 @@
 // The controls for the roller that's been picked.
 import icons { Icon }
-import shading { vec2 }
 import ../arranging
+import ../berth { Area }
 import ../engine { send }
-import ../layout { Layout }
-import ../pose
-import ../stage
 import ../stamp
 import ../train { Mount }
 import ./setup_slider { SetupSlider }
 
-// The card stays beside the frame, where there's never a wheel. The style sheet picks the side.
-pub view RollerCard(mount: Mount, layout: Layout) {
-  slide = stage.lane_step * pose.reach
-  left = layout.to_picture(stage.from_train(vec2(train.frame_left, 0)) - slide).x
-  right = layout.to_picture(stage.from_train(vec2(train.frame_right, 0)) + slide).x
+// The card as it lies on the picture, where it keeps within its area.
+pub view CornerCard(mount: Mount, area: Area) {
+  <RollerCard
+    mount={mount}
+    style.left="{area.top_left.x}px"
+    style.bottom="calc(100% - {area.bottom_right.y}px)"
+    style.width="{area.size().x}px"
+    style.max-height="{area.size().y}px"
+  />
+}
 
-  <section
-    class="roller-card"
-    aria-label="The picked roller"
-    style.--room-left="{left * 100}%"
-    style.--room-right="{(1 - right) * 100}%"
-  >
+pub view RollerCard(mount: Mount, ...section) {
+  <section class="roller-card" aria-label="The picked roller" ...>
     <label>
       <span>"Size " <small>{size_in_stamps(mount)}</small></span>
       <SetupSlider
@@ -44,6 +42,13 @@ pub view RollerCard(mount: Mount, layout: Layout) {
       </label>
       <button class="small ghost end" on.click={send(:remove_roller)}>
         <Icon name={icons.trash_2}/>"Take out"
+      </button>
+      <button
+        class="small icon put-away"
+        aria-label="Put the card away"
+        on.click={send(:put_card_away)}
+      >
+        <Icon name={icons.x}/>
       </button>
     </div>
   </section>
