@@ -171,10 +171,9 @@ pub fn Order.apply(self, edit world: World) {
     :undo => world.undo()
   }
 
-  job.note_any_change(edit world.shop)
-
-  // Ending a change leaves this as it is, so it's quicker to prove here.
+  // The rest leaves this as it is, so it's quicker to prove here.
   prove if (old world).is_in_order() { world.is_in_order() }
+  job.note_any_change(edit world.shop)
   if @ends_change(grip_before, world.hand.grip) {
     world.end_change(has_other_rollers: self is :load_rig(_))
   }
