@@ -1,11 +1,12 @@
 import shading { vec2 }
 import test_tabs { BrowserTab, TestColor, css, open_tab, wait }
 import ./layout { Layout }
+import ./places { on_duct }
 import ./stage
 import ./visit {
   color_at, drag, is_blue, is_dark, is_gold, is_paper, is_pink, large_captions, ledger, look,
-  on_block, on_canvas, on_duct, on_stamp, open_press, point_at, room, run_for, sail, shows_boats,
-  shows_fish, tap, sky,
+  on_block, on_canvas, on_stamp, open_press, point_at, room, run_for, sail, shows_boats, shows_fish,
+  sky, tap,
 }
 
 with test_tabs

@@ -1,3 +1,6 @@
+import ./by_hand { give, stroke, worked_by_hand }
+import ./places { duct_skin }
+
 fn inked_spots(press: Press, roller: Size) -> List<(Int, Int)> {
   var found = List<(Int, Int)>()
   for row, cells in press.surfaces[roller].rows {
@@ -30,4 +33,13 @@ test "the rag takes back all of a dab" {
   Brush.ink(:orange).touch(edit press, plate, 50, 50)
   Brush.rag.touch(edit press, plate, 50, 50)
   expect press.rag == press.dabbed and press.rag.yellow == 2 * press.rag.magenta > 0
+}
+
+test "the brush ignores the keys" {
+  var plain = worked_by_hand(:classic, :solid), keyed = worked_by_hand(:classic, :solid)
+  for stripe in 0..6 { give(edit keyed, [:set_key(stripe, 0)]) }
+  (dab, before) = (stroke(plain, [duct_skin]), plain.shop.press.dabbed)
+  give(edit plain, dab)
+  give(edit keyed, dab)
+  expect keyed.shop.press == plain.shop.press and keyed.shop.press.dabbed != before
 }

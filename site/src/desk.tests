@@ -1,12 +1,8 @@
-import shading { vec2 }
-import ./brush { Brush }
+import ./by_hand { give, hang_more, is_about, latest, load_dabber, stroke, worked_by_hand }
 import ./orders { Order }
 import ./pots { Pot }
 import ./rigs { Rig }
-import ./settling { fast_world }
 import ./setup { Setup }
-import ./sheet { Sheet }
-import ./stage
 import ./world { World }
 
 fn reading(stripes: [Int?; 6]) -> Readings { Readings { stripes, strength: none } }
@@ -47,33 +43,12 @@ test "Correct leaves a key alone if its dabber isn't working, or its reading is 
 
 // ## In a running shop
 
-pub fn give(edit world: World, orders: [Order]) {
-  for order in orders { order.apply(edit world) }
-}
-
-pub fn latest(world: World) -> Sheet { world.gallery.prints[0].sheet }
-
-pub fn hang_more(edit world: World, count: Int) {
-  last = (world.gallery.prints.first()?.sheet.number else 0) + count
-  while world.gallery.prints.first()?.sheet.number != last { world.advance(0.25) }
-}
-
 fn settle(edit world: World) {
   while world.sheets_to_go() > 0 { hang_more(edit world, 1) }
 }
 
-pub fn is_about(figure: Int?, expected: Int) -> Bool {
-  figure is some(found) and (found - expected).abs() <= 3
-}
-
-// With the rag, this empties it.
-pub fn load_dabber(edit world: World, dabber: Int, brush: Brush) {
-  knob = world.layout.to_picture(stage.dabber_foot(dabber) - vec2(0, 12))
-  give(edit world, [:pick_up(brush), :press(knob), :release])
-}
-
 test "Correct sets the Cat's keys from its readings, and one Undo takes all six back" {
-  var world = fast_world(:classic, :cat)
+  var world = worked_by_hand(:classic, :cat)
   hang_more(edit world, 40)
   expect latest(world).evenness == 73
   expect latest(world).readings
@@ -92,7 +67,7 @@ test "Correct sets the Cat's keys from its readings, and one Undo takes all six 
 }
 
 test "six corrections bring the Cat on Grand to the target, and the rest is up to the rollers" {
-  var world = fast_world(:grand, :cat)
+  var world = worked_by_hand(:grand, :cat)
   hang_more(edit world, 40)
   expect is_about(latest(world).evenness, 75)
   for _ in 0..6 {
@@ -105,7 +80,7 @@ test "six corrections bring the Cat on Grand to the target, and the rest is up t
 }
 
 test "with nothing sliding, each stripe reads in proportion to its key, and one at 0 stays there" {
-  var world = fast_world(:classic, :boat)
+  var world = worked_by_hand(:classic, :boat)
   give(edit world, [:set_key(2, 50), :set_key(4, 0), :set_key(5, 150), :release_slider])
   give(edit world, [:load_design(:solid), :load_rig(:stripes), :wash_up, :load_rig(:stripes)])
   for _ in 0..40 {
@@ -124,7 +99,7 @@ test "with nothing sliding, each stripe reads in proportion to its key, and one 
 }
 
 test "more flow is only suggested while there's more to give, and an ink in that dabber" {
-  var world = fast_world(:stripes, :solid)
+  var world = worked_by_hand(:stripes, :solid)
   give(
     edit world,
     [Order.set_flow(2)] + [0, 1, 2, 3, 4, 5].map(at => Order.set_key(Stripe(at), 150)),
@@ -142,7 +117,7 @@ test "more flow is only suggested while there's more to give, and an ink in that
 }
 
 test "more flow isn't suggested while the top roller is idle, which a stopped motor doesn't make it" {
-  var world = fast_world(:stripes, :solid)
+  var world = worked_by_hand(:stripes, :solid)
   give(edit world, [:set_flow(2)])
   for stripe in 0..6 { give(edit world, [:set_key(stripe, 150)]) }
   hang_more(edit world, 40)
@@ -174,7 +149,7 @@ test "with its key at 150, a starved stripe is advised more flow just if that wo
   is_running: Bool,
 ) {
   set_time_limit(120s)
-  var world = fast_world(rig, :solid)
+  var world = worked_by_hand(rig, :solid)
   give(edit world, [:set_flow(0), :wash_up])
   hang_more(edit world, 1)
   loose = world.shop.press.train.mounts.size - 2
@@ -186,9 +161,9 @@ test "with its key at 150, a starved stripe is advised more flow just if that wo
 }
 
 test "one dot is read in two stripes, and a kept sheet's readings outlast its plate" {
-  var world = fast_world(:classic, :boat)
+  var world = worked_by_hand(:classic, :boat)
   give(edit world, [:load_design(:blank)])
-  give(edit world, [:press(world.layout.to_picture(world.layout.block)), :release])
+  give(edit world, stroke(world, [world.layout.block]))
   settle(edit world)
   dotted = latest(world)
   has_dot = [false, true, false, false, true, false]
@@ -203,7 +178,7 @@ test "one dot is read in two stripes, and a kept sheet's readings outlast its pl
 }
 
 test "a new target leaves Correct enabled and gives it its aim, and a wash disables it" {
-  var world = fast_world(:classic, :cat)
+  var world = worked_by_hand(:classic, :cat)
   hang_more(edit world, 40)
   world.advance(0.25)
   give(edit world, [:set_target(120), :release_slider])
@@ -220,7 +195,7 @@ test "a new target leaves Correct enabled and gives it its aim, and a wash disab
 test "after a wash, Correct waits for the ink to come back, and doesn't ruin good keys" {
   set_time_limit(120s)
   (rig, when_enabled, at_last) = each((Rig.grand, 97, 102), (Rig.classic, 99, 101))
-  var world = fast_world(rig, :cat)
+  var world = worked_by_hand(rig, :cat)
   settle(edit world)
   while latest(world).readings.strength != 100 {
     give(edit world, [:correct])
@@ -238,7 +213,7 @@ test "after a wash, Correct waits for the ink to come back, and doesn't ruin goo
 }
 
 test "Correct, a key or the target sends the apprentice away, and his work is another change" {
-  var world = fast_world(:classic, :cat)
+  var world = worked_by_hand(:classic, :cat)
   hang_more(edit world, 10)
   hers = Setup.of(world.shop)
   order = each(Order.correct, Order.set_key(0, 60), Order.set_target(90))

@@ -1,13 +1,12 @@
 // Fresh ink, from the order that asks for it to the sheets that follow.
-import shading { vec2 }
+import ./by_hand { give, hang_more, is_about, latest, load_dabber, stroke, worked_by_hand }
 import ./dabbers { Flow, Keys }
 import ./designs { Design }
-import ./desk { give, hang_more, is_about, latest, load_dabber }
 import ./ink { Ink }
 import ./orders { Order }
+import ./places { duct_skin }
 import ./pots { Pot }
 import ./rigs { Rig }
-import ./settling { fast_world }
 import ./setup { Setup }
 import ./shop { Shop }
 import ./surface { Row, Surface }
@@ -20,7 +19,7 @@ fn load_gold(edit world: World) {
 
 // It's a quarter of the way through sheet 41, and the rollers still carry the rainbow.
 fn ready_for_gold(rig: Rig, design: Design) -> World {
-  var world = fast_world(rig, design)
+  var world = worked_by_hand(rig, design)
   hang_more(edit world, 40)
   load_gold(edit world)
   world
@@ -83,7 +82,7 @@ test "the old ink is booked to the rag and the new as dabbed on, and Undo passes
 }
 
 test "it restarts Correct's count, even with the same colors" {
-  var world = fast_world(:classic, :cat)
+  var world = worked_by_hand(:classic, :cat)
   hang_more(edit world, 10)
   expect world.sheets_to_go() == 0
   give(edit world, [:fresh_ink])
@@ -106,7 +105,7 @@ test "the ghosts fall where they would have in the old colors" {
 }
 
 test "an empty dabber's stripe is left bare" {
-  var world = fast_world(:stripes, :solid)
+  var world = worked_by_hand(:stripes, :solid)
   hang_more(edit world, 40)
   load_dabber(edit world, 2, :rag)
   give(edit world, [:fresh_ink])
@@ -134,9 +133,9 @@ test "the apprentice stands back with nothing to undo or save, and what's bare s
 }
 
 test "a dabber goes no further than its key allows, though the old film was thicker" {
-  var world = fast_world(:stripes, :solid)
+  var world = worked_by_hand(:stripes, :solid)
   hang_more(edit world, 4)
-  give(edit world, [:press(world.layout.to_picture(vec2(166, 68.5))), :release])
+  give(edit world, stroke(world, [duct_skin]))
   expect films(world.shop.press.surfaces[duct]).any(film => film > 17_000)
   give(edit world, [:set_key(0, 0), :set_key(1, 30), :release_slider, :fresh_ink])
   rows = world.shop.press.surfaces[duct].rows

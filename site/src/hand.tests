@@ -1,4 +1,5 @@
 import shading { vec2 }
+import ./places { wheel_of }
 import ./press { Press }
 import ./rigs { Rig }
 import ./train { Mount }
@@ -13,7 +14,7 @@ fn shop_with(rig: Rig) -> Shop {
 fn handle(edit shop: Shop, roller: Size, offsets: [Vec2]) -> Hand {
   var hand = Hand {}
   sight = Sight { barrels: barrel.barrels(shop.press, 0), layout: Layout(2) }
-  axle = stage.from_train(fitting.center(shop.press.train.mounts[roller]))
+  axle = wheel_of(shop.press.train.mounts[roller])
   hand.press(axle, edit shop, sight)
   for offset in offsets { hand.move_to(axle + offset, edit shop, sight) }
   hand

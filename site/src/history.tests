@@ -1,39 +1,25 @@
-import shading { Vec2, vec2 }
+import shading { vec2 }
+import ./by_hand { give, load_dabber, stroke, worked_by_hand }
 import ./designs { Design }
-import ./fitting
 import ./orders { Order }
+import ./places { bare_wall, duct_skin, form_wheel, on_dabber, wheel_of }
 import ./rigs { Rig }
-import ./stage
 import ./surface { Surface }
 import ./world { World }
 
-fn worked_by_hand() -> World {
-  var world = World { shop: Shop(:classic, :solid) }
-  give(edit world, [:set_apprentice(false)])
+// One sheet has brought the ink down to the plate. Each takes four seconds.
+fn inked_world() -> World {
+  var world = worked_by_hand(:classic, :solid, speed: 4)
   world.advance(4)
   world
-}
-
-fn give(edit world: World, orders: [Order]) {
-  for order in orders { order.apply(edit world) }
-}
-
-// The orders for a press at the first of these places, and a release at the last.
-fn stroke(world: World, path: [Vec2]) -> List<Order> {
-  places = path.map(at => world.layout.to_picture(at))
-  [Order.press(places[0])] + places[1..].map(at => Order.point(at)) + [Order.release]
 }
 
 fn cut(world: World, y: F32) -> List<Order> {
   stroke(world, [-10, 0, 10].map(x => world.layout.block + vec2(F32(x), y)))
 }
 
-fn wheel(world: World, roller: Size) -> Vec2 {
-  stage.from_train(fitting.center(world.shop.press.train.mounts[roller]))
-}
-
 test "two strokes and a picture are taken back one at a time, cell for cell" {
-  var world = worked_by_hand(), setups = List<Setup>()
+  var world = inked_world(), setups = List<Setup>()
   for orders in [cut(world, -10), cut(world, 10), [Order.load_design(:flower)]] {
     setups.push(Setup.of(world.shop))
     give(edit world, orders)
@@ -52,9 +38,9 @@ test "two strokes and a picture are taken back one at a time, cell for cell" {
 }
 
 test "a roller that's taken out and brought back is clean, and nothing else changes" {
-  var world = worked_by_hand()
+  var world = inked_world()
   before = copy world.shop.press
-  give(edit world, stroke(world, [wheel(world, 4)]) + [Order.remove_roller])
+  give(edit world, stroke(world, [wheel_of(before.train.mounts[4])]) + [Order.remove_roller])
   rag = world.shop.press.rag
   give(edit world, [:undo])
   press = world.shop.press
@@ -63,17 +49,16 @@ test "a roller that's taken out and brought back is clean, and nothing else chan
 }
 
 test "what alters nothing isn't a change, and neither is a dab, a wipe, a wash or Fresh ink" {
-  var world = worked_by_hand()
-  on_duct = vec2(166, 68.5)
+  var world = inked_world()
   give(edit world, [:load_rig(:classic), :load_design(:solid), :set_flow(3), :set_flow(8)])
-  give(edit world, [Order.release_slider] + stroke(world, [wheel(world, 2)]))
-  give(edit world, stroke(world, [on_duct]) + [Order.pick_up(:rag)] + stroke(world, [on_duct]))
+  give(edit world, [Order.release_slider] + stroke(world, [form_wheel]))
+  give(edit world, stroke(world, [duct_skin]) + [Order.pick_up(:rag)] + stroke(world, [duct_skin]))
   give(edit world, [:fresh_ink, :wash_up])
   expect not world.history.can_undo()
 }
 
 test "a hundred changes can be taken back" {
-  var world = worked_by_hand()
+  var world = inked_world()
   for k in 0..101 { give(edit world, [:set_flow(i32(k % 7)), :release_slider]) }
   for k in reverse 0..100 {
     give(edit world, [:undo])
@@ -84,7 +69,7 @@ test "a hundred changes can be taken back" {
 }
 
 test "Undo in the middle of a stroke takes back that stroke, and ends it" {
-  var world = worked_by_hand()
+  var world = inked_world()
   give(edit world, cut(world, -10))
   (setup, second) = (Setup.of(world.shop), cut(world, 10))
   give(edit world, second[..2] + [Order.undo] + second[2..])
@@ -92,9 +77,9 @@ test "Undo in the middle of a stroke takes back that stroke, and ends it" {
 }
 
 test "one Undo takes back all that the apprentice has done, and sends him away" {
-  var world = worked_by_hand()
-  give(edit world, cut(world, 0) + [Order.add_roller, :pick_up(:ink(:green))])
-  give(edit world, stroke(world, [stage.dabber_foot(0) - vec2(0, 12)]))
+  var world = inked_world()
+  give(edit world, cut(world, 0) + [Order.add_roller])
+  load_dabber(edit world, 0, :ink(:green))
   give(edit world, [:set_flow(5), :release_slider])
   hers = Setup.of(world.shop)
   expect (hers.mounts.size, hers.pots[0], hers.flow) == (7, :green, 5)
@@ -110,21 +95,21 @@ test "one Undo takes back all that the apprentice has done, and sends him away" 
 }
 
 test "nothing that leaves the apprentice's setup as it is saves it" {
-  var world = worked_by_hand()
+  var world = inked_world()
   give(edit world, [:set_apprentice(true)])
   world.advance(13)
   orders: List<List<Order>> = [
     [:set_apprentice(false)],
     [:wash_up],
     [:fresh_ink],
-    stroke(world, [vec2(166, 68.5)]),
+    stroke(world, [duct_skin]),
   ]
   give(edit world, each(orders) + [Order.release_slider, :set_apprentice(true)])
   expect world.history.unsaved is none
 }
 
 test "Undo doesn't let the apprentice finish a picture first, which would wipe the plate" {
-  var world = worked_by_hand()
+  var world = inked_world()
   give(edit world, [:set_apprentice(true)])
   world.advance(12.1)
   expect world.apprentice.recutting is not none
@@ -193,7 +178,7 @@ fn Deed.roller(self, world: World) -> Size? {
 
 // The keys and the stray pointer in the middle of a drag mustn't cut it in two.
 fn Deed.orders(self, world: World) -> List<Order> {
-  at = @roller(world).map(roller => wheel(world, roller)) else vec2(5, 5)
+  at = @roller(world).map(roller => wheel_of(world.shop.press.train.mounts[roller])) else bare_wall
   click = stroke(world, [at])
   match self {
     :cut(y) => {
@@ -202,7 +187,7 @@ fn Deed.orders(self, world: World) -> List<Order> {
     }
     :load_design(design) => [:load_design(design)]
     :load_rig(rig) => [:load_rig(rig)]
-    :load_dabber(dabber) => stroke(world, [stage.dabber_foot(dabber % 6) - vec2(0, 12)])
+    :load_dabber(dabber) => stroke(world, [on_dabber(dabber % 6)])
     :drag_flow(a, b) => [:set_flow(a % 17), :leave, :set_flow(b % 17), :release_slider]
     :drag_key(stripe, a, b) => [
       :set_key(stripe % 6, a % 151),
@@ -281,7 +266,7 @@ test "each Undo gives back the setup before a deed, and just the rollers that st
   deeds: Deeds,
 ) {
   set_time_limit(120s)
-  var world = worked_by_hand(), model = Model { names: [0, 1, 2, 3, 4, 5] }
+  var world = inked_world(), model = Model { names: [0, 1, 2, 3, 4, 5] }
   for deed in deeds {
     match deed {
       :undo => model.check_undo(edit world)

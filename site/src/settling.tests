@@ -1,27 +1,18 @@
-import shading { Vec2, vec2 }
+import ./by_hand { give, stroke, worked_by_hand }
 import ./designs { Design }
 import ./orders { Order }
+import ./places { duct_skin, on_dabber }
+import ./readings
 import ./rigs { Rig }
 import ./setup { Setup }
-import ./stage
 import ./train { plate_rows }
 import ./world { World }
-import ./readings
-
-// At this speed, a second is one sheet.
-pub fn fast_world(rig: Rig, design: Design) -> World {
-  var world = World { shop: Shop(rig, design), speed: 16 }
-  Order.set_apprentice(false).apply(edit world)
-  world
-}
-
-fn click(world: World, at: Vec2) -> List<Order> { [:press(world.layout.to_picture(at)), :release] }
 
 test "a change between two sheets lets the next one count, and a row later it doesn't" {
-  var world = fast_world(:haunted, :ring)
+  var world = worked_by_hand(:haunted, :ring)
   (rows_late, expected) = each((0, 7), (1, 8))
   world.advance(3 + F32(rows_late) / plate_rows + 0.001)
-  Order.set_flow(9).apply(edit world)
+  give(edit world, [:set_flow(9)])
   expect world.sheets_to_go() == 10
   world.advance(3.5)
   expect world.sheets_to_go() == expected
@@ -33,34 +24,34 @@ test "a new visit has had six sheets hung, though only one since the apprentice'
 }
 
 test "loading the picture that's already there doesn't restart the count" {
-  var world = fast_world(:haunted, :ring)
+  var world = worked_by_hand(:haunted, :ring)
   world.advance(4.5)
-  Order.load_design(:ring).apply(edit world)
+  give(edit world, [:load_design(:ring)])
   expect world.sheets_to_go() == 6
 }
 
 test "loading the train that's already there restarts the count, though it's no change for Undo" {
-  var world = fast_world(:classic, :cat)
+  var world = worked_by_hand(:classic, :cat)
   world.advance(10.5)
   expect world.sheets_to_go() == 0
-  Order.load_rig(:classic).apply(edit world)
+  give(edit world, [:load_rig(:classic)])
   expect world.sheets_to_go() == 10
   expect not world.history.can_undo() and world.history.unsaved is none
 }
 
 test "the apprentice restarts the count too, by loading the train that's already there" {
-  var world = fast_world(:haunted, :ring)
+  var world = worked_by_hand(:haunted, :ring)
   world.advance(14.5)
-  Order.set_apprentice(true).apply(edit world)
+  give(edit world, [:set_apprentice(true)])
   (hers, to_go) = (Setup.of(world.shop), world.sheets_to_go())
   world.advance(1)
   expect Setup.of(world.shop) == hers and (to_go, world.sheets_to_go()) == (0, 10)
 }
 
 test "where a wash's wait and another overlap, the one that ends later stands" {
-  var world = fast_world(:haunted, :ring)
+  var world = worked_by_hand(:haunted, :ring)
   world.advance(1.5)
-  for order in click(world, world.layout.rag) { order.apply(edit world) }
+  give(edit world, stroke(world, [world.layout.rag]))
   expect world.sheets_to_go() == 30
   world.advance(6)
   for order in [Order.set_key(0, 90), :release_slider, :fresh_ink, :load_rig(:classic)] {
@@ -70,9 +61,9 @@ test "where a wash's wait and another overlap, the one that ends later stands" {
 
   world.advance(21)
   expect world.sheets_to_go() == 4
-  Order.set_key(0, 80).apply(edit world)
+  give(edit world, [:set_key(0, 80)])
   expect world.sheets_to_go() == 10
-  Order.wash_up.apply(edit world)
+  give(edit world, [:wash_up])
   expect world.sheets_to_go() == 30
 }
 
@@ -98,19 +89,19 @@ type Deed =
   | undo
 
 fn Deed.orders(self, world: World) -> List<Order> {
-  on_duct = click(world, vec2(166, 68.5))
+  on_duct = stroke(world, [duct_skin])
   match self {
     :load_design(design) => [:load_design(design)]
     :load_rig(rig) => [:load_rig(rig)]
-    :chisel => click(world, world.layout.block)
-    :load_dabber => click(world, stage.dabber_foot(0) - vec2(0, 12))
+    :chisel => stroke(world, [world.layout.block])
+    :load_dabber => stroke(world, [on_dabber(0)])
     :set_flow(flow) => [:set_flow(flow), :release_slider]
     :set_key(key) => [:set_key(1, key), :release_slider]
     :set_key_and_back => [:set_key(2, 60), :set_key(2, 100), :release_slider]
     :add_roller => [:add_roller]
     :set_sliding(slides) => [:set_sliding(slides)]
     :wash_by_button => [:wash_up]
-    :wash_by_rag => click(world, world.layout.rag)
+    :wash_by_rag => stroke(world, [world.layout.rag])
     :fresh_ink => [:fresh_ink]
     :dab => [Order.pick_up(:ink(:red))] + on_duct
     :wipe => [Order.pick_up(:rag)] + on_duct
@@ -149,12 +140,12 @@ test "whatever is done, the sheets to go are those that a watcher would count" (
   starts_washed: Bool,
 ) {
   set_time_limit(120s)
-  var world = fast_world(:haunted, :ring)
+  var world = worked_by_hand(:haunted, :ring)
   var watcher = Watcher { seen: Setup.of(world.shop), now: 11 * plate_rows }
 
   // The deeds then fall around the time when a new wait starts to outlast the wash's.
   if starts_washed {
-    Order.wash_up.apply(edit world)
+    give(edit world, [:wash_up])
     (watcher.last_wash, watcher.now) = (0, 19 * plate_rows)
   }
 
@@ -164,7 +155,7 @@ test "whatever is done, the sheets to go are those that a watcher would count" (
 
     // The apprentice finishes his picture as he leaves, even if she then cuts it back.
     if world.apprentice.recutting is not none and deed is :load_design(_) | :chisel {
-      Order.set_apprentice(false).apply(edit world)
+      give(edit world, [:set_apprentice(false)])
       watcher.look_at(world)
     }
 

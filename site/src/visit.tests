@@ -5,7 +5,6 @@ import shading { Quad, Vec2, vec2 }
 import test_tabs { BrowserTab, TestColor, css, open_blank_tab, wait }
 import ./layout { Layout }
 import ./setup { Setup }
-import ./stage
 
 const canvas = css("canvas")
 
@@ -121,9 +120,6 @@ pub fn is_gold(color: TestColor) -> Bool {
 
 pub fn is_paper(color: TestColor) -> Bool { min(color.r, min(color.g, color.b)) > 195 }
 pub fn is_dark(color: TestColor) -> Bool { max(color.r, max(color.g, color.b)) < 90 }
-
-// A lane of the duct roller, on the side that faces the viewer.
-pub fn on_duct(lane: F32) -> Vec2 { vec2(136, 86.5) + stage.lane_step * lane }
 
 // A place on the sheet that fills this quad, given in cells from the middle of one of its stamps.
 pub fn on_stamp(sheet: Quad, column: F32, row: F32, at: Vec2) -> Vec2 {

@@ -1,4 +1,5 @@
 import shading { vec2 }
+import ./by_hand { give, run_to_hang, stroke, worked_by_hand }
 import ./designs { Design }
 import ./orders { Order }
 import ./readings { TargetStrength }
@@ -28,7 +29,7 @@ test "the apprentice changes the plate, the inks and the train, and spoils no sh
 
 test "the apprentice stands back once someone else changes the press" {
   var world = World()
-  Order.add_roller.apply(edit world)
+  give(edit world, [:add_roller])
   world.run_to_sheet(16)
   expect relief(world.shop) == relief(Shop(:bare, :boat))
   expect world.shop.press.train.mounts.size == 7
@@ -37,9 +38,8 @@ test "the apprentice stands back once someone else changes the press" {
 // The help suggests this, and the apprentice is due to change the train after sheet 15.
 test "one dab can be followed down a washed press, without the apprentice wiping it off" {
   var world = World { shop: Shop { ..Shop(:classic, :ring), printed: 14 } }
-  on_rider = world.layout.to_picture(vec2(163.4, 142))
-  orders: List<Order> = [:set_flow(0), :wash_up, :press(on_rider), :release]
-  for order in orders { order.apply(edit world) }
+  rider_skin = vec2(163.4, 142)
+  give(edit world, [Order.set_flow(0), :wash_up] + stroke(world, [rider_skin]))
   before = world.shop.press.take_stock()
   world.run_to_sheet(16)
   after = world.shop.press.take_stock()
@@ -50,14 +50,9 @@ test "a plate that someone loads isn't cut over by the apprentice's unfinished o
   var world = World()
   world.run_to_sheet(9)
   world.advance(1)
-  Order.load_design(:ring).apply(edit world)
+  give(edit world, [:load_design(:ring)])
   world.run_to_sheet(11)
   expect relief(world.shop) == relief(Shop(:bare, :ring))
-}
-
-// Runs until this sheet has been hung.
-fn World.run_to_hang(edit self, number: Int) {
-  while @gallery.prints.first()?.sheet.number != number { @step() }
 }
 
 // The number and the score of the sheet that's labeled as the best.
@@ -66,40 +61,34 @@ fn World.best_shown(self) -> (Int, Int)? {
   (best.number, try best.evenness)
 }
 
-fn worked_by_hand(rig: Rig, design: Design) -> World {
-  var world = World { shop: Shop(rig, design) }
-  Order.set_apprentice(false).apply(edit world)
-  world
-}
-
 test "letting go of a chosen sheet shows the best at once, though it has left the line" {
   var world = worked_by_hand(:grand, :solid)
-  world.run_to_hang(6)
+  run_to_hang(edit world, 6)
   (number, score) = world.best_shown() else panic("six sheets have a best")
   expect 91 <= score <= 93 and number > 1
-  Order.keep_sheet(1).apply(edit world)
-  Order.load_rig(:haunted).apply(edit world)
-  world.run_to_hang(18)
+  give(edit world, [:keep_sheet(1)])
+  give(edit world, [:load_rig(:haunted)])
+  run_to_hang(edit world, 18)
   expect world.gallery.prints.all(print => print.sheet.number != number)
-  Order.let_go_of_sheet.apply(edit world)
+  give(edit world, [:let_go_of_sheet])
   expect world.best_shown() == (number, score)
 }
 
 test "the first whole sheet from a new plate is the best, though the old plate's scored more" {
   var world = worked_by_hand(:classic, :solid)
-  world.run_to_hang(5)
+  run_to_hang(edit world, 5)
   solid = world.best_shown() else panic("five sheets have a best")
-  Order.load_design(:cat).apply(edit world)
-  world.run_to_hang(6)
+  give(edit world, [:load_design(:cat)])
+  run_to_hang(edit world, 6)
   expect world.best_shown() == solid
-  world.run_to_hang(7)
+  run_to_hang(edit world, 7)
   expect world.best_shown() is some((7, score)) and score < solid.1
 }
 
 test "a sheet that's even only because it's starved is pale, and doesn't take Best" {
   var world = World()
-  for _ in 0..8 { Order.add_roller.apply(edit world) }
-  world.run_to_hang(10)
+  for _ in 0..8 { give(edit world, [:add_roller]) }
+  run_to_hang(edit world, 10)
   tenth = copy world.gallery.prints[0]
   expect tenth.sheet.evenness is some(87..=93) and tenth.sheet.readings.strength is some(44..=50)
   expect Status.of(world).captions[0].is_pale
@@ -108,7 +97,7 @@ test "a sheet that's even only because it's starved is pale, and doesn't take Be
   while world.best_shown() is some((7, _)) {
     expect world.gallery.prints[0].is_pale
     number += 1
-    world.run_to_hang(number)
+    run_to_hang(edit world, number)
   }
 
   expect 15 <= number <= 17 and world.best_shown()?.0 == number
@@ -117,13 +106,13 @@ test "a sheet that's even only because it's starved is pale, and doesn't take Be
 
 test "after a new target, or its Undo, the next whole sheet is the best, though it's less even" {
   var world = worked_by_hand(:grand, :cat)
-  world.run_to_hang(20)
+  run_to_hang(edit world, 20)
   for (order, number) in [(Order.set_target(120), 21), (Order.undo, 23)] {
     (was, had) = world.best_shown() else panic("there's a best")
     order.apply(edit world)
-    world.run_to_hang(number)
+    run_to_hang(edit world, number)
     expect world.best_shown() == (was, had)
-    world.run_to_hang(number + 1)
+    run_to_hang(edit world, number + 1)
     expect world.best_shown() is some((best, score)) and best == number + 1 and score <= had
   }
 }
@@ -173,7 +162,7 @@ fn judge_through(chores: [(Chore, u8)]) {
     (before, begun) = (relief(world.shop), world.apprentice.recutting)
     orders: List<Order> = match chore {
       :load(design) => [:load_design(design)]
-      :chisel => [:press(world.layout.to_picture(world.layout.block)), :release]
+      :chisel => stroke(world, [world.layout.block])
       :set_target(target) => [:set_target(target), :release_slider]
       :keep_latest => [:keep_sheet(world.gallery.prints[0].sheet.number)]
       :let_go => [:let_go_of_sheet]
@@ -182,7 +171,7 @@ fn judge_through(chores: [(Chore, u8)]) {
       :nothing => []
     }
 
-    for order in orders { order.apply(edit world) }
+    give(edit world, orders)
     if relief(world.shop) != before { judge.see_cut() }
 
     if chore is :set_target(target) and target != judge.target {

@@ -1,9 +1,10 @@
 import test_tabs { BrowserTab, css, wait }
 import ../layout { Layout }
+import ../places { on_duct }
 import ../stage
 import ../visit {
-  color_at, drag, is_dark, is_gold, ledger, look, on_block, on_duct, open_press, point_at, room,
-  run_for, sky,
+  color_at, drag, is_dark, is_gold, ledger, look, on_block, open_press, point_at, room, run_for,
+  sky,
 }
 
 with test_tabs

@@ -1,9 +1,9 @@
 import shading { vec2 }
 import test_tabs { BrowserTab, css, wait }
+import ../places { on_duct }
 import ../stage
 import ../visit {
-  color_at, drag, is_blue, is_dark, is_gold, ledger, look, on_block, on_duct, open_press, pull,
-  run_for, sky,
+  color_at, drag, is_blue, is_dark, is_gold, ledger, look, on_block, open_press, pull, run_for, sky,
 }
 
 with test_tabs
