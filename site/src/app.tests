@@ -1,12 +1,12 @@
 import shading { vec2 }
 import test_tabs { BrowserTab, TestColor, css, open_tab, wait }
 import ./layout { Layout }
-import ./places { on_duct }
+import ./places { bare_wall, clear_place, form_wheel, on_dabber, on_duct, rider_wheel }
 import ./stage
 import ./visit {
-  color_at, drag, is_blue, is_dark, is_gold, is_paper, is_pink, large_captions, ledger, look,
-  on_block, on_canvas, on_stamp, open_press, point_at, room, run_for, sail, shows_boats, shows_fish,
-  sky, tap,
+  advice, click_on, color_at, drag, is_blue, is_dark, is_gold, is_paper, is_pink, large_captions,
+  ledger, look, on_block, on_canvas, on_stamp, open_press, pick, point_at, press_key, room, run_for,
+  sail, shows_boats, shows_fish, sky, tap,
 }
 
 with test_tabs
@@ -37,7 +37,7 @@ test "the plate shows ink only where it's raised, and the wheels show what slide
 
   // The slider's hub is brass and the form roller's is steel. There's a bead under the form roller.
   slider_hub = color_at(tab, vec2(139.6, 132.6) + stage.lane_step * 4.6 + vec2(0, -1.9))
-  form_hub = color_at(tab, vec2(146.2, 174.2) + vec2(0, -1.7))
+  form_hub = color_at(tab, form_wheel + vec2(0, -1.7))
   expect slider_hub.r > slider_hub.b + 60 and 120 < form_hub.r < form_hub.b
   expect brightness(color_at(tab, vec2(147.3, 187.6))) > 600
   expect tab.browser_messages().is_empty()
@@ -154,11 +154,9 @@ test "each sheet is labeled, and one can be kept beside the latest" {
   // The first sheet's right half went through before any ink had reached the plate.
   look(tab)
   expect is_paper(color_at(tab, on_stamp(room.kept_place(), 2, 1, sky)))
-  tab.click("Let go of sheet 1")
-  wait(50ms)
+  click_on(tab, "Let go of sheet 1")
   expect large_captions(tab)[1] == "Best: no. 7, 80% even"
-  tab.click("Let go of sheet 7")
-  wait(50ms)
+  click_on(tab, "Let go of sheet 7")
   expect large_captions(tab).size == 1
 }
 
@@ -180,7 +178,7 @@ test "a dab lands under the pointer, and nowhere else" {
   tab.click("Stop the press")
   tab.click("Red")
   drag(tab, [on_duct(132)])
-  expect tab.texts(css(".hint")) == ["Press to dab on red ink, or hold still to lay a stripe."]
+  expect advice(tab) == "Press to dab on red ink, or hold still to lay a stripe."
   look(tab)
   expect color_at(tab, on_duct(132)).g < 130
   expect is_gold(color_at(tab, on_duct(142)))
@@ -213,7 +211,7 @@ test "a dabber takes the chosen ink, and the flow can be shut off" {
   set_time_limit(120s)
   tab = open_press()
   tab.click("Gold")
-  drag(tab, [stage.dabber_foot(0) - vec2(0, 12)])
+  drag(tab, [on_dabber(0)])
   tab.type("Ink flow", "0")
   run_for(tab, 200ms)
   before = ledger(tab)
@@ -223,26 +221,21 @@ test "a dabber takes the chosen ink, and the flow can be shut off" {
   expect ledger(tab).dabbed == before.dabbed
 }
 
-// The classic train's second roller, and a place well clear of the others.
-const rider = vec2(133.4, 156)
-const clear_place = vec2(90, 120)
-
 test "a roller that's dragged out of the train stops those above it, until it's put back" {
   set_time_limit(120s)
   tab = open_press()
-  drag(tab, [rider, clear_place])
-  point_at(tab, vec2(5, 5))
+  drag(tab, [rider_wheel, clear_place])
+  point_at(tab, bare_wall)
   look(tab)
-  expect tab.texts(css(".hint"))
-    == ["The top roller is idle. Link it to the plate with rollers that touch."]
+  expect advice(tab) == "The top roller is idle. Link it to the plate with rollers that touch."
 
   // It has a ring around it, since it's the picked one.
   expect brightness(color_at(tab, clear_place - vec2(10.1, 0))) > 500
   expect is_blue(color_at(tab, clear_place + vec2(16, -8)))
-  expect is_dark(color_at(tab, rider - vec2(5, 0)))
-  drag(tab, [clear_place, rider + vec2(-3, 2)])
-  point_at(tab, vec2(5, 5))
-  expect tab.texts(css(".hint"))[0].starts_with("Dab ink")
+  expect is_dark(color_at(tab, rider_wheel - vec2(5, 0)))
+  drag(tab, [clear_place, rider_wheel + vec2(-3, 2)])
+  point_at(tab, bare_wall)
+  expect advice(tab).starts_with("Dab ink")
 }
 
 test "a roller can be added, resized, set sliding and taken out" {
@@ -250,8 +243,7 @@ test "a roller can be added, resized, set sliding and taken out" {
   tab = open_press()
   rag_before = ledger(tab).rag
   expect tab.is_checked("Apprentice")
-  tab.click("Add a roller")
-  wait(50ms)
+  click_on(tab, "Add a roller")
   expect tab.is_visible("1.36 stamps around") and not tab.is_checked("Apprentice")
   tab.type("Size", "112")
   tab.click("Slides")
@@ -263,58 +255,54 @@ test "a roller can be added, resized, set sliding and taken out" {
   expect ledger(tab).rag > rag_before and not tab.is_visible("Take out")
 }
 
-// The wheels of Classic's roller on the plate, and of the middle one of Grand's three.
-const form = vec2(146.2, 174.2)
+// The wheel of the middle one of Grand's three rollers on the plate.
 const grand_middle = vec2(136.8, 177.4)
 const would_lose_touch = "It stops at this size, or it couldn't keep all its touches."
 
 test "the slider shows the size that a roller stopped at, and the advice says why" {
   set_time_limit(120s)
   tab = open_press()
-  drag(tab, [form])
+  drag(tab, [form_wheel])
   for _ in 0..2 {
     tab.type("Size", "32")
     wait(50ms)
     expect tab.is_visible("1.39 stamps around") and tab.value("Size") == "78"
-    expect tab.texts(css(".hint")) == [would_lose_touch]
+    expect advice(tab) == would_lose_touch
   }
 
-  point_at(tab, vec2(5, 5))
-  expect tab.texts(css(".hint")) == [would_lose_touch]
+  point_at(tab, bare_wall)
+  expect advice(tab) == would_lose_touch
   tab.type("Size", "160")
   wait(50ms)
-  expect tab.is_visible("2.86 stamps around") and tab.texts(css(".hint"))[0].starts_with("Dab ink")
+  expect tab.is_visible("2.86 stamps around") and advice(tab).starts_with("Dab ink")
 }
 
 test "the keys can't resize a roller that three others hold" {
   set_time_limit(120s)
   tab = open_press()
   tab.click("Stop the press")
-  tab.click("Trains")
-  tab.click("Grand: three rollers on the plate")
+  pick(tab, "Trains", "Grand: three rollers on the plate")
   run_for(tab, 200ms)
   before = ledger(tab)
   for key in ["]", "["] {
     drag(tab, [grand_middle])
-    expect tab.texts(css(".hint"))[0].starts_with("Drag to move")
+    expect advice(tab).starts_with("Drag to move")
     tab.press(key)
     run_for(tab, 200ms)
-    expect tab.is_visible("1.36 stamps around") and tab.texts(css(".hint")) == [would_lose_touch]
+    expect tab.is_visible("1.36 stamps around") and advice(tab) == would_lose_touch
     expect ledger(tab) == before
   }
 
   point_at(tab, on_duct(84))
-  expect tab.texts(css(".hint"))[0].starts_with("Press to dab")
+  expect advice(tab).starts_with("Press to dab")
 }
 
 test "a ready-made train takes the place of the old one" {
   set_time_limit(120s)
   tab = open_press()
-  tab.click("Trains")
-  tab.click("Bare: build your own")
-  wait(50ms)
+  pick(tab, "Trains", "Bare: build your own")
   look(tab)
-  expect is_dark(color_at(tab, rider + vec2(40, -20)))
+  expect is_dark(color_at(tab, rider_wheel + vec2(40, -20)))
   expect is_blue(color_at(tab, on_duct(12)))
 }
 
@@ -343,8 +331,7 @@ test "what's cut from the plate stops printing, and what's raised starts" {
 test "a blank plate prints blank sheets" {
   set_time_limit(120s)
   tab = open_press()
-  tab.click("Plates")
-  tab.click("Blank")
+  pick(tab, "Plates", "Blank")
   run_for(tab, 9s)
   expect large_captions(tab)[0] == "Latest: no. 9, blank"
   expect tab.attribute("Raise", "aria-pressed") == "true"
@@ -353,10 +340,7 @@ test "a blank plate prints blank sheets" {
 test "the keys pick an ink and work on a roller, and the help lists them" {
   set_time_limit(120s)
   tab = open_press()
-  for key in ["4", "a", "]", "]", "s", "p"] {
-    tab.press(key)
-    wait(34ms)
-  }
+  for key in ["4", "a", "]", "]", "s", "p"] { press_key(tab, key) }
 
   expect tab.attribute("Gold", "aria-pressed") == "true" and tab.is_visible("Run the press")
   expect tab.value("Size") == "78" and tab.is_checked("Slides")

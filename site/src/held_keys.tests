@@ -1,25 +1,17 @@
 // From going down to coming up, a held key is one press.
 import shading { vec2 }
 import test_tabs { BrowserTab, css, wait }
+import ./places { form_wheel }
 import ./setup { Setup }
 import ./shop { Shop }
 import ./status { Status }
 import ./views/keys
-import ./visit { desk_keys, drag, on_block, open_press, pull, saved }
+import ./visit {
+  click_on, desk_keys, drag, on_block, open_stopped, pick, press_key, pull, saved, undo,
+}
 import ./world { World }
 
 with test_tabs
-
-fn open_stopped(width: Int = 1000, height: Int = 600) -> BrowserTab {
-  tab = open_press(width: width, height: height)
-  tab.click("Stop the press")
-  tab
-}
-
-fn press(tab: BrowserTab, key: Str) {
-  tab.press(key)
-  wait(34ms)
-}
 
 // Frames are slow in a test, so a long hold has ten repeats to each.
 fn repeat(tab: BrowserTab, key: Str, times: Int) {
@@ -39,24 +31,13 @@ fn hold(tab: BrowserTab, keys: [Str], repeats: Int) {
   wait(34ms)
 }
 
-fn undo(tab: BrowserTab) {
-  tab.click("Undo")
-  wait(34ms)
-}
-
-fn pick(tab: BrowserTab, menu: Str, item: Str) {
-  tab.click(menu)
-  tab.click(item)
-  wait(34ms)
-}
-
 fn cut(tab: BrowserTab, y: Int) {
   drag(tab, [on_block(vec2(-20, F32(y))), on_block(vec2(20, F32(y)))])
 }
 
 test "Left held on a key until it's 0 is one change, so her drawing is still in reach" {
   set_time_limit(360s)
-  tab = open_stopped(width: 1280, height: 800)
+  tab = open_stopped()
   cut(tab, 0)
   drawing = saved(tab)
   pick(tab, "Plates", "Solid")
@@ -70,7 +51,7 @@ test "Left held on a key until it's 0 is one change, so her drawing is still in 
   expect saved(tab) == drawing and drawing != solid
 
   tab.focus("Key 3")
-  for _ in 0..3 { press(tab, "left") }
+  for _ in 0..3 { press_key(tab, "left") }
   expect tab.value("Key 3") == "97"
   undo(tab)
   expect tab.value("Key 3") == "98"
@@ -78,10 +59,9 @@ test "Left held on a key until it's 0 is one change, so her drawing is still in 
 
 test "a held [, or an arrow held on Size, the flow or the target, goes on moving, as one change" {
   set_time_limit(360s)
-  tab = open_stopped()
+  tab = open_stopped(width: 1000, height: 600)
   pick(tab, "Trains", "Classic: four rollers in a chain")
-  tab.click("Add a roller")
-  wait(34ms)
+  click_on(tab, "Add a roller")
   added = saved(tab)
   hold(tab, ["["], 9)
   expect tab.is_visible("1.18 stamps around") and saved(tab).mounts[6].rows == 66
@@ -101,7 +81,7 @@ test "a held [, or an arrow held on Size, the flow or the target, goes on moving
 
 test "a held Ctrl+Z or Cmd+Z takes back one stroke of twelve" {
   set_time_limit(360s)
-  tab = open_stopped()
+  tab = open_stopped(width: 1000, height: 600)
   var drawings = List<Setup>()
   for y in -24..24 by 4 {
     cut(tab, y)
@@ -112,25 +92,22 @@ test "a held Ctrl+Z or Cmd+Z takes back one stroke of twelve" {
   for (modifier, left) in [("ctrl", 11), ("meta", 9)] {
     hold(tab, [modifier, "z"], 10)
     expect drawings.find(saved(tab)) == left - 1
-    press(tab, "{modifier}+z")
+    press_key(tab, "{modifier}+z")
     expect drawings.find(saved(tab)) == left - 2
   }
 }
 
 // ## Every key and every control
 
-// The wheel of Classic's roller on the plate.
-const form = vec2(146.2, 174.2)
-
 fn pick_roller(tab: BrowserTab) {
-  if tab.count(css(".roller-card")) == 0 { drag(tab, [form]) }
+  if tab.count(css(".roller-card")) == 0 { drag(tab, [form_wheel]) }
 }
 
 // Takes back every change, and returns how many there were.
 fn undo_all(tab: BrowserTab) -> Int {
   var steps = 0
   while tab.is_enabled("Undo") {
-    press(tab, "ctrl+z")
+    press_key(tab, "ctrl+z")
     steps += 1
   }
 
@@ -141,7 +118,7 @@ test "whichever shortcut is held, it uses one step of Undo at most" {
   set_time_limit(360s)
   var world = World { shop: Shop(:classic, :blank) }
   world.hand.pick(2)
-  tab = open_stopped()
+  tab = open_stopped(width: 1000, height: 600)
   var steps = Map<Text, Int>()
   for command in keys.commands(Status.of(world)) {
     pick_roller(tab)
@@ -169,7 +146,7 @@ fn controls(tab: BrowserTab) -> List<Text> {
 
 test "whichever control has the focus, a key that's held on it uses one step of Undo at most" {
   set_time_limit(360s)
-  tab = open_stopped()
+  tab = open_stopped(width: 1000, height: 600)
   pick_roller(tab)
   var steps = Map<Text, Int>()
   for name in controls(tab) {
@@ -197,8 +174,8 @@ test "whichever control has the focus, a key that's held on it uses one step of 
 
 test "Enter held on Undo takes back one change" {
   set_time_limit(120s)
-  tab = open_stopped()
-  for _ in 0..3 { press(tab, "a") }
+  tab = open_stopped(width: 1000, height: 600)
+  for _ in 0..3 { press_key(tab, "a") }
   tab.focus("Undo")
   hold(tab, ["enter"], 3)
   expect saved(tab).mounts.size == 8
@@ -209,7 +186,7 @@ type Interruption = focus | other_key | other_slider_key | stroke | drag_slider
 test "whatever comes between two repeats ends the key's change, and the rest make no other" {
   set_time_limit(360s)
   key = each("right", "]")
-  tab = open_stopped()
+  tab = open_stopped(width: 1000, height: 600)
   for interruption in Interruption.all {
     pick_roller(tab)
     tab.focus("Size")
@@ -229,7 +206,7 @@ test "whatever comes between two repeats ends the key's change, and the rest mak
     tab.key_up(key)
     wait(34ms)
     expect saved(tab) == interrupted
-    if interruption != :focus { press(tab, "ctrl+z") }
+    if interruption != :focus { press_key(tab, "ctrl+z") }
     expect saved(tab).mounts[2].rows == 87 and undo_all(tab) == 1
   }
 }

@@ -4,12 +4,13 @@ import test_tabs { BoundingBox, BrowserTab, css, wait }
 import ./arranging
 import ./fitting
 import ./layout { Layout }
+import ./places { clear_place, wheel_of }
 import ./shop { Shop }
 import ./stage
 import ./train { Mount }
 import ./visit {
-  color_at, desk_keys, fill_lines, is_dark, ledger, look, on_canvas, open_press, resize, run_for,
-  saved, shows_boats, windows,
+  click_on, color_at, desk_keys, fill_lines, is_dark, ledger, look, on_canvas, open_press,
+  open_stopped, resize, run_for, saved, shows_boats, slide, tap_on, windows,
 }
 
 with test_tabs
@@ -31,13 +32,11 @@ test "on a phone, the card of a new roller covers no wheel, and a finger can dra
   var shop = Shop(:classic, :blank)
   added = arranging.add(edit shop.press) else panic("there's room")
   tab = open_press(width: 390, height: 800, has_touch: each(false, true))
-  tab.click("Add a roller")
-  wait(50ms)
+  click_on(tab, "Add a roller")
   card = tab.bounding_box(css(".roller-card"))
   for mount in shop.press.train.mounts { expect not card.overlaps(wheel_box(tab, mount)) }
 
-  clear_place = vec2(90, 120)
-  (x, y) = on_canvas(tab, stage.from_train(fitting.center(shop.press.train.mounts[added])))
+  (x, y) = on_canvas(tab, wheel_of(shop.press.train.mounts[added]))
   (to_x, to_y) = on_canvas(tab, clear_place)
   look(tab)
   expect is_dark(color_at(tab, clear_place))
@@ -106,7 +105,7 @@ test "on any phone, the card hides nothing, and a finger can work it, undo and p
   set_time_limit(480s)
   var shop = Shop(:classic, :blank)
   added = arranging.add(edit shop.press) else panic("there's room")
-  wheel = stage.from_train(fitting.center(shop.press.train.mounts[added]))
+  wheel = wheel_of(shop.press.train.mounts[added])
   tab = open_press(width: 390, height: 800, has_touch: true)
   fill_lines(tab)
   for (width, height) in [(375, 553), (360, 560), (320, 568), (390, 800), (568, 320), (844, 390)] {
@@ -124,23 +123,18 @@ test "on any phone, the card hides nothing, and a finger can work it, undo and p
     tap_on(tab, "Put the card away")
     expect tab.count(css(".roller-card")) == 0 and tab.bounding_box(css("canvas")) == picture
 
-    ((x, y), (to_x, to_y)) = (on_canvas(tab, wheel), on_canvas(tab, vec2(90, 120)))
+    ((x, y), (to_x, to_y)) = (on_canvas(tab, wheel), on_canvas(tab, clear_place))
     tab.finger_down(css("canvas"), x, y)
     wait(34ms)
     expect tab.count(css(".roller-card")) == 1 and tab.bounding_box(css("canvas")) == picture
     tab.finger_move(css("canvas"), to_x, to_y)
     tab.finger_up()
     wait(34ms)
-    moved_to = stage.from_train(fitting.center(saved(tab).mounts[added]))
-    expect (moved_to - vec2(90, 120)).length() < 3
+    moved_to = wheel_of(saved(tab).mounts[added])
+    expect (moved_to - clear_place).length() < 3
     check_card(tab, width, height)
     tap_on(tab, "Take out")
   }
-}
-
-fn tap_on(tab: BrowserTab, control: Str) {
-  tab.tap(control)
-  wait(34ms)
 }
 
 test "on a desktop the desk is in view from the start, clear of the picture and the card" {
@@ -148,8 +142,7 @@ test "on a desktop the desk is in view from the start, clear of the picture and 
   tab = open_press(width: 1280, height: 800)
   tab.click("Add a roller")
   for (width, height) in [(1280, 800), (1000, 600), (1920, 1000)] {
-    tab.resize(width, height)
-    wait(50ms)
+    resize(tab, width, height)
     desk = tab.bounding_box(css(".desk"))
     for other in ["canvas", ".roller-card", ".toolbar"] {
       expect not desk.overlaps(tab.bounding_box(css(other)))
@@ -157,19 +150,6 @@ test "on a desktop the desk is in view from the start, clear of the picture and 
 
     expect desk.y + desk.height < F64(height) and not tab.overflows_horizontally(css(".desk"))
   }
-}
-
-// Puts a finger on a slider, and slides it to this fraction of its length.
-fn slide(tab: BrowserTab, slider: Str, from: F64, to: F64) {
-  box = tab.bounding_box(slider)
-  tab.finger_down(slider, box.width * from, box.height / 2.0)
-  for fraction in [(from + to) / 2.0, to] {
-    tab.finger_move(slider, box.width * fraction, box.height / 2.0)
-    wait(17ms)
-  }
-
-  tab.finger_up()
-  wait(34ms)
 }
 
 test "on a phone, a finger can unfold the desk, press Correct, and move each key and the target" {
@@ -181,8 +161,7 @@ test "on a phone, a finger can unfold the desk, press Correct, and move each key
   tab.type("Speed", "16")
   run_for(tab, 9s)
   tab.tap("Stop the press")
-  tab.tap("Correct")
-  wait(50ms)
+  tap_on(tab, "Correct")
   corrected = desk_keys(tab)
   expect corrected.all(key => 70 < key < 100) and tab.is_visible("10 sheets to go")
   for stripe in 1..=6 {
@@ -203,8 +182,7 @@ test "on a phone, a finger can unfold the desk, press Correct, and move each key
 
 test "in any small window, all of the desk and both large sheets are in view together" {
   set_time_limit(240s)
-  tab = open_press(width: 390, height: 800, has_touch: each(false, true))
-  tab.click("Stop the press")
+  tab = open_stopped(width: 390, height: 800, has_touch: each(false, true))
   tab.click("Add a roller")
   tab.click(css(".unfold"))
   tab.press("tab")
@@ -212,8 +190,7 @@ test "in any small window, all of the desk and both large sheets are in view tog
   look(tab)
   expect shows_boats(tab, Layout(0.6).place(0)) and shows_boats(tab, Layout(0.6).kept_place())
   for (width, height) in [(390, 800), (360, 640), (600, 900), (768, 1024), (800, 390), (960, 560)] {
-    tab.resize(width, height)
-    wait(50ms)
+    resize(tab, width, height)
     (desk, correct) = (tab.bounding_box(css(".desk")), tab.bounding_box("Correct"))
     expect correct.y + correct.height <= desk.y + desk.height < F64(height)
     expect not tab.overflows_horizontally(css(".desk"))
@@ -233,12 +210,10 @@ test "Fresh ink is beside the wash, with the desk open or folded, and costs the 
     (true, [222, 222, 144, 44], [44, 44, 44, 44]),
     (false, [174, 136, 108, 34], [32, 32, 32, 34]),
   )
-  tab = open_press(width: 390, height: 800, has_touch: has_touch)
-  tab.click("Stop the press")
+  tab = open_stopped(width: 390, height: 800, has_touch: has_touch)
   for heights in [folded, open] {
     for at, width in [360, 390, 412, 1280] {
-      tab.resize(width, 800)
-      wait(50ms)
+      resize(tab, width, 800)
       expect tab.bounding_box(css(".toolbar")).height.round() <= F64(heights[at])
       (wash, fresh) = (tab.bounding_box("Wash the press"), tab.bounding_box("Fresh ink"))
       expect fresh.y == wash.y and 0.0 < fresh.x - (wash.x + wash.width) <= 6.0
@@ -246,8 +221,7 @@ test "Fresh ink is beside the wash, with the desk open or folded, and costs the 
       expect fresh.height >= wash.height and fresh.y + fresh.height <= 800.0
     }
 
-    tab.resize(390, 800)
-    wait(50ms)
+    resize(tab, 390, 800)
     tab.click(css(".unfold"))
   }
 }

@@ -2,22 +2,18 @@
 import json
 import shading { vec2 }
 import test_tabs { BrowserTab, css, wait }
+import ./places { on_dabber }
 import ./rigs { Rig }
 import ./setup { Setup, saved_without_desk }
 import ./shop { Shop }
 import ./stage
 import ./train { Mount }
 import ./visit {
-  color_at, desk_keys, drag, is_dark, large_captions, ledger, look, on_block, open_press, run_for,
-  saved, sky,
+  color_at, desk_keys, drag, is_dark, large_captions, ledger, look, on_block, open_press, reload,
+  run_for, saved, sky, undo,
 }
 
 with test_tabs
-
-fn reload(tab: BrowserTab) {
-  tab.reload()
-  wait(50ms)
-}
 
 fn set_flow(tab: BrowserTab, flow: Int) {
   tab.type("Ink flow", "{flow}")
@@ -30,7 +26,7 @@ test "after the apprentice's twenty sheets, an Undo or a reload gives back her s
   drag(tab, [on_block(sky - vec2(4, 0)), on_block(sky + vec2(4, 0))])
   tab.click("Add a roller")
   tab.click("Green")
-  drag(tab, [stage.dabber_foot(0) - vec2(0, 12)])
+  drag(tab, [on_dabber(0)])
   set_flow(tab, 5)
   hers = saved(tab)
   expect (hers.mounts.size, hers.pots[0], hers.flow) == (7, :green, 5)
@@ -40,8 +36,7 @@ test "after the apprentice's twenty sheets, an Undo or a reload gives back her s
   expect saved(tab) == hers
 
   if each("Undo", "reload") == "Undo" {
-    tab.click("Undo")
-    wait(50ms)
+    undo(tab)
   } else {
     reload(tab)
     expect tab.is_disabled("Undo") and ledger(tab).rag == 0
@@ -56,8 +51,7 @@ test "after the apprentice's twenty sheets, an Undo or a reload gives back her s
   // One more change has the page write out all that it has.
   set_flow(tab, 6)
   expect saved(tab) == Setup { ..hers, flow: 6 }
-  tab.click("Undo")
-  wait(50ms)
+  undo(tab)
   expect saved(tab) == hers
 }
 
@@ -107,8 +101,7 @@ test "the press carries on if saving fails, and the next change is saved if it c
   warning = "This browser couldn't save your setup."
   expect tab.stored(:local, "setup") is none and tab.is_visible(warning)
   tab.set_storage_full(false)
-  tab.click("Undo")
-  wait(50ms)
+  undo(tab)
   expect saved(tab).flow == 8 and not tab.is_visible(warning)
 }
 

@@ -23,6 +23,23 @@ pub fn open_press(width: Int = 960, height: Int = 560, has_touch: Bool = false) 
   tab
 }
 
+// A first visit, with the press stopped at once.
+pub fn open_stopped(width: Int = 1280, height: Int = 800, has_touch: Bool = false) -> BrowserTab {
+  tab = open_press(width: width, height: height, has_touch: has_touch)
+  tab.click("Stop the press")
+  tab
+}
+
+pub fn reload(tab: BrowserTab) {
+  tab.reload()
+  wait(50ms)
+}
+
+pub fn reopen_on(tab: BrowserTab, setup: Setup) {
+  tab.store(:local, "setup", json.encode(setup))
+  reload(tab)
+}
+
 // Draws the picture, for `color_at` to read.
 pub fn look(tab: BrowserTab) {
   tab.set_gpu_drawing(true)
@@ -61,6 +78,59 @@ pub fn windows() -> List<(Int, Int)> {
   all
 }
 
+// ## The controls
+// Each of these waits two frames, so that the page shows what came of it.
+
+pub fn click_on(tab: BrowserTab, control: Str) {
+  tab.click(control)
+  wait(34ms)
+}
+
+pub fn tap_on(tab: BrowserTab, control: Str) {
+  tab.tap(control)
+  wait(34ms)
+}
+
+pub fn press_key(tab: BrowserTab, key: Str) {
+  tab.press(key)
+  wait(34ms)
+}
+
+pub fn undo(tab: BrowserTab) { click_on(tab, "Undo") }
+
+pub fn pick(tab: BrowserTab, menu: Str, item: Str) {
+  tab.click(menu)
+  click_on(tab, item)
+}
+
+// Presses on a slider, and lets go at the last of these fractions of its length.
+pub fn pull(tab: BrowserTab, slider: Str, fractions: [F64]) {
+  box = tab.bounding_box(slider)
+  for k, fraction in fractions {
+    tab.point_at(slider, box.width * fraction, box.height / 2.0)
+    if k == 0 { tab.pointer_down() }
+    wait(34ms)
+  }
+
+  tab.pointer_up()
+  wait(34ms)
+}
+
+// Puts a finger on a slider, and slides it to this fraction of its length.
+pub fn slide(tab: BrowserTab, slider: Str, from: F64, to: F64) {
+  box = tab.bounding_box(slider)
+  tab.finger_down(slider, box.width * from, box.height / 2.0)
+  for fraction in [(from + to) / 2.0, to] {
+    tab.finger_move(slider, box.width * fraction, box.height / 2.0)
+    wait(17ms)
+  }
+
+  tab.finger_up()
+  wait(34ms)
+}
+
+// ## The picture
+
 // Where a place on the stage is on the canvas.
 pub fn on_canvas(tab: BrowserTab, at: Vec2) -> (F64, F64) {
   box = tab.bounding_box(canvas)
@@ -88,19 +158,6 @@ pub fn drag(tab: BrowserTab, path: [Vec2]) {
   for at in path { point_at(tab, at) }
   tab.pointer_up()
   wait(17ms)
-}
-
-// Presses on a slider, and lets go at the last of these fractions of its length.
-pub fn pull(tab: BrowserTab, slider: Str, fractions: [F64]) {
-  box = tab.bounding_box(slider)
-  for k, fraction in fractions {
-    tab.point_at(slider, box.width * fraction, box.height / 2.0)
-    if k == 0 { tab.pointer_down() }
-    wait(34ms)
-  }
-
-  tab.pointer_up()
-  wait(34ms)
 }
 
 pub fn color_at(tab: BrowserTab, at: Vec2) -> TestColor {
@@ -142,6 +199,13 @@ pub fn shows_boats(tab: BrowserTab, sheet: Quad) -> Bool {
 pub fn shows_fish(tab: BrowserTab, sheet: Quad) -> Bool {
   is_paper(color_at(tab, on_stamp(sheet, 1, 1, vec2(17, 3))))
     and is_blue(color_at(tab, on_stamp(sheet, 1, 1, vec2(3, 18))))
+}
+
+// ## What the page says and saves
+
+pub fn advice(tab: BrowserTab) -> Text {
+  [line] = tab.texts(css(".hint"))[..] else panic("there's one line of advice")
+  line
 }
 
 pub fn large_captions(tab: BrowserTab) -> List<Text> { tab.texts(css(".caption.large")) }

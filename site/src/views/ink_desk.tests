@@ -1,22 +1,17 @@
-import json
 import shading { Quad, Vec2, vec2 }
 import test_tabs { BrowserTab, css, wait }
+import ../places { bare_wall, on_dabber }
 import ../setup { Setup }
 import ../shop { Shop }
 import ../stage
 import ../visit {
-  color_at, desk_keys, drag, is_dark, look, open_press, point_at, pull, room, run_for,
+  click_on, color_at, desk_keys, drag, is_dark, look, open_press, open_stopped, pick, point_at,
+  press_key, pull, reopen_on, room, run_for, undo,
 }
 
 with test_tabs
 
 fn open_desk() -> BrowserTab { open_press(width: 1280, height: 800) }
-
-fn reopen_on(tab: BrowserTab, setup: Setup) {
-  tab.store(:local, "setup", json.encode(setup))
-  tab.reload()
-  wait(50ms)
-}
 
 // The strength, and then the six readings.
 fn latest_figures(tab: BrowserTab) -> List<Text> { tab.texts(css(".gauge:not(.kept) .figure")) }
@@ -38,28 +33,24 @@ test "the desk reads the Cat's fortieth sheet, and Correct and Undo each set all
   expect latest_figures(tab) == ["126", "118", "123", "139", "112", "134", "142"]
   expect verdict_shown(tab) == "Stripe 6 is heavy."
 
-  tab.click("Correct")
-  wait(50ms)
+  click_on(tab, "Correct")
   expect desk_keys(tab) == [85, 81, 72, 89, 75, 70]
   expect tab.is_disabled("Correct") and tab.is_visible("10 sheets to go")
-  tab.press("ctrl+z")
-  wait(50ms)
+  press_key(tab, "ctrl+z")
   expect desk_keys(tab) == [100; 6] and tab.is_disabled("Undo")
   expect tab.is_disabled("Correct") and tab.is_visible("10 sheets to go")
 }
 
 test "after a wash by its button, its key or the rag, the desk and Help say thirty sheets" {
   set_time_limit(120s)
-  tab = open_press(width: 1000, height: 600)
-  tab.click("Stop the press")
+  tab = open_stopped(width: 1000, height: 600)
   match each("button", "key", "rag") {
     "button" => tab.click("Wash the press")
     "key" => tab.press("w")
     else => drag(tab, [room.rag])
   }
 
-  tab.click("Fresh ink")
-  wait(34ms)
+  click_on(tab, "Fresh ink")
   expect tab.is_disabled("Correct") and tab.is_visible("30 sheets to go")
   tab.click("Help")
   expect tab.has_text(css(".help"), "thirty sheets after a wash")
@@ -73,8 +64,7 @@ fn bar_readings(tab: BrowserTab, gauges: Str, target: F64) -> List<F64> {
 
 test "the desk shows the sheet that's beside the latest, and draws both against the target" {
   set_time_limit(120s)
-  tab = open_desk()
-  tab.click("Stop the press")
+  tab = open_stopped()
   sixth: List<Text> = ["101", "100", "106", "97", "100", "103", "98"]
   expect latest_figures(tab) == sixth and kept_figures(tab) == sixth
   expect tab.is_visible("Best strength") and verdict_shown(tab) == "Stripe 2 is heavy."
@@ -88,28 +78,21 @@ test "the desk shows the sheet that's beside the latest, and draws both against 
     for stripe in 0..6 { expect "{bars[stripe].to_fixed(0)}" == figures[stripe + 1] }
   }
 
-  for number in [1, 6] {
-    tab.click("Let go of sheet {number}")
-    wait(50ms)
-  }
+  for number in [1, 6] { click_on(tab, "Let go of sheet {number}") }
 
   expect kept_figures(tab) == List.filled(7, "–") and tab.count(css(".kept .bar i")) == 0
 }
 
 test "the desk says when to open the flow, when it's up to the rollers, and when nothing's raised" {
   set_time_limit(120s)
-  tab = open_desk()
-  tab.click("Stop the press")
+  tab = open_stopped()
   tab.type("Target", "150")
   tab.type("Key 3", "150")
   wait(50ms)
   expect verdict_shown(tab) == "Stripe 3 is starved, with its key at 150. Try more flow."
-  tab.click("Trains")
-  tab.click("Bare: build your own")
-  wait(50ms)
+  pick(tab, "Trains", "Bare: build your own")
   expect verdict_shown(tab) == "Stripe 3 is starved."
-  tab.click("Undo")
-  wait(50ms)
+  undo(tab)
   expect verdict_shown(tab).ends_with("Try more flow.")
   tab.type("Ink flow", "16")
   wait(50ms)
@@ -130,7 +113,7 @@ test "each key shows its dabber's color, even at rest, and none if that's empty"
   tab = open_desk()
   tab.type("Key 1", "0")
   tab.click("Rag")
-  drag(tab, [stage.dabber_foot(1) - vec2(0, 12)])
+  drag(tab, [on_dabber(1)])
   expect swatch_style(tab, 1).contains("21, 150, 209")
     and swatch_style(tab, 6).contains("246, 201, 21")
   expect swatch_style(tab, 2) == "" and tab.count(css("[aria-label='Stripe 2, no ink']")) == 1
@@ -141,8 +124,7 @@ test "a drag of a key is one change, and the keys and the target outlast the app
   tab = open_desk()
   pull(tab, "Key 3", [0.645, 0.53, 0.414])
   expect desk_keys(tab) == [100, 100, 60, 100, 100, 100] and not tab.is_checked("Apprentice")
-  tab.click("Undo")
-  wait(50ms)
+  undo(tab)
   expect desk_keys(tab) == [100; 6] and tab.is_disabled("Undo")
 
   tab.type("Key 3", "60")
@@ -208,14 +190,13 @@ test "Tab reaches each key, which marks its dabber and its bands, and an arrow m
 
 test "pointing at a key marks its stripe, and the pointer or the focus that moved last wins" {
   set_time_limit(240s)
-  tab = open_desk()
-  tab.click("Stop the press")
+  tab = open_stopped()
   tab.hover("Key 2")
   expect marked(tab) == [2] and tab.is_checked("Apprentice")
   tab.focus("Key 5")
   expect marked(tab) == [5]
   tab.hover("Key 3")
   expect marked(tab) == [3]
-  point_at(tab, vec2(5, 5))
+  point_at(tab, bare_wall)
   expect marked(tab) == [5]
 }

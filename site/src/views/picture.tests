@@ -1,10 +1,10 @@
 import test_tabs { BrowserTab, css, wait }
 import ../layout { Layout }
-import ../places { on_duct }
+import ../places { clear_place, on_duct, rider_wheel }
 import ../stage
 import ../visit {
-  color_at, drag, is_dark, is_gold, ledger, look, on_block, open_press, point_at, room, run_for,
-  sky,
+  advice, color_at, drag, is_dark, is_gold, ledger, look, on_block, open_press, point_at, room,
+  run_for, sky,
 }
 
 with test_tabs
@@ -70,20 +70,18 @@ test "each thing in the picture answers to the keys as it does to the mouse" {
   before = ledger(tab)
 
   tool.stroke(tab, [on_duct(12)])
-  expect tab.texts(css(".hint")) == ["Press to dab on gold ink, or hold still to lay a stripe."]
+  expect advice(tab) == "Press to dab on gold ink, or hold still to lay a stripe."
   expect ledger(tab).dabbed > before.dabbed
   knob = stage.dabber_foot(0) - vec2(0, 16)
   tool.stroke(tab, [knob])
   look(tab)
   expect [0, 3, 6].any(up => is_gold(color_at(tab, knob - vec2(0, F32(up)))))
 
-  // This is the wheel of the classic train's second roller.
-  rider = vec2(133.4, 156)
-  tool.stroke(tab, [rider])
+  tool.stroke(tab, [rider_wheel])
   expect tab.is_visible("1.00 stamps around")
-  tool.stroke(tab, [rider, vec2(90, 120)])
+  tool.stroke(tab, [rider_wheel, clear_place])
   tool.stroke(tab, [vec2(80, 160)])
-  expect tab.texts(css(".hint"))[0].starts_with("The top roller is idle.")
+  expect advice(tab).starts_with("The top roller is idle.")
   expect not tab.is_visible("1.00 stamps around")
 
   tool.stroke(tab, [on_block(sky)])

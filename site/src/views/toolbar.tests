@@ -1,9 +1,9 @@
 import shading { vec2 }
 import test_tabs { BrowserTab, css, wait }
-import ../places { on_duct }
-import ../stage
+import ../places { form_wheel, on_dabber, on_duct }
 import ../visit {
-  color_at, drag, is_blue, is_dark, is_gold, ledger, look, on_block, open_press, pull, run_for, sky,
+  click_on, color_at, drag, is_blue, is_dark, is_gold, ledger, look, on_block, open_press,
+  open_stopped, pick, press_key, pull, run_for, sky, undo,
 }
 
 with test_tabs
@@ -22,8 +22,7 @@ test "the button, Ctrl+Z and Cmd+Z each take back one change, until there's none
   expect tab.is_disabled("Undo")
   (first, second) = (on_block(sky), on_block(sky + vec2(0, 8)))
   for at in [first, second] { drag(tab, [at - vec2(4, 0), at, at + vec2(4, 0)]) }
-  tab.click("Plates")
-  tab.click("Daisy")
+  pick(tab, "Plates", "Daisy")
   run_for(tab, 200ms)
   for (way, is_cut) in [
     ("button", [true, true]),
@@ -50,18 +49,16 @@ test "each drag of a slider is one change, and so is each key" {
     wait(34ms)
   }
 
-  // This is the wheel of Classic's roller on the plate, which stops short of the slider's end.
-  drag(tab, [vec2(146.2, 174.2)])
+  // Classic's roller on the plate stops short of the slider's end.
+  drag(tab, [form_wheel])
   pull(tab, "Size", [0.41, 0.3, 0.2, -0.05])
   expect tab.value("Size") == "78"
   pull(tab, "Size", [0.37, 0.6, 0.8, 1.05])
-  tab.press("[")
-  wait(34ms)
+  press_key(tab, "[")
 
   for (size, flow) in [(159, 14), (160, 14), (78, 14), (84, 14), (84, 15), (84, 16)] {
     expect (tab.value("Size"), tab.value("Ink flow")) == ("{size}", "{flow}")
-    tab.press("ctrl+z")
-    wait(34ms)
+    press_key(tab, "ctrl+z")
   }
 
   expect tab.value("Ink flow") == "8" and tab.is_disabled("Undo")
@@ -71,27 +68,23 @@ test "Undo sends away an apprentice who was switched on" {
   set_time_limit(120s)
   tab = open_press()
   for is_working in [false, true] {
-    tab.click("Apprentice")
-    wait(50ms)
+    click_on(tab, "Apprentice")
     expect tab.is_checked("Apprentice") == is_working and tab.is_enabled("Undo") == is_working
   }
 
-  tab.click("Undo")
-  wait(50ms)
+  undo(tab)
   expect not tab.is_checked("Apprentice") and tab.is_disabled("Undo")
 
   // The keys still work, though the disabled button had the focus.
-  tab.press("a")
-  wait(50ms)
+  press_key(tab, "a")
   expect tab.count(css(".roller-card")) == 1
 }
 
 test "Fresh ink, by its button or its key, changes a stopped press's color and books the ink" {
   set_time_limit(240s)
-  tab = open_press(width: 1280, height: 800)
-  tab.click("Stop the press")
+  tab = open_stopped()
   tab.click("Gold")
-  drag(tab, [stage.dabber_foot(0) - vec2(0, 12)])
+  drag(tab, [on_dabber(0)])
   run_for(tab, 200ms)
   look(tab)
   expect is_blue(color_at(tab, on_duct(12)))
@@ -112,14 +105,12 @@ test "Fresh ink, by its button or its key, changes a stopped press's color and b
 
 test "Tab reaches Fresh ink after the wash, and on a first visit there's nothing to undo or save" {
   set_time_limit(120s)
-  tab = open_press(width: 1280, height: 800)
-  tab.click("Stop the press")
+  tab = open_stopped()
   expect tab.is_checked("Apprentice") and tab.is_visible("9 sheets to go")
   tab.focus("Wash the press")
   tab.press("tab")
   expect tab.is_focused("Fresh ink")
-  tab.press("enter")
-  wait(50ms)
+  press_key(tab, "enter")
   expect not tab.is_checked("Apprentice") and tab.is_visible("10 sheets to go")
   expect tab.is_disabled("Undo") and tab.stored(:local, "setup") is none
   tab.click("Help")
