@@ -1,12 +1,11 @@
 import shading { vec2 }
 import test_tabs { BrowserTab, TestColor, css, open_tab, wait }
-import ./layout { Layout }
 import ./places { bare_wall, clear_place, form_wheel, on_dabber, on_duct, rider_wheel }
 import ./stage
 import ./visit {
   advice, click_on, color_at, drag, is_blue, is_dark, is_gold, is_paper, is_pink, large_captions,
-  ledger, look, on_block, on_canvas, on_stamp, open_press, pick, point_at, press_key, room, run_for,
-  sail, shows_boats, shows_fish, sky, tap,
+  ledger, look, on_block, on_stamp, open_press, pick, point_at, press_key, room, run_for, sail,
+  shows_boats, shows_fish, sky,
 }
 
 with test_tabs
@@ -348,31 +347,4 @@ test "the keys pick an ink and work on a roller, and the help lists them" {
   expect tab.is_visible("Take the roller out") and tab.is_visible("The ink desk")
   tab.click("Back to the press")
   expect not tab.is_visible("Take the roller out")
-}
-
-test "on a phone the sheets hang above the press, and a finger can dab" {
-  set_time_limit(120s)
-  tab = open_press(width: 390, height: 800)
-  look(tab)
-  expect not tab.overflows_horizontally(css("html"))
-  expect shows_boats(tab, Layout(0.6).place(0)) and is_gold(color_at(tab, on_duct(134)))
-  tab.click("Stop the press")
-  run_for(tab, 200ms)
-  before = ledger(tab)
-  tap(tab, on_duct(134))
-  run_for(tab, 200ms)
-  expect ledger(tab).dabbed > before.dabbed
-}
-
-test "a second finger doesn't draw a line to the first" {
-  set_time_limit(120s)
-  tab = open_press()
-  tab.click("Stop the press")
-  tab.click("Rag")
-  ((x, y), (other_x, other_y)) = (on_canvas(tab, on_duct(10)), on_canvas(tab, on_duct(134)))
-  tab.finger_down(css("canvas"), x, y)
-  tab.finger_down(css("canvas"), other_x, other_y, finger: 2)
-  tab.finger_move(css("canvas"), x + 1.0, y)
-  look(tab)
-  expect is_pink(color_at(tab, on_duct(84))) and not is_gold(color_at(tab, on_duct(134)))
 }

@@ -67,3 +67,11 @@ test "at 1280 by 800, each caption is in full and on one line" {
   expect words[8..] == ["Nos. 1 to 4, 78%", "Best: no. 12, 82% even"]
   expect tab.bounding_boxes(css(".caption")).all(box => 13.0 < box.height < 16.0)
 }
+
+test "on a phone, the small sheets show their scores" {
+  set_time_limit(120s)
+  tab = open_press(width: 390, height: 800, has_touch: each(false, true))
+  small = css(".caption:not(.large)")
+  expect tab.texts(small) == ["78%", "78%", "78%", "75%", "0%"]
+  expect tab.bounding_boxes(small).all(box => box.height >= 9.5)
+}

@@ -1,12 +1,13 @@
 import shading { Quad, Vec2, vec2 }
 import test_tabs { BrowserTab, css, wait }
+import ../layout { Layout }
 import ../places { bare_wall, on_dabber }
 import ../setup { Setup }
 import ../shop { Shop }
 import ../stage
 import ../visit {
   click_on, color_at, desk_keys, drag, is_dark, look, open_press, open_stopped, pick, point_at,
-  press_key, pull, reopen_on, room, run_for, undo,
+  press_key, pull, reopen_on, resize, room, run_for, shows_boats, undo,
 }
 
 with test_tabs
@@ -199,4 +200,43 @@ test "pointing at a key marks its stripe, and the pointer or the focus that move
   expect marked(tab) == [3]
   point_at(tab, bare_wall)
   expect marked(tab) == [5]
+}
+
+// ## In windows of all sizes
+
+test "on a desktop the desk is in view from the start, clear of the picture and the card" {
+  set_time_limit(120s)
+  tab = open_press(width: 1280, height: 800)
+  tab.click("Add a roller")
+  for (width, height) in [(1280, 800), (1000, 600), (1920, 1000)] {
+    resize(tab, width, height)
+    desk = tab.bounding_box(css(".desk"))
+    for other in ["canvas", ".roller-card", ".toolbar"] {
+      expect not desk.overlaps(tab.bounding_box(css(other)))
+    }
+
+    expect desk.y + desk.height < F64(height) and not tab.overflows_horizontally(css(".desk"))
+  }
+}
+
+test "in any small window, all of the desk and both large sheets are in view together" {
+  set_time_limit(240s)
+  tab = open_stopped(width: 390, height: 800, has_touch: each(false, true))
+  tab.click("Add a roller")
+  tab.click(css(".unfold"))
+  tab.press("tab")
+  expect tab.is_focused("Target")
+  look(tab)
+  expect shows_boats(tab, Layout(0.6).place(0)) and shows_boats(tab, Layout(0.6).kept_place())
+  for (width, height) in [(390, 800), (360, 640), (600, 900), (768, 1024), (800, 390), (960, 560)] {
+    resize(tab, width, height)
+    (desk, correct) = (tab.bounding_box(css(".desk")), tab.bounding_box("Correct"))
+    expect correct.y + correct.height <= desk.y + desk.height < F64(height)
+    expect not tab.overflows_horizontally(css(".desk"))
+    covers = tab.bounding_boxes(css(".desk, .roller-card, .toolbar"))
+    for label in ["Compare sheet 6", "Let go of sheet 6"] {
+      sheet = tab.bounding_box(label)
+      expect sheet.width > 60.0 and not covers.any(cover => cover.overlaps(sheet))
+    }
+  }
 }

@@ -3,7 +3,7 @@ import test_tabs { BrowserTab, css, wait }
 import ../places { form_wheel, on_dabber, on_duct }
 import ../visit {
   click_on, color_at, drag, is_blue, is_dark, is_gold, ledger, look, on_block, open_press,
-  open_stopped, pick, press_key, pull, run_for, sky, undo,
+  open_stopped, pick, press_key, pull, resize, run_for, sky, undo,
 }
 
 with test_tabs
@@ -115,4 +115,28 @@ test "Tab reaches Fresh ink after the wash, and on a first visit there's nothing
   expect tab.is_disabled("Undo") and tab.stored(:local, "setup") is none
   tab.click("Help")
   expect tab.has_text(css(".help"), "press Fresh ink, the paint bucket beside the wash")
+}
+
+test "Fresh ink is beside the wash, with the desk open or folded, and costs the toolbar no row" {
+  set_time_limit(240s)
+
+  // These are the toolbar's heights from before it had Fresh ink, in each of the windows below.
+  (has_touch, folded, open) = each(
+    (true, [222, 222, 144, 44], [44, 44, 44, 44]),
+    (false, [174, 136, 108, 34], [32, 32, 32, 34]),
+  )
+  tab = open_stopped(width: 390, height: 800, has_touch: has_touch)
+  for heights in [folded, open] {
+    for at, width in [360, 390, 412, 1280] {
+      resize(tab, width, 800)
+      expect tab.bounding_box(css(".toolbar")).height.round() <= F64(heights[at])
+      (wash, fresh) = (tab.bounding_box("Wash the press"), tab.bounding_box("Fresh ink"))
+      expect fresh.y == wash.y and 0.0 < fresh.x - (wash.x + wash.width) <= 6.0
+      expect fresh.width >= wash.width and fresh.x + fresh.width <= F64(width)
+      expect fresh.height >= wash.height and fresh.y + fresh.height <= 800.0
+    }
+
+    resize(tab, 390, 800)
+    tab.click(css(".unfold"))
+  }
 }
