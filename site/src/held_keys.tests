@@ -7,7 +7,7 @@ import ./shop { Shop }
 import ./status { Status }
 import ./views/keys
 import ./visit {
-  click_on, desk_keys, drag, on_block, open_stopped, pick, press_key, pull, saved, undo,
+  click_on, desk_keys, drag, on_block, open_stopped, pick, press_key, pull, run_for, saved, undo,
 }
 import ./world { World }
 
@@ -95,6 +95,31 @@ test "a held Ctrl+Z or Cmd+Z takes back one stroke of twelve" {
     press_key(tab, "{modifier}+z")
     expect drawings.find(saved(tab)) == left - 2
   }
+}
+
+test "a held key's change is saved as Cmd comes up or the GPU is lost, and its repeats then stop" {
+  set_time_limit(240s)
+  tab = open_stopped()
+  tab.focus("Key 3")
+  tab.key_down("left")
+  repeat(tab, "left", 4)
+  expect tab.value("Key 3") == "95" and tab.stored(:local, "setup") is none
+  if each("Cmd", "GPU") == "Cmd" {
+    tab.key_down("meta")
+    tab.key_up("meta")
+    wait(34ms)
+  } else {
+    tab.lose_gpu(missing_for: 1s)
+    run_for(tab, 3s)
+  }
+
+  expect saved(tab).keys[2] == 95
+  repeat(tab, "left", 4)
+  tab.key_up("left")
+  wait(34ms)
+  expect tab.value("Key 3") == "95" and saved(tab).keys[2] == 95
+  undo(tab)
+  expect tab.value("Key 3") == "100" and tab.is_disabled("Undo")
 }
 
 // ## Every key and every control

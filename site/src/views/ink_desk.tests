@@ -7,7 +7,7 @@ import ../shop { Shop }
 import ../stage
 import ../visit {
   click_on, color_at, desk_keys, drag, is_dark, look, open_press, open_stopped, pick, point_at,
-  press_key, pull, reopen_on, resize, room, run_for, shows_boats, undo,
+  press_key, pull, reopen_on, resize, room, run_for, saved, shows_boats, undo,
 }
 
 with test_tabs
@@ -40,6 +40,24 @@ test "the desk reads the Cat's fortieth sheet, and Correct and Undo each set all
   press_key(tab, "ctrl+z")
   expect desk_keys(tab) == [100; 6] and tab.is_disabled("Undo")
   expect tab.is_disabled("Correct") and tab.is_visible("10 sheets to go")
+}
+
+test "a Correct that changes no key starts no wait, saves nothing and isn't a change" {
+  set_time_limit(240s)
+  tab = open_stopped()
+  pick(tab, "Plates", "Blank")
+  tab.type("Speed", "16")
+  tab.click("Run the press")
+  while tab.is_disabled("Correct") { run_for(tab, 2s) }
+  tab.click("Stop the press")
+
+  // Even saving the same setup again would now show.
+  tab.store(:local, "setup", none)
+  click_on(tab, "Correct")
+  expect desk_keys(tab) == [100; 6] and tab.is_enabled("Correct")
+  expect tab.stored(:local, "setup") is none
+  undo(tab)
+  expect saved(tab) == Setup.of(Shop(:classic, :boat)) and tab.is_disabled("Undo")
 }
 
 test "after a wash by its button, its key or the rag, the desk and Help say thirty sheets" {

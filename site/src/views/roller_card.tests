@@ -5,8 +5,8 @@ import ../places { clear_place, wheel_of }
 import ../shop { Shop }
 import ../stage
 import ../visit {
-  click_on, color_at, fill_lines, is_dark, look, on_canvas, open_press, resize, saved, slide,
-  tap_on, windows,
+  click_on, color_at, fill_lines, is_dark, ledger, look, on_canvas, open_press, open_stopped,
+  resize, run_for, saved, slide, tap_on, undo, windows,
 }
 
 with test_tabs
@@ -123,4 +123,52 @@ test "on any phone, the card hides nothing, and a finger can work it, undo and p
     check_card(tab, width, height)
     tap_on(tab, "Take out")
   }
+}
+
+test "the card goes as the apprentice is switched on, which is a change of its own" {
+  set_time_limit(120s)
+  tab = open_stopped()
+  click_on(tab, "Add a roller")
+  expect tab.is_visible(css(".roller-card"))
+  click_on(tab, "Apprentice")
+  expect not tab.is_visible(css(".roller-card"))
+  for rollers in [7, 6] {
+    undo(tab)
+    expect saved(tab).mounts.size == rollers
+  }
+}
+
+test "on a small phone, the card gives way to the desk, and is back when that's folded" {
+  set_time_limit(120s)
+  tab = open_stopped(width: 375, height: 553, has_touch: true)
+  tap_on(tab, "Add a roller")
+  tap_on(tab, css(".controls .unfold"))
+  expect is_within(tab.bounding_box("Correct"), tab.bounding_box(css(".desk")))
+  expect tab.is_visible("Correct") and not tab.is_visible(css(".roller-card"))
+  tap_on(tab, css(".controls .unfold"))
+  expect tab.is_visible(css(".roller-card")) and tab.is_visible("1.36 stamps around")
+}
+
+// The second tap lands on the toolbar, which is back by then. Stet ignores it as a double press.
+fn tap_twice(tab: BrowserTab, control: Str) {
+  box = tab.bounding_box(control)
+  for _ in 0..2 {
+    tab.finger_down(css("main"), box.x + box.width / 2.0, box.y + box.height / 2.0)
+    tab.finger_up()
+    wait(150ms)
+  }
+}
+
+test "on a sideways phone, a double tap on Take out or on the × does nothing more to the press" {
+  set_time_limit(120s)
+  (width, height, control, rollers) =
+    each((667, 375, "Take out", 6), (568, 320, "Put the card away", 7))
+  tab = open_stopped(width: width, height: height, has_touch: true)
+  run_for(tab, 200ms)
+  before = ledger(tab)
+  tap_on(tab, "Add a roller")
+  tap_twice(tab, control)
+  run_for(tab, 200ms)
+  expect saved(tab).mounts.size == rollers and not tab.is_visible(css(".roller-card"))
+  expect ledger(tab) == before and before.rollers > 0
 }

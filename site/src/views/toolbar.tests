@@ -3,7 +3,7 @@ import test_tabs { BrowserTab, css, wait }
 import ../places { form_wheel, on_dabber, on_duct }
 import ../visit {
   click_on, color_at, drag, is_blue, is_dark, is_gold, ledger, look, on_block, open_press,
-  open_stopped, pick, press_key, pull, resize, run_for, sky, undo,
+  open_stopped, pick, press_key, pull, resize, run_for, saved, sky, undo,
 }
 
 with test_tabs
@@ -62,6 +62,17 @@ test "each drag of a slider is one change, and so is each key" {
   }
 
   expect tab.value("Ink flow") == "8" and tab.is_disabled("Undo")
+}
+
+test "there's room for fourteen rollers, and asking for a fifteenth isn't a change" {
+  set_time_limit(120s)
+  tab = open_stopped()
+  for _ in 0..8 { press_key(tab, "a") }
+  expect saved(tab).mounts.size == 14 and tab.is_disabled("Add a roller")
+  press_key(tab, "a")
+  expect saved(tab).mounts.size == 14
+  undo(tab)
+  expect saved(tab).mounts.size == 13 and tab.is_enabled("Add a roller")
 }
 
 test "Undo sends away an apprentice who was switched on" {
