@@ -5,6 +5,7 @@ import ./berth { Berth, Screen }
 import ./dabbers
 import ./engine
 import ./holding
+import ./keyboard
 import ./marking
 import ./orders { Order }
 import ./press { Press }
@@ -12,8 +13,8 @@ import ./shop { Shop }
 import ./status { Status }
 import ./views/captions { Captions }
 import ./views/chisels { Chisels }
+import ./views/help { Help }
 import ./views/ink_desk { InkDesk }
-import ./views/keys { Help }
 import ./views/ledger { Ledger }
 import ./views/picture { Picture }
 import ./views/roller_card { CornerCard, RollerCard }
@@ -53,7 +54,7 @@ view Page() {
 
   fn hear(key: KeyEvent) {
     seen = engine.status else return
-    order = @listener.press(key, keys.commands(seen)) else return
+    order = @listener.press(key, keyboard.commands(seen)) else return
 
     // A held key is one press, though a roller's size goes on moving as it repeats.
     acts = if order is :resize_roller(_) { holding.admit(key) } else { not key.repeat }

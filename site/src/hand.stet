@@ -4,13 +4,13 @@ import ./arranging
 import ./barrel { Barrel }
 import ./brush { Brush }
 import ./fitting
+import ./hit { Hit }
 import ./layout { Layout }
 import ./resizing { Obstacle }
 import ./shapes
 import ./shop { Shop }
 import ./stage
 import ./stamp
-import ./target { Target }
 import ./train
 
 // A quick stroke is filled in with touches this far apart.
@@ -53,18 +53,18 @@ pub spec fn Hand.picks_within(self, shop: Shop) -> Bool {
 // What can be seen of the shop, for the hand to aim at.
 pub data Sight { barrels: List<Barrel>, layout: Layout }
 
-pub fn Hand.target(self, sight: Sight) -> Target {
-  Target.at(@at else return :nothing, sight.barrels, sight.layout)
+pub fn Hand.hit(self, sight: Sight) -> Hit {
+  Hit.at(@at else return :nothing, sight.barrels, sight.layout)
 }
 
 pub fn Hand.press(edit self, at: Vec2, edit shop: Shop, sight: Sight) {
   claim shop.press.follows((old shop).press)
     and (@grip == :carving or shop.press.has_relief_of((old shop).press))
-  claim if @target(sight) == :rag { shop.awaits_thirty_sheets() }
+  claim if @hit(sight) == :rag { shop.awaits_thirty_sheets() }
 
   @at = at
   @pick(none)
-  match @target(sight) {
+  match @hit(sight) {
     :wheel(roller) if not arranging.is_bolted(roller) => (@picked, @grip) = (roller, :picking(at))
     :dabber(dabber) => shop.dabbers.pots[dabber] = if @brush is :ink(pot) { pot } else { none }
     :block => @grip = :carving
@@ -93,7 +93,7 @@ pub fn Hand.move_to(edit self, to: Vec2, edit shop: Shop, sight: Sight) {
   @at = to
 
   // The advice about a size gives way once the pointer has gone on to other work.
-  if @grip != :open or @target(sight) is not :nothing | :wheel(_) { @stopped_by = none }
+  if @grip != :open or @hit(sight) is not :nothing | :wheel(_) { @stopped_by = none }
 }
 
 // `offset` is the way from the pointer to the roller's axle, in the train's units.
@@ -131,7 +131,7 @@ pub fn Hand.pick(edit self, roller: Size?) { (@picked, @grip, @stopped_by) = (ro
 pub fn Hand.hold(self, edit shop: Shop, sight: Sight) {
   claim shop.press.follows_uncut((old shop).press)
 
-  if @grip == :brushing and @target(sight) is :skin(roller, row, lane) {
+  if @grip == :brushing and @hit(sight) is :skin(roller, row, lane) {
     @brush.touch(edit shop.press, roller, row, lane)
   }
 }

@@ -1,11 +1,11 @@
 // From going down to coming up, a held key is one press.
 import shading { vec2 }
 import test_tabs { BrowserTab, css, wait }
+import ./keyboard
 import ./places { form_wheel }
 import ./setup { Setup }
 import ./shop { Shop }
 import ./status { Status }
-import ./views/keys
 import ./visit {
   click_on, desk_keys, drag, on_block, open_stopped, pick, press_key, pull, run_for, saved, undo,
 }
@@ -145,7 +145,7 @@ test "whichever shortcut is held, it uses one step of Undo at most" {
   world.hand.pick(2)
   tab = open_stopped(width: 1000, height: 600)
   var steps = Map<Text, Int>()
-  for command in keys.commands(Status.of(world)) {
+  for command in keyboard.commands(Status.of(world)) {
     pick_roller(tab)
     hold(tab, command.keys.replace("mod", "ctrl").split('+').list(), 3)
     used = undo_all(tab)

@@ -14,7 +14,7 @@ pub fn hint(world: World) -> Text {
   }
 
   brush = world.hand.brush
-  match world.hand.target(world.sight()) {
+  match world.hand.hit(world.sight()) {
     :dabber(_) => match brush {
       :ink(pot) => "Click to load this dabber with {pot.name} ink."
       :rag => "Click to empty this dabber."

@@ -9,7 +9,7 @@ part proofs/press
 
 // `surfaces` and `poses` have an item for each of the train's rollers, and the first is the plate.
 // `sheet` is the one being printed, and `delivered` is the ink on all those that have left.
-// `edition` goes up whenever the plate's relief changes.
+// `recuts` goes up whenever a cell of the plate is cut away or raised.
 pub type Press {
   pub readonly train: Train,
   pub readonly surfaces: List<Surface>,
@@ -18,7 +18,7 @@ pub type Press {
   pub readonly dabbed: Tally = Tally {},
   pub readonly delivered: Tally = Tally {},
   pub readonly rag: Tally = Tally {},
-  pub readonly edition: Int = 0,
+  pub readonly recuts: Int = 0,
 }
   // Every unit that was ever dabbed on is on a roller, the plate, a sheet or the rag.
   claim every pigment: Pigment {
@@ -38,7 +38,7 @@ pub type Press {
   // Nothing else raises a recessed cell or wears a raised one down.
   claim every method except [set_relief] { @has_relief_of(old self) }
   claim every method {
-    @edition == old @edition + if @has_relief_of(old self) { 0 } else { 1 }
+    @recuts == old @recuts + if @has_relief_of(old self) { 0 } else { 1 }
   }
   // Ink never comes back off the rag or a finished sheet, and a dab is never taken off the books.
   claim every method { @follows(old self) }
@@ -315,7 +315,7 @@ pub fn Press.set_relief(edit self, row: Size, lane: Lane, is_raised: Bool) {
   claim @differs_only_at(old self, spot) and @cell(spot).is_raised == is_raised
   claim if is_raised { @cell(spot).ink == old @cell(spot).ink }
 
-  if @surfaces[plate].rows[row][lane].is_raised != is_raised { @edition += 1 }
+  if @surfaces[plate].rows[row][lane].is_raised != is_raised { @recuts += 1 }
   @surfaces[plate].rows[row][lane].set_raised(is_raised, edit @rag)
 }
 

@@ -12,10 +12,10 @@ pub const sheets_after_wash = 30
 // A wait for this many whole `sheets`, which ends when the one numbered `last` has hung.
 pub data Wait { sheets: Int, last: Int } where sheets > 0
 
-// All that disturbs the ink by changing: the plate, which its edition stands for, the train and the
+// All that disturbs the ink by changing: the plate, which `recuts` stands for, the train and the
 // dabbers.
 pub data Job {
-  edition: Int,
+  recuts: Int,
   mounts: List<Mount>,
   pots: [Pot?; dabbers.count],
   flow: Flow,
@@ -24,7 +24,7 @@ pub data Job {
 
 pub fn Job.of(shop: Shop) -> Job {
   Job {
-    edition: shop.press.edition,
+    recuts: shop.press.recuts,
     mounts: shop.press.train.mounts,
     pots: shop.dabbers.pots,
     flow: shop.dabbers.flow,

@@ -37,7 +37,7 @@ pub fn Shop.new(rig: Rig, design: Design) -> Shop {
 }
 
 // This goes up whenever the plate or the target changes. Only sheets of one edition vie to be best.
-pub fn Shop.edition(self) -> Int { @press.edition + @target_changes }
+pub fn Shop.edition(self) -> Int { @press.recuts + @target_changes }
 
 pub fn Shop.set_target(edit self, target: TargetStrength) {
   claim @target == target and @edition() == old @edition() + Int(target != old @target)

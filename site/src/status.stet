@@ -14,7 +14,7 @@ import ./train { Mount }
 import ./world { Speed, World }
 
 // Why a sheet is hanging where it is.
-pub type Reason = latest | drying | wad(size: Int) | most_even | chosen
+pub type Reason = latest | drying | wad(size: Int) | best | chosen
 
 pub data Caption {
   number: Int,
@@ -63,7 +63,7 @@ pub fn Status.of(world: World) -> Status {
     picked: world.hand.picked.map(roller => world.shop.press.train.mounts[roller]),
     has_room: arranging.has_room(world.shop.press),
     can_undo: world.history.can_undo(),
-    is_over_wheel: world.hand.target(world.sight()).is_loose_wheel(),
+    is_over_wheel: world.hand.hit(world.sight()).is_loose_wheel(),
     hint: hints.hint(world),
     captions: captions(world),
   }
@@ -95,7 +95,7 @@ fn captions(world: World) -> List<Caption> {
   }
 
   if gallery.kept() is some(kept) {
-    reason: Reason = if gallery.chosen is none { :most_even } else { :chosen }
+    reason: Reason = if gallery.chosen is none { :best } else { :chosen }
     all.push(caption(kept, reason, world.layout.kept_place()))
   }
 

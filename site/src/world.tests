@@ -57,7 +57,7 @@ test "a plate that someone loads isn't cut over by the apprentice's unfinished o
 
 // The number and the score of the sheet that's labeled as the best.
 fn World.best_shown(self) -> (Int, Int)? {
-  best = try Status.of(self).captions.first_where(caption => caption.reason == :most_even)
+  best = try Status.of(self).captions.first_where(caption => caption.reason == :best)
   (best.number, try best.evenness)
 }
 

@@ -9,7 +9,7 @@ import ../surface { Surface }
 import ../train { plate, plate_rows }
 import ../world { World }
 import ./block
-import ./fittings
+import ./hardware
 import ./paint
 import ./paper
 import ./rag
@@ -75,19 +75,19 @@ fn draw_press(edit pass: RenderPass, world: World, skins: [Texture], pixel_size:
 
   rods.draw(
     edit pass,
-    fittings.dabber_rods(world.shop.dabbers) + fittings.nip_beads(world.shop.press),
+    hardware.dabber_rods(world.shop.dabbers) + hardware.nip_beads(world.shop.press),
     pixel_size,
   )
 }
 
 fn mark_stripe(edit pass: RenderPass, world: World, stripe: Stripe, pixel_size: F32) {
   sheets = world.gallery.large_on_show(world.layout)
-  rods.draw(edit pass, sheets.flat_map(sheet => fittings.band_frame(sheet, stripe)), pixel_size)
+  rods.draw(edit pass, sheets.flat_map(sheet => hardware.band_frame(sheet, stripe)), pixel_size)
   rings.draw(edit pass, [rings.around_dabber(stripe)], pixel_size)
 }
 
 fn Painter.draw_gallery(self, edit pass: RenderPass, world: World, pixel_size: F32) {
-  rods.draw(edit pass, fittings.lines(world.layout), pixel_size)
+  rods.draw(edit pass, hardware.lines(world.layout), pixel_size)
 
   // The wad thickens as it grows, though only the edges of its sheets show.
   wad = world.layout.place(layout.last_peg)
@@ -105,5 +105,5 @@ fn Painter.draw_gallery(self, edit pass: RenderPass, world: World, pixel_size: F
     paper.draw(edit pass, place, @texture_of(sheet.number))
   }
 
-  rods.draw(edit pass, fittings.pegs(world.layout), pixel_size)
+  rods.draw(edit pass, hardware.pegs(world.layout), pixel_size)
 }

@@ -8,7 +8,7 @@ import ../layout { block_scale }
 import ../shapes
 import ../stage
 import ../world { World }
-import ./fittings
+import ./hardware
 import ./paint { cover, highlight }
 
 pub data Ring { center: Vec2, radius: F32, color: Rgb }
@@ -31,8 +31,8 @@ pub fn around_dabber(stripe: Stripe) -> Ring {
 fn around_pointer(world: World) -> Ring? {
   (center, brush) = (try world.hand.at, world.hand.brush)
   if world.hand.grip is :moving(..) { return none }
-  color = if brush is :ink(pot) { fittings.wet_color(pot) * 1.6 } else { white }
-  match world.hand.target(world.sight()) {
+  color = if brush is :ink(pot) { hardware.wet_color(pot) * 1.6 } else { white }
+  match world.hand.hit(world.sight()) {
     :skin(..) => Ring { center, radius: brush.radius() * 0.85, color }
     :block => Ring { center, radius: chisel_radius * block_scale, color: white }
     else => none

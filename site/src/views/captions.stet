@@ -7,7 +7,7 @@ import ./pinned { Pinned }
 pub view Captions(status: Status) {
   for slot, caption in status.captions key slot {
     size = vec2(caption.place.across.x, caption.place.down.y) * 2
-    is_kept = caption.reason is :chosen | :most_even
+    is_kept = caption.reason is :chosen | :best
     is_large = is_kept or caption.reason == :latest
     <Pinned class="hung" layout={status.layout} center={caption.place.center} size={size}>
       <button
@@ -43,16 +43,16 @@ pub view Captions(status: Status) {
 }
 
 table name(reason: Reason) -> Str {
-  :latest    => "Latest: "
-  :most_even => "Best: "
-  :chosen    => "Kept: "
-  else       => ""
+  :latest => "Latest: "
+  :best   => "Best: "
+  :chosen => "Kept: "
+  else    => ""
 }
 
 // A wad's score is that of its top sheet, which is the last of those named.
 fn number(caption: Caption) -> Text {
   match caption.reason {
-    :latest | :most_even | :chosen => "no. {caption.number}"
+    :latest | :best | :chosen => "no. {caption.number}"
     :drying => "No. {caption.number}"
     :wad(size) => "Nos. 1 to {size}"
   }

@@ -12,7 +12,7 @@ data Shown { key is_latest: Bool, name: Text, readings: Readings? }
 
 fn large_sheets(status: Status) -> [Shown; 2] {
   latest = status.captions.first_where(caption => caption.reason == :latest)
-  kept = status.captions.first_where(caption => caption.reason is :most_even | :chosen)
+  kept = status.captions.first_where(caption => caption.reason is :best | :chosen)
   kept_name = if kept?.reason == :chosen { "Kept" } else { "Best" }
   [
     Shown { is_latest: true, name: "Latest", readings: latest?.readings },

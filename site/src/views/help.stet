@@ -1,46 +1,8 @@
-// The keyboard's shortcuts, and the page of help that lists them.
+// The page of help, which ends with a list of the shortcuts.
 import widgets/dialog
-import widgets/shortcuts { Command }
-import ../arranging
-import ../orders { Order }
-import ../pots { Pot }
+import widgets/shortcuts
+import ../keyboard
 import ../status { Status }
-import ../train { Rows }
-
-// The shortcuts that apply now.
-pub fn commands(status: Status) -> List<Command<Order>> {
-  var all: List<Command<Order>> = [
-    Command { id: :set_running(not status.is_running), label: "Stop or run the press", keys: "p" },
-    Command { id: :add_roller, label: "Add a roller", keys: "a" },
-    Command { id: :wash_up, label: "Wash the press", keys: "w" },
-    Command { id: :fresh_ink, label: "Fresh ink", keys: "f" },
-    Command { id: :undo, label: "Undo", keys: "mod+z" },
-    Command { id: :pick_up(:rag), label: "Rag", keys: "r" },
-  ]
-
-  for index, pot in Pot.all {
-    all.push(Command {
-      id: :pick_up(:ink(pot)),
-      label: "{pot.label} ink",
-      keys: shortcuts.Keys("{index + 1}"),
-    })
-  }
-
-  if status.picked is some(mount) {
-    all.extend([
-      Command { id: resizing(mount.rows - 1), label: "Make the roller smaller", keys: "[" },
-      Command { id: resizing(mount.rows + 1), label: "Make the roller larger", keys: "]" },
-      Command { id: :set_sliding(not mount.slides), label: "Start or stop its sliding", keys: "s" },
-      Command { id: :remove_roller, label: "Take the roller out", keys: "x" },
-    ])
-  }
-
-  all
-}
-
-fn resizing(rows: Int) -> Order {
-  :resize_roller(Rows(rows.clamp(train.fewest_rows, arranging.most_rows)))
-}
 
 pub view Help(status: Status, on.close) {
   <dialog.Dialog class="help" aria-label="How the press works" on.close={on.close()}>
@@ -80,6 +42,6 @@ pub view Help(status: Status, on.close) {
     </ul>
     <h3>"The keyboard"</h3>
     <p>"Tab to the picture to point with the arrow keys. Space is the mouse's button there."</p>
-    <shortcuts.Sheet commands={commands(status)}/>
+    <shortcuts.Sheet commands={keyboard.commands(status)}/>
   </dialog.Dialog>
 }

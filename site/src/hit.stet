@@ -1,4 +1,4 @@
-// Works out what's at a place in the picture.
+// Works out what the pointer hits at a place in the picture.
 import shading { Vec2, vec2 }
 import ./arranging
 import ./barrel { Barrel }
@@ -8,7 +8,7 @@ import ./shapes
 import ./stage
 
 // A place on a roller's skin is a row and a lane, neither of which need be whole.
-pub type Target =
+pub type Hit =
   | nothing
   | dabber(Size)
   | wheel(roller: Size)
@@ -17,7 +17,7 @@ pub type Target =
   | rag
 
 // The barrels are in the order that they're drawn, so the last one that's hit is the one in sight.
-pub fn Target.at(at: Vec2, barrels: [Barrel], layout: Layout) -> Target {
+pub fn Hit.at(at: Vec2, barrels: [Barrel], layout: Layout) -> Hit {
   for dabber in 0..dabbers.count {
     foot = stage.dabber_foot(dabber)
     if shapes.stroke(at, foot - vec2(0, 6), foot - vec2(0, 20), 5.5) < 0 { return :dabber(dabber) }
@@ -35,6 +35,6 @@ pub fn Target.at(at: Vec2, barrels: [Barrel], layout: Layout) -> Target {
 }
 
 // Whether this is the wheel of a roller that can be dragged.
-pub fn Target.is_loose_wheel(self) -> Bool {
+pub fn Hit.is_loose_wheel(self) -> Bool {
   self is :wheel(roller) and not arranging.is_bolted(roller)
 }
