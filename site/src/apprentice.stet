@@ -16,7 +16,7 @@ pub data Apprentice { is_working: Bool = true, recutting: Design? = none }
 
 // This is called just after each step of the press.
 pub fn Apprentice.step(edit self, edit shop: Shop, printed_row: Size) {
-  claim shop.press.follows((old shop).press) and shop.wait.last >= (old shop).wait.last
+  claim shop.press.follows((old shop).press) and shop.wait.lasts_as_long_as((old shop).wait)
   claim if old @recutting is none { shop.press.has_relief_of((old shop).press) }
 
   // Each row is recut just after it has printed, and is inked before it prints again. So no sheet

@@ -60,7 +60,7 @@ pub fn Hand.hit(self, sight: Sight) -> Hit {
 pub fn Hand.press(edit self, at: Vec2, edit shop: Shop, sight: Sight) {
   claim shop.press.follows((old shop).press)
     and (@grip == :carving or shop.press.has_relief_of((old shop).press))
-  claim if @hit(sight) == :rag { shop.awaits_thirty_sheets() }
+  claim if @hit(sight) == :rag { shop.wait.awaits_thirty_sheets(shop.printed, shop.press) }
 
   @at = at
   @pick(none)

@@ -7,7 +7,6 @@ import ./designs { Design }
 import ./hand { Chisel, Grip }
 import ./readings { TargetStrength }
 import ./rigs { Rig }
-import ./settling { Job }
 import ./train { Rows }
 import ./world { Speed, World }
 
@@ -94,13 +93,17 @@ pub fn Order.apply(self, edit world: World) {
     world.shop.press.sheet == (old world).shop.press.sheet
       and identical(world.gallery, (old world).gallery)
       and identical(world.leaving, (old world).leaving)
-      and ((old world).apprentice.recutting is not none or world.shop.has_job_of((old world).shop))
+      and ((old world).apprentice.recutting is not none
+        or world.shop.has_setup_of((old world).shop))
       and ((old world).apprentice.is_working or identical(world.history, (old world).history))
   }
 
   // After a wash, Correct waits for thirty whole sheets, and nothing that she does cuts that short.
-  claim if self is :wash_up { world.shop.awaits_thirty_sheets() }
-  claim world.shop.waits_as_long_as((old world).shop)
+  claim if self is :wash_up {
+    world.shop.wait.awaits_thirty_sheets(world.shop.printed, world.shop.press)
+  }
+
+  claim world.shop.wait.lasts_as_long_as((old world).shop.wait)
 
   // Only she changes the keys or the target.
   claim world.shop.has_desk_of((old world).shop)
@@ -116,7 +119,7 @@ pub fn Order.apply(self, edit world: World) {
       or self is :press(_) | :load_design(_) | :load_rig(_) | :add_roller | :correct | :undo
   }
 
-  (grip_before, job) = (world.hand.grip, Job.of(world.shop))
+  (grip_before, job) = (world.hand.grip, world.shop.job())
   if @begins_change() { world.end_change() }
   if @takes_over() { world.dismiss_apprentice() }
   match self {
@@ -173,7 +176,7 @@ pub fn Order.apply(self, edit world: World) {
 
   // The rest leaves this as it is, so it's quicker to prove here.
   prove if (old world).is_in_order() { world.is_in_order() }
-  job.note_any_change(edit world.shop)
+  world.shop.note_any_new_job(job)
   if @ends_change(grip_before, world.hand.grip) {
     world.end_change(has_other_rollers: self is :load_rig(_))
   }

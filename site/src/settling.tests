@@ -5,6 +5,7 @@ import ./places { duct_skin, on_dabber }
 import ./readings
 import ./rigs { Rig }
 import ./setup { Setup }
+import ./shop { Shop }
 import ./train { plate_rows }
 import ./world { World }
 

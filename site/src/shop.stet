@@ -1,4 +1,4 @@
-// The print shop: a press, the dabbers that feed it, and the jobs that take more than one cell.
+// The print shop: a press, the dabbers that feed it, and the work that takes more than one cell.
 import ./arranging
 import ./dabbers { Dabbers }
 import ./designs { Design }
@@ -6,7 +6,7 @@ import ./ink { Ink, Pigment }
 import ./press { Press, Spot }
 import ./readings { Coverage, TargetStrength }
 import ./rigs { Rig }
-import ./settling { Wait, sheets_after_wash, sheets_to_settle }
+import ./settling { Job, Upset, Wait }
 import ./sheet { Sheet }
 import ./stamp
 import ./surface { Surface, lanes }
@@ -25,7 +25,7 @@ pub data Shop {
   films: List<i32> = [],
   raised: Coverage = [0; dabbers.count],
   sheet_edition: Int = 0,
-  wait: Wait = Wait { sheets: sheets_to_settle, last: sheets_to_settle },
+  wait: Wait = Wait(),
 }
 
 pub fn Shop.new(rig: Rig, design: Design) -> Shop {
@@ -46,34 +46,17 @@ pub fn Shop.set_target(edit self, target: TargetStrength) {
   @target = target
 }
 
-// Starts a wait for this many whole sheets, unless the one that's under way ends no sooner.
-pub fn Shop.unsettle(edit self, sheets: Int) {
-  require sheets > 0
+pub fn Shop.job(self) -> Job { Job.of(@press, @dabbers) }
 
-  is_partly_printed = @press.printing_row() > 0
-  last = @printed + Int(is_partly_printed) + sheets
-  if last > @wait.last { @wait = Wait { sheets, last } }
+// A job that isn't what it was `before` is an upset.
+pub fn Shop.note_any_new_job(edit self, before: Job) {
+  if @job() != before { @note(:new_job) }
 }
 
-// Whether Correct is disabled until thirty sheets have hung that are printed wholly from now on.
-pub spec fn Shop.awaits_thirty_sheets(self) -> Bool {
-  every hung: Int {
-    whole_sheets = hung - @printed - Int(@press.printing_row() > 0)
-    if hung >= 0 and whole_sheets < 30 { settling.sheets_to_go(self, hung) > 0 }
-  }
-}
-
-// Whether Correct is enabled no sooner than it would have been.
-pub spec fn Shop.waits_as_long_as(self, before: Shop) -> Bool {
-  every hung: Int {
-    if hung >= 0 and settling.sheets_to_go(before, hung) > 0 {
-      settling.sheets_to_go(self, hung) > 0
-    }
-  }
-}
+fn Shop.note(edit self, upset: Upset) { @wait.start(upset, @printed, @press) }
 
 // Whether the plate, the train, the dabbers and the target are set up as they were.
-pub spec fn Shop.has_job_of(self, before: Shop) -> Bool {
+pub spec fn Shop.has_setup_of(self, before: Shop) -> Bool {
   @press.has_relief_of(before.press)
     and @press.train == before.press.train
     and (@dabbers.pots, @dabbers.flow) == (before.dabbers.pots, before.dabbers.flow)
@@ -87,7 +70,7 @@ pub spec fn Shop.has_desk_of(self, before: Shop) -> Bool {
 // Turns the press by one row, and returns the sheet if that finished one.
 pub fn Shop.step(edit self) -> Sheet? {
   claim @press.follows_uncut(old @press)
-  claim @press.rag == old @press.rag and @has_job_of(old self)
+  claim @press.rag == old @press.rag and @has_setup_of(old self)
 
   // The press moves on by one row, so a sheet's rows are each printed once before it leaves.
   claim @press.printing_row() == (old @press.printing_row() + 1) % plate_rows
@@ -138,25 +121,24 @@ pub fn Shop.load_design(edit self, design: Design) {
   stamp.carve(edit @press, at => design.is_raised(at))
 }
 
-// Even the train that's already there is inked afresh, which unsettles it.
 pub fn Shop.load_rig(edit self, rig: Rig) {
   claim @press.follows_uncut(old @press)
 
   arranging.replace_all(edit @press, rig.mounts())
   @ink_up_train()
-  @unsettle(sheets_to_settle)
+  @note(:ready_made_train)
 }
 
 // Ink would take many sheets to come down a clean train, so new rollers get the dabbers' stripes.
 pub fn Shop.ink_up_train(edit self) {
-  claim @press.follows_uncut(old @press) and @has_job_of(old self)
+  claim @press.follows_uncut(old @press) and @has_setup_of(old self)
 
   for roller in duct..@press.surfaces.size { @ink_up(roller) }
 }
 
 fn Shop.ink_up(edit self, roller: Size) {
   require roller < @press.surfaces.size
-  claim @press.follows_uncut(old @press) and @has_job_of(old self)
+  claim @press.follows_uncut(old @press) and @has_setup_of(old self)
   claim every row, cells in (old @press).surfaces[roller].rows {
     every lane, cell in cells {
       @dabbers.may_feed(lane, cell.ink, @press.surfaces[roller].rows[row][lane].ink)
@@ -192,7 +174,7 @@ pub fn Shop.wash_up(edit self) {
   }
 
   @wipe_all()
-  @unsettle(sheets_after_wash)
+  @note(:wash)
 }
 
 fn Shop.wipe_all(edit self) {
@@ -212,7 +194,7 @@ fn Shop.wipe_all(edit self) {
 
 // Wipes the press, and has each dabber lay its present color wherever its stripe had a film.
 pub fn Shop.freshen_ink(edit self) {
-  claim @press.follows_uncut(old @press) and @has_job_of(old self)
+  claim @press.follows_uncut(old @press) and @has_setup_of(old self)
   claim every roller, surface in old @press.surfaces {
     every row, cells in surface.rows {
       every lane, cell in cells {
@@ -232,7 +214,7 @@ pub fn Shop.freshen_ink(edit self) {
 
   inked = copy @press.surfaces
   @wipe_all()
-  @unsettle(sheets_to_settle)
+  @note(:fresh_ink)
   spec washed = self
   proof surface.bare_hold_nothing(@press.surfaces)
   for roller, surface in inked {
@@ -247,7 +229,7 @@ pub fn Shop.freshen_ink(edit self) {
 // Whether all the rows before this one have their fresh ink, and nothing else has changed.
 spec fn Shop.is_reinked_up_to(self, roller: Int, row: Int, inked: [Surface], washed: Shop) -> Bool {
   @press.follows_uncut(washed.press)
-    and @has_job_of(washed)
+    and @has_setup_of(washed)
     and @press.rag == washed.press.rag
     and every other, surface in inked {
       every at, had in surface.rows {

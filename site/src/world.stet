@@ -6,7 +6,6 @@ import ./gallery { Gallery }
 import ./hand { Hand, Sight }
 import ./history { History }
 import ./layout { Layout }
-import ./settling { Job }
 import ./setup { Setup }
 import ./sheet { Sheet }
 import ./shop { Shop }
@@ -105,12 +104,12 @@ pub fn World.advance(edit self, seconds: F32) {
   claim @shop.has_desk_of(old @shop)
 
   // Nor does he cut Correct's wait short.
-  claim @shop.waits_as_long_as(old @shop)
+  claim @shop.wait.lasts_as_long_as(old @shop.wait)
 
   // Nothing that someone has set up changes by itself, once the apprentice has stood back.
   claim @apprentice.is_working == old @apprentice.is_working
   claim if old @is_in_order() {
-    @is_in_order() and (@apprentice.is_working or @shop.has_job_of(old @shop))
+    @is_in_order() and (@apprentice.is_working or @shop.has_setup_of(old @shop))
   }
 
   @gallery.advance(seconds)
@@ -119,7 +118,7 @@ pub fn World.advance(edit self, seconds: F32) {
   }
 
   while @fraction >= 1 {
-    invariant @shop.wait.last >= old @shop.wait.last
+    invariant @shop.wait.lasts_as_long_as(old @shop.wait)
 
     @fraction -= 1
     @step()
@@ -128,18 +127,18 @@ pub fn World.advance(edit self, seconds: F32) {
 }
 
 fn World.step(edit self) {
-  claim @shop.wait.last >= old @shop.wait.last
+  claim @shop.wait.lasts_as_long_as(old @shop.wait)
   claim @shop.press.follows(old @shop.press) and identical(@history, old @history)
   claim @apprentice.is_working == old @apprentice.is_working
   claim if old @is_in_order() {
-    @is_in_order() and (@apprentice.is_working or @shop.has_job_of(old @shop))
+    @is_in_order() and (@apprentice.is_working or @shop.has_setup_of(old @shop))
   }
 
   row = @shop.press.printing_row()
   if @shop.step() is some(sheet) { @leaving = sheet }
-  job = Job.of(@shop)
+  job = @shop.job()
   @apprentice.step(edit @shop, row)
-  job.note_any_change(edit @shop)
+  @shop.note_any_new_job(job)
   if @shop.press.printing_row() == lift_off_row and @leaving.take() is some(sheet) {
     from = stage.on_belt(plate_rows + lift_off_row)
     @gallery.hang(sheet, @shop.edition(), @shop.target, from, @layout)
@@ -148,7 +147,7 @@ fn World.step(edit self) {
 
 // How many more sheets must hang before the ink has settled.
 pub fn World.sheets_to_go(self) -> Int {
-  settling.sheets_to_go(@shop, @gallery.prints.first()?.sheet.number else 0)
+  @shop.wait.sheets_to_go(@gallery.prints.first()?.sheet.number else 0)
 }
 
 pub fn World.verdict(self) -> Verdict {
