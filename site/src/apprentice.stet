@@ -18,6 +18,9 @@ pub data Apprentice { is_working: Bool = true, recutting: Design? = none }
 pub fn Apprentice.step(edit self, edit shop: Shop, printed_row: Size) {
   claim shop.press.follows((old shop).press) and shop.wait.lasts_as_long_as((old shop).wait)
   claim if old @recutting is none { shop.press.has_relief_of((old shop).press) }
+  claim if not old @is_working and old @recutting is none {
+    self == old self and identical(shop, old shop)
+  }
 
   // Each row is recut just after it has printed, and is inked before it prints again. So no sheet
   // is spoiled, and the old design lingers only as a ghost.

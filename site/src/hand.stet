@@ -1,17 +1,21 @@
-// What a press of the pointer does, which depends on what it lands on.
+// Her hand, with its tools and the roller that it has picked. What a press of the pointer does
+// depends on what it lands on.
 import shading { Vec2 }
 import ./arranging
 import ./barrel { Barrel }
 import ./brush { Brush }
+import ./designs { Design }
 import ./fitting
 import ./hit { Hit }
 import ./layout { Layout }
+import ./press { Press }
 import ./resizing { Obstacle }
+import ./rigs { Rig }
 import ./shapes
 import ./shop { Shop }
 import ./stage
 import ./stamp
-import ./train
+import ./train { Rows }
 
 // A quick stroke is filled in with touches this far apart.
 const touch_spacing: F32 = 1.5
@@ -134,4 +138,32 @@ pub fn Hand.hold(self, edit shop: Shop, sight: Sight) {
   if @grip == :brushing and @hit(sight) is :skin(roller, row, lane) {
     @brush.touch(edit shop.press, roller, row, lane)
   }
+}
+
+// ## Work that's asked for by a menu, a button or the roller's card
+
+// She's given the chisel that has something to work on.
+pub fn Hand.load_design(edit self, design: Design, edit shop: Shop) {
+  shop.load_design(design)
+  @chisel = if design == :blank { :raise } else { :cut }
+}
+
+pub fn Hand.load_rig(edit self, rig: Rig, edit shop: Shop) {
+  shop.load_rig(rig)
+  @pick(none)
+}
+
+pub fn Hand.add_roller(edit self, edit press: Press) { @pick(arranging.add(edit press)) }
+
+pub fn Hand.resize_roller(edit self, rows: Rows, edit press: Press) {
+  if @picked is some(roller) { @stopped_by = arranging.resize(edit press, roller, rows) }
+}
+
+pub fn Hand.set_sliding(self, slides: Bool, edit press: Press) {
+  if @picked is some(roller) { arranging.set_sliding(edit press, roller, slides) }
+}
+
+pub fn Hand.remove_roller(edit self, edit press: Press) {
+  arranging.remove(edit press, @picked else return)
+  @pick(none)
 }

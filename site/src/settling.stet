@@ -65,6 +65,9 @@ pub spec fn Wait.awaits_thirty_sheets(self, printed: Int, press: Press) -> Bool 
 // Whether Correct is enabled no sooner than it would have been. Each claim that a wait is never cut
 // short says so by this.
 pub spec fn Wait.lasts_as_long_as(self, before: Wait) -> Bool {
+  // This is the same thing in a form that's quicker to prove.
+  claim result == (@last >= before.last)
+
   every hung: Int {
     if hung >= 0 and before.sheets_to_go(hung) > 0 { @sheets_to_go(hung) > 0 }
   }

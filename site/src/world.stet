@@ -77,6 +77,18 @@ pub fn World.end_change(edit self, has_other_rollers: Bool = false) {
   if not @apprentice.is_working { @history.end_change(@shop, has_other_rollers) }
 }
 
+pub fn World.set_apprentice(edit self, is_working: Bool) {
+  if is_working {
+    @history.hand_over()
+    @apprentice.is_working = true
+  } else {
+    @dismiss_apprentice()
+  }
+
+  // The apprentice may change the train, and then the picked roller would be another one.
+  @hand.pick(none)
+}
+
 // What the apprentice leaves is where her next change starts from.
 pub fn World.dismiss_apprentice(edit self) {
   claim if old @is_in_order() { @is_in_order() and not @apprentice.is_working }
