@@ -2,9 +2,9 @@
 import widgets/shortcuts
 import widgets/tooltips
 import ./berth { Berth, Screen }
+import ./changes
 import ./dabbers
 import ./engine
-import ./holding
 import ./keyboard
 import ./marking
 import ./orders { Order }
@@ -27,6 +27,9 @@ claim never uses Press.set_relief except [Order.apply, World.advance, World.new]
 claim never uses Press.step except [Shop.step]
 claim never uses Press.deliver except [Shop.step]
 claim never uses Press.dab except [dabbers.top_up]
+
+// Nor does an order go around the rule for where a change ends.
+claim never uses engine.enqueue except [changes.send]
 
 view Page() {
   var listener = shortcuts.Listener()
@@ -55,18 +58,15 @@ view Page() {
   fn hear(key: KeyEvent) {
     seen = engine.status else return
     order = @listener.press(key, keyboard.commands(seen)) else return
-
-    // A held key is one press, though a roller's size goes on moving as it repeats.
-    acts = if order is :resize_roller(_) { holding.admit(key) } else { not key.repeat }
-    if acts { engine.send(order) }
+    changes.send_shortcut(order, key)
   }
 
   <main
     class="dark"
     on.keydown={hear(event)}
-    on.keyup={holding.hear_key_up(event)}
-    on.focusout={holding.end()}
-    on.pointerdown={holding.end()}
+    on.keyup={changes.hear_key_up(event)}
+    on.focusout={changes.end_hold()}
+    on.pointerdown={changes.end_hold()}
   >
     <div class="stage">
       <Picture/>

@@ -81,7 +81,7 @@ test "six corrections bring the Cat on Grand to the target, and the rest is up t
 
 test "with nothing sliding, each stripe reads in proportion to its key, and one at 0 stays there" {
   var world = worked_by_hand(:classic, :boat)
-  give(edit world, [:set_key(2, 50), :set_key(4, 0), :set_key(5, 150), :release_slider])
+  give(edit world, [:set_key(2, 50), :set_key(4, 0), :set_key(5, 150), :end_change])
   give(edit world, [:load_design(:solid), :load_rig(:stripes), :wash_up, :load_rig(:stripes)])
   for _ in 0..40 {
     hang_more(edit world, 1)
@@ -181,7 +181,7 @@ test "a new target leaves Correct enabled and gives it its aim, and a wash disab
   var world = worked_by_hand(:classic, :cat)
   hang_more(edit world, 40)
   world.advance(0.25)
-  give(edit world, [:set_target(120), :release_slider])
+  give(edit world, [:set_target(120), :end_change])
   expect world.sheets_to_go() == 0
   if each("correct", "wash") == "correct" {
     give(edit world, [:correct])
@@ -217,7 +217,7 @@ test "Correct, a key or the target sends the apprentice away, and his work is an
   hang_more(edit world, 10)
   hers = Setup.of(world.shop)
   order = each(Order.correct, Order.set_key(0, 60), Order.set_target(90))
-  give(edit world, [:set_apprentice(true), order, :release_slider])
+  give(edit world, [:set_apprentice(true), order, :end_change])
   expect not world.apprentice.is_working and world.history.take_unsaved() == Setup.of(world.shop)
   give(edit world, [:undo])
   expect Setup.of(world.shop) == hers and world.history.can_undo()

@@ -5,7 +5,6 @@ import gpu
 import graphics
 import storage
 import ./draw/picture { Painter }
-import ./holding
 import ./marking
 import ./orders { Order }
 import ./press { Stock }
@@ -27,10 +26,10 @@ live saved = storage.slot<Setup?>("setup", none, shows_notice: false)
 pub live has_failed_to_save = @saved.has_failed
 
 // A GPU can go and come back between two frames, so `has_gpu` alone can't say that it's a new one.
-var gpus_lost = 0
+pub var gpus_lost = 0
 
-pub fn send(order: Order) {
-  if order.interrupts_key() { holding.end() }
+// The views call `changes.send`, and not this.
+pub fn enqueue(order: Order) {
   if @has_gpu == true { order.join(edit @waiting) }
 }
 
@@ -43,9 +42,8 @@ task find_gpu {
       @has_gpu = none
       @gpus_lost += 1
 
-      // The pointer isn't followed meanwhile, so the hand lets go.
-      holding.end()
-      @waiting.extend([:leave, :release_slider])
+      // The pointer isn't followed meanwhile, so the hand lets go and her change ends.
+      @waiting.extend([:leave, :end_change])
     }
 
     await sleep(2s)

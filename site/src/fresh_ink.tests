@@ -137,12 +137,12 @@ test "a dabber goes no further than its key allows, though the old film was thic
   hang_more(edit world, 4)
   give(edit world, stroke(world, [duct_skin]))
   expect films(world.shop.press.surfaces[duct]).any(film => film > 17_000)
-  give(edit world, [:set_key(0, 0), :set_key(1, 30), :release_slider, :fresh_ink])
+  give(edit world, [:set_key(0, 0), :set_key(1, 30), :end_change, :fresh_ink])
   rows = world.shop.press.surfaces[duct].rows
   expect rows.all(row => row[0].ink == Ink {} and row[24].ink == Pot.blue.measure(2400))
   expect films(world.shop.press.surfaces[duct]).max() == 7992
 
-  give(edit world, [:set_flow(0), :release_slider, :fresh_ink])
+  give(edit world, [:set_flow(0), :end_change, :fresh_ink])
   stock = world.shop.press.take_stock()
   expect stock.rollers.total() + stock.plate.total() == 0
 }

@@ -51,7 +51,7 @@ test "a roller that's taken out and brought back is clean, and nothing else chan
 test "what alters nothing isn't a change, and neither is a dab, a wipe, a wash or Fresh ink" {
   var world = inked_world()
   give(edit world, [:load_rig(:classic), :load_design(:solid), :set_flow(3), :set_flow(8)])
-  give(edit world, [Order.release_slider] + stroke(world, [form_wheel]))
+  give(edit world, [Order.end_change] + stroke(world, [form_wheel]))
   give(edit world, stroke(world, [duct_skin]) + [Order.pick_up(:rag)] + stroke(world, [duct_skin]))
   give(edit world, [:fresh_ink, :wash_up])
   expect not world.history.can_undo()
@@ -59,7 +59,7 @@ test "what alters nothing isn't a change, and neither is a dab, a wipe, a wash o
 
 test "a hundred changes can be taken back" {
   var world = inked_world()
-  for k in 0..101 { give(edit world, [:set_flow(i32(k % 7)), :release_slider]) }
+  for k in 0..101 { give(edit world, [:set_flow(i32(k % 7)), :end_change]) }
   for k in reverse 0..100 {
     give(edit world, [:undo])
     expect world.shop.dabbers.flow == k % 7
@@ -80,7 +80,7 @@ test "one Undo takes back all that the apprentice has done, and sends him away" 
   var world = inked_world()
   give(edit world, cut(world, 0) + [Order.add_roller])
   load_dabber(edit world, 0, :ink(:green))
-  give(edit world, [:set_flow(5), :release_slider])
+  give(edit world, [:set_flow(5), :end_change])
   hers = Setup.of(world.shop)
   expect (hers.mounts.size, hers.pots[0], hers.flow) == (7, :green, 5)
   give(edit world, [:set_apprentice(true)])
@@ -104,7 +104,7 @@ test "nothing that leaves the apprentice's setup as it is saves it" {
     [:fresh_ink],
     stroke(world, [duct_skin]),
   ]
-  give(edit world, each(orders) + [Order.release_slider, :set_apprentice(true)])
+  give(edit world, each(orders) + [Order.end_change, :set_apprentice(true)])
   expect world.history.unsaved is none
 }
 
@@ -129,7 +129,7 @@ test "with nothing to take back, Undo leaves even the apprentice alone" {
 test "a drag of a key sends the apprentice away, moves no ink, and is one change" {
   var world = World { shop: Shop(:classic, :solid) }
   before = copy world.shop.press
-  give(edit world, [:set_key(2, 80), :set_key(2, 60), :release_slider])
+  give(edit world, [:set_key(2, 80), :set_key(2, 60), :end_change])
   expect world.shop.dabbers.keys == [100, 100, 60, 100, 100, 100]
   expect world.shop.press == before and not world.apprentice.is_working
   give(edit world, [:undo])
@@ -188,27 +188,23 @@ fn Deed.orders(self, world: World) -> List<Order> {
     :load_design(design) => [:load_design(design)]
     :load_rig(rig) => [:load_rig(rig)]
     :load_dabber(dabber) => stroke(world, [on_dabber(dabber % 6)])
-    :drag_flow(a, b) => [:set_flow(a % 17), :leave, :set_flow(b % 17), :release_slider]
+    :drag_flow(a, b) => [:set_flow(a % 17), :leave, :set_flow(b % 17), :end_change]
     :drag_key(stripe, a, b) => [
       :set_key(stripe % 6, a % 151),
       :leave,
       :set_key(stripe % 6, b % 151),
-      :release_slider,
+      :end_change,
     ]
     :drag_target(a, b) => [
       :set_target(50 + Int(a) % 21 * 5),
       :leave,
       :set_target(50 + Int(b) % 21 * 5),
-      :release_slider,
+      :end_change,
     ]
     :add => [:add_roller]
     :move(_, x, y) => stroke(world, [at, at + vec2(F32(x), 0) / 4, at + vec2(F32(x), F32(y)) / 4])
-    :drag_size(_, a, b) => click + [
-      Order.resize_roller(32 + Int(a) / 2),
-      :leave,
-      :resize_roller(32 + Int(b) / 2),
-      :release_slider,
-    ]
+    :drag_size(_, a, b) => click
+      + [Order.resize_roller(32 + Int(a) / 2), :leave, :resize_roller(32 + Int(b) / 2), :end_change]
     :set_sliding(_) => click + [Order.set_sliding(true)]
     :remove(_) => click + [Order.remove_roller]
     :lend_to_apprentice => [:set_apprentice(true)]

@@ -11,7 +11,8 @@ import ./world { Speed, World }
 
 part proofs/orders
 
-// The pointer's places run from (0, 0) to (1, 1) across the picture.
+// The pointer's places run from (0, 0) to (1, 1) across the picture. A slider or a held key gives a
+// run of orders that are one change, and changes.stet says when `end_change` follows them.
 pub type Order =
   | point(Vec2)
   | press(Vec2)
@@ -37,7 +38,7 @@ pub type Order =
   | set_sliding(Bool)
   | remove_roller
   | put_card_away
-  | release_slider
+  | end_change
   | undo
 
 // What an order does to the change that she's making, which is what one Undo takes back.
@@ -72,15 +73,14 @@ table Order.meaning(self) -> (Role, Manner) {
   :wash_up or :fresh_ink                         => (:within, :takes_over)
   :set_flow(_) or :set_key(..) or :set_target(_) => (:within, :takes_over)
   :resize_roller(_)                              => (:within, :leaves_him)
-  :release_slider or :put_card_away              => (:ends, :leaves_him)
+  :end_change or :put_card_away                  => (:ends, :leaves_him)
   :correct or :load_design(_) or :add_roller     => (:whole, :takes_over)
   :load_rig(_)                                   => (:whole_train, :takes_over)
   :set_sliding(_) or :remove_roller              => (:whole, :leaves_him)
   :set_apprentice(_) or :undo                    => (:whole, :leaves_him)
 }
 
-// Whether this ends the change that a held key is making.
-pub fn Order.interrupts_key(self) -> Bool { @meaning().0 is not :within | :lets_go }
+pub fn Order.role(self) -> Role { @meaning().0 }
 
 // Queues this for the next frame. A large press is slow to re-ink, and quick presses would stall
 // the page, so a run of Fresh ink counts as one.
@@ -183,7 +183,7 @@ fn Order.carry_out(self, edit world: World) {
     :set_sliding(slides) => world.hand.set_sliding(slides, edit world.shop.press)
     :remove_roller => world.hand.remove_roller(edit world.shop.press)
     :put_card_away => world.hand.pick(none)
-    :release_slider => {}
+    :end_change => {}
     :undo => world.undo()
   }
 }

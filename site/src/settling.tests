@@ -55,7 +55,7 @@ test "where a wash's wait and another overlap, the one that ends later stands" {
   give(edit world, stroke(world, [world.layout.rag]))
   expect world.sheets_to_go() == 30
   world.advance(6)
-  for order in [Order.set_key(0, 90), :release_slider, :fresh_ink, :load_rig(:classic)] {
+  for order in [Order.set_key(0, 90), :end_change, :fresh_ink, :load_rig(:classic)] {
     order.apply(edit world)
     expect world.sheets_to_go() == 25
   }
@@ -96,9 +96,9 @@ fn Deed.orders(self, world: World) -> List<Order> {
     :load_rig(rig) => [:load_rig(rig)]
     :chisel => stroke(world, [world.layout.block])
     :load_dabber => stroke(world, [on_dabber(0)])
-    :set_flow(flow) => [:set_flow(flow), :release_slider]
-    :set_key(key) => [:set_key(1, key), :release_slider]
-    :set_key_and_back => [:set_key(2, 60), :set_key(2, 100), :release_slider]
+    :set_flow(flow) => [:set_flow(flow), :end_change]
+    :set_key(key) => [:set_key(1, key), :end_change]
+    :set_key_and_back => [:set_key(2, 60), :set_key(2, 100), :end_change]
     :add_roller => [:add_roller]
     :set_sliding(slides) => [:set_sliding(slides)]
     :wash_by_button => [:wash_up]
@@ -106,7 +106,7 @@ fn Deed.orders(self, world: World) -> List<Order> {
     :fresh_ink => [:fresh_ink]
     :dab => [Order.pick_up(:ink(:red))] + on_duct
     :wipe => [Order.pick_up(:rag)] + on_duct
-    :set_target(target) => [:set_target(target), :release_slider]
+    :set_target(target) => [:set_target(target), :end_change]
     :set_apprentice(is_working) => [:set_apprentice(is_working)]
     :undo => [:undo]
   }

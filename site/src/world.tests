@@ -163,7 +163,7 @@ fn judge_through(chores: [(Chore, u8)]) {
     orders: List<Order> = match chore {
       :load(design) => [:load_design(design)]
       :chisel => stroke(world, [world.layout.block])
-      :set_target(target) => [:set_target(target), :release_slider]
+      :set_target(target) => [:set_target(target), :end_change]
       :keep_latest => [:keep_sheet(world.gallery.prints[0].sheet.number)]
       :let_go => [:let_go_of_sheet]
       :wash_up => [:wash_up]

@@ -1,6 +1,6 @@
 // The label under each hanging sheet, and the button that covers it.
 import shading { vec2 }
-import ../engine
+import ../changes { send }
 import ../status { Caption, Reason, Status }
 import ./pinned { Pinned }
 
@@ -22,7 +22,7 @@ pub view Captions(status: Status) {
         data-tip={
           if is_kept { "Take this sheet down" } else { "Keep this sheet beside the latest" }
         }
-        on.click={engine.send(if is_kept { :let_go_of_sheet } else { :keep_sheet(caption.number) })}
+        on.click={send(if is_kept { :let_go_of_sheet } else { :keep_sheet(caption.number) })}
       ></button>
       <p class="caption" class.large={is_large}>
         {name(caption.reason)}

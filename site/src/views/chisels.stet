@@ -1,6 +1,6 @@
 // The choice between cutting the plate away and raising it, which hangs under the drawing block.
 import shading { vec2 }
-import ../engine { send }
+import ../changes { send }
 import ../hand { Chisel }
 import ../status { Status }
 import ./pinned { Pinned }

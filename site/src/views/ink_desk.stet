@@ -1,7 +1,8 @@
 // The ink desk, with a key for each dabber and the two large sheets' readings to set it by.
+import ../changes { send }
 import ../dabbers { Stripe }
 import ../desk { Verdict }
-import ../engine { send }
+import ../engine
 import ../marking
 import ../readings { Readings, TargetStrength }
 import ../status { Status }

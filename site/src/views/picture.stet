@@ -1,8 +1,8 @@
 // The canvas, which passes the pointer on to the world. The keyboard has a pointer of its own.
 import browser
 import shading { Vec2, vec2 }
-import ../engine { send }
-import ../holding
+import ../changes { send }
+import ../engine
 import ../orders { Order }
 
 // An arrow key goes this many cells, without Shift and with it.
@@ -27,9 +27,7 @@ pub view Picture() {
 
   fn follow(source: Source, order: Order) {
     if @pressed is some(holder) and holder != source { return }
-
-    // The end of a stroke ends any change, so a key that went down during it has to stop too.
-    if order is :release | :leave and @pressed.take() is not none { holding.end() }
+    if order is :release | :leave { @pressed = none }
     send(order)
   }
 

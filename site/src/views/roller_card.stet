@@ -2,7 +2,7 @@
 import icons { Icon }
 import ../arranging
 import ../berth { Area }
-import ../engine { send }
+import ../changes { send }
 import ../stamp
 import ../train { Mount }
 import ./setup_slider { SetupSlider }

@@ -1,9 +1,9 @@
 // The controls along the bottom of the page.
 import icons { Icon }
 import widgets/menus
+import ../changes { send }
 import ../dabbers
 import ../designs { Design }
-import ../engine { send }
 import ../pots { Pot }
 import ../rigs { Rig }
 import ../status { Status }
