@@ -106,10 +106,10 @@ main { display: grid; grid-template: minmax(0, 1fr) auto auto / minmax(0, 1fr); 
 .stage .roller-card .group { flex-wrap: wrap; justify-content: space-between; }
 .stage .put-away { display: none; }
 
-/* In a small window, a finger has little bare wall to press on. */
-@media (pointer: coarse) and ((max-width: 999px) or (max-height: 599px)) {
-  .stage .put-away { display: inline-flex; }
-  .stage .roller-card .end { margin-left: 0; }
+/* In a small window, as viewport.stet judges it, a finger has little bare wall to press on. */
+@media (pointer: coarse) {
+  .small-window .stage .put-away { display: inline-flex; }
+  .small-window .stage .roller-card .end { margin-left: 0; }
 }
 
 /* The desk is a walnut board along the front of the bench, with a brass-edged channel for each key. */

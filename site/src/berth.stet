@@ -18,18 +18,16 @@ fn Area.overlaps(self, other: Area) -> Bool {
   shared.x > 0 and shared.y > 0
 }
 
-// The window as it bears on the card. The picture is as wide as it is, wherever the card is shown.
-pub data Screen { width: F32, has_touch: Bool }
-
 const card_width: F32 = 210
 const margin: F32 = 8
 
 // A picture that's this much wider than it's high has bare wall on its left.
 const low_aspect: F32 = 2.2
 
-pub fn Berth.find(layout: Layout, screen: Screen) -> Berth {
-  picture = layout.camera.size * (screen.width / layout.camera.size.x)
-  card = vec2(card_width, if screen.has_touch { 148 } else { 105 })
+// Wherever the card is shown, the picture is as wide as the window.
+pub fn Berth.find(layout: Layout, window_width: F32, has_touch: Bool) -> Berth {
+  picture = layout.camera.size * (window_width / layout.camera.size.x)
+  card = vec2(card_width, if has_touch { 148 } else { 105 })
 
   // Each of these is above the line of advice, though the lowest only just is.
   left = vec2(margin, picture.y - 30 - card.y)

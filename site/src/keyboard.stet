@@ -1,10 +1,20 @@
 // The keyboard's shortcuts.
 import widgets/shortcuts { Command }
 import ./arranging
+import ./changes
+import ./engine
 import ./orders { Order }
 import ./pots { Pot }
 import ./status { Status }
 import ./train { Rows }
+
+var listener = shortcuts.Listener()
+
+pub fn hear(key: KeyEvent) {
+  seen = engine.status else return
+  order = @listener.press(key, commands(seen)) else return
+  changes.send_shortcut(order, key)
+}
 
 // The shortcuts that apply now.
 pub fn commands(status: Status) -> List<Command<Order>> {

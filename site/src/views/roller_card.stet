@@ -1,21 +1,32 @@
 // The controls for the roller that's been picked.
 import icons { Icon }
 import ../arranging
-import ../berth { Area }
+import ../berth { Berth }
 import ../changes { send }
+import ../engine
 import ../stamp
 import ../train { Mount }
+import ../viewport
 import ./setup_slider { SetupSlider }
 
-// The card as it lies on the picture, where it keeps within its area.
-pub view CornerCard(mount: Mount, area: Area) {
-  <RollerCard
-    mount={mount}
-    style.left="{area.top_left.x}px"
-    style.bottom="calc(100% - {area.bottom_right.y}px)"
-    style.width="{area.size().x}px"
-    style.max-height="{area.size().y}px"
-  />
+live place = engine.status.map(
+  seen => Berth.find(seen.layout, F32(viewport.screen.width), viewport.screen.has_touch)
+)
+
+// The picked roller, if its card has to go in the toolbar.
+pub live docked = if @place is some(:toolbar) { engine.status?.picked } else { none }
+
+// The card as it lies on the picture, if it does. It keeps within its area.
+pub view CornerCard() {
+  if engine.status?.picked is some(mount) and @place is some(:corner(area)) {
+    <RollerCard
+      mount={mount}
+      style.left="{area.top_left.x}px"
+      style.bottom="calc(100% - {area.bottom_right.y}px)"
+      style.width="{area.size().x}px"
+      style.max-height="{area.size().y}px"
+    />
+  }
 }
 
 pub view RollerCard(mount: Mount, ...section) {
