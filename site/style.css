@@ -2,7 +2,7 @@
 
 @palette { color: #e0a63c; gray: warm; }
 
-:root { --font-size: 14px; --lettering: "Iowan Old Style", Palatino, Georgia, serif; --chalk: #eadfc6; }
+:root { --font-size: 14px; --lettering: "Iowan Old Style", Palatino, Georgia, serif; --chalk: #eadfc6; --soot: #17110c; }
 
 html, body { height: 100%; margin: 0; overflow: hidden; }
 main { display: grid; grid-template: minmax(0, 1fr) auto auto / minmax(0, 1fr); height: 100dvh; }
@@ -21,7 +21,8 @@ main { display: grid; grid-template: minmax(0, 1fr) auto auto / minmax(0, 1fr); 
 .sheet:hover { outline: 2px solid var(--primary); outline-offset: 1px; }
 .hung { container: sheet / inline-size; }
 
-/* Type is --type cells high, but never under 9px unless the small sheets are too close for that. */
+/* Type is --type cells high, but never under 9px unless the small sheets are too close for that.
+   berth.stet's caption_depth goes by the inset, the font sizes and the line height here. */
 .caption {
   --type: 4.9;
   position: absolute;
@@ -37,19 +38,30 @@ main { display: grid; grid-template: minmax(0, 1fr) auto auto / minmax(0, 1fr); 
 .caption.large { --type: 5.6; max-width: 100%; font-size: max(var(--type) * var(--cell), 9px); white-space: normal; }
 .score { display: inline-block; line-height: 1; white-space: nowrap; }
 
-/* Under a narrow sheet, there's room for just its name and score, which may lie over the belt. */
-@container sheet (max-width: 96px) {
-  .caption.large { border-radius: 2px; background: #17110cb0; }
-  .caption.large :is(.number, .even) { display: none; }
+/* On a phone, the type takes more cells. */
+@container stage (max-width: 520px) {
+  .caption:not(.large) { --type: 8.6; line-height: 1; }
+  .caption.large { --type: 6.6; }
 }
 
-@container sheet (max-width: 70px) {
-  .caption .number { display: none; }
+/* A narrow sheet's caption may lie over the belt. */
+@container sheet (max-width: 96px) {
+  .caption.large { border-radius: 2px; background: color-mix(in srgb, var(--soot) 69%, transparent); }
 }
 
 /* A small sheet's score moves up onto its edge, clear of the line below. */
 @container sheet (max-width: 40px) {
-  .caption:not(.large) { top: calc(100% + 11 * var(--cell) - 1em); padding-inline: 1px; border-radius: 2px; background: #17110c; line-height: 1; }
+  .caption:not(.large) { top: calc(100% + 11 * var(--cell) - 1em); padding-inline: 1px; border-radius: 2px; background: var(--soot); line-height: 1; }
+}
+
+/* What a caption leaves out where it won't fit. A small one keeps just its score, under a narrow
+   sheet or in a phone's larger type. A large one keeps its name too. */
+.caption:not(.large) .number {
+  @container sheet (max-width: 70px) { display: none; }
+  @container stage (max-width: 520px) { display: none; }
+}
+.caption.large :is(.number, .even) {
+  @container sheet (max-width: 96px) { display: none; }
 }
 
 /* This is struck across a sheet's corner, as by a rubber stamp. */
@@ -67,13 +79,6 @@ main { display: grid; grid-template: minmax(0, 1fr) auto auto / minmax(0, 1fr); 
 }
 .pale.large { font-size: max(9px, 6 * var(--cell)); }
 
-/* On a phone, there's only room for a small sheet's score. */
-@container stage (max-width: 520px) {
-  .caption:not(.large) { --type: 8.6; line-height: 1; }
-  .caption:not(.large) .number { display: none; }
-  .caption.large { --type: 6.6; }
-}
-
 /* The advice keeps clear of the large sheets' captions, or else goes behind them. */
 @container stage ((max-width: 520px) or (max-height: 160px)) {
   .stage .hint { font-size: 12px; }
@@ -83,6 +88,8 @@ main { display: grid; grid-template: minmax(0, 1fr) auto auto / minmax(0, 1fr); 
 .chisels { display: flex; gap: 3%; height: 100%; }
 .chisels button { flex: 1; min-width: 0; min-height: 0; height: 100%; padding: 0; font-size: calc(5.6 * var(--cell)); }
 .chisels [aria-pressed="true"] { color: var(--primary-foreground); background: var(--primary); }
+
+/* berth.stet's least_lift goes by the inset and the line's height here. */
 .hint {
   position: absolute;
   inset: auto 8px 3px;
@@ -93,15 +100,16 @@ main { display: grid; grid-template: minmax(0, 1fr) auto auto / minmax(0, 1fr); 
   text-shadow: 0 1px 3px black;
   pointer-events: none;
 }
-.hint strong { display: block; width: fit-content; margin: 0 auto; padding: 0 10px; border-radius: var(--radius); background: #17110c; }
+.hint strong { display: block; width: fit-content; margin: 0 auto; padding: 0 10px; border-radius: var(--radius); background: var(--soot); }
 .grabs { cursor: grab; }
 .aim, .aim-help { position: absolute; z-index: 1; pointer-events: none; }
 .aim { width: 8px; height: 8px; translate: -50% -50%; border-radius: 50%; background: white; box-shadow: 0 0 0 2px black, 0 0 0 4px var(--primary); }
-.aim-help { inset: auto 0 26px; width: fit-content; margin: 0 auto; padding: 2px 10px; border-radius: var(--radius); color: var(--chalk); background: #17110c; }
-.roller-card { padding: 10px 12px 8px; border: 1px solid var(--primary); border-radius: var(--radius); background: #17110c; user-select: none; }
+.aim-help { inset: auto 0 26px; width: fit-content; margin: 0 auto; padding: 2px 10px; border-radius: var(--radius); color: var(--chalk); background: var(--soot); }
+.roller-card { padding: 10px 12px 8px; border: 1px solid var(--primary); border-radius: var(--radius); background: var(--soot); user-select: none; }
 .roller-card small { color: var(--muted-foreground); }
 
-/* On the picture, berth.stet gives the card its place and its size. */
+/* On the picture, berth.stet gives the card its place and its size. Its card_height and
+   touch_card_height go by the padding above and the gap here. */
 .stage .roller-card { position: absolute; display: grid; gap: 6px; grid-template-columns: minmax(0, 1fr); overflow-y: auto; }
 .stage .roller-card .group { flex-wrap: wrap; justify-content: space-between; }
 .stage .put-away { display: none; }
@@ -138,7 +146,7 @@ main { display: grid; grid-template: minmax(0, 1fr) auto auto / minmax(0, 1fr); 
   padding: 5px 8px;
   border: 1px solid #6b4c22;
   border-radius: 4px;
-  background: #17110c;
+  background: var(--soot);
 }
 .channel.marked { border-color: #ffe9b5; box-shadow: 0 0 0 1px #ffe9b5; }
 .channel .tag { grid-area: tag; display: flex; align-items: center; gap: 5px; font-weight: 700; }
@@ -151,7 +159,7 @@ main { display: grid; grid-template: minmax(0, 1fr) auto auto / minmax(0, 1fr); 
 .strengths .gauge::before { content: ""; width: 12px; height: 7px; background: var(--fill); }
 .bar { position: relative; flex: 1; height: 7px; background: #382c20; }
 .bar i { display: block; max-width: 100%; height: 100%; background: var(--fill); }
-.bar::after { content: ""; position: absolute; inset: -3px auto -3px calc(50% - 1px); width: 2px; background: white; box-shadow: 0 0 0 1px #17110c; }
+.bar::after { content: ""; position: absolute; inset: -3px auto -3px calc(50% - 1px); width: 2px; background: white; box-shadow: 0 0 0 1px var(--soot); }
 .correct { display: grid; grid-template: 1fr auto / auto 1fr; align-items: center; gap: 2px 8px; padding: 2px 0 2px 6px; }
 .correct .verdict { grid-column: 1 / -1; font-size: 15px; font-style: italic; }
 .correct small { color: inherit; font-size: 13px; }
@@ -179,7 +187,7 @@ main { display: grid; grid-template: minmax(0, 1fr) auto auto / minmax(0, 1fr); 
 }
 
 /* The footer has its height from the start, so that the picture doesn't jump as it's filled. */
-main > footer { position: relative; grid-area: 3 / 1 / auto / -1; display: grid; gap: 6px; min-height: 76px; padding: 8px 6px; background: #17110c; }
+main > footer { position: relative; grid-area: 3 / 1 / auto / -1; display: grid; gap: 6px; min-height: 76px; padding: 8px 6px; background: var(--soot); }
 .controls, .stand-in { display: contents; }
 .stand-in { visibility: hidden; }
 
@@ -194,7 +202,7 @@ main > footer { position: relative; grid-area: 3 / 1 / auto / -1; display: grid;
 .group { display: flex; align-items: center; gap: 6px; }
 .group input[type="range"] { width: 68px; }
 .pot { display: grid; place-items: center; width: 22px; height: 22px; border-radius: 50%; background-color: #57504a; }
-.pot[aria-pressed="true"] { box-shadow: 0 0 0 2px #17110c, 0 0 0 4px var(--chalk); }
+.pot[aria-pressed="true"] { box-shadow: 0 0 0 2px var(--soot), 0 0 0 4px var(--chalk); }
 .fresh svg { color: var(--primary-text); }
 
 @media (max-width: 1199px) {
